@@ -1,0 +1,67 @@
+import ./geometry { point }
+import ./paving { Ground, Step }
+
+pub fn rope(x: Int, y: Int, to_x: Int, to_y: Int) -> Rope {
+  Rope { from: Stone { x, y }, to: Stone { x: to_x, y: to_y } }
+}
+
+test "a rope that's pulled too far stops at its full length" {
+  expect stretch(Stone { x: 2, y: 5 }, Stone { x: 40, y: 5 }) == rope(2, 5, 12, 5)
+  expect stretch(Stone { x: 0, y: 0 }, Stone { x: 20, y: 20 }) == rope(0, 0, 7, 7)
+  expect stretch(Stone { x: 9, y: 9 }, Stone { x: 3, y: 1 }) == rope(9, 9, 3, 1)
+  expect stretch(Stone { x: 9, y: 9 }, Stone { x: 9, y: 9 }) is none
+}
+
+test "the ninth rope has to wait until one is reclaimed" {
+  var ropes = Ropes()
+  for y in 0..8 { expect ropes.lay(rope(0, y, 5, y)) == :laid }
+  expect ropes.lay(rope(0, 8, 5, 8)) == :none_spare
+
+  ropes.reclaim(rope(0, 3, 5, 3))
+  expect ropes.spare == 1
+  expect ropes.lay(rope(0, 8, 5, 8)) == :laid
+}
+
+test "no rope is wasted on top of another" {
+  var ropes = Ropes()
+  expect ropes.lay(rope(1, 1, 4, 2)) == :laid
+  expect ropes.lay(rope(4, 2, 1, 1)) == :already_there
+}
+
+test "the nearest rope and post are found only within reach" {
+  var ropes = Ropes()
+  _ = ropes.lay(rope(0, 0, 8, 0))
+  _ = ropes.lay(rope(0, 1, 8, 1))
+  expect ropes.nearest(point(4.0, 0.7), 1.0) == rope(0, 1, 8, 1)
+  expect ropes.nearest(point(4.0, 2.1), 1.0) is none
+  expect ropes.nearest_post(point(8.5, 0.2), 1.0) == Stone { x: 8, y: 0 }
+  expect ropes.nearest_post(point(4.0, 0.0), 1.0) is none
+}
+
+// Whether two line segments have a point in common, given that they don't lie along one line.
+fn do_meet(a: Point, b: Point, c: Point, d: Point) -> Bool {
+  (b - a).cross(c - a) * (b - a).cross(d - a) <= 0.0
+    and (d - c).cross(a - c) * (d - c).cross(b - c) <= 0.0
+    and (b - a).cross(d - c) != 0.0
+}
+
+test "no step from an open stone crosses a rope, of any length or direction" {
+  from = Stone { x: 20, y: 15 }
+  for reach in 0..21 * 21 {
+    laid = stretch(from, Stone { x: 10 + reach % 21, y: 5 + reach / 21 }) else continue
+    var ground = Ground()
+    ground.close(laid.stones())
+    for place in 0..23 * 23 {
+      stone = Stone { x: 9 + place % 23, y: 4 + place / 23 }
+      for step in Step.all.filter(step => ground.is_open(stone) and ground.allows(stone, step)) {
+        next = stone.after(step) else panic("an allowed step stays in town")
+        expect not do_meet(
+          center_of(stone),
+          center_of(next),
+          center_of(laid.from),
+          center_of(laid.to),
+        )
+      }
+    }
+  }
+}
