@@ -1,6 +1,5 @@
 // The surface of a solid. A solid may have several parts that overlap, such as a pot and its spout,
 // and each part's surface is closed.
-import math { tau }
 import ./geometry { Point3, direction, point, point3, polygon }
 
 // A patch of surface, made of the triangles abc and acd. Its corners are numbered so that
@@ -51,8 +50,8 @@ fn hoop(joint: Joint, heading: Point3, across: Point3, sides: Size) -> List<Poin
   polygon(point(0.0, 0.0), joint.radius, sides).map(p => joint.at + first * p.x + second * p.y)
 }
 
-// Joins each hoop to the next. To close the surface, either the last is joined to the first, or both
-// of those have shrunk to a point.
+// Joins each hoop to the next. To close the surface, either the last is joined to the first, or
+// both of those have shrunk to a point.
 fn skin(hoops: [List<Point3>], is_loop: Bool) -> Mesh {
   sides = hoops[0].size
   var mesh = Mesh { corners: hoops.flat_map(hoop => hoop) }

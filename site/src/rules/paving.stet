@@ -22,6 +22,21 @@ pub table Step | dx: Int | dy: Int | length: Int {
   north_east   | 1       | -1      | 7
 }
 
+pub table Step.opposite(self) -> Step {
+  :east       => :west
+  :south      => :north
+  :west       => :east
+  :north      => :south
+  :south_east => :north_west
+  :south_west => :north_east
+  :north_west => :south_east
+  :north_east => :south_west
+}
+
+claim every step: Step {
+  step.opposite().dx == -step.dx and step.opposite().dy == -step.dy
+}
+
 // This is none beyond the edge of the town.
 pub fn Stone.at(x: Int, y: Int) -> Stone? { Stone { x: try Column.of(x), y: try Row.of(y) } }
 

@@ -1,0 +1,99 @@
+// Someone on their way across town. They see the ground as it is now, and nothing more.
+import ./geometry { Point, center_of, point }
+import ./paving { Ground, Step, Stone }
+import ./route { is_cut_off, is_shortest, shortest_route }
+
+// A walker covers a fifth of a stone in each tick. `offset` is how many fifths they are past the
+// middle of `stone`, in the direction of `heading`, and it's negative as they come up to it.
+pub type Walk {
+  pub readonly stone: Stone,
+  pub readonly goal: Stone,
+  pub readonly heading: Step = :east,
+  pub readonly offset: Int = 0,
+  pub readonly route: List<Step>? = none,
+}
+  claim 2 * @offset.abs() < @heading.length
+
+pub fn Walk.new(stone: Stone, goal: Stone) -> Walk { Walk { stone, goal } }
+
+pub fn Walk.position(self) -> Point {
+  along = F64(@offset) / F64(@heading.length)
+  center_of(@stone) + point(F64(@heading.dx), F64(@heading.dy)) * along
+}
+
+pub fn Walk.has_arrived(self) -> Bool { @stone == @goal and @offset == 0 }
+
+pub fn Walk.is_stuck(self) -> Bool { @route is none and @offset == 0 }
+
+pub fn Walk.plan(edit self, ground: Ground) {
+  claim identical(self, Walk { ..old self, route: @route })
+  claim if @route is some(route) { is_shortest(ground, @stone, route, @goal) }
+  claim if @route is none { is_cut_off(ground, @stone, @goal) }
+
+  @route = shortest_route(ground, @stone, @goal)
+}
+
+// Moves the walker on by one tick.
+pub fn Walk.advance(edit self, ground: Ground) {
+  // In the middle of each stone, they set off along a shortest route over the present ground. They
+  // stand still only if they've arrived, or if there's no route at all.
+  claim if old @offset == 0 and old @stone != @goal {
+    if @route is some(route) {
+      is_shortest(ground, @stone, route, @goal) and route.first() == some(@heading) and @offset == 1
+    } else {
+      is_cut_off(ground, @stone, @goal) and @offset == 0
+    }
+  }
+
+  // Nobody ever walks onto a closed stone, cuts the corner of one, or jumps.
+  claim @stone == old @stone
+    or (ground.allows(old @stone, @heading) and (old @stone).after(@heading) == some(@stone))
+  claim @goal == old @goal
+
+  if @offset == 0 { @set_off(ground) } else { @carry_on(ground) }
+}
+
+fn Walk.set_off(edit self, ground: Ground) {
+  proved require @offset == 0
+
+  @plan(ground)
+  if @route?.first() is some(step) {
+    @heading = step
+    @offset = 1
+  }
+}
+
+fn Walk.carry_on(edit self, ground: Ground) {
+  if @offset > 0 and not ground.allows(@stone, @heading) {
+    // The way has closed since they set off, so they turn back.
+    @heading = @heading.opposite()
+    @offset = -@offset
+  }
+
+  @offset += 1
+  if 2 * @offset > @heading.length {
+    @stone = @stone.after(@heading) else panic("an allowed step stays in town")
+    @offset -= @heading.length
+    @follow_route()
+  }
+}
+
+// Keeps `route` starting from `stone`, so that it can be shown.
+fn Walk.follow_route(edit self) {
+  claim identical(self, Walk { ..old self, route: @route })
+
+  if @route is some(route) {
+    @route = if route.first() == some(@heading) { copy route[1..] } else { [] }
+  }
+}
+
+// The stones that the walker means to cross, after the one that they're on.
+pub fn Walk.stones_ahead(self) -> List<Stone> {
+  var stones = List<Stone>(), at = @stone
+  for step in @route else [] {
+    at = at.after(step) else panic("a route stays in town")
+    stones.push(at)
+  }
+
+  stones
+}

@@ -1,0 +1,60 @@
+import ./paving { rows }
+
+fn ground_without(stones: [Stone]) -> Ground {
+  var ground = Ground()
+  ground.close(stones)
+  ground
+}
+
+fn ticks_to_arrive(take walk: Walk, ground: Ground) -> Int {
+  for tick in 0..1000 {
+    if walk.has_arrived() { return tick }
+    walk.advance(ground)
+  }
+
+  panic("the walker never arrived")
+}
+
+const start = Stone { x: 2, y: 2 }
+
+test "a walk takes a tick for each fifth of a stone" {
+  expect ticks_to_arrive(Walk(start, Stone { x: 6, y: 2 }), Ground()) == 20
+  expect ticks_to_arrive(Walk(start, Stone { x: 6, y: 5 }), Ground()) == 26
+}
+
+test "a walker waits while there's no way through, and goes on once there is" {
+  wall = ground_without(List.filled_by(rows, y => Stone { x: 4, y }))
+  var walk = Walk(start, Stone { x: 6, y: 2 })
+  for _ in 0..30 { walk.advance(wall) }
+  expect walk.is_stuck() and walk.position() == point(2.0, 2.0)
+  expect ticks_to_arrive(walk, Ground()) == 20
+}
+
+test "a walker turns back from a stone that closes in front of them" {
+  ahead = Stone { x: 3, y: 2 }
+  var walk = Walk(start, Stone { x: 6, y: 2 })
+  for _ in 0..2 { walk.advance(Ground()) }
+  expect walk.position() == point(2.4, 2.0)
+
+  walk.advance(ground_without([ahead]))
+  expect walk.position() == point(2.2, 2.0)
+  expect ticks_to_arrive(walk, ground_without([ahead])) == 1 + 5 + 5 + 5 + 7 + 5
+}
+
+test "the stones ahead run from the walker to the goal" {
+  var walk = Walk(start, Stone { x: 5, y: 2 })
+  for _ in 0..4 { walk.advance(Ground()) }
+  expect walk.stones_ahead() == [Stone { x: 4, y: 2 }, Stone { x: 5, y: 2 }]
+}
+
+test "however the ground changes, a walker moves smoothly" (changes: List<List<Step>>) {
+  var walk = Walk(start, Stone { x: 9, y: 6 })
+  for closed in changes {
+    before = walk.position()
+    ground = ground_without(closed.filter_map(step => walk.stone.after(step)))
+    walk.advance(ground)
+    expect (walk.position() - before).length() < 0.21
+    walk.plan(ground)
+    expect walk.stones_ahead().all(stone => ground.is_open(stone))
+  }
+}
