@@ -1,0 +1,99 @@
+// The citizens, who run errands from house to house all day.
+import random
+import ./geometry { Point }
+import ./paving { Ground, Stone }
+import ./town { houses }
+import ./walk { Walk }
+
+pub const ticks_per_second = 12
+pub const population = 26
+
+const rest_ticks = ticks_per_second
+pub const lifted_ticks = 6 * ticks_per_second
+
+// No errand is so short that it could miss the squares.
+const shortest_errand = 24
+
+pub type Doing = indoors(until: Int) | walking(walk: Walk) | lifted(from: Point, since: Int)
+
+// Each citizen draws their own errands, so what happens to one doesn't change where another goes.
+pub data Citizen { last_door: Stone, doing: Doing, whims: random.Rng }
+
+pub type Crowd {
+  pub readonly citizens: List<Citizen>,
+  pub readonly errands: Int = 0,
+  pub readonly lifted: Int = 0,
+}
+  claim @citizens.size == population
+
+pub fn Crowd.new(seed: Int) -> Crowd {
+  citizens = List.filled_by(population, i => {
+    last_door = houses[i % houses.size].doorstep
+    Citizen { last_door, doing: :indoors(i * 7 % population * 2), whims: random.stream(seed, i) }
+  })
+
+  Crowd { citizens }
+}
+
+type Event = nothing | arrived | was_lifted
+
+// Moves everyone on to `tick`. `covered` is the stones that the outlines touch now.
+pub fn Crowd.advance(edit self, tick: Int, ground: Ground, covered: [Stone]) {
+  for edit citizen in @citizens {
+    match citizen.advance(tick, ground, covered) {
+      :arrived => @errands += 1
+      :was_lifted => @lifted += 1
+      :nothing => continue
+    }
+  }
+}
+
+fn Citizen.advance(edit self, tick: Int, ground: Ground, covered: [Stone]) -> Event {
+  // Someone is lifted just when they're out of doors, and an outline touches the stone they're on.
+  claim (result == :was_lifted) == (old @doing is :walking(walk) and covered.has(walk.stone))
+
+  match edit @doing {
+    :indoors(until) => if tick >= until and ground.is_open(@last_door) { @go_out(ground) }
+    :lifted(_, since) => if tick >= since + lifted_ticks { @doing = :indoors(tick + rest_ticks) }
+    :walking(walk) => {
+      if covered.has(walk.stone) {
+        @doing = :lifted(walk.position(), tick)
+        return :was_lifted
+      }
+
+      walk.advance(ground)
+      if walk.has_arrived() {
+        @last_door = walk.goal
+        @doing = :indoors(tick + rest_ticks)
+        return :arrived
+      }
+    }
+  }
+
+  :nothing
+}
+
+fn Citizen.go_out(edit self, ground: Ground) {
+  far_doors = houses
+    .map(house => house.doorstep)
+    .filter(door => door.squared_distance(@last_door) >= shortest_errand * shortest_errand)
+  goal = @whims.choice(far_doors) else panic("every house has another that's far from it")
+  var walk = Walk(@last_door, goal)
+  walk.plan(ground)
+  @doing = :walking(walk)
+}
+
+// Has everyone think again at once, so that the effect of a rope shows even while time is stopped.
+pub fn Crowd.replan(edit self, ground: Ground) {
+  for edit citizen in @citizens {
+    if edit citizen.doing is :walking(walk) { walk.plan(ground) }
+  }
+}
+
+pub fn Citizen.walk(self) -> Walk? {
+  if @doing is :walking(walk) { walk } else { none }
+}
+
+pub fn Crowd.stuck_count(self) -> Size {
+  @citizens.count(citizen => citizen.doing is :walking(walk) and walk.is_stuck())
+}

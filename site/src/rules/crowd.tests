@@ -1,0 +1,52 @@
+import ./paving { rows }
+import ./town { bare_ground }
+
+fn crowd_after(ticks: Int, ground: Ground) -> Crowd {
+  var crowd = Crowd(1)
+  for tick in 1..=ticks { crowd.advance(tick, ground, []) }
+  crowd
+}
+
+test "each arrival at a far door counts as one errand" {
+  var crowd = Crowd(1), arrivals = 0
+  for tick in 1..=400 {
+    doors = crowd.citizens.map(citizen => citizen.last_door)
+    crowd.advance(tick, bare_ground, [])
+    for i, door in doors {
+      if crowd.citizens[i].last_door == door { continue }
+      expect crowd.citizens[i].last_door.squared_distance(door) >= 24 * 24
+      arrivals += 1
+    }
+  }
+
+  expect arrivals > population and crowd.errands == arrivals
+  expect crowd.lifted == 0 and crowd.stuck_count() == 0
+}
+
+test "a wall across town leaves people stuck, and they know as soon as it's gone" {
+  var split = bare_ground
+  split.close(List.filled_by(rows, y => Stone { x: 23, y }))
+  var crowd = crowd_after(100, split)
+  expect crowd.stuck_count() > population / 2
+
+  crowd.replan(bare_ground)
+  expect crowd.stuck_count() == 0
+}
+
+test "someone who's touched is lifted once, and is home again six seconds later" {
+  var crowd = crowd_after(30, bare_ground)
+  walk = crowd.citizens[0].walk() else panic("the first citizen leaves at once")
+  crowd.advance(31, bare_ground, [walk.stone])
+  expect crowd.lifted == 1 and crowd.citizens[0].doing is :lifted(_, 31)
+
+  for tick in 32..=102 { crowd.advance(tick, bare_ground, []) }
+  expect crowd.citizens[0].doing is :lifted(_, _)
+  crowd.advance(103, bare_ground, [])
+  expect crowd.citizens[0].doing is :indoors(_) and crowd.lifted == 1
+}
+
+test "nobody steps out onto a doorstep that's closed" {
+  var ground = bare_ground
+  ground.close([houses[0].doorstep])
+  expect crowd_after(60, ground).citizens[0].doing is :indoors(_)
+}
