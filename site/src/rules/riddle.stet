@@ -17,6 +17,8 @@ pub type Riddle {
 
 // The choices are in the order of the field guide, so their order gives nothing away.
 pub fn Riddle.new(answer: Solid, decoys: [Solid]) -> Riddle {
+  claim result.is_about(answer) and not result.is_solved
+
   Riddle { answer, choices: Solid.all.filter(solid => solid == answer or decoys.has(solid)) }
 }
 

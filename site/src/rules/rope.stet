@@ -3,7 +3,7 @@ import ./geometry { Point, center_of, distance_to_segment }
 import ./paving { Stone }
 
 pub const rope_supply = 8
-pub const longest_rope = 10
+pub const longest_rope = 12
 
 // A length of rope, tied between posts on two stones.
 pub data Rope { from: Stone, to: Stone }

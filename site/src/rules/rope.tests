@@ -6,8 +6,8 @@ pub fn rope(x: Int, y: Int, to_x: Int, to_y: Int) -> Rope {
 }
 
 test "a rope that's pulled too far stops at its full length" {
-  expect stretch(Stone { x: 2, y: 5 }, Stone { x: 40, y: 5 }) == rope(2, 5, 12, 5)
-  expect stretch(Stone { x: 0, y: 0 }, Stone { x: 20, y: 20 }) == rope(0, 0, 7, 7)
+  expect stretch(Stone { x: 2, y: 5 }, Stone { x: 40, y: 5 }) == rope(2, 5, 14, 5)
+  expect stretch(Stone { x: 0, y: 0 }, Stone { x: 20, y: 20 }) == rope(0, 0, 8, 8)
   expect stretch(Stone { x: 9, y: 9 }, Stone { x: 3, y: 1 }) == rope(9, 9, 3, 1)
   expect stretch(Stone { x: 9, y: 9 }, Stone { x: 9, y: 9 }) is none
 }
@@ -47,12 +47,12 @@ fn do_meet(a: Point, b: Point, c: Point, d: Point) -> Bool {
 
 test "no step from an open stone crosses a rope, of any length or direction" {
   from = Stone { x: 20, y: 15 }
-  for reach in 0..21 * 21 {
-    laid = stretch(from, Stone { x: 10 + reach % 21, y: 5 + reach / 21 }) else continue
+  for reach in 0..25 * 25 {
+    laid = stretch(from, Stone { x: 8 + reach % 25, y: 3 + reach / 25 }) else continue
     var ground = Ground()
     ground.close(laid.stones())
-    for place in 0..23 * 23 {
-      stone = Stone { x: 9 + place % 23, y: 4 + place / 23 }
+    for place in 0..27 * 27 {
+      stone = Stone { x: 7 + place % 27, y: 2 + place / 27 }
       for step in Step.all.filter(step => ground.is_open(stone) and ground.allows(stone, step)) {
         next = stone.after(step) else panic("an allowed step stays in town")
         expect not do_meet(

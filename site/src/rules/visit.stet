@@ -1,0 +1,34 @@
+// A visitor, along with what the warden has found out about it.
+import ./paving { Stone }
+import ./riddle { Riddle, Verdict }
+import ./solids { Solid }
+import ./visitor { Visitor }
+
+pub type Visit { pub readonly visitor: Visitor, pub readonly riddle: Riddle }
+  claim @riddle.is_about(@visitor.solid)
+
+pub fn Visit.new(take visitor: Visitor, decoys: [Solid]) -> Visit {
+  riddle = Riddle(visitor.solid, decoys)
+  Visit { visitor, riddle }
+}
+
+pub fn Visit.name(edit self, name: Solid, tick: Int) -> Verdict {
+  claim (result == :right) == (name == @visitor.solid and (old @riddle).allows(name, tick))
+  claim @riddle.is_solved == (old @riddle.is_solved or result == :right)
+
+  @riddle.guess(name, tick)
+}
+
+// How far the visitor will spread from `tick` on, which is a secret until it's been named.
+pub fn Visit.forecast(self, tick: Int) -> Set<Stone>? {
+  claim (result is not none) == @riddle.is_solved
+
+  // The visitor never touches a stone that the forecast left out.
+  claim if result is some(spread) {
+    every later in tick..@visitor.departure() {
+      every stone in @visitor.covered_at(later) { spread.has(stone) }
+    }
+  }
+
+  if @riddle.is_solved { @visitor.spread_from(tick) } else { none }
+}
