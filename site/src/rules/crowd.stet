@@ -6,7 +6,7 @@ import ./town { houses }
 import ./walk { Walk }
 
 pub const ticks_per_second = 12
-pub const population = 26
+pub const population = 32
 
 const rest_ticks = ticks_per_second
 pub const lifted_ticks = 6 * ticks_per_second
@@ -16,8 +16,31 @@ const shortest_errand = 24
 
 pub type Doing = indoors(until: Int) | walking(walk: Walk) | lifted(from: Point, since: Int)
 
+// Flatlanders know one another by feel, so whoever comes up to an outline stops to feel it. They're
+// then satisfied for a while. This is what makes a growing outline dangerous.
+pub type Curiosity { began_feeling: Int? = none }
+
+const feeling_ticks = 3 * ticks_per_second
+const satisfied_ticks = 6 * ticks_per_second
+
+fn Curiosity.new() -> Curiosity { Curiosity {} }
+
+fn Curiosity.arouse(edit self, tick: Int) {
+  if @began_feeling is some(began) and tick < began + feeling_ticks + satisfied_ticks { return }
+  @began_feeling = tick
+}
+
+pub fn Curiosity.is_feeling(self, tick: Int) -> Bool {
+  @began_feeling is some(began) and tick < began + feeling_ticks
+}
+
 // Each citizen draws their own errands, so what happens to one doesn't change where another goes.
-pub data Citizen { last_door: Stone, doing: Doing, whims: random.Rng }
+pub data Citizen {
+  last_door: Stone,
+  doing: Doing,
+  whims: random.Rng,
+  curiosity: Curiosity = Curiosity(),
+}
 
 pub type Crowd {
   pub readonly citizens: List<Citizen>,
@@ -60,6 +83,9 @@ fn Citizen.advance(edit self, tick: Int, ground: Ground, covered: [Stone]) -> Ev
         @doing = :lifted(walk.position(), tick)
         return :was_lifted
       }
+
+      if covered.any(stone => stone.is_beside(walk.stone)) { @curiosity.arouse(tick) }
+      if @curiosity.is_feeling(tick) { return :nothing }
 
       walk.advance(ground)
       if walk.has_arrived() {

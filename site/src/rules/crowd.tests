@@ -50,3 +50,14 @@ test "nobody steps out onto a doorstep that's closed" {
   ground.close([houses[0].doorstep])
   expect crowd_after(60, ground).citizens[0].doing is :indoors(_)
 }
+
+test "someone who comes up to an outline feels it for three seconds, and then walks on" {
+  var crowd = crowd_after(30, bare_ground)
+  walk = crowd.citizens[0].walk() else panic("the first citizen leaves at once")
+  beside = Stone { x: walk.stone.x - 1, y: walk.stone.y - 1 }
+  for tick in 31..=66 { crowd.advance(tick, bare_ground, [beside]) }
+  expect crowd.citizens[0].walk()?.position() == walk.position()
+
+  crowd.advance(67, bare_ground, [beside])
+  expect crowd.citizens[0].walk()?.position() != walk.position()
+}

@@ -51,6 +51,8 @@ pub fn Stone.squared_distance(self, other: Stone) -> Int {
   (@x - other.x) * (@x - other.x) + (@y - other.y) * (@y - other.y)
 }
 
+pub fn Stone.is_beside(self, other: Stone) -> Bool { 0 < @squared_distance(other) <= 2 }
+
 // Which stones can be walked on at one moment. It has no notion of time, so whoever plans a route
 // over it can't know the future.
 pub type Ground { closed: List<Bool> } where closed.size == stone_count

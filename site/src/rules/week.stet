@@ -8,13 +8,13 @@ import ./visit { Visit }
 import ./visitor { Visitor, passage_ticks }
 
 // `known` is how many of the solids may come, counting from the start of the field guide.
-pub table Weekday | title: Str  | motto: Str                  | known: Size | errand_goal: Int | lift_limit: Int {
-  monday          | "Monday"    | "A circle from nowhere"     | 4           | 80               | 5
-  tuesday         | "Tuesday"   | "Corners and tines"         | 6           | 80               | 5
-  wednesday       | "Wednesday" | "Somebody's tea time"       | 8           | 80               | 5
-  thursday        | "Thursday"  | "Three at once"             | 10          | 80               | 5
-  friday          | "Friday"    | "Upward, not northward"     | 12          | 80               | 5
-  saturday        | "Saturday"  | "The end of the millennium" | 12          | 80               | 5
+pub table Weekday | title: Str  | motto: Str                  | known: Size {
+  monday          | "Monday"    | "A circle from nowhere"     | 4
+  tuesday         | "Tuesday"   | "Corners and tines"         | 6
+  wednesday       | "Wednesday" | "Somebody's tea time"       | 8
+  thursday        | "Thursday"  | "Three at once"             | 10
+  friday          | "Friday"    | "Upward, not northward"     | 12
+  saturday        | "Saturday"  | "The end of the millennium" | 12
 }
 
 // Each arrival's time in seconds, and its square.
