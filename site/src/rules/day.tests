@@ -1,0 +1,124 @@
+import ./crowd { Doing, ticks_per_second }
+import ./rope { rope, stretch }
+import ./visitor { Visitor }
+
+// Three sides of a box round the stones. Those inside can leave, and nobody has a reason to go in.
+fn pen_round(stones: [Stone]) -> List<Rope> {
+  (xs, ys) = (stones.map(stone => Int(stone.x)), stones.map(stone => Int(stone.y)))
+  (west, east, north, south) = (xs.min() else 0, xs.max() else 0, ys.min() else 0, ys.max() else 0)
+  posts =
+    [(west, south), (west, north), (east, north), (east, south)].map(((x, y)) => Stone { x, y })
+  [0, 1, 2].filter_map(i => stretch(posts[i], posts[i + 1]))
+}
+
+// Names each visitor after a second, pens it in with what rope there is, and reclaims that later.
+fn play_well(edit day: Day) {
+  var pens = Map<Square, List<Rope>>()
+  while not day.is_over() {
+    day.advance()
+    for square in Square.all {
+      number = day.visit_in(square) else {
+        for laid in pens.swap_remove(square) else [] { day.reclaim(laid) }
+        continue
+      }
+
+      if day.tick != day.visits[number].visitor.arrival + ticks_per_second { continue }
+      _ = day.name(square, day.visits[number].visitor.solid)
+      spread = day.visits[number].forecast(day.tick) else panic("the visitor has just been named")
+      pens[square] = pen_round(spread.keys())
+      for laid in pen_round(spread.keys()) { _ = day.lay(laid) }
+    }
+  }
+}
+
+fn Day.run_until(edit self, tick: Int) {
+  while @tick < tick { @advance() }
+}
+
+fn doings(crowd: Crowd) -> List<Doing> { crowd.citizens.map(citizen => citizen.doing) }
+
+fn day_with(visitor: Visitor) -> Day {
+  Day { ..Day(:monday, 1), visits: [Visit(visitor, [:sphere, :ring])] }
+}
+
+test "a good warden can earn all three stars on every day of the week" {
+  set_time_limit(3m)
+  var day = Day(each(Weekday.all), 3)
+  play_well(edit day)
+  expect day.stars() == 3
+}
+
+test "a warden who does nothing earns nothing" {
+  set_time_limit(2m)
+  var day = Day(:monday, 1)
+  day.run_until(Weekday.monday.ticks())
+  expect day.crowd.lifted > 0 and doings(day.crowd) == doings(day.unwarded)
+  expect day.stars() == 0
+
+  day.advance()
+  expect day.tick == 65 * 12
+}
+
+test "nobody acts on what hasn't happened yet" {
+  set_time_limit(2m)
+  var early = day_with(Visitor(:sphere, :market, 15.0, 0.0, 100))
+  var never_comes = day_with(Visitor(:cone, :west, 12.0, 0.0, 9999))
+  early.run_until(100)
+  never_comes.run_until(100)
+  expect doings(early.crowd) == doings(never_comes.crowd)
+
+  early.run_until(200)
+  never_comes.run_until(200)
+  expect doings(early.crowd) != doings(never_comes.crowd)
+}
+
+test "naming a visitor tells the warden, but not the citizens" {
+  set_time_limit(2m)
+  var named = day_with(Visitor(:cone, :market, 15.0, 0.0, 10))
+  named.run_until(20)
+  var unnamed = copy named
+  expect named.name(:market, :cone) == :right
+  expect named.visits[0].forecast(20) is not none and unnamed.visits[0].forecast(20) is none
+
+  named.run_until(150)
+  unnamed.run_until(150)
+  expect doings(named.crowd) == doings(unnamed.crowd)
+}
+
+test "a visitor can be named only in its own square, while it's there" {
+  var day = day_with(Visitor(:cone, :market, 15.0, 0.0, 10))
+  expect day.name(:market, :cone) == :ignored
+  day.run_until(10)
+  expect day.name(:west, :cone) == :ignored
+  expect day.name(:market, :cone) == :right
+}
+
+test "nobody is ever left walking inside an outline" {
+  set_time_limit(2m)
+  var day = day_with(Visitor(each(Solid.stool, Solid.teacup), :market, 15.0, 0.0, 60))
+  while day.tick < 370 {
+    day.advance()
+    covered = day.visits[0].visitor.outline_at(F64(day.tick)).covered_stones()
+    expect day.crowd.citizens
+      .filter_map(citizen => citizen.walk())
+      .all(walk => not covered.has(walk.stone))
+  }
+
+  expect day.crowd.lifted > 0
+}
+
+test "routes avoid a rope as soon as it's laid, and return when it's reclaimed" {
+  var day = Day(:monday, 1)
+  day.run_until(40)
+  fence = rope(23, 9, 23, 21)
+  expect crossings(day, fence) > 0
+  expect day.lay(fence) == :laid
+  expect crossings(day, fence) == 0
+  day.reclaim(fence)
+  expect crossings(day, fence) > 0
+}
+
+fn crossings(day: Day, fence: Rope) -> Size {
+  walks = day.crowd.citizens.filter_map(citizen => citizen.walk())
+  walks.count(walk => walk.stones_ahead().any(stone => fence.stones().has(stone)))
+}
