@@ -11,7 +11,7 @@ pub const population = 32
 const rest_ticks = ticks_per_second
 pub const lifted_ticks = 6 * ticks_per_second
 
-// No errand is so short that it could miss the squares.
+// Errands are long, so that many of them cross the squares.
 const shortest_errand = 24
 
 pub type Doing = indoors(until: Int) | walking(walk: Walk) | lifted(from: Point, since: Int)

@@ -1,0 +1,44 @@
+// The day that's being played, and the clock that drives it.
+import ./rules/crowd { ticks_per_second }
+import ./rules/day { Day }
+import ./rules/diary { Diary }
+import ./rules/week { Weekday }
+
+pub type Phase = morning | playing | dusk
+
+pub var phase = Phase.morning
+pub var day = Day(:monday, 0)
+pub var diary = Diary(@day)
+pub var is_paused = false
+pub var is_hurried = false
+
+// How much of the next tick has gone by.
+var fraction = 0.0
+
+// The picture runs up to a tick behind the rules, so that it can blend two ticks that it knows.
+pub fn shown_time() -> F64 { F64(@day.tick - 1) + @fraction }
+
+pub fn begin(weekday: Weekday) {
+  @day = Day(weekday, Random.below(1_000_000_000))
+  @diary = Diary(@day)
+  @fraction = 0.0
+  @is_paused = false
+  @is_hurried = false
+  @phase = :playing
+}
+
+pub fn toggle_pause() { @is_paused = not @is_paused }
+
+pub fn toggle_hurry() { @is_hurried = not @is_hurried }
+
+pub fn pass_time(seconds: F64) {
+  if @phase != :playing or @is_paused { return }
+  @fraction += seconds * F64(ticks_per_second) * (if @is_hurried { 3.0 } else { 1.0 })
+  while @fraction >= 1.0 and not @day.is_over() {
+    @fraction -= 1.0
+    @day.advance()
+    @diary.record(@day)
+  }
+
+  if @day.is_over() { @phase = :dusk }
+}

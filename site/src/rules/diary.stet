@@ -1,0 +1,55 @@
+// Where everyone was at each tick of a day. The page draws from this both as the day goes by and
+// when it's replayed at dusk, so the replay is what really happened.
+import ./crowd { Citizen }
+import ./day { Day }
+import ./geometry { Point, center_of }
+import ./paving { Step }
+import ./rope { Rope }
+
+pub type Mood = indoors | walking | feeling | stuck | lifted(since: Int)
+
+pub data Figure { place: Point, mood: Mood, heading: Step = :east }
+
+pub data Entry { figures: List<Figure>, ropes: List<Rope> }
+
+pub type Diary { entries: List<Entry> } where not entries.is_empty()
+
+pub fn Diary.new(day: Day) -> Diary { Diary { entries: [entry_of(day)] } }
+
+pub fn Diary.record(edit self, day: Day) { @entries.push(entry_of(day)) }
+
+fn entry_of(day: Day) -> Entry {
+  figures = day.crowd.citizens.map(citizen => figure_of(citizen, day.tick))
+  Entry { figures, ropes: day.ropes.laid }
+}
+
+fn figure_of(citizen: Citizen, tick: Int) -> Figure {
+  match citizen.doing {
+    :indoors(_) => Figure { place: center_of(citizen.last_door), mood: :indoors }
+    :lifted(from, since) => Figure { place: from, mood: :lifted(since) }
+    :walking(walk) => {
+      mood: Mood = if citizen.curiosity.is_feeling(tick) {
+        :feeling
+      } else if walk.is_stuck() {
+        :stuck
+      } else {
+        :walking
+      }
+
+      Figure { place: walk.position(), mood, heading: walk.heading }
+    }
+  }
+}
+
+// How things stood at `time`, which is in ticks and may lie between two of them.
+pub fn Diary.at(self, time: F64) -> Entry {
+  tick = time.ceil().to_int_clamped(0, @entries.size - 1)
+  share = (F64(tick) - time).clamp(0.0, 1.0)
+  var entry = @entries[tick]
+  for i, before in @entries[max(tick - 1, 0)].figures {
+    edit figure = entry.figures[i]
+    if figure.mood == :walking { figure.place = figure.place.mix(before.place, share) }
+  }
+
+  entry
+}

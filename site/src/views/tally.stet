@@ -1,0 +1,34 @@
+// How the day is going.
+import ../game
+import ../rules/crowd { ticks_per_second }
+import ../rules/day { Aim }
+
+pub view Tally() {
+  live seconds_left = (game.day.weekday.ticks() - game.day.tick).ceil_div(ticks_per_second)
+
+  <dl class="tally">
+    <div id="clock">
+      <dt>{game.day.weekday.title}</dt>
+      <dd><b>"{@seconds_left / 60}:{(@seconds_left % 60).zero_pad(2)}"</b>" to dusk"</dd>
+    </div>
+    <Compared
+      aim={:errands}
+      label="Errands run"
+      count={game.day.crowd.errands}
+      unwarded={game.day.unwarded.errands}
+    />
+    <Compared
+      aim={:safety}
+      label="Lifted away"
+      count={game.day.crowd.lifted}
+      unwarded={game.day.unwarded.lifted}
+    />
+  </dl>
+}
+
+view Compared(aim: Aim, label: Str, count: Int, unwarded: Int) {
+  <div id={aim.name} class.met={game.day.meets(aim)}>
+    <dt>{label}</dt>
+    <dd><b>"{count}"</b>" {unwarded} without you"</dd>
+  </div>
+}
