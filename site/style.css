@@ -49,9 +49,24 @@ h1 i { color: var(--gold); font-weight: 400 }
   width: 100%;
   aspect-ratio: 3 / 2;
   border-radius: 6px;
+  cursor: crosshair;
+  touch-action: none;
+  user-select: none;
 }
 
+#board.over-rope { cursor: pointer }
+
 .toolbar { display: flex; align-items: center; gap: 0.5rem; margin-top: 0.6rem }
+.toolbar .end { margin-inline-start: auto }
+.toolbar button { background: var(--panel); border: 1px solid var(--edge) }
+.toolbar button:hover:enabled { background: var(--edge) }
+.toolbar button[aria-pressed="true"]:enabled { background: var(--gold); color: var(--night) }
+#spare { font-variant-numeric: tabular-nums; white-space: nowrap; margin-inline-end: 0.5rem }
+#advice { margin: 0.5rem 0 0; min-height: 1.5em; font: italic 1.1rem var(--font-heading); text-align: center }
+
+.coils { display: flex; gap: 3px }
+.coils span { width: 1.15rem; height: 1.15rem; border: 6px double #e0a63c; border-radius: 50% }
+.coils .spent { border: 1px dashed var(--faint); opacity: 0.6 }
 
 .tally { display: flex; gap: 1.75rem; margin: 0 auto }
 .tally > div { display: block }

@@ -1,8 +1,8 @@
 // A game in which the warden of a flat town ropes off the solids that pass through it.
-import icons { Icon }
 import ./game
 import ./views/board { Board }
 import ./views/tally { Tally }
+import ./views/toolbar { Toolbar }
 
 view Page() {
   <main class="dark">
@@ -11,8 +11,10 @@ view Page() {
       if game.phase == :playing { <Tally/> }
     </header>
     <section class="stage">
-      <Board/>
-      if game.phase == :playing { <Toolbar/> }
+      if game.phase == :playing {
+        <Board/>
+        <Toolbar/>
+      }
     </section>
     <aside>
       if game.phase != :playing {
@@ -20,15 +22,4 @@ view Page() {
       }
     </aside>
   </main>
-}
-
-view Toolbar() {
-  <div class="toolbar">
-    <button aria-pressed={game.is_hurried} on.click={game.toggle_hurry()}>
-      <Icon name={icons.fast_forward}/>"Hurry"
-    </button>
-    <button aria-pressed={game.is_paused} on.click={game.toggle_pause()}>
-      <Icon name={icons.pause}/>"Pause"
-    </button>
-  </div>
 }

@@ -1,13 +1,7 @@
-import test_tabs { BrowserTab, css, open_tab, wait }
+import test_tabs { css, wait }
+import ./helpers { begin_monday }
 
 with test_tabs
-
-fn begin_monday() -> BrowserTab {
-  tab = open_tab("/")
-  tab.set_frame_rate(4)
-  tab.click("Begin Monday")
-  tab
-}
 
 test "the clock counts down to dusk, stops for a pause, and runs three times as fast in a hurry" {
   tab = begin_monday()

@@ -1,7 +1,9 @@
 // The day that's being played, and the clock that drives it.
+import ./advice { Notice, advise }
 import ./rules/crowd { ticks_per_second }
 import ./rules/day { Day }
 import ./rules/diary { Diary }
+import ./rules/rope { Rope }
 import ./rules/week { Weekday }
 
 pub type Phase = morning | playing | dusk
@@ -11,6 +13,9 @@ pub var day = Day(:monday, 0)
 pub var diary = Diary(@day)
 pub var is_paused = false
 pub var is_hurried = false
+
+var notice: Notice? = none
+pub live advice = @notice?.text() else advise(@day, @is_paused)
 
 // How much of the next tick has gone by.
 var fraction = 0.0
@@ -24,6 +29,7 @@ pub fn begin(weekday: Weekday) {
   @fraction = 0.0
   @is_paused = false
   @is_hurried = false
+  @notice = none
   @phase = :playing
 }
 
@@ -41,4 +47,30 @@ pub fn pass_time(seconds: F64) {
   }
 
   if @day.is_over() { @phase = :dusk }
+}
+
+pub action notify(news: Notice) {
+  restart if running
+
+  @notice = news
+  await sleep(4s)
+  @notice = none
+}
+
+pub fn lay(rope: Rope) {
+  match @day.lay(rope) {
+    :laid => @notice = none
+    :none_spare => notify(:no_spare_rope)
+    :already_there => notify(:rope_already_there)
+  }
+}
+
+pub fn reclaim(rope: Rope) {
+  @day.reclaim(rope)
+  @notice = none
+}
+
+pub fn reclaim_all() {
+  @day.reclaim_all()
+  @notice = none
 }

@@ -1,22 +1,71 @@
-// The canvas that shows the town.
+// The canvas that shows the town, and what the warden does on it.
 import browser
+import ../draw/ink { Pen }
+import ../draw/ropes { Hand }
 import ../draw/scene { draw_flatland }
 import ../game
+import ../roping
+import ../rules/geometry { Point, point }
+import ../rules/paving { columns }
+import ./frames { animate }
 
-// A hidden tab gets no frames, so a long gap counts as a short one, and the town waits.
-const longest_frame_seconds = 0.25
-
-fn animate(canvas: HTMLCanvasElement) {
-  pen = canvas.get_context("2d") else return
-  var last_frame = await Window.next_frame()
-  loop {
-    now = await Window.next_frame()
-    game.pass_time(min((now - last_frame) / 1000.0, longest_frame_seconds))
-    last_frame = now
-    draw_flatland(pen, game.day, game.diary, game.shown_time())
+fn play_frame(pen: Pen, seconds: F64) {
+  game.pass_time(seconds)
+  hand = Hand {
+    cursor: roping.cursor,
+    anchor: roping.anchor,
+    pending: roping.pending,
+    pointed_at: roping.pointed_at,
   }
+
+  draw_flatland(pen, game.day, game.diary, game.shown_time(), hand)
+}
+
+fn place_of(event: PointerEvent) -> Point {
+  point(event.x, event.y) * (F64(columns) / event.width) - point(0.5, 0.5)
+}
+
+fn press_key(event: KeyEvent) {
+  if event.ctrl or event.meta or event.alt { return }
+  stride = if event.shift { 4 } else { 1 }
+  match event.key {
+    "ArrowLeft" => roping.step_cursor(-stride, 0)
+    "ArrowRight" => roping.step_cursor(stride, 0)
+    "ArrowUp" => roping.step_cursor(0, -stride)
+    "ArrowDown" => roping.step_cursor(0, stride)
+    "Enter" => if not event.repeat { roping.tie() }
+    "Backspace" | "Delete" => roping.reclaim_pointed()
+    "Escape" => roping.cancel()
+    " " => if not event.repeat { game.toggle_pause() }
+    else => return
+  }
+
+  event.prevent_default()
 }
 
 pub view Board() {
-  <canvas id="board" role="img" aria-label="The town" on.mount={await animate(element)}></canvas>
+  // A rope that was half laid when the last day ended isn't carried into this one.
+  task start_afresh {
+    roping.cancel()
+    roping.leave()
+  }
+
+  <canvas
+    id="board"
+    class.over-rope={roping.pointed_at is not none}
+    role="application"
+    aria-label="The town"
+    tabindex="0"
+    autofocus
+    on.mount={await animate(element, play_frame)}
+    on.pointerdown={
+      if event.button == 0 { roping.press_at(place_of(event), event.id, event.touch) }
+    }
+    on.pointermove={roping.move_to(place_of(event), event.id, event.touch)}
+    on.pointerup={roping.release_at(place_of(event), event.id, event.touch)}
+    on.pointercancel={roping.cancel()}
+    on.pointerleave={roping.leave()}
+    on.blur={roping.cancel()}
+    on.keydown={press_key(event)}
+  ></canvas>
 }

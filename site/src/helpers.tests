@@ -1,0 +1,39 @@
+import test_tabs { BrowserTab, TestColor, css, open_tab, wait }
+
+pub const board = "The town"
+
+pub fn begin_monday() -> BrowserTab {
+  tab = open_tab("/")
+  tab.set_frame_rate(4)
+  tab.click("Begin Monday")
+  tab
+}
+
+// Where a place in the town is on the board, in pixels.
+pub fn pixels(tab: BrowserTab, x: F64, y: F64) -> (F64, F64) {
+  scale = tab.bounding_box(board).width / 48.0
+  ((x + 0.5) * scale, (y + 0.5) * scale)
+}
+
+pub fn point_at(tab: BrowserTab, x: F64, y: F64) {
+  (across, down) = pixels(tab, x, y)
+  tab.point_at(board, across, down)
+}
+
+pub fn drag(tab: BrowserTab, x: F64, y: F64, to_x: F64, to_y: F64) {
+  point_at(tab, x, y)
+  tab.pointer_down()
+  point_at(tab, to_x, to_y)
+  tab.pointer_up()
+}
+
+pub fn click_at(tab: BrowserTab, x: F64, y: F64) { drag(tab, x, y, x, y) }
+
+// The color at a place in the town, once the next frame has been drawn.
+pub fn color_at(tab: BrowserTab, x: F64, y: F64) -> TestColor {
+  wait(250ms)
+  (across, down) = pixels(tab, x, y)
+  tab.color_at(board, across, down)
+}
+
+pub fn text_of(tab: BrowserTab, selector: Str) -> Text { tab.texts(css(selector)).join(" | ") }

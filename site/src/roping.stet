@@ -1,0 +1,113 @@
+// Turns what the warden does with a pointer or the keys into ropes that are laid and reclaimed.
+import ./game
+import ./rules/geometry { Point, center_of }
+import ./rules/paving { Stone, columns, rows }
+import ./rules/rope { Rope, stretch }
+
+// A press that strays less than this, in stones, is a click and not a drag.
+const click_slack = 0.9
+
+// A finger is blunter than a mouse, so it picks up ropes and posts from further away.
+table reach(is_touch: Bool) -> F64 {
+  true  => 1.8
+  false => 0.9
+}
+
+data Press { pointer: Int, at: Point, is_drag: Bool = false }
+
+var press: Press? = none
+
+// Where the pointer or the keyboard's cursor is, and where one end of a new rope has been tied.
+pub var cursor: Stone? = none
+pub var anchor: Stone? = none
+
+// The rope that a click would take back.
+pub var pointed_at: Rope? = none
+
+pub live pending: Rope? = if @anchor is some(from) and @cursor is some(to) {
+  stretch(from, to)
+} else {
+  none
+}
+
+fn stone_near(p: Point) -> Stone {
+  Stone {
+    x: p.x.round().to_int_clamped(0, columns - 1),
+    y: p.y.round().to_int_clamped(0, rows - 1),
+  }
+}
+
+// Ends are drawn to posts that are already there, so that a fence has no gaps by accident.
+fn snap(p: Point, is_touch: Bool) -> Stone {
+  game.day.ropes.nearest_post(p, reach(is_touch) + 0.3) else stone_near(p)
+}
+
+pub fn press_at(p: Point, pointer: Int, is_touch: Bool) {
+  if @press is some(held) and held.pointer != pointer { return }
+  @press = Press { pointer, at: p }
+  @anchor = none
+  @cursor = snap(p, is_touch)
+}
+
+pub fn move_to(p: Point, pointer: Int, is_touch: Bool) {
+  if @press is some(held) {
+    if held.pointer != pointer { return }
+    if not held.is_drag and (p - held.at).length() > click_slack {
+      @anchor = snap(held.at, is_touch)
+      @press = Press { ..held, is_drag: true }
+    }
+  }
+
+  @cursor = snap(p, is_touch)
+  @pointed_at = if @anchor is none { game.day.ropes.nearest(p, reach(is_touch)) } else { none }
+}
+
+pub fn release_at(p: Point, pointer: Int, is_touch: Bool) {
+  if @press?.pointer != some(pointer) { return }
+  move_to(p, pointer, is_touch)
+  if @anchor is none { reclaim_pointed() } else { lay_pending() }
+  cancel()
+  if is_touch { @cursor = none }
+}
+
+// Drops whatever is half done.
+pub fn cancel() {
+  @press = none
+  @anchor = none
+  @pointed_at = none
+}
+
+pub fn leave() {
+  if @press is not none { return }
+  cancel()
+  @cursor = none
+}
+
+pub fn step_cursor(dx: Int, dy: Int) {
+  from = @cursor else Stone { x: columns / 2, y: rows / 2 }
+  to = Stone { x: (from.x + dx).clamp(0, columns - 1), y: (from.y + dy).clamp(0, rows - 1) }
+  @cursor = to
+  @pointed_at = if @anchor is none {
+    game.day.ropes.nearest(center_of(to), reach(false))
+  } else {
+    none
+  }
+}
+
+// The first use ties one end of a rope at the cursor, and the second ties the other.
+pub fn tie() {
+  step_cursor(0, 0)
+  was_tied = @anchor is not none
+  lay_pending()
+  cancel()
+  if not was_tied { @anchor = @cursor }
+}
+
+fn lay_pending() {
+  if @pending is some(rope) { game.lay(rope) }
+}
+
+pub fn reclaim_pointed() {
+  if @pointed_at is some(rope) { game.reclaim(rope) } else { game.notify(:nothing_to_reclaim) }
+  @pointed_at = none
+}

@@ -1,0 +1,119 @@
+import test_tabs { BrowserTab, wait }
+import ./helpers { begin_monday, board, click_at, color_at, drag, pixels, point_at, text_of }
+
+with test_tabs
+
+// Nobody is out of doors yet, so nothing but rope is drawn on the squares.
+fn paused_at_dawn() -> BrowserTab {
+  tab = begin_monday()
+  tab.click("Pause")
+  tab
+}
+
+// Hemp is the only thing on the squares that has much more red than blue.
+fn has_rope_at(tab: BrowserTab, x: F64, y: F64) -> Bool {
+  color = color_at(tab, x, y)
+  color.r - color.b > 70
+}
+
+fn spare(tab: BrowserTab) -> Text { text_of(tab, "#spare") }
+
+test "a drag lays a rope, and a click takes it back" {
+  tab = paused_at_dawn()
+  drag(tab, 20.0, 12.0, 26.0, 12.0)
+  expect spare(tab) == "7 of 8 ropes"
+  expect has_rope_at(tab, 23.0, 12.0) and not has_rope_at(tab, 23.0, 13.0)
+
+  click_at(tab, 23.0, 12.3)
+  expect spare(tab) == "8 of 8 ropes" and not has_rope_at(tab, 23.0, 12.0)
+}
+
+test "a rope stops at its full length, however far it's dragged" {
+  tab = paused_at_dawn()
+  drag(tab, 10.0, 12.0, 40.0, 12.0)
+  expect has_rope_at(tab, 21.0, 12.0) and not has_rope_at(tab, 23.0, 12.0)
+}
+
+test "a rope that starts near a post is tied to it" {
+  tab = paused_at_dawn()
+  drag(tab, 20.0, 12.0, 26.0, 12.0)
+  drag(tab, 26.9, 12.0, 26.0, 18.0)
+  expect spare(tab) == "6 of 8 ropes" and has_rope_at(tab, 26.0, 13.0)
+}
+
+test "there's no ninth rope, until all eight are reclaimed" {
+  tab = paused_at_dawn()
+  expect tab.is_disabled("Reclaim all")
+  for i in 0..9 {
+    drag(tab, 20.0, 6.0 + 2.0 * F64(i), 26.0, 6.0 + 2.0 * F64(i))
+  }
+
+  expect spare(tab) == "0 of 8 ropes"
+  expect text_of(tab, "#advice") == "All your rope is out. Click a rope to take it back."
+  expect has_rope_at(tab, 23.0, 20.0) and not has_rope_at(tab, 23.0, 22.0)
+
+  tab.click("Reclaim all")
+  expect spare(tab) == "8 of 8 ropes" and not has_rope_at(tab, 23.0, 20.0)
+}
+
+test "a rope laid twice, a click on bare ground and a drag that comes back cost nothing" {
+  tab = paused_at_dawn()
+  drag(tab, 20.0, 12.0, 26.0, 12.0)
+  drag(tab, 26.0, 12.0, 20.0, 12.0)
+  expect text_of(tab, "#advice") == "There's a rope there already."
+  click_at(tab, 10.0, 20.0)
+  expect text_of(tab, "#advice") == "Drag to lay a rope, or click one to take it back."
+
+  point_at(tab, 20.0, 12.0)
+  tab.pointer_down()
+  point_at(tab, 20.0, 18.0)
+  point_at(tab, 20.0, 12.0)
+  tab.pointer_up()
+  expect spare(tab) == "7 of 8 ropes"
+}
+
+test "Escape drops a rope that's being dragged" {
+  tab = paused_at_dawn()
+  point_at(tab, 20.0, 12.0)
+  tab.pointer_down()
+  point_at(tab, 26.0, 12.0)
+  expect has_rope_at(tab, 23.0, 12.0)
+  tab.press("escape")
+  tab.pointer_up()
+  expect spare(tab) == "8 of 8 ropes" and not has_rope_at(tab, 23.0, 12.0)
+}
+
+test "a second finger doesn't disturb the first, and an interrupted touch lays nothing" {
+  tab = paused_at_dawn()
+  ((x, y), (to_x, other_y)) = (pixels(tab, 20.0, 12.0), pixels(tab, 26.0, 20.0))
+  tab.finger_down(board, x, y)
+  tab.finger_move(board, to_x, y)
+  tab.finger_down(board, x, other_y, finger: 2)
+  tab.finger_up(finger: 2)
+  tab.finger_up()
+  expect spare(tab) == "7 of 8 ropes" and has_rope_at(tab, 23.0, 12.0)
+
+  tab.finger_down(board, x, other_y)
+  tab.finger_move(board, to_x, other_y)
+  tab.cancel_touch()
+  expect spare(tab) == "7 of 8 ropes" and not has_rope_at(tab, 23.0, 20.0)
+}
+
+test "the keys lay a rope from the middle of town, and take it back" {
+  tab = paused_at_dawn()
+  tab.focus(board)
+  for key in ["enter", "shift+up", "up", "enter"] { tab.press(key) }
+  expect spare(tab) == "7 of 8 ropes" and has_rope_at(tab, 24.0, 12.0)
+
+  for key in ["down", "delete"] { tab.press(key) }
+  expect spare(tab) == "8 of 8 ropes"
+}
+
+test "ropes right across town leave people stuck, until one is taken back" {
+  tab = begin_monday()
+  for y in [0.0, 12.0, 24.0] { drag(tab, 25.0, y, 25.0, min(y + 12.0, 31.0)) }
+  wait(3s)
+  expect text_of(tab, "#advice").ends_with("citizens have no way through.")
+  click_at(tab, 25.0, 18.0)
+  expect text_of(tab, "#advice") == "The streets are clear. Watch the three squares."
+}
