@@ -74,3 +74,53 @@ h1 i { color: var(--gold); font-weight: 400 }
 .tally dd { margin: 0; font-size: 0.8rem; color: var(--faint); white-space: nowrap; line-height: 1.2 }
 .tally b { font-size: 1.4rem; font-variant-numeric: tabular-nums; color: var(--paper); margin-right: 0.2rem }
 .tally .met b { color: var(--good) }
+
+aside { display: flex; flex-direction: column; gap: 0.6rem; min-width: 0 }
+
+/* These hues match those in draw/ink.stet. */
+.west { --hue: 185 }
+.market { --hue: 35 }
+.east { --hue: 298 }
+
+.portrait { display: block; width: 2.9rem; aspect-ratio: 1; flex: none }
+
+/* A card is the same size whatever is on it, so that no button moves as visitors come and go. */
+.visitor-card {
+  --accent: oklch(76% 0.135 var(--hue));
+  display: grid;
+  grid-template: 1.5rem 8.8rem 1.2rem / 8.8rem 1fr;
+  gap: 0.35rem 0.5rem;
+  padding: 0.6rem 0.7rem;
+  border: 1px solid var(--edge);
+  border-radius: 10px;
+  background: var(--panel);
+  transition: border-color 0.3s, box-shadow 0.3s;
+}
+
+.visitor-card:has(.choices) { border-color: var(--accent); box-shadow: 0 0 14px -4px var(--accent) }
+.visitor-card > header, .visitor-card > p { grid-column: 1 / -1; margin: 0 }
+.visitor-card > header { display: flex; justify-content: space-between; align-items: baseline }
+.visitor-card h2 { font-size: 1.1rem; color: var(--accent) }
+.leaves, .caption { font-size: 0.78rem; color: var(--faint); font-variant-numeric: tabular-nums }
+.quiet { place-self: center; font: italic 1.05rem var(--font-heading); color: var(--faint) }
+.sketch { width: 100%; aspect-ratio: 1; border-radius: 6px; background: var(--paper) }
+
+.choices { display: grid; grid-template: 1fr 1fr / 1fr 1fr; gap: 0.3rem; min-height: 0 }
+
+.choices button {
+  flex-direction: column;
+  gap: 0;
+  height: auto;
+  min-width: 0;
+  min-height: 0;
+  padding: 0;
+  font-size: 0.78rem;
+  line-height: 1.2;
+  background: var(--night);
+  border: 1px solid var(--edge);
+}
+
+.choices button:hover:enabled { border-color: var(--accent); background: var(--edge) }
+.choices .ruled-out { text-decoration: line-through; opacity: 0.3 }
+.solution { display: grid; place-content: center; justify-items: center }
+.solution .portrait { width: 6.8rem }

@@ -4,6 +4,8 @@ import ./rules/crowd { ticks_per_second }
 import ./rules/day { Day }
 import ./rules/diary { Diary }
 import ./rules/rope { Rope }
+import ./rules/solids { Solid }
+import ./rules/town { Square }
 import ./rules/week { Weekday }
 
 pub type Phase = morning | playing | dusk
@@ -74,3 +76,5 @@ pub fn reclaim_all() {
   @day.reclaim_all()
   @notice = none
 }
+
+pub fn name(square: Square, solid: Solid) { _ = @day.name(square, solid) }

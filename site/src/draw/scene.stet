@@ -8,7 +8,7 @@ import ./camera { Camera }
 import ./citizens { draw_citizens, draw_routes }
 import ./ink { Pen, draw_in_plane, hue_of, prepare, tint }
 import ./ropes { Hand, draw_hand, draw_rope }
-import ./slices { draw_outline, shade_stones }
+import ./slices { draw_forecast, draw_outline, shade_stones }
 import ./streets { draw_buildings, draw_paving }
 
 const town_center = point3(F64(columns - 1) / 2.0, F64(rows - 1) / 2.0, 0.0)
@@ -24,6 +24,7 @@ pub fn draw_flatland(pen: Pen, day: Day, diary: Diary, time: F64, hand: Hand) {
   for visit in day.visits {
     if not visit.visitor.is_present(day.tick) { continue }
     hue = hue_of(visit.visitor.square)
+    if visit.forecast(day.tick) is some(spread) { draw_forecast(pen, spread, hue) }
     shade_stones(pen, visit.visitor.covered_at(day.tick), tint(hue, 62.0, 0.3))
     draw_outline(pen, visit.visitor.outline_at(time), hue)
   }

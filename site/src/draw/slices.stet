@@ -1,8 +1,9 @@
 // The visitors as Flatland sees them.
 import browser
+import ../rules/geometry { Point, center_of, point }
 import ../rules/outline { Outline }
-import ../rules/paving { Stone }
-import ./ink { Pen, fill, stroke, tint, trace_loop }
+import ../rules/paving { Step, Stone }
+import ./ink { Pen, fill, prepare, stroke, tint, trace_line, trace_loop }
 
 pub fn trace_outline(pen: Pen, outline: Outline) {
   pen.begin_path()
@@ -20,4 +21,41 @@ pub fn shade_stones(pen: Pen, stones: [Stone], color: Str) {
   pen.begin_path()
   for stone in stones { pen.rect(F64(stone.x) - 0.5, F64(stone.y) - 0.5, 1, 1) }
   fill(pen, color)
+}
+
+// Tints the stones that a named visitor has yet to cover, and draws a border round them.
+pub fn draw_forecast(pen: Pen, spread: Set<Stone>, hue: F64) {
+  shade_stones(pen, spread.keys(), tint(hue, 68.0, 0.3))
+  pen.begin_path()
+  for stone in spread {
+    for side in [Step.east, :south, :west, :north] {
+      if stone.after(side) is some(neighbor) and spread.has(neighbor) { continue }
+      out = point(F64(side.dx), F64(side.dy)) / 2.0
+      middle = center_of(stone) + out
+      trace_line(pen, [middle - out.perpendicular(), middle + out.perpendicular()])
+    }
+  }
+
+  stroke(pen, tint(hue, 45.0), 0.1, dashes: [0.25, 0.25])
+}
+
+// The warden's sketch of a visitor, which is its present outline and the contours of earlier ones.
+pub fn draw_sketch(pen: Pen, center: Point, earlier: [Outline], present: Outline, hue: F64) {
+  size = prepare(pen)
+  scale = size / 13.0
+  pen.set_transform(
+    scale,
+    0,
+    0,
+    scale,
+    size / 2.0 - center.x * scale,
+    size / 2.0 - center.y * scale,
+  )
+  trace_outline(pen, present)
+  stroke(pen, tint(hue, 36.0), 0.3)
+  fill(pen, tint(hue, 80.0))
+  for outline in earlier {
+    trace_outline(pen, outline)
+    stroke(pen, tint(hue, 36.0, 0.5), 0.08)
+  }
 }

@@ -1,0 +1,80 @@
+// A card for each square, on which the warden names its visitor.
+import browser
+import ../draw/ink { hue_of }
+import ../draw/slices { draw_sketch }
+import ../game
+import ../rules/crowd { ticks_per_second }
+import ../rules/outline { Outline }
+import ../rules/riddle { Riddle }
+import ../rules/town { Square }
+import ./portrait { Portrait }
+
+const contour_ticks = 2 * ticks_per_second
+
+fn seconds_until(tick: Int) -> Int { (tick - game.day.tick).ceil_div(ticks_per_second) }
+
+pub view Card(square: Square) {
+  <section class="visitor-card {square.name}" aria-label={square.title}>
+    if game.day.visit_in(square) is some(number) {
+      <Caller key={number} square={square} number={number}/>
+    } else {
+      <header><h2>{square.title}</h2></header>
+      <p class="quiet">"All quiet."</p>
+    }
+  </section>
+}
+
+view Caller(square: Square, number: Size) {
+  live riddle = game.day.visits[number].riddle
+  live seconds_left = seconds_until(game.day.visits[number].visitor.departure())
+
+  <header><h2>{square.title}</h2><span class="leaves">"gone in {@seconds_left} s"</span></header>
+  <canvas
+    class="sketch"
+    role="img"
+    aria-label="Its slices so far"
+    on.mount={await keep_sketching(element, number)}
+  ></canvas>
+  if @riddle.solution() is some(solid) {
+    <div class="solution"><Portrait solid={solid} hue={hue_of(square)}/><h3>{solid.title}</h3></div>
+  } else {
+    <div class="choices">
+      for solid in @riddle.choices key solid.name {
+        <button
+          class.ruled-out={@riddle.ruled_out.has(solid)}
+          disabled={not @riddle.allows(solid, game.day.tick)}
+          data-tip={solid.clue}
+          on.click={game.name(square, solid)}
+        >
+          <Portrait solid={solid} hue={hue_of(square)}/>{solid.title}
+        </button>
+      }
+    </div>
+  }
+  <p class="caption">{caption(@riddle)}</p>
+}
+
+fn caption(riddle: Riddle) -> Text {
+  if riddle.is_solved { return "Named! The dashed line is how far it will spread." }
+  wait = seconds_until(riddle.next_try)
+  if riddle.ruled_out.last() is some(wrong) and wait > 0 {
+    return "Not a {wrong.title.lower_ascii()}. Try again in {wait} s."
+  }
+
+  "What is it? Name it to see how far it will spread."
+}
+
+fn keep_sketching(canvas: HTMLCanvasElement, number: Size) {
+  pen = canvas.get_context("2d") else return
+  visitor = game.day.visits[number].visitor
+  var earlier = List<Outline>()
+  loop {
+    tick = game.day.tick
+    while visitor.arrival + (earlier.size + 1) * contour_ticks < tick {
+      earlier.push(visitor.outline_at(F64(visitor.arrival + (earlier.size + 1) * contour_ticks)))
+    }
+
+    draw_sketch(pen, visitor.center, earlier, visitor.outline_at(F64(tick)), hue_of(visitor.square))
+    await until game.day.tick != tick
+  }
+}
