@@ -44,22 +44,24 @@ h1, h2, h3 { font-family: var(--font-heading); font-weight: 600; margin: 0; colo
 h1 { font-size: 1.45rem; white-space: nowrap }
 h1 i { color: var(--gold); font-weight: 400 }
 
-#board {
+#board, #overlook {
   display: block;
   width: 100%;
   aspect-ratio: 3 / 2;
   border-radius: 6px;
-  cursor: crosshair;
   touch-action: none;
   user-select: none;
 }
+
+#board { cursor: crosshair }
+#overlook { cursor: grab }
 
 #board.over-rope { cursor: pointer }
 
 .toolbar { display: flex; align-items: center; gap: 0.5rem; margin-top: 0.6rem }
 .toolbar .end { margin-inline-start: auto }
-.toolbar button { background: var(--panel); border: 1px solid var(--edge) }
-.toolbar button:hover:enabled { background: var(--edge) }
+button:not(.primary) { background: var(--panel); border: 1px solid var(--edge) }
+button:not(.primary):hover:enabled { background: var(--edge) }
 .toolbar button[aria-pressed="true"]:enabled { background: var(--gold); color: var(--night) }
 #spare { font-variant-numeric: tabular-nums; white-space: nowrap; margin-inline-end: 0.5rem }
 #advice { margin: 0.5rem 0 0; min-height: 1.5em; font: italic 1.1rem var(--font-heading); text-align: center }
@@ -124,3 +126,43 @@ aside { display: flex; flex-direction: column; gap: 0.6rem; min-width: 0 }
 .choices .ruled-out { text-decoration: line-through; opacity: 0.3 }
 .solution { display: grid; place-content: center; justify-items: center }
 .solution .portrait { width: 6.8rem }
+
+.toolbar input { flex: 1; min-width: 0 }
+.replay { min-width: 5.5rem }
+
+.panel {
+  display: flex;
+  flex-direction: column;
+  gap: 0.75rem;
+  padding: 1rem;
+  border: 1px solid var(--edge);
+  border-radius: 10px;
+  background: var(--panel);
+}
+
+.panel h2 { font-size: 1.5rem; outline: none }
+.panel h3 { font-size: 1.1rem }
+.panel p { margin: 0 }
+.panel small { display: block; font-size: 0.78rem; line-height: 1.3; color: var(--faint) }
+.panel footer { display: flex; flex-wrap: wrap; gap: 0.5rem }
+.panel footer > * { flex: 1 1 auto }
+
+.aims { display: grid; gap: 0.5rem; margin: 0; padding: 0; list-style: none }
+.aims li { display: flex; gap: 0.6rem; align-items: center; margin: 0 }
+.star { font-size: 1.7rem; line-height: 1; color: var(--edge) }
+.met > .star { color: var(--gold); text-shadow: 0 0 12px rgb(242 182 50 / 0.5) }
+
+.gallery { display: grid; grid-template-columns: repeat(3, minmax(0, 1fr)); gap: 0.3rem }
+
+.gallery button {
+  flex-direction: column;
+  gap: 0;
+  height: auto;
+  padding: 0.25rem 0;
+  line-height: 1.25;
+  background: var(--night);
+}
+
+.gallery button.passing { border-color: oklch(76% 0.135 var(--hue)) }
+.gallery small { font-size: 0.68rem; font-weight: 400; color: var(--bad) }
+.gallery small.met { color: var(--good) }

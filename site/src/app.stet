@@ -4,6 +4,8 @@ import ./game
 import ./rules/town { Square }
 import ./views/board { Board }
 import ./views/cards { Card }
+import ./views/dusk { ReplayBar, Report }
+import ./views/overlook { Overlook }
 import ./views/tally { Tally }
 import ./views/toolbar { Toolbar }
 
@@ -13,19 +15,19 @@ view Page() {
       <h1>"Visitors " <i>"from Above"</i> " Flatland"</h1>
       if game.phase == :playing { <Tally/> }
     </header>
-    <section class="stage">
-      if game.phase == :playing {
-        <Board/>
-        <Toolbar/>
+    match game.phase {
+      :morning => <button class="primary" on.click={game.begin(:monday)}>"Begin Monday"</button>
+      :playing => {
+        <div class="stage"><Board/><Toolbar/></div>
+        <aside>
+          for square in Square.all key square.name { <Card square={square}/> }
+        </aside>
       }
-    </section>
-    <aside>
-      if game.phase == :playing {
-        for square in Square.all key square.name { <Card square={square}/> }
-      } else {
-        <button class="primary" on.click={game.begin(:monday)}>"Begin Monday"</button>
+      :dusk => {
+        <div class="stage"><Overlook/><ReplayBar/></div>
+        <aside><Report/></aside>
       }
-    </aside>
+    }
     <Tooltips/>
   </main>
 }

@@ -1,4 +1,4 @@
-import test_tabs { BrowserTab, TestColor, css, open_tab, wait }
+import test_tabs { BrowserTab, TestColor, becomes_true, css, open_tab, wait }
 
 pub const board = "The town"
 
@@ -37,3 +37,9 @@ pub fn color_at(tab: BrowserTab, x: F64, y: F64) -> TestColor {
 }
 
 pub fn text_of(tab: BrowserTab, selector: Str) -> Text { tab.texts(css(selector)).join(" | ") }
+
+// Hurries through what's left of the day.
+pub fn wait_for_dusk(tab: BrowserTab) {
+  tab.click("Hurry")
+  expect becomes_true(40s, () => tab.count(css(".report")) == 1)
+}

@@ -7,16 +7,17 @@ import ./ink {
   Pen, dark_ink, fill, hue_of, paper, stroke, tint, trace_circle, trace_line, trace_loop, write,
 }
 
-const lawn = "#d3dab0"
+const lawn = "rgb(178 200 136 / 0.5)"
 const house_colors = ["#e6bf9c", "#ead49e", "#d9b3a8", "#c6cbc4"]
 
-pub fn draw_paving(pen: Pen, opacity: F64) {
-  pen.global_alpha = opacity
+pub fn draw_sheet(pen: Pen) {
   pen.begin_path()
   pen.rect(-0.5, -0.5, columns, rows)
   fill(pen, paper)
+}
+
+pub fn draw_paving(pen: Pen) {
   draw_lawns(pen)
-  pen.global_alpha = 1
   for square in Square.all { draw_square(pen, square) }
   draw_joints(pen)
 }

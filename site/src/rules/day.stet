@@ -82,7 +82,11 @@ pub fn Day.named_at_once(self) -> Size { @visits.count(visit => visit.riddle.was
 
 // Each aim that's met at dusk earns a star. Some visitors do far more harm than others, so the
 // warden is judged against the same day without one.
-pub type Aim = errands | safety | naming
+pub table Aim | title: Str {
+  errands     | "Get more errands run"
+  safety      | "Halve the number lifted away"
+  naming      | "Name each visitor first time"
+}
 
 pub table Day.meets(self, aim: Aim) -> Bool {
   _ | :errands => @crowd.errands > @unwarded.errands

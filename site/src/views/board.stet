@@ -2,7 +2,7 @@
 import browser
 import ../draw/ink { Pen }
 import ../draw/ropes { Hand }
-import ../draw/scene { draw_flatland }
+import ../draw/flatland { draw_flatland }
 import ../game
 import ../roping
 import ../rules/geometry { Point, point }

@@ -1,4 +1,4 @@
-// Puts the whole picture together.
+// The town as its warden sees it, in which a visitor is only an outline.
 import browser
 import ../rules/day { Day }
 import ../rules/diary { Diary }
@@ -9,16 +9,23 @@ import ./citizens { draw_citizens, draw_routes }
 import ./ink { Pen, draw_in_plane, hue_of, prepare, tint }
 import ./ropes { Hand, draw_hand, draw_rope }
 import ./slices { draw_forecast, draw_outline, shade_stones }
-import ./streets { draw_buildings, draw_paving }
+import ./streets { draw_buildings, draw_paving, draw_sheet }
 
 const town_center = point3(F64(columns - 1) / 2.0, F64(rows - 1) / 2.0, 0.0)
 
-// The day as the warden sees it. `time` is in ticks.
+// With no zoom, tilt or turn, the town exactly fills a canvas that's `width` pixels wide.
+pub fn town_camera(width: F64, zoom: F64 = 1.0, tilt: F64 = 0.0, turn: F64 = 0.0) -> Camera {
+  scale = width / F64(columns)
+  center = point(F64(columns), F64(rows)) * scale / 2.0
+  Camera(town_center, center, scale * zoom, tilt, turn)
+}
+
+// `time` is in ticks.
 pub fn draw_flatland(pen: Pen, day: Day, diary: Diary, time: F64, hand: Hand) {
-  scale = prepare(pen) / F64(columns)
-  camera = Camera(town_center, point(F64(columns), F64(rows)) * scale / 2.0, scale)
+  camera = town_camera(prepare(pen))
   draw_in_plane(pen, camera)
-  draw_paving(pen, 1.0)
+  draw_sheet(pen)
+  draw_paving(pen)
   draw_routes(pen, day.crowd)
   draw_buildings(pen)
   for visit in day.visits {

@@ -1,0 +1,88 @@
+// What the warden is shown when a day is over.
+import icons { Icon }
+import ../draw/ink { hue_of }
+import ../game
+import ../replay
+import ../rules/day { Aim, Day }
+import ../rules/riddle { Riddle }
+import ./portrait { Portrait }
+
+pub view ReplayBar() {
+  <div class="toolbar">
+    <button class="replay" on.click={replay.toggle()}>
+      if replay.is_running {
+        <Icon name={icons.pause}/>"Hold"
+      } else {
+        <Icon name={icons.play}/>"Play"
+      }
+    </button>
+    <input
+      type="range"
+      aria-label="Time of day"
+      min="0"
+      max={game.day.tick}
+      value={replay.tick}
+      on.input={replay.stop_at(F64(value))}
+    />
+  </div>
+  <p id="advice">"This is what was really there. Drag to look around."</p>
+}
+
+pub view Report() {
+  live weekday = game.day.weekday
+
+  <section class="panel report">
+    <h2 tabindex="-1" autofocus>"{@weekday.title}, at dusk"</h2>
+    <ul class="aims">
+      for aim in Aim.all key aim.name {
+        <li class.met={game.day.meets(aim)}>
+          <span
+            class="star"
+            role="img"
+            aria-label={if game.day.meets(aim) { "Earned" } else { "Missed" }}
+          >
+            "★"
+          </span>
+          <div><b>{aim.title}</b><small>{outcome(game.day, aim)}</small></div>
+        </li>
+      }
+    </ul>
+    <h3>"Who came"</h3>
+    <div class="gallery">
+      for i, visit in game.day.visits key i {
+        <button
+          class={visit.visitor.square.name}
+          class.passing={visit.visitor.is_present(replay.tick)}
+          on.click={replay.show(visit.visitor)}
+        >
+          <Portrait solid={visit.visitor.solid} hue={hue_of(visit.visitor.square)}/>
+          <b>{visit.visitor.solid.title}</b>
+          <small class.met={visit.riddle.was_solved_at_once()}>{verdict(visit.riddle)}</small>
+        </button>
+      }
+    </div>
+    if @weekday.next() is none {
+      <p>"That's the week. Tomorrow is Sunday, and nobody comes."</p>
+    }
+    <footer>
+      <button on.click={game.begin(@weekday)}>"Try again"</button>
+      if @weekday.next() is some(next) {
+        <button class="primary" on.click={game.begin(next)}>"On to {next.title}"</button>
+      }
+    </footer>
+  </section>
+}
+
+fn outcome(day: Day, aim: Aim) -> Text {
+  match aim {
+    :errands => "{day.crowd.errands} with you, and {day.unwarded.errands} without."
+    :safety => "{day.crowd.lifted} with you, and {day.unwarded.lifted} without."
+    :naming => "{day.named_at_once()} of {day.visits.size} named at the first try."
+  }
+}
+
+fn verdict(riddle: Riddle) -> Text {
+  first_guess = riddle.ruled_out.first()
+    else return if riddle.is_solved { "Named" } else { "Not named" }
+  "You said {first_guess.title.lower_ascii()}"
+}

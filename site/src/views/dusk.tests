@@ -1,0 +1,80 @@
+import test_tabs { BrowserTab, css, wait }
+import ../helpers { begin_monday, drag, point_at, text_of, wait_for_dusk }
+
+with test_tabs
+
+const overlook = "The town from above"
+
+// How solid the picture is at a point, which is given in shares of its width and height.
+fn opacity_at(tab: BrowserTab, x: F64, y: F64) -> Int {
+  box = tab.bounding_box(overlook)
+  tab.color_at(overlook, box.width * x, box.height * y).a
+}
+
+test "at dusk the view tilts up, and the day can be replayed and looked at from any side" {
+  set_time_limit(3m)
+  tab = begin_monday()
+  wait_for_dusk(tab)
+  expect text_of(tab, ".aims small")
+    .starts_with("93 with you, and 93 without. | 16 with you, and 16 without.")
+  expect opacity_at(tab, 0.5, 0.8) == 255
+  wait(3s)
+  expect opacity_at(tab, 0.5, 0.8) == 0
+
+  // The sphere came at 20 seconds, so it's half through at 32.5, which is tick 390.
+  tab.click(css(".gallery button", showing: "Sphere"))
+  wait(1s)
+  expect tab.value("Time of day") == "390" and text_of(tab, ".passing b") == "Sphere"
+  tab.type("Time of day", "300")
+  expect text_of(tab, ".passing b") == "Cone | Sphere"
+  tab.click("Play")
+  wait(1s)
+  expect tab.value("Time of day") == "324"
+
+  tab.point_at(overlook, 400.0, 200.0)
+  tab.pointer_down()
+  tab.point_at(overlook, 400.0, 400.0)
+  tab.pointer_up()
+  wait(250ms)
+  expect opacity_at(tab, 0.5, 0.8) == 255
+}
+
+test "the report says what the warden did, and the next day starts afresh" {
+  set_time_limit(3m)
+  tab = begin_monday()
+  drag(tab, 18.0, 22.0, 18.0, 10.0)
+  drag(tab, 18.0, 10.0, 29.0, 10.0)
+  drag(tab, 29.0, 10.0, 29.0, 22.0)
+  wait(5s)
+  tab.click("Cone")
+  wait(16s)
+  tab.click(css(".west button", text: "Ring"))
+  wait_for_dusk(tab)
+  expect text_of(tab, ".gallery b") == "Cone | Sphere | Finger"
+  expect text_of(tab, ".gallery small") == "Named | You said ring | Not named"
+  expect tab.texts(css(".aims small")) == [
+    "98 with you, and 93 without.",
+    "6 with you, and 16 without.",
+    "1 of 3 named at the first try.",
+  ]
+  expect text_of(tab, ".aims .met b") == "Get more errands run | Halve the number lifted away"
+
+  tab.click("On to Tuesday")
+  expect text_of(tab, "#clock dt") == "Tuesday" and text_of(tab, "#spare") == "8 of 8 ropes"
+  expect text_of(tab, ".tally b") == "1:09 | 0 | 0"
+}
+
+test "a rope that's in hand at dusk isn't laid the next morning" {
+  set_time_limit(3m)
+  tab = begin_monday()
+  tab.click("Hurry")
+  point_at(tab, 20.0, 12.0)
+  tab.pointer_down()
+  point_at(tab, 26.0, 12.0)
+  wait(23s)
+  tab.pointer_up()
+  tab.click("Try again")
+  point_at(tab, 26.0, 14.0)
+  tab.press_in("The town", "enter")
+  expect text_of(tab, "#spare") == "8 of 8 ropes"
+}
