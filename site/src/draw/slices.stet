@@ -1,11 +1,17 @@
 // The visitors as Flatland sees them.
 import browser
+import ../rules/border { Segment }
 import ../rules/geometry { Point, center_of, point }
 import ../rules/outline { Outline }
 import ../rules/paving { Step, Stone }
 import ./ink { Pen, fill, prepare, stroke, tint, trace_line, trace_loop }
 
-pub fn trace_outline(pen: Pen, outline: Outline) {
+pub fn trace_border(pen: Pen, border: [Segment]) {
+  pen.begin_path()
+  for piece in border { trace_line(pen, [piece.from, piece.to]) }
+}
+
+fn trace_outline(pen: Pen, outline: Outline) {
   pen.begin_path()
   for points in outline.loops { trace_loop(pen, points) }
 }
@@ -40,7 +46,7 @@ pub fn draw_forecast(pen: Pen, spread: Set<Stone>, hue: F64) {
 }
 
 // The warden's sketch of a visitor, which is its present outline and the contours of earlier ones.
-pub fn draw_sketch(pen: Pen, center: Point, earlier: [Outline], present: Outline, hue: F64) {
+pub fn draw_sketch(pen: Pen, center: Point, earlier: [List<Segment>], present: Outline, hue: F64) {
   size = prepare(pen)
   scale = size / 13.0
   pen.set_transform(
@@ -54,8 +60,8 @@ pub fn draw_sketch(pen: Pen, center: Point, earlier: [Outline], present: Outline
   trace_outline(pen, present)
   stroke(pen, tint(hue, 36.0), 0.3)
   fill(pen, tint(hue, 80.0))
-  for outline in earlier {
-    trace_outline(pen, outline)
+  for border in earlier {
+    trace_border(pen, border)
     stroke(pen, tint(hue, 36.0, 0.5), 0.08)
   }
 }

@@ -1,5 +1,6 @@
 // The town as it's seen from Spaceland, with the solids that are passing through it.
 import browser
+import ../rules/border { border_of }
 import ../rules/crowd { ticks_per_second }
 import ../rules/day { Day }
 import ../rules/diary { Diary }
@@ -11,7 +12,7 @@ import ./citizens { draw_citizens }
 import ./ink { Pen, draw_in_plane, hue_of, prepare, stroke }
 import ./ropes { draw_rope }
 import ./flatland { town_camera }
-import ./slices { draw_outline, trace_outline }
+import ./slices { draw_outline, trace_border }
 import ./streets { draw_buildings, draw_paving, draw_sheet }
 
 // `risen` runs from 0, for the warden's own flat view, to 1, where the angles apply in full.
@@ -32,9 +33,14 @@ pub fn draw_spaceland(pen: Pen, day: Day, diary: Diary, time: F64, viewpoint: Vi
 
   draw_in_plane(pen, camera)
   draw_sheet(pen)
-  for i in far_to_near { draw_visitor(pen, camera, day.visits[i].visitor, time, :below, risen) }
+  for i in far_to_near {
+    draw_visitor(pen, camera, day.visits[i].visitor, time, :below, risen)
+  }
+
   draw_plane(pen, camera, day, diary, time)
-  for i in far_to_near { draw_visitor(pen, camera, day.visits[i].visitor, time, :above, risen) }
+  for i in far_to_near {
+    draw_visitor(pen, camera, day.visits[i].visitor, time, :above, risen)
+  }
 }
 
 fn draw_plane(pen: Pen, camera: Camera, day: Day, diary: Diary, time: F64) {
@@ -68,7 +74,7 @@ fn draw_visitor(pen: Pen, camera: Camera, visitor: Visitor, time: F64, half: Hal
   if half == :above {
     // The slice is traced again on top, as if the solid were glass.
     draw_in_plane(pen, camera)
-    trace_outline(pen, visitor.outline_at(time))
+    trace_border(pen, border_of(visitor.outline_at(time)))
     stroke(pen, "rgb(255 255 255 / 0.75)", 0.12)
   }
 

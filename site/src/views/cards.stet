@@ -3,8 +3,8 @@ import browser
 import ../draw/ink { hue_of }
 import ../draw/slices { draw_sketch }
 import ../game
+import ../rules/border { Segment, border_of }
 import ../rules/crowd { ticks_per_second }
-import ../rules/outline { Outline }
 import ../rules/riddle { Riddle }
 import ../rules/town { Square }
 import ./portrait { Portrait }
@@ -67,11 +67,12 @@ fn caption(riddle: Riddle) -> Text {
 fn keep_sketching(canvas: HTMLCanvasElement, number: Size) {
   pen = canvas.get_context("2d") else return
   visitor = game.day.visits[number].visitor
-  var earlier = List<Outline>()
+  var earlier = List<List<Segment>>(), next_contour = visitor.arrival + contour_ticks
   loop {
     tick = game.day.tick
-    while visitor.arrival + (earlier.size + 1) * contour_ticks < tick {
-      earlier.push(visitor.outline_at(F64(visitor.arrival + (earlier.size + 1) * contour_ticks)))
+    while next_contour < tick {
+      earlier.push(border_of(visitor.outline_at(F64(next_contour))))
+      next_contour += contour_ticks
     }
 
     draw_sketch(pen, visitor.center, earlier, visitor.outline_at(F64(tick)), hue_of(visitor.square))
