@@ -44,6 +44,8 @@ h1, h2, h3 { font-family: var(--font-heading); font-weight: 600; margin: 0; colo
 h1 { font-size: 1.45rem; white-space: nowrap }
 h1 i { color: var(--gold); font-weight: 400 }
 
+main > header nav { display: flex; gap: 0.4rem; margin-inline-start: auto }
+
 #board, #overlook {
   display: block;
   width: 100%;
@@ -150,7 +152,7 @@ aside { display: flex; flex-direction: column; gap: 0.6rem; min-width: 0 }
 .aims { display: grid; gap: 0.5rem; margin: 0; padding: 0; list-style: none }
 .aims li { display: flex; gap: 0.6rem; align-items: center; margin: 0 }
 .star { font-size: 1.7rem; line-height: 1; color: var(--edge) }
-.met > .star { color: var(--gold); text-shadow: 0 0 12px rgb(242 182 50 / 0.5) }
+.star.earned { color: var(--gold); text-shadow: 0 0 12px rgb(242 182 50 / 0.5) }
 
 .gallery { display: grid; grid-template-columns: repeat(3, minmax(0, 1fr)); gap: 0.3rem }
 
@@ -166,3 +168,22 @@ aside { display: flex; flex-direction: column; gap: 0.6rem; min-width: 0 }
 .gallery button.passing { border-color: oklch(76% 0.135 var(--hue)) }
 .gallery small { font-size: 0.68rem; font-weight: 400; color: var(--bad) }
 .gallery small.met { color: var(--good) }
+
+.welcome ol { display: grid; gap: 0.35rem; margin: 0; padding-inline-start: 1.2rem }
+.welcome li { margin: 0 }
+.welcome li b, .welcome li::marker { color: var(--gold) }
+.welcome > button { min-height: 2.6rem; font-size: 1rem; font-weight: 600 }
+
+.week { display: grid; gap: 0.25rem }
+
+.week button {
+  justify-content: space-between;
+  height: auto;
+  padding: 0.25rem 0.7rem;
+  text-align: start;
+  line-height: 1.25;
+  background: var(--night);
+}
+
+.week small { font-weight: 400 }
+.week .star { font-size: 1.15rem }

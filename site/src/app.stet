@@ -1,10 +1,12 @@
 // A game in which the warden of a flat town ropes off the solids that pass through it.
+import icons { Icon }
 import widgets/tooltips { Tooltips }
 import ./game
 import ./rules/town { Square }
 import ./views/board { Board }
 import ./views/cards { Card }
 import ./views/dusk { ReplayBar, Report }
+import ./views/morning { Welcome }
 import ./views/overlook { Overlook }
 import ./views/tally { Tally }
 import ./views/toolbar { Toolbar }
@@ -14,9 +16,22 @@ view Page() {
     <header>
       <h1>"Visitors " <i>"from Above"</i> " Flatland"</h1>
       if game.phase == :playing { <Tally/> }
+      <nav>
+        if game.phase != :morning {
+          <button on.click={game.go_home()}>
+            <Icon name={icons.calendar_days}/><span>"The week"</span>
+          </button>
+        }
+      </nav>
     </header>
     match game.phase {
-      :morning => <button class="primary" on.click={game.begin(:monday)}>"Begin Monday"</button>
+      :morning => {
+        <div class="stage">
+          <Overlook/>
+          <p id="advice">"This is how we see Flatland. Its people see only the white lines."</p>
+        </div>
+        <aside><Welcome/></aside>
+      }
       :playing => {
         <div class="stage"><Board/><Toolbar/></div>
         <aside>

@@ -1,5 +1,5 @@
-import test_tabs { css, wait }
-import ./helpers { begin_monday }
+import test_tabs { BrowserTab, css, open_tab, wait }
+import ./helpers { begin_monday, wait_for_dusk }
 
 with test_tabs
 
@@ -17,4 +17,38 @@ test "the clock counts down to dusk, stops for a pause, and runs three times as 
   tab.click("Hurry")
   wait(2s)
   expect tab.texts(css("#clock b")) == ["0:54"]
+}
+
+fn stars(tab: BrowserTab, day: Str) -> Text? { tab.attribute(css("#{day} .stars"), "aria-label") }
+
+test "stars are kept after a reload, and the next day is offered" {
+  set_time_limit(3m)
+  tab = begin_monday()
+  for (seconds, name) in [(5, "Cone"), (25, "Sphere"), (17, "Finger")] {
+    wait(1s * seconds)
+    tab.click(name)
+  }
+
+  wait_for_dusk(tab)
+  tab.reload()
+  expect stars(tab, "monday") == "1 of 3 stars" and stars(tab, "tuesday") == "0 of 3 stars"
+  expect tab.count(css(".star.earned")) == 1 and tab.is_visible("Begin Tuesday")
+}
+
+test "a day that's left halfway isn't recorded" {
+  tab = begin_monday()
+  tab.click("The week")
+  expect tab.is_visible("Begin Monday")
+  tab.click(css("#saturday"))
+  expect tab.texts(css("#clock dt, #clock b")) == ["Saturday", "1:39"]
+}
+
+test "saved progress that makes no sense is ignored" {
+  tab = open_tab("/")
+  tab.store(:local, "progress", `{"best":{"monday":2}}`)
+  tab.reload()
+  expect stars(tab, "monday") == "2 of 3 stars"
+  tab.store(:local, "progress", `{"best":{"monday":7}}`)
+  tab.reload()
+  expect stars(tab, "monday") == "0 of 3 stars"
 }

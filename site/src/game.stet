@@ -1,8 +1,11 @@
 // The day that's being played, and the clock that drives it.
+import storage
 import ./advice { Notice, advise }
 import ./rules/crowd { ticks_per_second }
 import ./rules/day { Day }
 import ./rules/diary { Diary }
+import ./rules/parade { parade }
+import ./rules/progress { Progress }
 import ./rules/rope { Rope }
 import ./rules/solids { Solid }
 import ./rules/town { Square }
@@ -11,10 +14,12 @@ import ./rules/week { Weekday }
 pub type Phase = morning | playing | dusk
 
 pub var phase = Phase.morning
-pub var day = Day(:monday, 0)
+pub var day = parade()
 pub var diary = Diary(@day)
 pub var is_paused = false
 pub var is_hurried = false
+
+pub live progress = storage.slot("progress", Progress())
 
 var notice: Notice? = none
 pub live advice = @notice?.text() else advise(@day, @is_paused)
@@ -25,14 +30,18 @@ var fraction = 0.0
 // The picture runs up to a tick behind the rules, so that it can blend two ticks that it knows.
 pub fn shown_time() -> F64 { F64(@day.tick - 1) + @fraction }
 
-pub fn begin(weekday: Weekday) {
-  @day = Day(weekday, Random.below(1_000_000_000))
+pub fn begin(weekday: Weekday) { start(Day(weekday, Random.below(1_000_000_000)), :playing) }
+
+pub fn go_home() { start(parade(), :morning) }
+
+fn start(take new_day: Day, new_phase: Phase) {
+  @day = new_day
   @diary = Diary(@day)
   @fraction = 0.0
   @is_paused = false
   @is_hurried = false
   @notice = none
-  @phase = :playing
+  @phase = new_phase
 }
 
 pub fn toggle_pause() { @is_paused = not @is_paused }
@@ -40,7 +49,7 @@ pub fn toggle_pause() { @is_paused = not @is_paused }
 pub fn toggle_hurry() { @is_hurried = not @is_hurried }
 
 pub fn pass_time(seconds: F64) {
-  if @phase != :playing or @is_paused { return }
+  if @phase == :dusk or @is_paused { return }
   @fraction += seconds * F64(ticks_per_second) * (if @is_hurried { 3.0 } else { 1.0 })
   while @fraction >= 1.0 and not @day.is_over() {
     @fraction -= 1.0
@@ -48,7 +57,14 @@ pub fn pass_time(seconds: F64) {
     @diary.record(@day)
   }
 
-  if @day.is_over() { @phase = :dusk }
+  if not @day.is_over() { return }
+  if @phase == :playing { end_day() } else { go_home() }
+}
+
+fn end_day() {
+  (weekday, stars) = (@day.weekday, @day.stars())
+  @progress.change(it => it.record(weekday, stars))
+  @phase = :dusk
 }
 
 pub action notify(news: Notice) {

@@ -14,9 +14,9 @@ pub live tick = @time.to_int_clamped()
 fn halfway(visitor: Visitor) -> F64 { F64(visitor.arrival + passage_ticks / 2) }
 
 // It opens with the first visitor half through, so that there's something to see as the view tilts.
-pub fn start() {
+pub fn start(is_moving: Bool = true) {
   @time = halfway(game.day.visits[0].visitor)
-  @is_running = true
+  @is_running = is_moving
 }
 
 pub fn pass_time(seconds: F64) {

@@ -20,7 +20,11 @@ pub type Day {
 }
 
 pub fn Day.new(weekday: Weekday, seed: Int) -> Day {
-  Day { weekday, visits: weekday.draw_visits(seed), crowd: Crowd(seed), unwarded: Crowd(seed) }
+  Day.with_visits(weekday, seed, weekday.draw_visits(seed))
+}
+
+pub fn Day.with_visits(weekday: Weekday, seed: Int, take visits: List<Visit>) -> Day {
+  Day { weekday, visits, crowd: Crowd(seed), unwarded: Crowd(seed) }
 }
 
 pub fn Day.is_over(self) -> Bool { @tick >= @weekday.ticks() }

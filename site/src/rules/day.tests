@@ -38,7 +38,7 @@ fn Day.run_until(edit self, tick: Int) {
 fn doings(crowd: Crowd) -> List<Doing> { crowd.citizens.map(citizen => citizen.doing) }
 
 fn day_with(visitor: Visitor) -> Day {
-  Day { ..Day(:monday, 1), visits: [Visit(visitor, [:sphere, :ring])] }
+  Day.with_visits(:monday, 1, [Visit(visitor, [:sphere, :ring])])
 }
 
 test "a good warden can earn all three stars on every day of the week" {

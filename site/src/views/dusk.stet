@@ -38,6 +38,7 @@ pub view Report() {
         <li class.met={game.day.meets(aim)}>
           <span
             class="star"
+            class.earned={game.day.meets(aim)}
             role="img"
             aria-label={if game.day.meets(aim) { "Earned" } else { "Missed" }}
           >

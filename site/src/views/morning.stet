@@ -1,0 +1,40 @@
+// The first screen, which explains the game and offers the days of the week.
+import ../game
+import ../rules/rope { rope_supply }
+import ../rules/week { Weekday }
+
+pub view Welcome() {
+  live suggestion = game.progress.value.suggestion()
+
+  <section class="panel welcome">
+    <h2>"You are the warden"</h2>
+    <p>
+      "Solid things keep passing through your flat town. All you can see of one is its slice, "
+      "and whoever that grows over is lifted away."
+    </p>
+    <ol>
+      <li><b>"Name it"</b>" from its first slices, and you'll see how far it will spread."</li>
+      <li><b>"Rope it off."</b>" You have {rope_supply} lengths, and can take any back."</li>
+      <li>
+        <b>"Keep the streets moving."</b>" People take the shortest way, and never look ahead."
+      </li>
+    </ol>
+    <button class="primary" autofocus on.click={game.begin(@suggestion)}>
+      "Begin {@suggestion.title}"
+    </button>
+    <div class="week">
+      for weekday in Weekday.all key weekday.name { <DayButton weekday={weekday}/> }
+    </div>
+  </section>
+}
+
+view DayButton(weekday: Weekday) {
+  live stars = game.progress.value.stars(weekday) else 0
+
+  <button id={weekday.name} on.click={game.begin(weekday)}>
+    <span><b>{weekday.title}</b><small>{weekday.motto}</small></span>
+    <span class="stars" role="img" aria-label="{@stars} of 3 stars">
+      for i in 0..3 { <span class="star" class.earned={i < @stars}>"★"</span> }
+    </span>
+  </button>
+}
