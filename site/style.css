@@ -56,6 +56,7 @@ main > header nav { display: flex; gap: 0.4rem; margin-inline-start: auto }
 }
 
 #board { cursor: crosshair }
+#board.paused { box-shadow: 0 0 0 3px var(--gold) }
 #overlook { cursor: grab }
 
 #board.over-rope { cursor: pointer }
@@ -187,3 +188,23 @@ aside { display: flex; flex-direction: column; gap: 0.6rem; min-width: 0 }
 
 .week small { font-weight: 400 }
 .week .star { font-size: 1.15rem }
+
+.guide { width: min(62rem, 100vw - 1.5rem); max-width: none; color: var(--paper); background: var(--panel) }
+.guide > header { display: flex; justify-content: space-between; align-items: center; gap: 1rem }
+.guide h2 { font-size: 1.5rem }
+.guide .shortcuts { display: flex; flex-wrap: wrap; gap: 0.4rem 2rem }
+
+.species {
+  display: grid;
+  grid-template-columns: repeat(auto-fill, minmax(min(26rem, 100%), 1fr));
+  gap: 0.7rem 1.5rem;
+  padding: 0;
+  list-style: none;
+}
+
+.species li { display: grid; grid-template-columns: 20% minmax(0, 1fr); gap: 0.6rem; align-items: center; margin: 0 }
+.species .portrait { width: 100% }
+.species p { margin: 0 0 0.25rem; font-size: 0.8rem; line-height: 1.25; color: var(--faint) }
+.species b { font: 600 1.05rem var(--font-heading); color: var(--gold) }
+.filmstrip { display: block; width: 100%; aspect-ratio: 8; border-radius: 4px }
+.filmstrip { background: linear-gradient(90deg, var(--paper) 50%, #e9dfc5 50%) 0 0 / 25% }

@@ -19,6 +19,11 @@ pub fn advise(day: Day, is_paused: Bool) -> Text {
     return "Time has stopped. You can still lay rope and name visitors."
   }
 
+  newcomers = day.weekday.newcomers().map(solid => solid.title.lower_ascii())
+  if day.tick < day.visits[0].visitor.arrival and not newcomers.is_empty() {
+    return "New today: {newcomers.join(", ")}. The field guide shows their slices."
+  }
+
   if day.visits.all(visit => not visit.visitor.is_present(day.tick)) {
     return "The streets are clear. Watch the three squares."
   }

@@ -1,22 +1,27 @@
 // A game in which the warden of a flat town ropes off the solids that pass through it.
 import icons { Icon }
 import widgets/tooltips { Tooltips }
+import ./commands
 import ./game
 import ./rules/town { Square }
 import ./views/board { Board }
 import ./views/cards { Card }
 import ./views/dusk { ReplayBar, Report }
+import ./views/guide { Guide }
 import ./views/morning { Welcome }
 import ./views/overlook { Overlook }
 import ./views/tally { Tally }
 import ./views/toolbar { Toolbar }
 
 view Page() {
-  <main class="dark">
+  <main class="dark" on.keydown={commands.press(event)}>
     <header>
       <h1>"Visitors " <i>"from Above"</i> " Flatland"</h1>
       if game.phase == :playing { <Tally/> }
       <nav>
+        <button on.click={game.open_guide()}>
+          <Icon name={icons.book_open}/><span>"Field guide"</span>
+        </button>
         if game.phase != :morning {
           <button on.click={game.go_home()}>
             <Icon name={icons.calendar_days}/><span>"The week"</span>
@@ -43,6 +48,7 @@ view Page() {
         <aside><Report/></aside>
       }
     }
+    if game.is_reading_guide { <Guide/> }
     <Tooltips/>
   </main>
 }

@@ -18,6 +18,7 @@ pub var day = parade()
 pub var diary = Diary(@day)
 pub var is_paused = false
 pub var is_hurried = false
+pub var is_reading_guide = false
 
 pub live progress = storage.slot("progress", Progress())
 
@@ -48,8 +49,12 @@ pub fn toggle_pause() { @is_paused = not @is_paused }
 
 pub fn toggle_hurry() { @is_hurried = not @is_hurried }
 
+pub fn open_guide() { @is_reading_guide = true }
+
+pub fn close_guide() { @is_reading_guide = false }
+
 pub fn pass_time(seconds: F64) {
-  if @phase == :dusk or @is_paused { return }
+  if @phase == :dusk or @is_paused or @is_reading_guide { return }
   @fraction += seconds * F64(ticks_per_second) * (if @is_hurried { 3.0 } else { 1.0 })
   while @fraction >= 1.0 and not @day.is_over() {
     @fraction -= 1.0

@@ -77,7 +77,7 @@ pub fn draw_portrait(pen: Pen, solid: Solid, hue: F64) {
   size = prepare(pen)
   mesh = solid.mesh()
   (low, high) = mesh.bounds()
-  scale = 0.84 * size / (high - low).max_abs_component()
+  scale = 0.8 * size / (high - low).max_abs_component()
   camera = Camera(low.mix(high, 0.5), point(size, size) / 2.0, scale, tilt: 1.25, turn: 0.3)
   draw_half(pen, camera, mesh, 0.0, :above, hue)
 }

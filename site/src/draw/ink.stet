@@ -18,6 +18,9 @@ pub table hue_of(square: Square) -> F64 {
   :east   => 298.0
 }
 
+// The hue of a solid that isn't in any square.
+pub const gold = 80.0
+
 pub fn tint(hue: F64, lightness: F64, opacity: F64 = 1.0) -> Text {
   "oklch({lightness}% 0.135 {hue} / {opacity})"
 }

@@ -2,8 +2,9 @@
 import browser
 import ../rules/border { Segment }
 import ../rules/geometry { Point, center_of, point }
-import ../rules/outline { Outline }
+import ../rules/outline { Outline, slice }
 import ../rules/paving { Step, Stone }
+import ../rules/solids { Solid }
 import ./ink { Pen, fill, prepare, stroke, tint, trace_line, trace_loop }
 
 pub fn trace_border(pen: Pen, border: [Segment]) {
@@ -63,5 +64,20 @@ pub fn draw_sketch(pen: Pen, center: Point, earlier: [List<Segment>], present: O
   for border in earlier {
     trace_border(pen, border)
     stroke(pen, tint(hue, 36.0, 0.5), 0.08)
+  }
+}
+
+// The slices at these shares of the way through. There are more of the early ones, which are the
+// ones that a warden has to judge by.
+const filmstrip_shares = [0.03, 0.08, 0.16, 0.28, 0.42, 0.58, 0.75, 0.92]
+
+// The canvas has a square for each slice.
+pub fn draw_filmstrip(pen: Pen, solid: Solid, hue: F64) {
+  size = prepare(pen) / F64(filmstrip_shares.size)
+  mesh = solid.mesh()
+  (_, top) = mesh.bounds()
+  for i, share in filmstrip_shares {
+    pen.set_transform(size / 13.0, 0, 0, size / 13.0, size * (F64(i) + 0.5), size / 2.0)
+    draw_outline(pen, slice(mesh, top.z * share), hue, edge: 0.5)
   }
 }

@@ -53,6 +53,7 @@ pub view Board() {
   <canvas
     id="board"
     class.over-rope={roping.pointed_at is not none}
+    class.paused={game.is_paused}
     role="application"
     aria-label="The town"
     tabindex="0"

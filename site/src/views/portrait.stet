@@ -1,8 +1,7 @@
 import browser
 import ../draw/bodies { draw_portrait }
+import ../draw/ink { gold }
 import ../rules/solids { Solid }
-
-const gold = 80.0
 
 // A small picture of a solid. Its name is always written beside it.
 pub view Portrait(solid: Solid, hue: F64 = gold) {

@@ -1,0 +1,53 @@
+// The field guide, which shows each solid's slices in order, and lists the controls.
+import browser
+import widgets/dialog
+import widgets/shortcuts
+import ../commands
+import ../draw/ink { gold }
+import ../draw/slices { draw_filmstrip }
+import ../game
+import ../rules/solids { Solid }
+import ./portrait { Portrait }
+
+pub view Guide() {
+  live solids = if game.phase == :playing {
+    game.day.weekday.solids().list()
+  } else {
+    Solid.all.list()
+  }
+
+  <dialog.Dialog class="guide" aria-label="Field guide" on.close={game.close_guide()}>
+    <header>
+      <h2>
+        "A field guide to " if game.phase == :playing { "today's" } else { "the" } " visitors"
+      </h2>
+      <button autofocus on.click={game.close_guide()}>"Close"</button>
+    </header>
+    <ul class="species">
+      for solid in @solids key solid.name { <Species solid={solid}/> }
+    </ul>
+    <h3>"Rope"</h3>
+    <p>
+      "Drag to lay a length, and click it to take it back. Walkers stop to feel any outline that they "
+      "pass, so keep them well away. Three sides of a fence are enough, and let people out. "
+      "With the keys, the arrows move a cursor over the town, Enter ties each end, Delete takes a "
+      "rope back, and Space pauses."
+    </p>
+    <shortcuts.Sheet commands={commands.during_play}/>
+  </dialog.Dialog>
+}
+
+view Species(solid: Solid) {
+  <li>
+    <Portrait solid={solid}/>
+    <div>
+      <p><b>{solid.title}</b>" {solid.clue}"</p>
+      <canvas
+        class="filmstrip"
+        role="img"
+        aria-label="The slices of a {solid.title.lower_ascii()}, in order"
+        on.mount={if element.get_context("2d") is some(pen) { draw_filmstrip(pen, solid, gold) }}
+      ></canvas>
+    </div>
+  </li>
+}
