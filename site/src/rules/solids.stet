@@ -7,7 +7,7 @@ import ./mesh { Joint, Mesh, join, lathe, torus, tube }
 pub type Family = round | odd
 
 pub table Solid | title: Str  | family: Family | clue: Str {
-  finger        | "Finger"    | :round         | "A small oval that soon stops growing, and then creeps sideways."
+  finger        | "Finger"    | :round         | "A small circle that soon stops growing, and creeps sideways."
   sphere        | "Sphere"    | :round         | "A circle that swells in a rush, slows, and shrinks away again."
   cone          | "Cone"      | :round         | "A circle that grows at one even pace, and vanishes at its widest."
   ring          | "Ring"      | :odd           | "A long oval that pinches in two. The halves part, and meet again."
@@ -15,10 +15,10 @@ pub table Solid | title: Str  | family: Family | clue: Str {
   fork          | "Fork"      | :odd           | "Four dots in a row, which fuse into a bar and narrow to a handle."
   teapot        | "Teapot"    | :round         | "A broad circle that buds on two sides, for the spout and handle."
   toadstool     | "Toadstool" | :round         | "A modest circle that dwindles, and then bursts out into a cap."
-  stool         | "Stool"     | :odd           | "Three dots, far apart. The seat comes down on everyone between."
-  teacup        | "Teacup"    | :round         | "A circle that turns hollow, and traps whoever is inside it."
+  stool         | "Stool"     | :odd           | "Three far dots that close in, until the seat comes down on them."
+  teacup        | "Teacup"    | :round         | "A circle that turns hollow, and sprouts a handle as it widens."
   hand          | "Hand"      | :odd           | "Ovals that arrive one by one in a row, with a thumb to follow."
-  spring        | "Spring"    | :odd           | "One long bean that never grows, but goes round and round."
+  spring        | "Spring"    | :odd           | "One long crescent that stays the same, but goes round and round."
 }
 
 // The solid as it hangs over the town, centered above the origin and just touching the plane.
@@ -79,13 +79,13 @@ fn finger() -> Mesh {
 }
 
 fn fork() -> Mesh {
-  tines = [-3.3, -1.1, 1.1, 3.3].map(x => {
-    pipe([(x, 0.0, 0.1), (x, 0.8, 0.42), (x, 2.5, 0.56), (x, 4.6, 0.62)])
+  tines = [-2.55, -0.85, 0.85, 2.55].map(x => {
+    pipe([(x, 0.0, 0.08), (x, 0.9, 0.28), (x, 2.8, 0.38), (x, 5.2, 0.42)])
   })
 
-  head = [(0.0, 4.0), (3.6, 4.1), (4.3, 4.6), (4.0, 5.5), (2.8, 6.4), (1.3, 7.1), (0.0, 7.3)]
-  handle = [(0.0, 6.6), (1.1, 6.8), (0.85, 8.2), (1.1, 10.0), (1.6, 11.8), (1.2, 12.7), (0.0, 13.0)]
-  join(tines + [lathe(head, sides: 24).flattened(0.24), lathe(handle, sides: 16).flattened(0.55)])
+  head = [(0.0, 4.7), (2.7, 4.7), (3.1, 5.0), (3.0, 5.9), (2.3, 6.8), (0.9, 7.6), (0.0, 7.7)]
+  handle = [(0.0, 7.2), (0.8, 7.3), (0.6, 8.6), (0.8, 11.0), (1.3, 13.6), (1.0, 14.7), (0.0, 15.0)]
+  join(tines + [lathe(head, sides: 24).flattened(0.24), lathe(handle, sides: 16).flattened(0.5)])
 }
 
 fn teapot() -> Mesh {
