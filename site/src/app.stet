@@ -1,5 +1,4 @@
 // A game in which the warden of a flat town ropes off the solids that pass through it.
-import icons { Icon }
 import widgets/tooltips { Tooltips }
 import ./commands
 import ./game
@@ -8,6 +7,7 @@ import ./views/board { Board }
 import ./views/cards { Card }
 import ./views/dusk { ReplayBar, Report }
 import ./views/guide { Guide }
+import ./views/menu { Menu }
 import ./views/morning { Welcome }
 import ./views/overlook { Overlook }
 import ./views/tally { Tally }
@@ -18,16 +18,7 @@ view Page() {
     <header>
       <h1>"Visitors " <i>"from Above"</i> " Flatland"</h1>
       if game.phase == :playing { <Tally/> }
-      <nav>
-        <button on.click={game.open_guide()}>
-          <Icon name={icons.book_open}/><span>"Field guide"</span>
-        </button>
-        if game.phase != :morning {
-          <button on.click={game.go_home()}>
-            <Icon name={icons.calendar_days}/><span>"The week"</span>
-          </button>
-        }
-      </nav>
+      <Menu/>
     </header>
     match game.phase {
       :morning => {

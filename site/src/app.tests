@@ -52,3 +52,10 @@ test "saved progress that makes no sense is ignored" {
   tab.reload()
   expect stars(tab, "monday") == "0 of 3 stars"
 }
+
+test "sound stays off after a reload" {
+  tab = open_tab("/")
+  tab.click("Turn sound off")
+  tab.reload()
+  expect tab.is_visible("Turn sound on")
+}

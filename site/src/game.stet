@@ -10,6 +10,7 @@ import ./rules/rope { Rope }
 import ./rules/solids { Solid }
 import ./rules/town { Square }
 import ./rules/week { Weekday }
+import ./sound
 
 pub type Phase = morning | playing | dusk
 
@@ -58,18 +59,27 @@ pub fn pass_time(seconds: F64) {
   @fraction += seconds * F64(ticks_per_second) * (if @is_hurried { 3.0 } else { 1.0 })
   while @fraction >= 1.0 and not @day.is_over() {
     @fraction -= 1.0
-    @day.advance()
-    @diary.record(@day)
+    tick()
   }
 
   if not @day.is_over() { return }
   if @phase == :playing { end_day() } else { go_home() }
 }
 
+fn tick() {
+  lifted_before = @day.crowd.lifted
+  @day.advance()
+  @diary.record(@day)
+  if @phase != :playing { return }
+  if @day.crowd.lifted > lifted_before { sound.play(:lift) }
+  if @day.visits.any(visit => visit.visitor.arrival == @day.tick) { sound.play(:arrival) }
+}
+
 fn end_day() {
   (weekday, stars) = (@day.weekday, @day.stars())
   @progress.change(it => it.record(weekday, stars))
   @phase = :dusk
+  sound.play(:dusk)
 }
 
 pub action notify(news: Notice) {
@@ -81,8 +91,9 @@ pub action notify(news: Notice) {
 }
 
 pub fn lay(rope: Rope) {
+  @notice = none
   match @day.lay(rope) {
-    :laid => @notice = none
+    :laid => sound.play(:rope_laid)
     :none_spare => notify(:no_spare_rope)
     :already_there => notify(:rope_already_there)
   }
@@ -90,12 +101,20 @@ pub fn lay(rope: Rope) {
 
 pub fn reclaim(rope: Rope) {
   @day.reclaim(rope)
+  sound.play(:rope_reclaimed)
   @notice = none
 }
 
 pub fn reclaim_all() {
   @day.reclaim_all()
+  sound.play(:rope_reclaimed)
   @notice = none
 }
 
-pub fn name(square: Square, solid: Solid) { _ = @day.name(square, solid) }
+pub fn name(square: Square, solid: Solid) {
+  match @day.name(square, solid) {
+    :right => sound.play(:right_name)
+    :wrong => sound.play(:wrong_name)
+    :ignored => return
+  }
+}
