@@ -22,7 +22,7 @@ body {
 /* The board is as large as it can be while all of the page fits in the window. */
 main {
   display: grid;
-  grid-template-columns: minmax(0, max(34rem, (100dvh - 11rem) * 1.5)) 20.5rem;
+  grid-template-columns: minmax(0, max(42rem, (100dvh - 11rem) * 1.5)) 20.5rem;
   justify-content: center;
   align-content: start;
   gap: 0.6rem 1rem;
@@ -92,8 +92,9 @@ aside { display: flex; flex-direction: column; gap: 0.6rem; min-width: 0 }
 /* A card is the same size whatever is on it, so that no button moves as visitors come and go. */
 .visitor-card {
   --accent: oklch(76% 0.135 var(--hue));
+  --sketch: clamp(6rem, (100dvh - 21rem) / 3, 9.4rem);
   display: grid;
-  grid-template: 1.5rem 8.8rem 1.2rem / 8.8rem 1fr;
+  grid-template: 1.5rem var(--sketch) 1.2rem / var(--sketch) 1fr;
   gap: 0.35rem 0.5rem;
   padding: 0.6rem 0.7rem;
   border: 1px solid var(--edge);
@@ -128,7 +129,8 @@ aside { display: flex; flex-direction: column; gap: 0.6rem; min-width: 0 }
 .choices button:hover:enabled { border-color: var(--accent); background: var(--edge) }
 .choices .ruled-out { text-decoration: line-through; opacity: 0.3 }
 .solution { display: grid; place-content: center; justify-items: center }
-.solution .portrait { width: 6.8rem }
+.solution .portrait { width: calc(var(--sketch) - 2rem) }
+.choices .portrait { width: calc(var(--sketch) / 2 - 1.4rem) }
 
 .toolbar input { flex: 1; min-width: 0 }
 .replay { min-width: 5.5rem }
@@ -208,3 +210,41 @@ aside { display: flex; flex-direction: column; gap: 0.6rem; min-width: 0 }
 .species b { font: 600 1.05rem var(--font-heading); color: var(--gold) }
 .filmstrip { display: block; width: 100%; aspect-ratio: 8; border-radius: 4px }
 .filmstrip { background: linear-gradient(90deg, var(--paper) 50%, #e9dfc5 50%) 0 0 / 25% }
+
+@media (max-width: 72rem) {
+  main > header nav span { display: none }
+  main:has(.tally) h1 { font-size: 1.1rem }
+  .tally { gap: 1rem }
+  .coils { display: none }
+}
+
+/* On a narrow screen the cards go below the town, and their choices go in one row. */
+@media (max-width: 52rem) {
+  main { grid-template-columns: minmax(0, 1fr); padding: 0.5rem }
+  main > header { flex-wrap: wrap; gap: 0.3rem 0.5rem; min-height: 0 }
+  h1 { font-size: 1.1rem }
+  main:has(.tally) h1 { font-size: 1rem }
+  main > header nav button { padding-inline: 0.6rem }
+  .tally { order: 1; width: 100%; justify-content: space-between; gap: 0.5rem }
+  .tally b { font-size: 1.1rem }
+  .tally dd { font-size: 0.72rem }
+  .toolbar { gap: 0.3rem }
+  .toolbar svg { display: none }
+  #advice { font-size: 0.9rem; min-height: 2.5em; line-height: 1.25; align-content: center; margin-top: 0.2rem }
+  #overlook { touch-action: pan-y }
+
+  aside { gap: 0.35rem }
+
+  .visitor-card {
+    --sketch: 4rem;
+    grid-template: 1.1rem var(--sketch) 0.85rem / var(--sketch) 1fr;
+    gap: 0.15rem 0.4rem;
+    padding: 0.35rem 0.5rem;
+  }
+
+  .visitor-card h2 { font-size: 0.95rem }
+  .caption { font-size: 0.7rem; line-height: 1.2 }
+  .choices { grid-template: 1fr / repeat(4, 1fr) }
+  .choices .portrait, .solution .portrait { width: 2.5rem }
+  .solution { display: flex; align-items: center; gap: 0.5rem }
+}

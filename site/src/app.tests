@@ -59,3 +59,26 @@ test "sound stays off after a reload" {
   tab.reload()
   expect tab.is_visible("Turn sound on")
 }
+
+test "the busiest day fits a phone, and can be left while its last visitor is passing" {
+  set_time_limit(3m)
+  tab = open_tab("/")
+  tab.set_frame_rate(4)
+  tab.resize(360, 740)
+  expect not tab.overflows_horizontally(css("html"))
+  tab.click(css("#saturday"))
+  tab.click("Hurry")
+  wait(29s)
+  expect tab.count(css(".choices")) == 3
+  expect not tab.overflows_horizontally(css("html"))
+  tab.click("The week")
+  wait(1s)
+  expect tab.is_visible("Begin Monday")
+}
+
+test "nothing that's clicked or pressed at random breaks the page" {
+  set_time_limit(3m)
+  tab = begin_monday()
+  wait(5s)
+  tab.run_random_steps(40)
+}

@@ -1,4 +1,4 @@
-// The buttons at the top of the page. A phone shows only their icons.
+// The buttons at the top of the page. A narrow window shows only their icons.
 import icons { Icon }
 import ../game
 import ../sound
@@ -7,11 +7,11 @@ pub view Menu() {
   <nav>
     if game.phase != :morning {
       <button aria-label="The week" on.click={game.go_home()}>
-        <Icon name={icons.calendar_days}/><span class="wide-only">"The week"</span>
+        <Icon name={icons.calendar_days}/><span>"The week"</span>
       </button>
     }
     <button aria-label="Field guide" on.click={game.open_guide()}>
-      <Icon name={icons.book_open}/><span class="wide-only">"Field guide"</span>
+      <Icon name={icons.book_open}/><span>"Field guide"</span>
     </button>
     <button aria-label={if sound.is_muted { "Turn sound on" } else { "Turn sound off" }} on.click={sound.toggle()}>
       <Icon name={if sound.is_muted { icons.volume_x } else { icons.volume_2 }}/>

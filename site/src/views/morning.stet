@@ -10,7 +10,7 @@ pub view Welcome() {
     <h2>"You are the warden"</h2>
     <p>
       "Solid things keep passing through your flat town. All you can see of one is its slice, "
-      "and whoever that grows over is lifted away."
+      "and anyone it touches is lifted away."
     </p>
     <ol>
       <li><b>"Name it"</b>" from its first slices, and you'll see how far it will spread."</li>

@@ -29,6 +29,6 @@ pub view Tally() {
 view Compared(aim: Aim, label: Str, count: Int, unwarded: Int) {
   <div id={aim.name} class.met={game.day.meets(aim)}>
     <dt>{label}</dt>
-    <dd><b>"{count}"</b>" {unwarded} without you"</dd>
+    <dd><b>"{count}"</b>" vs {unwarded} without you"</dd>
   </div>
 }
