@@ -6,13 +6,13 @@ pub type Cue = arrival | lift | right_name | wrong_name | rope_laid | rope_recla
 
 // In semitones from middle C.
 table notes(cue: Cue) -> List<Int> {
-  :arrival => [-5, -12]
-  :lift => [17, 23]
-  :right_name => [7, 12, 16]
-  :wrong_name => [-9, -10]
-  :rope_laid => [0]
+  :arrival        => [-5, -12]
+  :lift           => [17, 23]
+  :right_name     => [7, 12, 16]
+  :wrong_name     => [-9, -10]
+  :rope_laid      => [0]
   :rope_reclaimed => [5]
-  :dusk => [0, 4, 7, 11, 14, 19]
+  :dusk           => [0, 4, 7, 11, 14, 19]
 }
 
 const seconds_between_notes = 0.11
@@ -30,7 +30,11 @@ pub fn play(cue: Cue) {
   if @audio is none and window.supports("AudioContext") { @audio = AudioContext() }
   context = @audio else return
   for i, note in notes(cue) {
-    ring(context, 261.63 * (F64(note) / 12.0).exp2(), context.current_time + seconds_between_notes * F64(i))
+    ring(
+      context,
+      261.63 * (F64(note) / 12.0).exp2(),
+      context.current_time + seconds_between_notes * F64(i),
+    )
   }
 }
 

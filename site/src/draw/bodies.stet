@@ -1,6 +1,7 @@
 // The visitors as they really are, shaded and painted from back to front.
 import browser
-import ../rules/geometry { Point, Point3, crossing, point, point3 }
+import colors
+import ../rules/geometry { Point, Point3, crossing, direction, point, point3 }
 import ../rules/mesh { Mesh }
 import ../rules/solids { Solid }
 import ./camera { Camera }
@@ -16,11 +17,7 @@ data Facet { corners: List<Point>, nearness: F64, shade: Size }
 
 // Draws the part of the solid that's on one side of the plane, once it has sunk by `depth`.
 pub fn draw_half(pen: Pen, camera: Camera, mesh: Mesh, depth: F64, half: Half, hue: F64) {
-  shades = List.filled_by(shade_count, i => {
-    brightness = F64(i) / F64(shade_count)
-    "oklch({34.0 + 54.0 * brightness}% {0.15 - 0.3 * (brightness - 0.5).powi(2)} {hue})"
-  })
-
+  shades = List.filled_by(shade_count, i => shade(hue, F64(i) / F64(shade_count)))
   pen.save()
   pen.reset_transform()
   pen.set_line_dash([])
@@ -37,6 +34,12 @@ pub fn draw_half(pen: Pen, camera: Camera, mesh: Mesh, depth: F64, half: Half, h
   }
 
   pen.restore()
+}
+
+// Browsers are slow to read `oklch(…)`, and a frame has thousands of facets, so this converts it.
+fn shade(hue: F64, brightness: F64) -> Text {
+  chroma = direction(hue.to_radians()) * (0.15 - 0.3 * (brightness - 0.5).powi(2))
+  "{colors.oklab(0.34 + 0.54 * brightness, chroma.x, chroma.y)}"
 }
 
 fn visible_facets(camera: Camera, mesh: Mesh, depth: F64, half: Half) -> List<Facet> {

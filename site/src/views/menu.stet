@@ -13,7 +13,10 @@ pub view Menu() {
     <button aria-label="Field guide" on.click={game.open_guide()}>
       <Icon name={icons.book_open}/><span>"Field guide"</span>
     </button>
-    <button aria-label={if sound.is_muted { "Turn sound on" } else { "Turn sound off" }} on.click={sound.toggle()}>
+    <button
+      aria-label={if sound.is_muted { "Turn sound on" } else { "Turn sound off" }}
+      on.click={sound.toggle()}
+    >
       <Icon name={if sound.is_muted { icons.volume_x } else { icons.volume_2 }}/>
     </button>
   </nav>
