@@ -4,10 +4,8 @@ import ./rules/geometry { Point, center_of }
 import ./rules/paving { Stone, columns, rows }
 import ./rules/rope { Rope, stretch }
 
-// A press that strays less than this, in stones, is a click and not a drag.
-const click_slack = 0.9
-
-// A finger is blunter than a mouse, so it picks up ropes and posts from further away.
+// How far away a rope can be picked up from, and how far a press can stray before it's a drag. A
+// finger is blunter than a mouse.
 table reach(is_touch: Bool) -> F64 {
   true  => 1.8
   false => 0.9
@@ -21,8 +19,15 @@ var press: Press? = none
 pub var cursor: Stone? = none
 pub var anchor: Stone? = none
 
+// The place that's being pointed at, and how far from it a rope can be picked up.
+var aim: (Point, F64)? = none
+
 // The rope that a click would take back.
-pub var pointed_at: Rope? = none
+pub live pointed_at: Rope? = if @anchor is none and @aim is some((p, distance)) {
+  game.day.ropes.nearest(p, distance)
+} else {
+  none
+}
 
 pub live pending: Rope? = if @anchor is some(from) and @cursor is some(to) {
   stretch(from, to)
@@ -52,14 +57,14 @@ pub fn press_at(p: Point, pointer: Int, is_touch: Bool) {
 pub fn move_to(p: Point, pointer: Int, is_touch: Bool) {
   if @press is some(held) {
     if held.pointer != pointer { return }
-    if not held.is_drag and (p - held.at).length() > click_slack {
+    if not held.is_drag and (p - held.at).length() > reach(is_touch) {
       @anchor = snap(held.at, is_touch)
       @press = Press { ..held, is_drag: true }
     }
   }
 
   @cursor = snap(p, is_touch)
-  @pointed_at = if @anchor is none { game.day.ropes.nearest(p, reach(is_touch)) } else { none }
+  @aim = (p, reach(is_touch))
 }
 
 pub fn release_at(p: Point, pointer: Int, is_touch: Bool) {
@@ -74,7 +79,7 @@ pub fn release_at(p: Point, pointer: Int, is_touch: Bool) {
 pub fn cancel() {
   @press = none
   @anchor = none
-  @pointed_at = none
+  @aim = none
 }
 
 pub fn leave() {
@@ -87,11 +92,7 @@ pub fn step_cursor(dx: Int, dy: Int) {
   from = @cursor else Stone { x: columns / 2, y: rows / 2 }
   to = Stone { x: (from.x + dx).clamp(0, columns - 1), y: (from.y + dy).clamp(0, rows - 1) }
   @cursor = to
-  @pointed_at = if @anchor is none {
-    game.day.ropes.nearest(center_of(to), reach(false))
-  } else {
-    none
-  }
+  @aim = (center_of(to), reach(false))
 }
 
 // The first use ties one end of a rope at the cursor, and the second ties the other.
@@ -109,5 +110,4 @@ fn lay_pending() {
 
 pub fn reclaim_pointed() {
   if @pointed_at is some(rope) { game.reclaim(rope) } else { game.notify(:nothing_to_reclaim) }
-  @pointed_at = none
 }

@@ -1,4 +1,4 @@
-import test_tabs { BrowserTab, wait }
+import test_tabs { BrowserTab, css, wait }
 import ./helpers { begin_monday, board, click_at, color_at, drag, pixels, point_at, text_of }
 
 with test_tabs
@@ -115,5 +115,16 @@ test "ropes right across town leave people stuck, until one is taken back" {
   wait(3s)
   expect text_of(tab, "#advice").ends_with("citizens have no way through.")
   click_at(tab, 25.0, 18.0)
-  expect text_of(tab, "#advice") == "The streets are clear. Watch the three squares."
+  expect text_of(tab, "#advice")
+    == "New today: finger, sphere, cone, ring. The field guide shows their slices."
+}
+
+test "a rope under the pointer leaves no trace when all are reclaimed by a key" {
+  tab = paused_at_dawn()
+  bare = color_at(tab, 23.0, 12.0)
+  drag(tab, 20.0, 12.0, 26.0, 12.0)
+  point_at(tab, 21.6, 12.0)
+  expect tab.count(css(".over-rope")) == 1
+  tab.press("r")
+  expect tab.count(css(".over-rope")) == 0 and color_at(tab, 23.0, 12.0) == bare
 }
