@@ -17,6 +17,7 @@
 
 body {
   background: radial-gradient(ellipse at 35% 0%, #272a55, var(--night) 70%) fixed var(--night);
+  color-scheme: dark;
 }
 
 /* The board is as large as it can be while all of the page fits in the window. */
@@ -129,6 +130,7 @@ aside { display: flex; flex-direction: column; gap: 0.6rem; min-width: 0 }
 .choices button:hover:enabled { border-color: var(--accent); background: var(--edge) }
 .choices .ruled-out { text-decoration: line-through; opacity: 0.3 }
 .solution { display: grid; place-content: center; justify-items: center }
+.solution h3 { font-size: 1.15rem }
 .solution .portrait { width: calc(var(--sketch) - 2rem) }
 .choices .portrait { width: calc(var(--sketch) / 2 - 1.4rem) }
 
@@ -192,7 +194,7 @@ aside { display: flex; flex-direction: column; gap: 0.6rem; min-width: 0 }
 .week .star { font-size: 1.15rem }
 
 .guide { width: min(62rem, 100vw - 1.5rem); max-width: none; color: var(--paper); background: var(--panel) }
-.guide > header { display: flex; justify-content: space-between; align-items: center; gap: 1rem }
+.guide > header { display: flex; flex-wrap: nowrap; justify-content: space-between; align-items: center; gap: 1rem }
 .guide h2 { font-size: 1.5rem }
 .guide .shortcuts { display: flex; flex-wrap: wrap; gap: 0.4rem 2rem }
 

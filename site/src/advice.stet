@@ -24,13 +24,13 @@ pub fn advise(day: Day, is_paused: Bool) -> Text {
     return "New today: {newcomers.join(", ")}. The field guide shows their slices."
   }
 
-  if day.visits.all(visit => not visit.visitor.is_present(day.tick)) {
-    return "The streets are clear. Watch the three squares."
-  }
+  has_visitor = day.visits.any(visit => visit.visitor.is_present(day.tick))
+  routine_advice(has_visitor, not day.ropes.laid.is_empty())
+}
 
-  if day.ropes.laid.is_empty() {
-    return "Drag to lay rope, and keep walkers away from the outline."
-  }
-
-  "Leave one side of a fence open, so that anyone inside can get out."
+table routine_advice(has_visitor: Bool, has_rope_out: Bool) -> Text {
+  false | false => "The streets are clear. Watch the three squares."
+  false | true  => "The streets are clear. Rope that's left out only makes walks longer."
+  true  | false => "Drag to lay rope, and keep walkers away from the outline."
+  true  | true  => "Leave one side of a fence open, and click a rope when you're done with it."
 }

@@ -1,5 +1,5 @@
 import test_tabs { BrowserTab, css, open_tab, wait }
-import ./helpers { begin_monday, wait_for_dusk }
+import ./helpers { begin_monday, drag, text_of, wait_for_dusk }
 
 with test_tabs
 
@@ -81,4 +81,18 @@ test "nothing that's clicked or pressed at random breaks the page" {
   tab = begin_monday()
   wait(5s)
   tab.run_random_steps(40)
+}
+
+test "the advice follows the rope, and the streets emptying" {
+  set_time_limit(3m)
+  tab = begin_monday()
+  wait(5s)
+  expect text_of(tab, "#advice").starts_with("Drag to lay rope")
+  drag(tab, 18.0, 10.0, 29.0, 10.0)
+  expect text_of(tab, "#advice").starts_with("Leave one side of a fence open")
+
+  // The last visitor leaves at 63 seconds.
+  tab.click("Hurry")
+  wait(19500ms)
+  expect text_of(tab, "#advice").ends_with("only makes walks longer.")
 }

@@ -79,9 +79,12 @@ fn clip(corners: [Point3], half: Half) -> List<Point3> {
 pub fn draw_portrait(pen: Pen, solid: Solid, hue: F64) {
   size = prepare(pen)
   mesh = solid.mesh()
-  (low, high) = mesh.bounds()
-  scale = 0.8 * size / (high - low).max_abs_component()
-  camera = Camera(low.mix(high, 0.5), point(size, size) / 2.0, scale, tilt: 1.25, turn: 0.3)
+  (tilt, turn) = (1.25, 0.3)
+  trial = Camera(Point3.zero(), Point.zero(), 1.0, tilt, turn)
+  (low, high) = Mesh { corners: mesh.corners.map(corner => trial.view_of(corner)) }.bounds()
+  scale = 0.9 * size / (high - low).xy().max_abs_component()
+  center = point(size, size) / 2.0 - low.mix(high, 0.5).xy() * scale
+  camera = Camera(Point3.zero(), center, scale, tilt, turn)
   draw_half(pen, camera, mesh, 0.0, :above, hue)
 }
 

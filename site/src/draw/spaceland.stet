@@ -24,8 +24,10 @@ const fade_ticks = 2.0 * F64(ticks_per_second)
 
 pub fn draw_spaceland(pen: Pen, day: Day, diary: Diary, time: F64, viewpoint: Viewpoint) {
   risen = viewpoint.risen * viewpoint.risen * (3.0 - 2.0 * viewpoint.risen)
-  camera =
-    town_camera(prepare(pen), 1.0 - 0.15 * risen, viewpoint.tilt * risen, viewpoint.turn * risen)
+
+  // The view backs away before it turns, so that the town's corners stay in the picture.
+  zoom = 1.0 - 0.15 * risen.sqrt()
+  camera = town_camera(prepare(pen), zoom, viewpoint.tilt * risen, viewpoint.turn * risen * risen)
   centers = day.visits.map(visit => visit.visitor.center)
   far_to_near = List
     .filled_by(day.visits.size, i => i)

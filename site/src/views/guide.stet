@@ -26,6 +26,11 @@ pub view Guide() {
     <ul class="species">
       for solid in @solids key solid.name { <Species solid={solid}/> }
     </ul>
+    <h3>"Stars"</h3>
+    <p>
+      "You're judged against the same day with no warden. There's a star for getting more errands "
+      "run, one for halving the number lifted away, and one for naming every visitor first time."
+    </p>
     <h3>"Rope"</h3>
     <p>
       "Drag to lay a length, and click it to take it back. Walkers stop to feel any outline that they "
