@@ -1,5 +1,5 @@
-import test_tabs { BrowserTab, css, open_tab, wait }
-import ./helpers { begin_monday, drag, text_of, wait_for_dusk }
+import test_tabs { BrowserTab, TestColor, css, open_tab, wait }
+import ./helpers { begin_monday, color_at, drag, text_of, wait_for_dusk }
 
 with test_tabs
 
@@ -95,4 +95,11 @@ test "the advice follows the rope, and the streets emptying" {
   tab.click("Hurry")
   wait(19500ms)
   expect text_of(tab, "#advice").ends_with("only makes walks longer.")
+}
+
+test "the first citizen is drawn at their door, and walks away from it" {
+  tab = begin_monday()
+  expect color_at(tab, 7.0, 5.0) == TestColor { r: 0x2f, g: 0x5d, b: 0x9e, a: 255 }
+  wait(500ms)
+  expect color_at(tab, 7.0, 5.0).r > 180
 }

@@ -77,6 +77,17 @@ pub fn Ground.close(edit self, stones: [Stone]) {
 // It may begin on a closed one, so that someone can duck out from under a rope that's just been
 // laid.
 pub fn Ground.allows(self, from: Stone, step: Step) -> Bool {
+  spec end = Stone.at(from.x + step.dx, from.y + step.dy)
+
+  // Every stone that the step passes over is open, and only a closed one ever forbids it.
+  claim result
+    == (end is some(last) and every stone: Stone {
+      stone == from
+        or (stone.x != from.x and stone.x != last.x)
+        or (stone.y != from.y and stone.y != last.y)
+        or @is_open(stone)
+    })
+
   to = from.after(step) else return false
   if not @is_open(to) { return false }
   if step.dx == 0 or step.dy == 0 { return true }

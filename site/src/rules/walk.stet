@@ -48,6 +48,7 @@ pub fn Walk.advance(edit self, ground: Ground) {
   // Nobody ever walks onto a closed stone, cuts the corner of one, or jumps.
   claim @stone == old @stone
     or (ground.allows(old @stone, @heading) and (old @stone).after(@heading) == some(@stone))
+  claim @stone == old @stone or ground.is_open(@stone)
   claim @goal == old @goal
 
   if @offset == 0 { @set_off(ground) } else { @carry_on(ground) }

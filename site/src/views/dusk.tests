@@ -11,6 +11,14 @@ fn opacity_at(tab: BrowserTab, x: F64, y: F64) -> Int {
   tab.color_at(overlook, box.width * x, box.height * y).a
 }
 
+// This point is on the dome of a sphere that's half through, and well clear of its slice.
+fn is_teal_above_west_green(tab: BrowserTab) -> Bool {
+  wait(250ms)
+  box = tab.bounding_box(overlook)
+  color = tab.color_at(overlook, box.width * 0.3, box.height * 0.515)
+  color.g - color.r > 50
+}
+
 test "at dusk the view tilts up, and the day can be replayed and looked at from any side" {
   set_time_limit(3m)
   tab = begin_monday()
@@ -25,6 +33,9 @@ test "at dusk the view tilts up, and the day can be replayed and looked at from 
   tab.click(css(".gallery button", showing: "Sphere"))
   wait(1s)
   expect tab.value("Time of day") == "390" and text_of(tab, ".passing b") == "Sphere"
+  expect is_teal_above_west_green(tab)
+  tab.type("Time of day", "700")
+  expect not is_teal_above_west_green(tab)
   tab.type("Time of day", "300")
   expect text_of(tab, ".passing b") == "Cone | Sphere"
   tab.click("Play")
