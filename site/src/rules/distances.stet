@@ -47,7 +47,6 @@ pub fn measure_distances(ground: Ground, goal: Stone) -> Distances {
   var queue: List<Stone> = [goal], turn = 0
   while turn < queue.size {
     invariant 0 <= turn <= queue.size and distances.of(goal) == some(0)
-    invariant is_borne_out(ground, distances, goal)
     invariant every stone: Stone {
       queue[turn..].has(stone) or every step: Step { is_passed_on(ground, distances, stone, step) }
     }

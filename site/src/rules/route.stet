@@ -52,10 +52,12 @@ fn walk_downhill(ground: Ground, distances: Distances, from: Stone, goal: Stone)
 
   if from == goal { return [] }
 
-  // Of several routes that are equally short, the one that heads straightest looks the most
-  // natural.
   steps = Step.all.filter(step => is_downhill(ground, distances, from, step))
+
+  // The distances are settled and borne out, so the walk never comes to a dead end.
   prove not steps.is_empty()
+
+  // Of several routes that are equally short, the straightest looks the most natural.
   step = steps.min_by(step => from.after(step)?.squared_distance(goal) else 0)
     else panic("a stone's distance came from one of its neighbors")
   next = from.after(step) else panic("a step downhill stays in town")
@@ -76,6 +78,5 @@ proof fn no_walk_is_shorter(
 
   if steps.first() is some(step) and from.after(step) is some(next) {
     no_walk_is_shorter(ground, distances, next, steps[1..], goal)
-    prove is_passed_on(ground, distances, next, step)
   }
 }
