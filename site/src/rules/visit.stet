@@ -30,5 +30,12 @@ pub fn Visit.forecast(self, tick: Int) -> Set<Stone>? {
     }
   }
 
+  // Nor does it warn of a stone that's safe.
+  claim if result is some(spread) {
+    every stone in spread {
+      any later in tick..@visitor.departure() { @visitor.covered_at(later).has(stone) }
+    }
+  }
+
   if @riddle.is_solved { @visitor.spread_from(tick) } else { none }
 }
