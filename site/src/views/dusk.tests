@@ -89,3 +89,28 @@ test "a rope that's in hand at dusk isn't laid the next morning" {
   tab.press_in("The town", "enter")
   expect text_of(tab, "#spare") == "8 of 8 ropes"
 }
+
+test "the tally compares the two towns, and the replay has each rope only while it was out" {
+  set_time_limit(3m)
+  tab = begin_monday()
+  drag(tab, 18.0, 22.0, 18.0, 10.0)
+  drag(tab, 18.0, 10.0, 29.0, 10.0)
+  drag(tab, 29.0, 10.0, 29.0, 22.0)
+  tab.click("Hurry")
+  wait(21250ms)
+
+  // A second or so is left, in which these rise to the 98 and 93 that the report gives.
+  expect text_of(tab, "#safety dd") == "6 vs 16 without you"
+  expect text_of(tab, "#errands dd") == "95 vs 92 without you"
+  tab.click("Reclaim all")
+  wait(4s)
+  expect has_north_rope(tab, "700") and not has_north_rope(tab, "780")
+}
+
+// The point is where the middle of that rope falls in the tilted view.
+fn has_north_rope(tab: BrowserTab, tick: Str) -> Bool {
+  tab.type("Time of day", tick)
+  wait(250ms)
+  box = tab.bounding_box(overlook)
+  tab.color_at(overlook, box.width * 0.4712, box.height * 0.4294).b < 130
+}
