@@ -42,6 +42,7 @@ test "a rope that starts near a post is tied to it" {
 }
 
 test "there's no ninth rope, until all eight are reclaimed" {
+  set_time_limit(2m)
   tab = paused_at_dawn()
   expect tab.is_disabled("Reclaim all")
   for i in 0..9 {

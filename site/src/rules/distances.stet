@@ -80,7 +80,11 @@ fn tell_neighbors(
   }
 
   distance = distances.of(stone) else return
-  for step in Step.all {
+  for i, step in Step.all {
+    // Telling one neighbor never undoes what an earlier one was told.
+    invariant distances.of(stone) == some(distance)
+    invariant every told in Step.all[..i] { is_passed_on(ground, distances, stone, told) }
+
     from = stone.before(step) else continue
     if distances.of(from) is some(known) and known <= distance + step.length { continue }
     if not ground.allows(from, step) { continue }
