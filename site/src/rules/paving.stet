@@ -37,10 +37,34 @@ claim every step: Step {
   step.opposite().dx == -step.dx and step.opposite().dy == -step.dy
 }
 
-// This is none beyond the edge of the town.
-pub fn Stone.at(x: Int, y: Int) -> Stone? { Stone { x: try Column.of(x), y: try Row.of(y) } }
+// "Shortest" is measured in these steps. There's one to each of the eight stones around, and no
+// others.
+claim every dx in -1..=1 {
+  every dy in -1..=1 {
+    (dx == 0 and dy == 0) or any step: Step { step.dx == dx and step.dy == dy }
+  }
+}
 
-pub fn Stone.after(self, step: Step) -> Stone? { Stone.at(@x + step.dx, @y + step.dy) }
+claim every step: Step {
+  max(step.dx.abs(), step.dy.abs()) == 1
+    and step.length == if step.dx == 0 or step.dy == 0 { 5 } else { 7 }
+}
+
+// This is none beyond the edge of the town.
+pub fn Stone.at(x: Int, y: Int) -> Stone? {
+  claim (result is not none) == (0 <= x < columns and 0 <= y < rows)
+  claim if result is some(stone) { stone.x == x and stone.y == y }
+
+  Stone { x: try Column.of(x), y: try Row.of(y) }
+}
+
+pub fn Stone.after(self, step: Step) -> Stone? {
+  claim every to: Stone {
+    (result == some(to)) == (to.x - @x == step.dx and to.y - @y == step.dy)
+  }
+
+  Stone.at(@x + step.dx, @y + step.dy)
+}
 
 pub fn Stone.before(self, step: Step) -> Stone? { Stone.at(@x - step.dx, @y - step.dy) }
 
@@ -51,7 +75,11 @@ pub fn Stone.squared_distance(self, other: Stone) -> Int {
   (@x - other.x) * (@x - other.x) + (@y - other.y) * (@y - other.y)
 }
 
-pub fn Stone.is_beside(self, other: Stone) -> Bool { 0 < @squared_distance(other) <= 2 }
+pub fn Stone.is_beside(self, other: Stone) -> Bool {
+  claim result == (max((@x - other.x).abs(), (@y - other.y).abs()) == 1)
+
+  0 < @squared_distance(other) <= 2
+}
 
 // Which stones can be walked on at one moment. It has no notion of time, so whoever plans a route
 // over it can't know the future.

@@ -27,29 +27,61 @@ pub fn Walk.is_stuck(self) -> Bool { @route is none and @offset == 0 }
 
 pub fn Walk.plan(edit self, ground: Ground) {
   claim identical(self, Walk { ..old self, route: @route })
-  claim if @route is some(route) { is_shortest(ground, @stone, route, @goal) }
-  claim if @route is none { is_cut_off(ground, @stone, @goal) }
+  claim @is_planned(ground)
 
   @route = shortest_route(ground, @stone, @goal)
 }
 
-// Moves the walker on by one tick.
-pub fn Walk.advance(edit self, ground: Ground) {
+// Whether they know a shortest route over this ground, or else know that there's none.
+pub spec fn Walk.is_planned(self, ground: Ground) -> Bool {
+  route = @route else return is_cut_off(ground, @stone, @goal)
+  is_shortest(ground, @stone, route, @goal)
+}
+
+// Whether this is where `before` has to be after walking for a tick.
+pub spec fn Walk.follows(self, before: Walk, ground: Ground) -> Bool {
+  if @goal != before.goal { return false }
+
   // In the middle of each stone, they set off along a shortest route over the present ground. They
   // stand still only if they've arrived, or if there's no route at all.
-  claim if old @offset == 0 and old @stone != @goal {
-    if @route is some(route) {
-      is_shortest(ground, @stone, route, @goal) and route.first() == some(@heading) and @offset == 1
-    } else {
-      is_cut_off(ground, @stone, @goal) and @offset == 0
-    }
+  if before.offset == 0 {
+    return @stone == before.stone
+      and @is_planned(ground)
+      and if @route?.first() is some(step) {
+        @heading == step and @offset == 1
+      } else {
+        @offset == 0
+      }
   }
+
+  // They turn back just when the way has closed since they set off.
+  if before.offset > 0 and not ground.allows(before.stone, before.heading) {
+    return @stone == before.stone
+      and @heading == before.heading.opposite()
+      and @offset == 1 - before.offset
+  }
+
+  // Otherwise they go straight on, by a fifth of a stone.
+  @heading == before.heading
+    and if @stone == before.stone {
+      @offset == before.offset + 1
+    } else {
+      before.stone.after(@heading) == some(@stone)
+        and @offset == before.offset + 1 - @heading.length
+    }
+}
+
+// Moves the walker on by one tick.
+pub fn Walk.advance(edit self, ground: Ground) {
+  claim @follows(old self, ground)
 
   // Nobody ever walks onto a closed stone, cuts the corner of one, or jumps.
   claim @stone == old @stone
     or (ground.allows(old @stone, @heading) and (old @stone).after(@heading) == some(@stone))
   claim @stone == old @stone or ground.is_open(@stone)
-  claim @goal == old @goal
+
+  // Nobody dawdles who has somewhere to go and a way to get there.
+  claim @offset != old @offset or @has_arrived() or is_cut_off(ground, @stone, @goal)
 
   if @offset == 0 { @set_off(ground) } else { @carry_on(ground) }
 }

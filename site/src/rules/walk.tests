@@ -58,3 +58,40 @@ test "however the ground changes, a walker moves smoothly" (changes: List<List<S
     expect walk.stones_ahead().all(stone => ground.is_open(stone))
   }
 }
+
+// A yard in the corner of town, which is small enough for closed stones to get in the way.
+const yard = 6
+type Spot = Int where 0 <= it < yard * yard
+
+fn stone_at(spot: Int) -> Stone { Stone { x: spot % yard, y: spot / yard } }
+
+// The fewest ticks in which someone can cross the yard. This shares nothing with the real search.
+fn fewest_ticks(closed: [Spot], from: Spot, goal: Spot) -> Int? {
+  var best: List<Int?> = List.filled(yard * yard, none)
+  best[from] = 0
+  for _ in 0..yard * yard {
+    for pair in 0..best.size * best.size {
+      (here, there) = (pair / best.size, pair % best.size)
+      (dx, dy) = (there % yard - here % yard, there / yard - here / yard)
+      if max(dx.abs(), dy.abs()) != 1 { continue }
+      passed = [there, here + dx, there - dx]
+      if closed.any(spot => spot != here and passed.has(spot)) { continue }
+      ticks = (best[here] else continue) + if dx == 0 or dy == 0 { 5 } else { 7 }
+      best[there] = min(ticks, best[there] else ticks)
+    }
+  }
+
+  best[goal]
+}
+
+test "a whole walk takes no longer than it must" (closed: List<Spot>, from: Spot, goal: Spot) {
+  walls = List.filled_by(yard + 1, i => [Stone { x: yard, y: i }, Stone { x: i, y: yard }])
+  ground = ground_without(walls.flat_map(pair => pair) + closed.map(spot => stone_at(spot)))
+  var walk = Walk(stone_at(from), stone_at(goal))
+  if fewest_ticks(closed, from, goal) is some(ticks) {
+    expect ticks_to_arrive(walk, ground) == ticks
+  } else {
+    walk.advance(ground)
+    expect walk.is_stuck() and walk.stone == stone_at(from)
+  }
+}
