@@ -60,8 +60,85 @@ pub fn Crowd.new(seed: Int) -> Crowd {
 
 type Event = nothing | arrived | was_lifted
 
+// Whether this is what has to become of `before` at `tick`.
+spec fn Citizen.follows(
+  self,
+  before: Citizen,
+  tick: Int,
+  ground: Ground,
+  covered: [Stone],
+) -> Bool {
+  match before.doing {
+    :indoors(until) => {
+      if tick < until or not ground.is_open(before.last_door) { return identical(self, before) }
+      @doing is :walking(walk)
+        and (walk.stone == before.last_door and walk.offset == 0 and walk.is_planned(ground))
+        and (@last_door == before.last_door and @curiosity == before.curiosity)
+    }
+    :lifted(_, since) => {
+      if tick < since + lifted_ticks { return identical(self, before) }
+      identical(self, Citizen { ..before, doing: @doing }) and @is_resting_from(tick)
+    }
+    :walking(walk) => {
+      if covered.has(walk.stone) {
+        return @doing is :lifted(_, since) and since == tick and @last_door == before.last_door
+      }
+
+      is_passing = any stone in covered { stone.is_beside(walk.stone) }
+      if not @curiosity.follows(before.curiosity, tick, is_passing) { return false }
+      if @curiosity.began_feeling is some(began) and tick < began + feeling_ticks {
+        return identical(self, Citizen { ..before, curiosity: @curiosity })
+      }
+
+      match @doing {
+        :walking(next) =>
+          next.follows(walk, ground) and not next.has_arrived() and @last_door == before.last_door
+        :indoors(_) => (walk.stone == walk.goal and walk.offset.abs() <= 1)
+          and (@last_door == walk.goal and @is_resting_from(tick))
+        :lifted(_, _) => false
+      }
+    }
+  }
+}
+
+spec fn Citizen.is_resting_from(self, tick: Int) -> Bool {
+  @doing is :indoors(until) and until == tick + rest_ticks
+}
+
+// Only an outline on the next stone starts someone feeling, and it does unless they're satisfied.
+spec fn Curiosity.follows(self, before: Curiosity, tick: Int, is_passing: Bool) -> Bool {
+  is_satisfied =
+    before.began_feeling is some(began) and tick - began < feeling_ticks + satisfied_ticks
+  if is_passing and not is_satisfied { @began_feeling == some(tick) } else { self == before }
+}
+
+spec fn has_come_in(before: Citizen, after: Citizen) -> Bool {
+  before.doing is :walking(_) and after.doing is :indoors(_)
+}
+
+spec fn is_caught(citizen: Citizen, covered: [Stone]) -> Bool {
+  citizen.doing is :walking(walk) and covered.has(walk.stone)
+}
+
+// Whether everyone has done as they have to at `tick`, and each errand and each lifting has been
+// counted once.
+pub spec fn Crowd.follows(
+  self,
+  before: Crowd,
+  tick: Int,
+  ground: Ground,
+  covered: [Stone],
+) -> Bool {
+  errands = range_list(0, population).count(i => has_come_in(before.citizens[i], @citizens[i]))
+  @errands == before.errands + errands
+    and @lifted == before.lifted + before.citizens.count(citizen => is_caught(citizen, covered))
+    and every i, citizen in @citizens { citizen.follows(before.citizens[i], tick, ground, covered) }
+}
+
 // Moves everyone on to `tick`. `covered` is the stones that the outlines touch now.
 pub fn Crowd.advance(edit self, tick: Int, ground: Ground, covered: [Stone]) {
+  claim @follows(old self, tick, ground, covered)
+
   for edit citizen in @citizens {
     match citizen.advance(tick, ground, covered) {
       :arrived => @errands += 1
@@ -72,6 +149,9 @@ pub fn Crowd.advance(edit self, tick: Int, ground: Ground, covered: [Stone]) {
 }
 
 fn Citizen.advance(edit self, tick: Int, ground: Ground, covered: [Stone]) -> Event {
+  claim @follows(old self, tick, ground, covered)
+  claim (result == :arrived) == has_come_in(old self, self)
+
   // Someone is lifted just when they're out of doors, and an outline touches the stone they're on.
   claim (result == :was_lifted) == (old @doing is :walking(walk) and covered.has(walk.stone))
 
@@ -109,8 +189,25 @@ fn Citizen.go_out(edit self, ground: Ground) {
   @doing = :walking(walk)
 }
 
+// Whether every walker has a shortest route over this ground, and nothing else is new.
+pub spec fn Crowd.is_replanned(self, before: Crowd, ground: Ground) -> Bool {
+  @errands == before.errands
+    and @lifted == before.lifted
+    and every i, citizen in @citizens { citizen.is_replanned(before.citizens[i], ground) }
+}
+
+spec fn Citizen.is_replanned(self, before: Citizen, ground: Ground) -> Bool {
+  :walking(was) = before.doing else return identical(self, before)
+  identical(self, Citizen { ..before, doing: @doing })
+    and @doing is :walking(walk)
+    and walk.is_in_step_with(was)
+    and walk.is_planned(ground)
+}
+
 // Has everyone think again at once, so that the effect of a rope shows even while time is stopped.
 pub fn Crowd.replan(edit self, ground: Ground) {
+  claim @is_replanned(old self, ground)
+
   for edit citizen in @citizens {
     if edit citizen.doing is :walking(walk) { walk.plan(ground) }
   }

@@ -61,3 +61,26 @@ test "someone who comes up to an outline feels it for three seconds, and then wa
   crowd.advance(67, bare_ground, [beside])
   expect crowd.citizens[0].walk()?.position() != walk.position()
 }
+
+test "every house has another that's far enough for an errand, and errands end at doors" {
+  var citizen = Citizen {
+    last_door: each(houses).doorstep,
+    doing: :indoors(0),
+    whims: random.new(1),
+  }
+
+  citizen.go_out(bare_ground)
+  walk = citizen.walk() else panic("they've just gone out")
+  expect houses.any(house => house.doorstep == walk.goal) and not walk.is_stuck()
+}
+
+test "someone who has felt an outline passes any other for six seconds, and then stops again" {
+  var crowd = crowd_after(30, bare_ground), stops = List<Int>()
+  for tick in 31..=140 {
+    walk = crowd.citizens[0].walk() else panic("the first citizen's errand is a long one")
+    crowd.advance(tick, bare_ground, [Stone { x: walk.stone.x, y: walk.stone.y - 1 }])
+    if crowd.citizens[0].walk()?.position() == walk.position() { stops.push(tick) }
+  }
+
+  expect stops == List.filled_by(36, i => 31 + i) + [139, 140]
+}

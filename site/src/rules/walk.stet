@@ -38,6 +38,14 @@ pub spec fn Walk.is_planned(self, ground: Ground) -> Bool {
   is_shortest(ground, @stone, route, @goal)
 }
 
+// Whether the two are alike in all but the route that they have in mind.
+pub spec fn Walk.is_in_step_with(self, other: Walk) -> Bool {
+  @stone == other.stone
+    and @goal == other.goal
+    and @heading == other.heading
+    and @offset == other.offset
+}
+
 // Whether this is where `before` has to be after walking for a tick.
 pub spec fn Walk.follows(self, before: Walk, ground: Ground) -> Bool {
   if @goal != before.goal { return false }
