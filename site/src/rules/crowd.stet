@@ -50,6 +50,9 @@ pub type Crowd {
   claim @citizens.size == population
 
 pub fn Crowd.new(seed: Int) -> Crowd {
+  claim result.errands == 0 and result.lifted == 0
+  claim every citizen in result.citizens { citizen.doing is :indoors(_) }
+
   citizens = List.filled_by(population, i => {
     last_door = houses[i % houses.size].doorstep
     Citizen { last_door, doing: :indoors(i * 7 % population * 2), whims: random.stream(seed, i) }

@@ -18,6 +18,13 @@ pub type Day {
   pub readonly ropes: Ropes = Ropes(),
   pub readonly tick: Int = 0,
 }
+  // Nobody is ever walking through a house, a tree or an outline.
+  claim every citizen in @crowd.citizens {
+    if citizen.doing is :walking(walk) {
+      bare_ground.is_open(walk.stone)
+        and not @visits.any(visit => visit.visitor.covered_at(@tick).has(walk.stone))
+    }
+  }
 
 pub fn Day.new(weekday: Weekday, seed: Int) -> Day {
   Day.with_visits(weekday, seed, weekday.draw_visits(seed))
@@ -30,27 +37,51 @@ pub fn Day.with_visits(weekday: Weekday, seed: Int, take visits: List<Visit>) ->
 pub fn Day.is_over(self) -> Bool { @tick >= @weekday.ticks() }
 
 pub fn Day.advance(edit self) {
+  claim if (old self).is_over() { identical(self, old self) }
+  claim if not (old self).is_over() {
+    covered = covered_by(@visits, @tick)
+    @tick == old @tick + 1
+      and @crowd.follows(old @crowd, @tick, ground_under(@ropes.laid, covered), covered)
+      and @unwarded.follows(old @unwarded, @tick, ground_under([], covered), covered)
+  }
+
+  claim identical(self, Day { ..old self, crowd: @crowd, unwarded: @unwarded, tick: @tick })
+
+  // No walker goes onto a stone that's under a rope.
+  claim every i, citizen in @crowd.citizens {
+    if citizen.doing is :walking(walk) and @ropes.laid.any(rope => rope.stones().has(walk.stone)) {
+      (old @crowd).citizens[i].doing is :walking(before) and before.stone == walk.stone
+    }
+  }
+
   if @is_over() { return }
   @tick += 1
-  covered = @covered()
-  @crowd.advance(@tick, @ground(@ropes.laid), covered)
-  @unwarded.advance(@tick, @ground([]), covered)
+  covered = covered_by(@visits, @tick)
+  @crowd.advance(@tick, ground_under(@ropes.laid, covered), covered)
+  @unwarded.advance(@tick, ground_under([], covered), covered)
 }
 
-fn Day.covered(self) -> List<Stone> { @visits.flat_map(visit => visit.visitor.covered_at(@tick)) }
+// The stones that any outline touches at `tick`. This is all that the citizens know of the
+// visitors.
+fn covered_by(visits: [Visit], tick: Int) -> List<Stone> {
+  claim every stone: Stone {
+    result.has(stone) == visits.any(visit => visit.visitor.covered_at(tick).has(stone))
+  }
 
-// All that the citizens know of the day.
-fn Day.ground(self, ropes: [Rope]) -> Ground {
+  visits.flat_map(visit => visit.visitor.covered_at(tick))
+}
+
+fn ground_under(ropes: [Rope], covered: [Stone]) -> Ground {
   claim every stone: Stone {
     result.is_open(stone)
       == (bare_ground.is_open(stone)
         and not ropes.any(rope => rope.stones().has(stone))
-        and not @visits.any(visit => visit.visitor.covered_at(@tick).has(stone)))
+        and not covered.has(stone))
   }
 
   var ground = bare_ground
   ground.close(ropes.flat_map(rope => rope.stones()))
-  ground.close(@covered())
+  ground.close(covered)
   ground
 }
 
@@ -70,7 +101,9 @@ pub fn Day.reclaim_all(edit self) {
   @replan()
 }
 
-fn Day.replan(edit self) { @crowd.replan(@ground(@ropes.laid)) }
+fn Day.replan(edit self) {
+  @crowd.replan(ground_under(@ropes.laid, covered_by(@visits, @tick)))
+}
 
 // The position in `visits` of the visitor that's in the square now.
 pub fn Day.visit_in(self, square: Square) -> Size? {
