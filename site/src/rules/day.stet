@@ -2,7 +2,7 @@
 import ./crowd { Crowd }
 import ./paving { Ground, Stone }
 import ./riddle { Verdict }
-import ./rope { Laying, Rope, Ropes }
+import ./rope { Laying, Rope, Ropes, rope_supply }
 import ./solids { Solid }
 import ./town { Square, bare_ground }
 import ./visit { Visit }
@@ -85,18 +85,35 @@ fn ground_under(ropes: [Rope], covered: [Stone]) -> Ground {
   ground
 }
 
+// Whether only the ropes have changed since `before`, and the routes that go round them.
+spec fn Day.is_rerouted(self, before: Day) -> Bool {
+  identical(self, Day { ..before, ropes: @ropes, crowd: @crowd })
+    and @crowd.is_replanned(before.crowd, ground_under(@ropes.laid, covered_by(@visits, @tick)))
+}
+
 pub fn Day.lay(edit self, rope: Rope) -> Laying {
+  claim result == (old @ropes).verdict_on(rope)
+  claim @ropes.laid == if result == :laid { old @ropes.laid + [rope] } else { old @ropes.laid }
+  claim @is_rerouted(old self)
+
   outcome = @ropes.lay(rope)
   @replan()
   outcome
 }
 
 pub fn Day.reclaim(edit self, rope: Rope) {
+  claim @ropes.laid == old @ropes.laid.filter(other => other != rope)
+  claim @ropes.spare == old @ropes.spare + if old @ropes.laid.has(rope) { 1 } else { 0 }
+  claim @is_rerouted(old self)
+
   @ropes.reclaim(rope)
   @replan()
 }
 
 pub fn Day.reclaim_all(edit self) {
+  claim @ropes.laid.is_empty() and @ropes.spare == rope_supply
+  claim @is_rerouted(old self)
+
   @ropes.reclaim_all()
   @replan()
 }

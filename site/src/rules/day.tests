@@ -122,3 +122,17 @@ fn crossings(day: Day, fence: Rope) -> Size {
   walks = day.crowd.citizens.filter_map(citizen => citizen.walk())
   walks.count(walk => walk.stones_ahead().any(stone => fence.stones().has(stone)))
 }
+
+test "a rope that's laid and taken back within a tick leaves no trace on the day" {
+  set_time_limit(2m)
+  var roped = day_with(Visitor(:cone, :market, 15.0, 0.0, 10))
+  roped.run_until(83)
+  var untouched = copy roped
+  for y in [0, 12] { expect roped.lay(rope(23, y, 23, y + 12)) == :laid }
+  expect doings(roped.crowd) != doings(untouched.crowd)
+
+  roped.reclaim_all()
+  roped.run_until(200)
+  untouched.run_until(200)
+  expect doings(roped.crowd) == doings(untouched.crowd)
+}

@@ -44,14 +44,26 @@ pub fn Rope.is_same_as(self, other: Rope) -> Bool {
 pub type Ropes { pub readonly laid: List<Rope>, pub readonly spare: Size }
   // No rope is ever lost, and none comes from nowhere.
   claim @laid.size + @spare == rope_supply
+  // Nor is one wasted on the same two posts as another.
+  claim every later in 0..@laid.size {
+    every earlier in 0..later { not @laid[earlier].is_same_as(@laid[later]) }
+  }
 
 pub fn Ropes.new() -> Ropes { Ropes { laid: [], spare: rope_supply } }
 
 pub type Laying = laid | none_spare | already_there
 
+// What has to come of trying to lay the rope.
+pub spec fn Ropes.verdict_on(self, rope: Rope) -> Laying {
+  if @laid.has(rope) or @laid.any(other => other.from == rope.to and other.to == rope.from) {
+    return :already_there
+  }
+
+  if @laid.size < rope_supply { :laid } else { :none_spare }
+}
+
 pub fn Ropes.lay(edit self, rope: Rope) -> Laying {
-  spec is_new = not old @laid.any(other => other.is_same_as(rope))
-  claim (result == :laid) == (old @spare > 0 and is_new)
+  claim result == (old self).verdict_on(rope)
   claim if result == :laid { @laid == old @laid + [rope] } else { identical(self, old self) }
 
   if @laid.any(other => other.is_same_as(rope)) { return :already_there }
@@ -64,7 +76,7 @@ pub fn Ropes.lay(edit self, rope: Rope) -> Laying {
 // Any rope that's been laid can be taken back, and the others stay where they are.
 pub fn Ropes.reclaim(edit self, rope: Rope) {
   claim @laid == old @laid.filter(other => other != rope)
-  claim if old @laid.has(rope) { @spare > old @spare }
+  claim @spare == old @spare + if old @laid.has(rope) { 1 } else { 0 }
 
   @laid.retain(other => other != rope)
   @spare = rope_supply - @laid.size
@@ -78,6 +90,9 @@ pub fn Ropes.reclaim_all(edit self) {
 
 // The rope that passes nearest to the point, if any is within `reach`.
 pub fn Ropes.nearest(self, p: Point, reach: F64) -> Rope? {
+  claim (result is none) == not @laid.any(rope => rope.distance_to(p) <= reach)
+  claim if result is some(rope) { @laid.has(rope) and rope.distance_to(p) <= reach }
+
   @laid.filter(rope => rope.distance_to(p) <= reach).min_by(rope => rope.distance_to(p))
 }
 

@@ -65,3 +65,20 @@ test "no step from an open stone crosses a rope, of any length or direction" {
     }
   }
 }
+
+test "pointing at a rope gets it back, once any others on that spot are out of the way" (
+  ends: List<(Stone, Stone)>,
+) {
+  var ropes = Ropes()
+  for laid in ends.filter_map(((from, to)) => stretch(from, to)) { _ = ropes.lay(laid) }
+  for wanted in copy ropes.laid {
+    middle = center_of(wanted.from).mix(center_of(wanted.to), 0.5)
+    while ropes.laid.has(wanted) {
+      found = ropes.nearest(middle, 0.9) else panic("the rope is right there")
+      expect found.distance_to(middle) < 1e-9
+      ropes.reclaim(found)
+    }
+  }
+
+  expect ropes.spare == 8
+}
