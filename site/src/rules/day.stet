@@ -8,6 +8,8 @@ import ./town { Square, bare_ground }
 import ./visit { Visit }
 import ./week { Weekday }
 
+part proofs/two_days
+
 // `unwarded` is the same crowd on the same day with no ropes, which shows what the warden has done
 // for them.
 pub type Day {
@@ -25,12 +27,21 @@ pub type Day {
         and not @visits.any(visit => visit.visitor.covered_at(@tick).has(walk.stone))
     }
   }
+  // Nothing that the warden does changes a visitor, moves the clock or reaches the other town.
+  claim every method {
+    @visits.size == (old @visits).size
+      and every i, visit in @visits { identical(visit.visitor, (old @visits)[i].visitor) }
+  }
+  claim every method except [advance] { @tick == old @tick and identical(@unwarded, old @unwarded) }
 
 pub fn Day.new(weekday: Weekday, seed: Int) -> Day {
   Day.with_visits(weekday, seed, weekday.draw_visits(seed))
 }
 
 pub fn Day.with_visits(weekday: Weekday, seed: Int, take visits: List<Visit>) -> Day {
+  claim identical(result.crowd, result.unwarded)
+  claim result.tick == 0 and result.ropes.spare == rope_supply
+
   Day { weekday, visits, crowd: Crowd(seed), unwarded: Crowd(seed) }
 }
 

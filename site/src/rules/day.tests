@@ -1,6 +1,6 @@
 import ./crowd { Doing, ticks_per_second }
 import ./rope { rope, stretch }
-import ./visitor { Visitor }
+import ./visitor { Visitor, stalk_with_cap }
 
 // Three sides of a box round the stones. Those inside can leave, and nobody has a reason to go in.
 fn pen_round(stones: [Stone]) -> List<Rope> {
@@ -70,6 +70,31 @@ test "nobody acts on what hasn't happened yet" {
   early.run_until(200)
   never_comes.run_until(200)
   expect doings(early.crowd) != doings(never_comes.crowd)
+}
+
+test "two visitors that look alike so far are met alike, right up to the tick when they differ" {
+  set_time_limit(2m)
+  ropes: List<Rope> = each([], [rope(19, 10, 28, 10), rope(19, 10, 19, 19)])
+  (thin, capped) = (stalk_with_cap(:finger, 2.0, 20), stalk_with_cap(:toadstool, 6.0, 20))
+  seed = each(1, 2)
+  var one = Day.with_visits(:monday, seed, [Visit(thin, [])])
+  var other = Day.with_visits(:monday, seed, [Visit(capped, [])])
+  for tick in 1..=170 {
+    one.advance()
+    other.advance()
+    if tick == 50 { expect other.name(:market, :toadstool) == :right }
+    for laid in if tick == 60 { ropes } else { [] } {
+      expect one.lay(laid) == :laid and other.lay(laid) == :laid
+    }
+
+    expect thin.outline_at(F64(tick)) == capped.outline_at(F64(tick))
+    expect doings(one.crowd) == doings(other.crowd)
+    expect doings(one.unwarded) == doings(other.unwarded)
+  }
+
+  one.advance()
+  other.advance()
+  expect other.unwarded.lifted > one.unwarded.lifted
 }
 
 test "naming a visitor tells the warden, but not the citizens" {

@@ -21,10 +21,18 @@ pub type Visitor {
   pub readonly height: F64,
   covers: List<List<Stone>>,
 } where covers.size == passage_ticks
+  // The stones that are kept for a tick are those of that tick's own slice, and not a later one's.
+  claim every age, stones in @covers {
+    stones == slice(@mesh, sunk(@height, F64(age))).covered_stones()
+  }
 
 pub fn Visitor.new(solid: Solid, square: Square, y: F64, degrees: F64, arrival: Int) -> Visitor {
+  Visitor.shaped(solid, solid.mesh().turned(degrees), square, y, arrival)
+}
+
+fn Visitor.shaped(solid: Solid, shape: Mesh, square: Square, y: F64, arrival: Int) -> Visitor {
   center = Point { x: square.x, y }
-  mesh = solid.mesh().turned(degrees).moved(Point3.of(center, 0.0))
+  mesh = shape.moved(Point3.of(center, 0.0))
   height = mesh.bounds().1.z
   covers =
     List.filled_by(passage_ticks, age => slice(mesh, sunk(height, F64(age))).covered_stones())
@@ -58,4 +66,28 @@ pub fn Visitor.spread_from(self, tick: Int) -> Set<Stone> {
   }
 
   spread
+}
+
+// The stones are worked out ahead of time. At each tick they're those of the outline that's drawn
+// for that tick, and there are none before the visitor arrives or once it has gone.
+pub proof fn covers_what_is_shown(visitor: Visitor, tick: Int) {
+  require visitor.arrival.abs() <= 1_000_000
+  claim if not 0 <= tick - visitor.arrival < passage_ticks { visitor.covered_at(tick).is_empty() }
+  claim if 0 <= tick - visitor.arrival < passage_ticks {
+    if visitor.outline_at(F64(tick)) returns outline {
+      visitor.covered_at(tick) == outline.covered_stones()
+    }
+  }
+
+  prove if visitor.is_present(tick) {
+    F64(tick) - F64(visitor.arrival) == F64(tick - visitor.arrival)
+  }
+}
+
+// At any moment, even between two ticks, its depth is in proportion to the time since it arrived.
+pub proof fn sinks_steadily(visitor: Visitor, time: F64) {
+  require visitor.arrival.abs() <= 1_000_000, time.abs() <= 1e6, 0.0 <= visitor.height <= 100.0
+
+  spec speed = visitor.height / F64(passage_ticks)
+  claim (visitor.depth_at(time) - speed * (time - F64(visitor.arrival))).abs() <= 1e-6
 }

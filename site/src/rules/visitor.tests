@@ -1,4 +1,12 @@
+import ./mesh { lathe }
+
 fn cone() -> Visitor { Visitor(:cone, :market, 15.0, 0.0, 100) }
+
+// A stalk that's the same whatever its cap, which comes halfway through.
+pub fn stalk_with_cap(solid: Solid, radius: F64, arrival: Int) -> Visitor {
+  shape = lathe([(0.0, 0.0), (2.0, 2.0), (2.0, 5.0), (radius, 5.01), (radius, 10.0), (0.0, 10.0)])
+  Visitor.shaped(solid, shape, :market, 15.0, arrival)
+}
 
 test "a visitor sinks by the same amount in every tick, until all of it is through" {
   visitor = cone()
