@@ -1,8 +1,8 @@
 // One day in the town, from its first tick to dusk.
-import ./crowd { Crowd }
+import ./crowd { Citizen, Crowd }
 import ./paving { Ground, Stone }
 import ./riddle { Verdict }
-import ./rope { Laying, Rope, Ropes, rope_supply }
+import ./rope { Laying, Rope, Ropes, is_never_crossed, rope_supply }
 import ./solids { Solid }
 import ./town { Square, bare_ground }
 import ./visit { Visit }
@@ -65,11 +65,33 @@ pub fn Day.advance(edit self) {
     }
   }
 
+  // Nor does anyone cross a rope, unless it was laid on top of them.
+  claim every i, citizen in @crowd.citizens {
+    every rope in @ropes.laid { keeps_to_one_side((old @crowd).citizens[i], citizen, rope) }
+  }
+
   if @is_over() { return }
   @tick += 1
   covered = covered_by(@visits, @tick)
-  @crowd.advance(@tick, ground_under(@ropes.laid, covered), covered)
+  ground = ground_under(@ropes.laid, covered)
+  @crowd.advance(@tick, ground, covered)
+  prove every i, citizen in @crowd.citizens {
+    every rope in @ropes.laid { keeps_to_one_side((old @crowd).citizens[i], citizen, rope) }
+  } by {
+    if (old @crowd).citizens[i].doing is :walking(was) and citizen.doing is :walking(walk) {
+      if walk.stone != was.stone and not rope.stones().has(was.stone) {
+        is_never_crossed(rope, ground, was.stone, walk.heading, walk.stone)
+      }
+    }
+  }
+
   @unwarded.advance(@tick, ground_under([], covered), covered)
+}
+
+spec fn keeps_to_one_side(before: Citizen, after: Citizen, rope: Rope) -> Bool {
+  if before.doing is :walking(was) and after.doing is :walking(walk) and walk.stone != was.stone {
+    rope.stones().has(was.stone) or not rope.is_touched(was.stone, walk.stone)
+  }
 }
 
 // The stones that any outline touches at `tick`. This is all that the citizens know of the

@@ -1,6 +1,8 @@
 // The warden's rope. There's a fixed number of lengths, and each can be laid and reclaimed at will.
 import ./geometry { Point, center_of, distance_to_segment }
-import ./paving { Stone }
+import ./paving { Ground, Step, Stone }
+
+part proofs/fences
 
 pub const rope_supply = 8
 pub const longest_rope = 12
@@ -11,17 +13,52 @@ pub data Rope { from: Stone, to: Stone }
 
 // The rope from `from` that ends as near to `target` as it can reach.
 pub fn stretch(from: Stone, target: Stone) -> Rope? {
-  to = stones_between(from, target)
-    .last_where(stone => { from.squared_distance(stone) <= longest_rope * longest_rope })
+  claim (result is none) == (from == target)
+  claim if result is some(rope) { rope.from == from and lies_under(from, target, rope.to) }
+  claim if result is some(rope) and from.squared_distance(target) <= longest_rope * longest_rope {
+    rope.to == target
+  }
 
-  if to is some(end) and end != from { Rope { from, to: end } } else { none }
+  if from == target { return none }
+  stones = stones_between(from, target)
+  proof stops_lie_under(from, target, stones)
+  proof stops_run_between(from, target, stones)
+  to = stones.last_where(stone => from.squared_distance(stone) <= longest_rope * longest_rope)
+    else panic("the first stone is always within reach")
+  Rope { from, to }
 }
 
 // The stones that the rope closes. Each touches the next, if only at a corner, and since nobody may
 // cut a corner, nobody gets across.
-pub fn Rope.stones(self) -> List<Stone> { stones_between(@from, @to) }
+pub fn Rope.stones(self) -> List<Stone> {
+  claim every stone: Stone { result.has(stone) == lies_under(@from, @to, stone) }
+
+  stones = stones_between(@from, @to)
+  proof stops_lie_under(@from, @to, stones)
+  stones
+}
+
+// A line that's more across than down lies over one stone in each column that it passes, which is
+// the one that it's nearest to there. A steeper one has a stone in each row. A tie goes to the
+// south or the east.
+spec fn lies_under(from: Stone, to: Stone, stone: Stone) -> Bool {
+  (dx, dy, x, y) = (to.x - from.x, to.y - from.y, stone.x - from.x, stone.y - from.y)
+  if dx.abs() >= dy.abs() {
+    min(0, dx) <= x <= max(0, dx) and is_nearest(y, dy * x.abs(), dx.abs())
+  } else {
+    min(0, dy) <= y <= max(0, dy) and is_nearest(x, dx * y.abs(), dy.abs())
+  }
+}
+
+// Whether `whole` is within a half of the fraction `top` / `bottom`.
+spec fn is_nearest(whole: Int, top: Int, bottom: Int) -> Bool {
+  -bottom < 2 * (whole * bottom - top) <= bottom
+}
 
 fn stones_between(from: Stone, to: Stone) -> List<Stone> {
+  claim result.size == steps_between(from, to) + 1
+  claim every i, stone in result { is_stop(from, to, i, stone) }
+
   steps = max(1, max((to.x - from.x).abs(), (to.y - from.y).abs()))
   List.filled_by(steps + 1, i => {
     Stone { x: part_way(from.x, to.x, i, steps), y: part_way(from.y, to.y, i, steps) }
@@ -30,6 +67,9 @@ fn stones_between(from: Stone, to: Stone) -> List<Stone> {
 
 // The whole number that's nearest to `step` steps out of `steps`, on the way from `from` to `to`.
 fn part_way(from: Int, to: Int, step: Int, steps: Int) -> Int {
+  proved require from >= 0, to >= 0, steps > 0, 0 <= step <= steps
+  claim is_nearest(result - from, (to - from) * step, steps)
+
   (2 * (from * (steps - step) + to * step) + steps) / (2 * steps)
 }
 

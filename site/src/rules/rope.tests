@@ -82,3 +82,9 @@ test "pointing at a rope gets it back, once any others on that spot are out of t
 
   expect ropes.spare == 8
 }
+
+test "a rope that passes midway between two stones closes the southern or the eastern one" {
+  expect rope(0, 0, 2, 1).stones().has(Stone { x: 1, y: 1 })
+  expect rope(2, 1, 0, 0).stones().has(Stone { x: 1, y: 1 })
+  expect rope(1, 0, 0, 2).stones().has(Stone { x: 1, y: 1 })
+}
