@@ -48,6 +48,7 @@ pub type Crowd {
   pub readonly lifted: Int = 0,
 }
   claim @citizens.size == population
+  claim @errands >= 0 and @lifted >= 0
 
 pub fn Crowd.new(seed: Int) -> Crowd {
   claim result.errands == 0 and result.lifted == 0

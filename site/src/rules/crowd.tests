@@ -84,3 +84,5 @@ test "someone who has felt an outline passes any other for six seconds, and then
 
   expect stops == List.filled_by(36, i => 31 + i) + [139, 140]
 }
+
+pub fn crowd_with(errands: Size, lifted: Size) -> Crowd { Crowd { ..Crowd(1), errands, lifted } }

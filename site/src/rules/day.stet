@@ -6,6 +6,7 @@ import ./rope { Laying, Rope, Ropes, is_never_crossed, rope_supply }
 import ./solids { Solid }
 import ./town { Square, bare_ground }
 import ./visit { Visit }
+import ./visitor { passage_ticks }
 import ./week { Weekday }
 
 part proofs/two_days
@@ -157,10 +158,33 @@ fn Day.replan(edit self) {
 
 // The position in `visits` of the visitor that's in the square now.
 pub fn Day.visit_in(self, square: Square) -> Size? {
+  claim if result is some(number) { number < @visits.size and @is_in(@visits[number], square) }
+  claim (result is none) == not @visits.any(visit => @is_in(visit, square))
+
   @visits.find_where(visit => visit.visitor.square == square and visit.visitor.is_present(@tick))
 }
 
+spec fn Day.is_in(self, visit: Visit, square: Square) -> Bool {
+  visit.visitor.square == square and 0 <= @tick - visit.visitor.arrival < passage_ticks
+}
+
 pub fn Day.name(edit self, square: Square, name: Solid) -> Verdict {
+  spec asked = (old self).visit_in(square)
+  claim (result != :ignored)
+    == (asked is some(number) and (old @visits)[number].riddle.allows(name, @tick))
+  claim if asked is some(number) and result != :ignored {
+    (result == :right) == (name == @visits[number].visitor.solid)
+      and @visits[number].riddle.is_solved == (result == :right)
+      and @visits[number].riddle.was_solved_at_once()
+        == (result == :right and (old @visits)[number].riddle.ruled_out.is_empty())
+  }
+
+  // A name touches only its own visitor's riddle, and the citizens hear nothing of it.
+  claim identical(self, Day { ..old self, visits: @visits })
+  claim every i, visit in @visits {
+    (asked == some(i) and result != :ignored) or identical(visit, (old @visits)[i])
+  }
+
   number = @visit_in(square) else return :ignored
   @visits[number].name(name, @tick)
 }
@@ -177,8 +201,23 @@ pub table Aim | title: Str {
 
 pub table Day.meets(self, aim: Aim) -> Bool {
   _ | :errands => @crowd.errands > @unwarded.errands
-  _ | :safety  => 2 * @crowd.lifted <= @unwarded.lifted
+  _ | :safety  => @crowd.lifted <= @unwarded.lifted / 2
   _ | :naming  => @named_at_once() == @visits.size
 }
 
-pub fn Day.stars(self) -> Size { Aim.all.count(aim => @meets(aim)) }
+// A tie in errands isn't enough, but exactly half as many lifted is.
+pub proof fn aims_are_exact(day: Day) {
+  claim day.meets(:errands) == (day.crowd.errands - day.unwarded.errands >= 1)
+  claim day.meets(:safety) == (2 * day.crowd.lifted <= day.unwarded.lifted)
+  claim day.meets(:naming)
+    == every visit in day.visits { visit.riddle.is_solved and visit.riddle.ruled_out.is_empty() }
+}
+
+pub fn Day.stars(self) -> Size {
+  claim result == [Aim.errands, :safety, :naming].count(aim => @meets(aim))
+
+  // A warden who has made no difference to the town gets no credit for it, if it came to harm.
+  claim if identical(@crowd, @unwarded) and @crowd.lifted > 0 { result <= 1 }
+
+  Aim.all.count(aim => @meets(aim))
+}

@@ -1,4 +1,4 @@
-import ./crowd { Doing, ticks_per_second }
+import ./crowd { Doing, crowd_with, ticks_per_second }
 import ./rope { rope, stretch }
 import ./visitor { Visitor, stalk_with_cap }
 
@@ -160,4 +160,38 @@ test "a rope that's laid and taken back within a tick leaves no trace on the day
   roped.run_until(200)
   untouched.run_until(200)
   expect doings(roped.crowd) == doings(untouched.crowd)
+}
+
+// The stars of a day whose one visitor was never named.
+fn stars_for(errands: Size, errands_without: Size, lifted: Size, lifted_without: Size) -> Size {
+  day = day_with(Visitor(:cube, :market, 15.0, 0.0, 10))
+  (crowd, unwarded) = (crowd_with(errands, lifted), crowd_with(errands_without, lifted_without))
+  Day { ..day, crowd, unwarded }.stars()
+}
+
+test "one more errand earns a star, and a tie doesn't" {
+  expect [89, 90, 91].map(errands => stars_for(errands, 90, 16, 16)) == [0, 0, 1]
+}
+
+test "exactly half as many lifted earns a star, and one more doesn't" {
+  expect [7, 8, 9].map(lifted => stars_for(90, 90, lifted, 16)) == [1, 1, 0]
+  expect [7, 8, 9].map(lifted => stars_for(90, 90, lifted, 15)) == [1, 0, 0]
+  expect [0, 1].map(lifted => stars_for(90, 90, lifted, 1)) == [1, 0]
+  expect [0, 1].map(lifted => stars_for(90, 90, lifted, 0)) == [1, 0]
+  expect stars_for(91, 90, 8, 16) == 2
+}
+
+test "the star for naming needs every visitor, and a second try loses it" {
+  var day = Day.with_visits(:monday, 1, [
+    Visit(Visitor(:cube, :west, 15.0, 0.0, 0), [:ring]),
+    Visit(Visitor(:cone, :east, 15.0, 0.0, 0), [:ring]),
+  ])
+
+  expect day.name(:west, :cube) == :right and not day.meets(:naming)
+  var slipped = copy day
+  expect day.name(:east, :cone) == :right and day.meets(:naming)
+
+  expect slipped.name(:east, :ring) == :wrong
+  slipped.run_until(48)
+  expect slipped.name(:east, :cone) == :right and not slipped.meets(:naming)
 }

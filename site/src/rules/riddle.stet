@@ -18,6 +18,7 @@ pub type Riddle {
 // The choices are in the order of the field guide, so their order gives nothing away.
 pub fn Riddle.new(answer: Solid, decoys: [Solid]) -> Riddle {
   claim result.is_about(answer) and not result.is_solved
+  claim result.ruled_out.is_empty() and result.allows(answer, 0)
 
   Riddle { answer, choices: Solid.all.filter(solid => solid == answer or decoys.has(solid)) }
 }
@@ -40,6 +41,9 @@ pub fn Riddle.guess(edit self, name: Solid, tick: Int) -> Verdict {
   claim if result == :wrong { @ruled_out.has(name) and @next_try == tick + penalty_ticks }
   claim @answer == old @answer
 
+  // A wrong name is never forgotten, and a right one never counts as wrong.
+  claim @ruled_out == if result == :wrong { old @ruled_out + [name] } else { old @ruled_out }
+
   if not @allows(name, tick) { return :ignored }
   if name == @answer {
     @is_solved = true
@@ -53,7 +57,16 @@ pub fn Riddle.guess(edit self, name: Solid, tick: Int) -> Verdict {
 
 pub spec fn Riddle.is_about(self, solid: Solid) -> Bool { @answer == solid }
 
+// Nothing but a wrong name's penalty ever stands between the warden and the right one.
+pub proof fn answer_is_allowed(riddle: Riddle, solid: Solid, tick: Int) {
+  require riddle.is_about(solid), not riddle.is_solved
+  claim riddle.allows(solid, tick) == (tick >= riddle.next_try)
+}
+
 pub fn Riddle.solution(self) -> Solid? {
+  claim (result is some(solid) and @is_about(solid)) == @is_solved
+  claim (result is none) == not @is_solved
+
   if @is_solved { @answer } else { none }
 }
 
