@@ -1,4 +1,4 @@
-import math { pi }
+import math { pi, tau }
 import ./geometry { point3 }
 import ./mesh { join, lathe, torus }
 
@@ -6,6 +6,56 @@ import ./mesh { join, lathe, torus }
 pub fn area(outline: Outline) -> F64 {
   outline.loops.sum(points => {
     List.filled_by(points.size, i => points[i].cross(points[(i + 1) % points.size])).sum() / 2.0
+  })
+}
+
+// How many times the outline winds round the point.
+pub fn windings(outline: Outline, p: Point) -> F64 {
+  angle = outline.loops.sum(points => {
+    List
+      .filled_by(points.size, i => {
+        (from, to) = (points[i] - p, points[(i + 1) % points.size] - p)
+        from.cross(to).atan2(from.dot(to))
+      })
+      .sum()
+  })
+
+  angle / tau
+}
+
+// Whether any of the edge is in the square that reaches `half` each way from the origin. It trims
+// the edge to the square, where the real code measures from the edge's line.
+fn enters_square(from: Point, to: Point, half: F64) -> Bool {
+  var first = 0.0, last = 1.0
+  for (start, end) in [(from.x, to.x), (from.y, to.y)] {
+    if min(start, end) > half or max(start, end) < -half { return false }
+    if start == end { continue }
+    (one, other) = ((-half - start) / (end - start), (half - start) / (end - start))
+    first = max(first, min(one, other))
+    last = min(last, max(one, other))
+  }
+
+  first <= last
+}
+
+fn touches(outline: Outline, center: Point, half: F64) -> Bool {
+  for points in outline.loops {
+    for i, from in points {
+      if enters_square(from - center, points[(i + 1) % points.size] - center, half) { return true }
+    }
+  }
+
+  windings(outline, center).abs() > 0.5
+}
+
+// Asks of every stone in town whether the shape touches it, and gives those where `is_covered`
+// disagrees. One that's within a millionth of a stone of being touched may go either way.
+pub fn misjudged_stones(outline: Outline, is_covered: fn(Stone) -> Bool) -> List<Stone> {
+  town = List.filled_by(columns * rows, i => Stone { x: i % columns, y: i / columns })
+  town.filter(stone => if is_covered(stone) {
+    not touches(outline, center_of(stone), 0.500001)
+  } else {
+    touches(outline, center_of(stone), 0.499999)
   })
 }
 
@@ -66,4 +116,16 @@ test "a disc covers just the stones that come within its radius" (x: Tenths, y: 
     if gap < radius * 0.995 { expect stones.has(stone) }
     if gap > radius * 1.001 { expect not stones.has(stone) }
   }
+}
+
+// Corners often fall on a stone's middle or its edge, and may be out of town on any side.
+type Quarters = Int where -16 <= it <= 210
+type Corners = List<(Quarters, Quarters)> where it.size <= 6
+
+test "any two loops cover just the stones that they touch" (one: Corners, other: Corners) {
+  set_time_limit(2m)
+  loops = [one, other].map(corners => corners.map(((x, y)) => point(F64(x), F64(y)) / 4.0))
+  outline = Outline { loops }
+  stones = Set.of(outline.covered_stones())
+  expect misjudged_stones(outline, stone => stones.has(stone)) == []
 }

@@ -1,6 +1,6 @@
 import math { pi }
-import ./geometry { Point, point }
-import ./outline { Outline, area, slice }
+import ./geometry { point }
+import ./outline { Outline, area, slice, windings }
 
 fn height(solid: Solid) -> F64 { solid.mesh().bounds().1.z }
 
@@ -8,7 +8,7 @@ fn slice_at(solid: Solid, share: F64) -> Outline { slice(solid.mesh(), height(so
 
 // How many of the solid's parts hold the point, by the solid angle that its surface fills as seen
 // from there (Van Oosterom and Strackee's formula). This shares nothing with the slicing.
-fn parts_holding(mesh: Mesh, p: Point3) -> F64 {
+pub fn parts_holding(mesh: Mesh, p: Point3) -> F64 {
   triangles =
     mesh.panels.flat_map(panel => [(panel.a, panel.b, panel.c), (panel.a, panel.c, panel.d)])
   half_angles = triangles.sum(((i, j, k)) => {
@@ -22,20 +22,6 @@ fn parts_holding(mesh: Mesh, p: Point3) -> F64 {
   })
 
   half_angles / (2.0 * pi)
-}
-
-// How many times the outline winds round the point.
-fn windings(outline: Outline, p: Point) -> F64 {
-  angle = outline.loops.sum(points => {
-    List
-      .filled_by(points.size, i => {
-        (from, to) = (points[i] - p, points[(i + 1) % points.size] - p)
-        from.cross(to).atan2(from.dot(to))
-      })
-      .sum()
-  })
-
-  angle / tau
 }
 
 test "a point is inside the outline just when it's inside the solid" {

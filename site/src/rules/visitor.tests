@@ -1,4 +1,7 @@
+import ./geometry { point, point3 }
 import ./mesh { lathe }
+import ./outline { misjudged_stones, windings }
+import ./solids { parts_holding }
 
 fn cone() -> Visitor { Visitor(:cone, :market, 15.0, 0.0, 100) }
 
@@ -40,4 +43,38 @@ test "a sphere's spread shrinks once it's past its widest" {
   expect sphere.spread_from(1).size == sphere.spread_from(150).size
   expect sphere.spread_from(280).size == sphere.covered_at(280).size
   expect sphere.spread_from(300).size == 0
+}
+
+test "each solid closes just the stones that its outline touches" {
+  set_time_limit(3m)
+  (square, y, degrees) = each((Square.west, 11.5, 0.0), (Square.east, 18.73, 131.0))
+  visitor = Visitor(each(Solid.all), square, y, degrees, 60)
+  for tick in [61, 75, 110, 150, 180, 210, 250, 290, 330, 359] {
+    stones = Set.of(visitor.covered_at(tick))
+    expect not stones.is_empty()
+    expect misjudged_stones(visitor.outline_at(F64(tick)), stone => stones.has(stone)) == []
+  }
+}
+
+test "each solid's outline is where the solid itself would be, sinking steadily for 25 seconds" {
+  set_time_limit(3m)
+  solid = each(Solid.all)
+  (model, visitor) = (solid.mesh(), Visitor(solid, :west, 13.25, 90.0, 48))
+  height = model.corners.map(corner => corner.z).sorted()[model.corners.size - 1]
+  expect visitor.height.is_near(height, 1e-9) and 0.0 < height <= 100.0
+
+  var inside = 0
+  for seconds in [-0.1, 0.4, 3.03, 7.7, 12.46, 16.1, 20.9, 24.6, 25.1] {
+    outline = visitor.outline_at(48.0 + 12.0 * seconds)
+    for i in 0..121 {
+      (x, y) = (F64(i % 11) * 0.97 - 4.9, F64(i / 11) * 0.97 - 4.8)
+      parts = parts_holding(model, point3(x, y, height * seconds / 25.0))
+
+      // A quarter turn takes the model's east to the town's south.
+      expect windings(outline, point(10.5 - y, 13.25 + x)).is_near(parts, 1e-6)
+      if parts > 0.5 { inside += 1 }
+    }
+  }
+
+  expect inside > 10
 }
