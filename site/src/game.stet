@@ -21,6 +21,10 @@ pub var is_paused = false
 pub var is_hurried = false
 pub var is_reading_guide = false
 
+// The report is only ever of a whole day, and the replay has one entry for each of its ticks.
+tested claim (@phase == :dusk) == @day.is_over()
+tested claim @diary.last_tick() == @day.tick
+
 pub live progress = storage.slot("progress", Progress())
 
 var notice: Notice? = none

@@ -15,6 +15,7 @@ part proofs/two_days
 // for them.
 pub type Day {
   pub readonly weekday: Weekday,
+  pub readonly seed: Int,
   pub readonly visits: List<Visit>,
   pub readonly crowd: Crowd,
   pub readonly unwarded: Crowd,
@@ -43,7 +44,7 @@ pub fn Day.with_visits(weekday: Weekday, seed: Int, take visits: List<Visit>) ->
   claim identical(result.crowd, result.unwarded)
   claim result.tick == 0 and result.ropes.spare == rope_supply
 
-  Day { weekday, visits, crowd: Crowd(seed), unwarded: Crowd(seed) }
+  Day { weekday, seed, visits, crowd: Crowd(seed), unwarded: Crowd(seed) }
 }
 
 pub fn Day.is_over(self) -> Bool { @tick >= @weekday.ticks() }

@@ -18,6 +18,8 @@ pub fn Diary.new(day: Day) -> Diary { Diary { entries: [entry_of(day)] } }
 
 pub fn Diary.record(edit self, day: Day) { @entries.push(entry_of(day)) }
 
+pub fn Diary.last_tick(self) -> Int { @entries.size - 1 }
+
 fn entry_of(day: Day) -> Entry {
   figures = day.crowd.citizens.map(citizen => figure_of(citizen, day.tick))
   Entry { figures, ropes: day.ropes.laid }
@@ -43,7 +45,7 @@ fn figure_of(citizen: Citizen, tick: Int) -> Figure {
 
 // How things stood at `time`, which is in ticks and may lie between two of them.
 pub fn Diary.at(self, time: F64) -> Entry {
-  tick = time.ceil().to_int_clamped(0, @entries.size - 1)
+  tick = time.ceil().to_int_clamped(0, @last_tick())
   share = (F64(tick) - time).clamp(0.0, 1.0)
   var entry = @entries[tick]
   for i, before in @entries[max(tick - 1, 0)].figures {

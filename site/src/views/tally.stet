@@ -6,7 +6,8 @@ import ../rules/day { Aim }
 pub view Tally() {
   live seconds_left = (game.day.weekday.ticks() - game.day.tick).ceil_div(ticks_per_second)
 
-  <dl class="tally">
+  // With the seed and the tick, a test can work out for itself what the page ought to show.
+  <dl class="tally" data-seed={game.day.seed} data-tick={game.day.tick}>
     <div id="clock">
       <dt>{game.day.weekday.title}</dt>
       <dd><b>"{@seconds_left / 60}:{(@seconds_left % 60).zero_pad(2)}"</b>" to dusk"</dd>

@@ -1,0 +1,99 @@
+import test_tabs { BrowserTab, css, open_tab, wait }
+import ../helpers { click_at, drag, text_of }
+import ../rules/rope { rope }
+import ../rules/day { Day }
+import ../rules/week { Weekday }
+
+with test_tabs
+
+// The page's day played over again by the rules alone. `idle` is a day of its own in which the
+// warden does nothing.
+type Shadow { warded: Day, idle: Day }
+
+fn tally_number(tab: BrowserTab, name: Str) -> Int {
+  tab.attribute(css(".tally"), name)?.to_int() else panic("the tally has no {name}")
+}
+
+fn Shadow.new(tab: BrowserTab, weekday: Weekday) -> Shadow {
+  day = Day(weekday, tally_number(tab, "data-seed"))
+  Shadow { warded: day, idle: day }
+}
+
+fn Shadow.run_until(edit self, tick: Int) {
+  for _ in @warded.tick..tick {
+    @warded.advance()
+    @idle.advance()
+  }
+}
+
+// Lets time pass, pauses the page, and compares its figures.
+fn Shadow.follow(edit self, tab: BrowserTab, time: Duration) {
+  tab.press("p")
+  wait(time)
+  tab.press("p")
+  @run_until(tally_number(tab, "data-tick"))
+  (ours, theirs) = (@warded.crowd, @idle.crowd)
+  expect text_of(tab, "#errands dd") == "{ours.errands} vs {theirs.errands} without you"
+  expect text_of(tab, "#safety dd") == "{ours.lifted} vs {theirs.lifted} without you"
+  expect text_of(tab, "#spare") == "{8 - @warded.ropes.laid.size} of 8 ropes"
+}
+
+fn Shadow.lay(edit self, tab: BrowserTab, x: Int, y: Int, to_x: Int, to_y: Int) {
+  drag(tab, F64(x), F64(y), F64(to_x), F64(to_y))
+  expect @warded.lay(rope(x, y, to_x, to_y)) == :laid
+}
+
+test "the page's totals, stars and record are what the rules give for the warden's moves" {
+  set_time_limit(4m)
+  tab = open_tab("/")
+  tab.set_frame_rate(4)
+  tab.click(css("#tuesday"))
+  tab.press("p")
+  var shadow = Shadow(tab, :tuesday)
+
+  shadow.follow(tab, 5s)
+  shadow.lay(tab, 7, 21, 7, 10)
+  shadow.lay(tab, 7, 10, 16, 10)
+  shadow.lay(tab, 16, 10, 16, 21)
+  tab.click(css(".west button", text: shadow.warded.visits[0].visitor.solid.title))
+
+  tab.click("Hurry")
+  shadow.follow(tab, 3250ms)
+  shadow.lay(tab, 31, 21, 31, 10)
+  shadow.lay(tab, 31, 10, 41, 10)
+  shadow.lay(tab, 41, 10, 41, 21)
+  tab.click(css(".east button", text: shadow.warded.visits[1].visitor.solid.title))
+
+  shadow.follow(tab, 5250ms)
+  click_at(tab, 16.0, 14.0)
+  shadow.warded.reclaim(rope(16, 10, 16, 21))
+  tab.click(css(".market button", text: shadow.warded.visits[2].visitor.solid.title))
+
+  shadow.follow(tab, 4s)
+  tab.click("Reclaim all")
+  shadow.warded.reclaim_all()
+  tab.click(css(".west button", text: shadow.warded.visits[3].visitor.solid.title))
+
+  shadow.follow(tab, 4s)
+  tab.press("p")
+  wait(5s)
+  shadow.run_until(69 * 12)
+  (ours, theirs) = (shadow.warded.crowd, shadow.idle.crowd)
+  expect ours.errands != theirs.errands and ours.lifted != theirs.lifted
+  expect tab.texts(css(".aims small")) == [
+    "{ours.errands} with you, and {theirs.errands} without.",
+    "{ours.lifted} with you, and {theirs.lifted} without.",
+    "4 of 4 named at the first try.",
+  ]
+
+  aims = [ours.errands > theirs.errands, 2 * ours.lifted <= theirs.lifted, true]
+  for i, is_met in aims {
+    star = css(".aims li:nth-child({i + 1}) .star")
+    expect tab.attribute(star, "aria-label") == if is_met { "Earned" } else { "Missed" }
+  }
+
+  tab.reload()
+  stars = aims.count(is_met => is_met)
+  expect tab.attribute(css("#tuesday .stars"), "aria-label") == "{stars} of 3 stars"
+  expect tab.count(css(".star.earned")) == stars
+}
