@@ -1,4 +1,5 @@
 import ./crowd { Doing, crowd_with, ticks_per_second }
+import ./paving { Step }
 import ./rope { rope, stretch }
 import ./visitor { Visitor, stalk_with_cap }
 
@@ -194,4 +195,42 @@ test "the star for naming needs every visitor, and a second try loses it" {
   expect slipped.name(:east, :ring) == :wrong
   slipped.run_until(48)
   expect slipped.name(:east, :cone) == :right and not slipped.meets(:naming)
+}
+
+type Someone = Int where 0 <= it < 8
+type Ticks = Int where 1 <= it <= 7
+type Move = wait(Ticks) | rope_beside(Someone, Step, Stone) | reclaim_oldest | reclaim_all
+type Moves = List<Move> where it.size <= 24
+
+// Claims say nothing of a call that panics, so this tries ropes where they're most in the way.
+test "whatever is roped and whenever, the day goes on and nobody jumps" (moves: Moves) {
+  set_time_limit(3m)
+  var day = day_with(Visitor(:cube, :west, 12.0, 0.0, -60))
+  day.run_until(16)
+  for move in moves {
+    match move {
+      :wait(ticks) => for _ in 0..ticks { advance_smoothly(edit day) }
+      :rope_beside(someone, side, target) => {
+        walk = day.crowd.citizens[someone].walk() else continue
+        _ = day.lay(stretch(walk.stone.after(side) else continue, target) else continue)
+      }
+      :reclaim_oldest => day.reclaim(day.ropes.laid.first() else continue)
+      :reclaim_all => day.reclaim_all()
+    }
+
+    roped = day.ropes.laid.flat_map(laid => laid.stones())
+    for walk in day.crowd.citizens.filter_map(citizen => citizen.walk()) {
+      expect not walk.stones_ahead().any(stone => roped.has(stone))
+    }
+  }
+}
+
+fn advance_smoothly(edit day: Day) {
+  before = day.crowd.citizens.map(citizen => citizen.walk()?.position())
+  day.advance()
+  for i, citizen in day.crowd.citizens {
+    if before[i] is some(place) and citizen.walk() is some(walk) {
+      expect (walk.position() - place).length() < 0.21
+    }
+  }
 }
