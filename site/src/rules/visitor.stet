@@ -78,10 +78,6 @@ pub proof fn covers_what_is_shown(visitor: Visitor, tick: Int) {
       visitor.covered_at(tick) == outline.covered_stones()
     }
   }
-
-  prove if visitor.is_present(tick) {
-    F64(tick) - F64(visitor.arrival) == F64(tick - visitor.arrival)
-  }
 }
 
 // At any moment, even between two ticks, its depth is in proportion to the time since it arrived.

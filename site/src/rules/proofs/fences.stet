@@ -38,10 +38,6 @@ proof fn is_stop_if_under(from: Stone, to: Stone, i: Int, stone: Stone) {
 proof fn only_one_is_a_stop(from: Stone, to: Stone, i: Int, one: Stone, other: Stone) {
   require is_stop(from, to, i, one), is_stop(from, to, i, other)
   claim one == other
-
-  steps = steps_between(from, to)
-  only_one_is_nearest(one.x - from.x, other.x - from.x, (to.x - from.x) * i, steps)
-  only_one_is_nearest(one.y - from.y, other.y - from.y, (to.y - from.y) * i, steps)
 }
 
 proof fn stops_lie_under(from: Stone, to: Stone, stops: [Stone]) {
@@ -56,6 +52,7 @@ proof fn stops_lie_under(from: Stone, to: Stone, stops: [Stone]) {
   prove every stone: Stone {
     if lies_under(from, to, stone) { stops.has(stone) }
   } by {
+    // How far along the stone is says which of the stops it must be.
     i = progress(from, to, stone)
     is_stop_if_under(from, to, i, stone)
     only_one_is_a_stop(from, to, i, stone, stops[i])
@@ -68,9 +65,7 @@ proof fn stops_run_between(from: Stone, to: Stone, stops: [Stone]) {
   claim stops[stops.size - 1] == to and from.squared_distance(stops[1]) <= 2
   claim every i in 1..stops.size { stops[i] != from }
 
-  only_one_is_a_stop(from, to, stops.size - 1, to, stops[stops.size - 1])
   prove (stops[1].x - from.x).abs() <= 1 and (stops[1].y - from.y).abs() <= 1
-  prove every i in 1..stops.size { stops[i] != from } by { is_stop_if_under(from, to, i, stops[i]) }
 }
 
 // Which side of the line from `from` through `to` the stone's center is on. It's 0 on the line.
