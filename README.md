@@ -39,37 +39,92 @@ The brief left the danger open. Here a walker stops for three seconds to feel an
 pass, and is lifted away if it reaches their stone. They're home again six seconds later. People
 indoors are safe.
 
+Two edge cases that the brief doesn't settle:
+
+- If nobody would have been lifted without you, lifting nobody earns the star for safety, even with
+  no rope. None of 400 Mondays that were tried was that quiet.
+- Where ropes lie along one another, a click takes one of them. So one that's wholly hidden may
+  have to wait until the other has been taken back.
+
 ## What's proved
 
-These hold for every call that returns. `stet prove` checks them.
+`stet prove` checks these, for any day and any moves of the warden's. They hold for every call that
+returns, and that nothing panics or hangs is only tested. They reach as far as the `Day` that the
+page holds, which the page can change only by the methods that they cover.
 
-- A route is as short as any over the open stones, and there's no route only if none exists.
-- A walker who leaves the middle of a stone sets off along such a route. They never step onto a
-  closed stone or cut the corner of one.
-- The ground that a day builds for its citizens is closed just where there's a house, a tree, a rope
-  or a present outline. Finding which stones each of those covers is only tested, and so is handing
-  that ground to each walker.
-- A citizen is lifted just when they're out walking on one of the stones that are given as covered.
-- The ropes that are laid and the spare ones always add up to eight. A new rope can be laid whenever
-  one is spare, and reclaiming one leaves the others where they are. A rope's length is checked
-  whenever one is made.
-- A visitor's right name is always among its choices, and only that name solves it. It has a
-  forecast just when it's solved, and that has every stone that it's yet to cover, and no others.
+**Walking**
+
+- In the middle of each stone, a walker sets off along a shortest route round the houses, the trees,
+  the ropes that are out and that tick's outlines. They're stuck only if there's no route.
+- Between stones they move a fifth of a stone in each tick, and turn back just when the way has
+  closed. They never step onto a closed stone or cut the corner of one.
+- Nobody is ever walking on a stone of a house, a tree or an outline. Which stones those shapes
+  touch is only tested.
+- A walker stops to feel just when an outline is on the next stone and they haven't lately felt one.
+  They're lifted just when it's on their own. Nobody indoors is lifted.
+- The totals count each arrival and each lifting once. That an errand's goal is a far door is only
+  tested.
+
+**Not knowing the future**
+
+- If two days have the same citizens and ropes, and their outlines at the next tick give the same
+  list of stones, their citizens do just the same. That's so whatever the solids are, whatever
+  they'll do later and whatever has been named.
+- A tick's stones are worked out from the slice at that very tick. There are none before a visitor
+  arrives or after it has gone.
+- A visitor's depth is in proportion to the time since it arrived, to within a millionth of a stone,
+  and nothing in a day changes a visitor. This is for solids up to 100 stones tall and times up to
+  a million ticks. That the twelve are no taller is tested.
+
+**Rope**
+
+- The ropes that are laid and the spare ones always add up to the supply. One can be laid just when
+  there's a spare and none is on the same two posts. Reclaiming any gives back exactly one.
+- Laying and reclaiming change nothing but the ropes and the routes, and every walker's route is a
+  shortest one again at once.
+- A rope closes the stone nearest to it in each column that it passes, or in each row if it's steep,
+  and no others.
+- No walker goes from one stone to the next across the straight line between a rope's posts, unless
+  that rope lies over the stone that they're leaving.
+
+**Names and stars**
+
+- A visitor's right name is always among its choices, and only that name solves it. Nothing but a
+  wrong name's penalty holds it up. A name changes only that visitor's riddle.
+- A visitor has a forecast just when it's solved, and that has every stone that it's yet to cover,
+  and no others.
+- The town "without you" starts as the real one does, and does just what that would with no rope.
+- There's one star for at least one more errand, one for at most half as many lifted, and one for
+  naming every visitor with no wrong name.
 - Recording a day never lowers its stars, or changes another day's.
+
+## What's checked as it runs
+
+A rope's length is checked whenever one is made, and saved stars are checked as they're read.
 
 ## What's only tested
 
-- That slices are true. They're compared with known areas, and with a separate test of which points
-  are inside each of the twelve solids. The steady speed is tested too.
-- That no step from an open stone crosses a rope, for a rope of every length and direction.
-- That citizens do the same whatever is about to come, and whatever the warden has named.
+- That slices are true. For each of the twelve solids, the outline at moments all through its 25
+  seconds is compared with a separate test of which points are inside the solid. Some are compared
+  with known areas too.
+- Which stones an outline touches. That's compared with a separate test of each stone, for all twelve
+  solids, the houses, the trees and generated shapes. A stone that's within a millionth of being
+  touched may go either way.
+- The figures that the claims take from the code: eight ropes of 12 stones, the length of a day and
+  of a passage, and the seconds spent feeling, lifted and waiting after a wrong name.
 - That a simple warden earns three stars on one draw of each day. Some draws are harder.
-- All that the page shows, and its handling of the mouse, touch and keys. The tests read back its
-  figures and sample its canvases. Nothing checks how the sounds sound.
+- That the page's totals, stars and saved record are right. One test plays a day on the page, with
+  pauses, hurrying, ropes and names, and compares it with the same day played by the rules alone.
+  The whole-day totals in dusk.tests are recorded from runs, and show only that something changed.
+- That dusk comes just when the day is over, and that the replay has an entry for each tick. Those
+  are the two tested claims in game.stet.
+- All else that the page shows, and its handling of the mouse, touch and keys. The tests read back
+  its figures and sample its canvases. Nothing checks how the sounds sound.
 
 ## The code
 
-- site/src/rules has the rules, with no vars or views. Start at day.stet.
+- site/src/rules has the rules, with no vars or views. Start at day.stet. Its folder proofs has
+  the rules that compare two days, and the geometry of ropes.
 - site/src/draw paints the canvases, and site/src/views has the markup.
 - game.stet, roping.stet and replay.stet hold the page's state.
 
