@@ -55,7 +55,8 @@ page holds, which the page can change only by the methods that they cover.
 **Walking**
 
 - In the middle of each stone, a walker sets off along a shortest route round the houses, the trees,
-  the ropes that are out and that tick's outlines. They're stuck only if there's no route.
+  the ropes that are out and that tick's outlines. They stand still only if there's no route, or
+  while they feel an outline.
 - Between stones they move a fifth of a stone in each tick, and turn back just when the way has
   closed. They never step onto a closed stone or cut the corner of one.
 - Nobody is ever walking on a stone of a house, a tree or an outline. Which stones those shapes
@@ -107,9 +108,9 @@ A rope's length is checked whenever one is made, and saved stars are checked as 
 - That slices are true. For each of the twelve solids, the outline at moments all through its 25
   seconds is compared with a separate test of which points are inside the solid. Some are compared
   with known areas too.
-- Which stones an outline touches. That's compared with a separate test of each stone, for all twelve
-  solids, the houses, the trees and generated shapes. A stone that's within a millionth of being
-  touched may go either way.
+- Which stones an outline touches. That's compared with a separate test of each stone, for all
+  twelve solids, the houses, the trees and generated shapes. A stone that's within a millionth of
+  being touched may go either way.
 - The figures that the claims take from the code: eight ropes of 12 stones, the length of a day and
   of a passage, and the seconds spent feeling, lifted and waiting after a wrong name.
 - That a simple warden earns three stars on one draw of each day. Some draws are harder.
