@@ -65,3 +65,23 @@ test "the outline on the board and in the sketch is as wide as the cone is there
   expect tab.color_at(sketch, (6.5 + 2.8) * scale, 6.5 * scale).a == 255
   expect tab.color_at(sketch, (6.5 + 3.6) * scale, 6.5 * scale).a == 0
 }
+
+test "a circle is round in the sketch on a laptop's sharp screen" {
+  set_time_limit(2m)
+  tab = begin_monday()
+  tab.resize(1440, 900, pixel_ratio: 2.0)
+  tab.click("Hurry")
+  wait(3s)
+  tab.click("Pause")
+
+  // The cone is five seconds in, so its radius is 1.
+  sketch = css(".market .sketch")
+  scale = tab.bounding_box(sketch).width / 13.0
+  for (dx, dy) in [(1.0, 0.0), (0.0, 1.0), (-1.0, 0.0), (0.0, -1.0)] {
+    opacities = [0.7, 1.5].map(out => {
+      tab.color_at(sketch, (6.5 + dx * out) * scale, (6.5 + dy * out) * scale).a
+    })
+
+    expect opacities == [255, 0]
+  }
+}
