@@ -29,10 +29,9 @@ pub fn tint(hue: F64, lightness: F64, opacity: F64 = 1.0) -> Text {
 pub fn prepare(pen: Pen) -> F64 {
   canvas = pen.canvas
   width = (F64(canvas.client_width) * window.device_pixel_ratio).to_int_clamped(1, 2400)
-  if canvas.width != width {
-    canvas.height = max(1, width * canvas.client_height / max(1, canvas.client_width))
-    canvas.width = width
-  }
+  height = max(1, width * canvas.client_height / max(1, canvas.client_width))
+  if canvas.width != width { canvas.width = width }
+  if canvas.height != height { canvas.height = height }
 
   pen.reset_transform()
   pen.clear_rect(0, 0, canvas.width, canvas.height)

@@ -41,7 +41,7 @@ test "no picture is stretched or cut off, however many pixels wide the screen ma
   box = tab.bounding_box(canvas)
 
   // These include the widths at which a new canvas already has one of its sides right.
-  for wanted in [150.0, 150.0 * box.width / box.height, 300.0, 433.0] {
+  for wanted in [150.0, 150.0 * box.width / box.height, 300.0, 301.0] {
     ratio = (wanted + 0.5) / box.width.round()
     tab.resize(390, 800, pixel_ratio: ratio)
     bring_up(tab, picture)
