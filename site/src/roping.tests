@@ -110,6 +110,15 @@ test "the keys lay a rope from the middle of town, and take it back" {
   expect spare(tab) == "8 of 8 ropes"
 }
 
+test "Delete takes back the rope that the keys have just laid" {
+  tab = paused_at_dawn()
+  tab.focus(board)
+  for key in ["enter", "shift+up", "enter"] { tab.press(key) }
+  expect spare(tab) == "7 of 8 ropes"
+  tab.press("delete")
+  expect spare(tab) == "8 of 8 ropes"
+}
+
 test "ropes right across town leave people stuck, until one is taken back" {
   tab = begin_monday()
   for y in [0.0, 12.0, 24.0] { drag(tab, 25.0, y, 25.0, min(y + 12.0, 31.0)) }
