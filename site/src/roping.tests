@@ -1,5 +1,6 @@
 import test_tabs { BrowserTab, css, wait }
 import ./helpers { begin_monday, board, click_at, color_at, drag, pixels, point_at, text_of }
+import ./rules/rope { Ropes }
 
 with test_tabs
 
@@ -117,6 +118,44 @@ test "Delete takes back the rope that the keys have just laid" {
   expect spare(tab) == "7 of 8 ropes"
   tab.press("delete")
   expect spare(tab) == "8 of 8 ropes"
+}
+
+type Keystroke = left | right | enter | delete | escape | tab_away_and_back
+type Keystrokes = List<Keystroke> where it.size <= 16
+
+test "whatever was pressed before, the keys act on the stone that the cursor is on" (
+  keystrokes: Keystrokes,
+) {
+  set_time_limit(3m)
+  tab = paused_at_dawn()
+  tab.focus(board)
+  for key in ["enter", "right", "enter"] { tab.press(key) }
+
+  var ropes = Ropes(), at = Stone { x: 25, y: 16 }, tied: Stone? = none
+  _ = ropes.lay(Rope { from: Stone { x: 24, y: 16 }, to: at })
+  for keystroke in keystrokes + [:escape, :delete] {
+    if keystroke == :tab_away_and_back {
+      for key in ["tab", "shift+tab"] { tab.press(key) }
+    } else {
+      tab.press(keystroke.name)
+    }
+
+    match keystroke {
+      :left => at.x -= 1
+      :right => at.x += 1
+      :escape | :tab_away_and_back => tied = none
+      :delete => if tied is none and ropes.nearest(center_of(at), 0.1) is some(rope) {
+        ropes.reclaim(rope)
+      }
+      :enter => if tied.take() is some(from) {
+        if stretch(from, at) is some(rope) { _ = ropes.lay(rope) }
+      } else {
+        tied = at
+      }
+    }
+
+    expect spare(tab) == "{ropes.spare} of 8 ropes"
+  }
 }
 
 test "ropes right across town leave people stuck, until one is taken back" {
