@@ -109,5 +109,7 @@ fn lay_pending() {
 }
 
 pub fn reclaim_pointed() {
+  // The cursor stays in sight after `cancel`, so the warden is still pointing at its stone.
+  if @aim is none and @cursor is not none { step_cursor(0, 0) }
   if @pointed_at is some(rope) { game.reclaim(rope) } else { game.notify(:nothing_to_reclaim) }
 }

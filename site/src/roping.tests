@@ -1,3 +1,4 @@
+import random
 import test_tabs { BrowserTab, css, wait }
 import ./helpers { begin_monday, board, click_at, color_at, drag, pixels, point_at, text_of }
 import ./rules/rope { Ropes }
@@ -121,19 +122,18 @@ test "Delete takes back the rope that the keys have just laid" {
 }
 
 type Keystroke = left | right | enter | delete | escape | tab_away_and_back
-type Keystrokes = List<Keystroke> where it.size <= 16
 
-test "whatever was pressed before, the keys act on the stone that the cursor is on" (
-  keystrokes: Keystrokes,
-) {
+// A tab is slow to open, so this draws one long run of keys.
+test "whatever was pressed before, the keys act on the stone that the cursor is on" {
   set_time_limit(3m)
   tab = paused_at_dawn()
   tab.focus(board)
-  for key in ["enter", "right", "enter"] { tab.press(key) }
+  tab.press("right")
 
-  var ropes = Ropes(), at = Stone { x: 25, y: 16 }, tied: Stone? = none
-  _ = ropes.lay(Rope { from: Stone { x: 24, y: 16 }, to: at })
-  for keystroke in keystrokes + [:escape, :delete] {
+  var ropes = Ropes(), at = Stone { x: 25, y: 16 }, tied: Stone? = none, rng = random.new(1)
+  var reclaimed = 0
+  for _ in 0..400 {
+    keystroke = Keystroke.all[rng.below(Keystroke.all.size)]
     if keystroke == :tab_away_and_back {
       for key in ["tab", "shift+tab"] { tab.press(key) }
     } else {
@@ -141,11 +141,12 @@ test "whatever was pressed before, the keys act on the stone that the cursor is 
     }
 
     match keystroke {
-      :left => at.x -= 1
-      :right => at.x += 1
+      :left => at.x = max(at.x - 1, 0)
+      :right => at.x = min(at.x + 1, 47)
       :escape | :tab_away_and_back => tied = none
       :delete => if tied is none and ropes.nearest(center_of(at), 0.1) is some(rope) {
         ropes.reclaim(rope)
+        reclaimed += 1
       }
       :enter => if tied.take() is some(from) {
         if stretch(from, at) is some(rope) { _ = ropes.lay(rope) }
@@ -156,6 +157,8 @@ test "whatever was pressed before, the keys act on the stone that the cursor is 
 
     expect spare(tab) == "{ropes.spare} of 8 ropes"
   }
+
+  expect reclaimed >= 5
 }
 
 test "ropes right across town leave people stuck, until one is taken back" {
