@@ -30,6 +30,14 @@ test "a drag lays a rope, and a click takes it back" {
   expect spare(tab) == "8 of 8 ropes" and not has_rope_at(tab, 23.0, 12.0)
 }
 
+test "a click on a short rope that lies along a fence leaves the fence up" {
+  tab = paused_at_dawn()
+  drag(tab, 18.0, 12.0, 29.0, 12.0)
+  drag(tab, 22.0, 12.0, 25.0, 12.0)
+  click_at(tab, 23.5, 12.0)
+  expect spare(tab) == "7 of 8 ropes" and has_rope_at(tab, 20.0, 12.0)
+}
+
 test "a rope stops at its full length, however far it's dragged" {
   tab = paused_at_dawn()
   drag(tab, 10.0, 12.0, 40.0, 12.0)

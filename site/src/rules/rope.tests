@@ -38,6 +38,12 @@ test "the nearest rope and post are found only within reach" {
   expect ropes.nearest_post(point(4.0, 0.0), 1.0) is none
 }
 
+test "the keys' cursor can pick out a rope that joins the posts of two others" {
+  var ropes = Ropes()
+  for laid in [rope(0, 0, 5, 0), rope(6, 0, 11, 0), rope(5, 0, 6, 0)] { _ = ropes.lay(laid) }
+  expect ropes.nearest(point(5.0, 0.0), 0.9) == rope(5, 0, 6, 0)
+}
+
 // Whether two line segments have a point in common, given that they don't lie along one line.
 fn do_meet(a: Point, b: Point, c: Point, d: Point) -> Bool {
   (b - a).cross(c - a) * (b - a).cross(d - a) <= 0.0
