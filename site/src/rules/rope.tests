@@ -89,6 +89,33 @@ test "pointing at a rope gets it back, once any others on that spot are out of t
   expect ropes.spare == 8
 }
 
+type Mark = Int where 0 <= it <= 5
+
+// The ropes all lie along one line, between marks that are evenly spaced on it.
+test "a rope can be picked out whenever it was laid, unless others as short hide all of it" (
+  spans: List<(Mark, Mark)>,
+) {
+  (dx, dy) = each((1, 0), (0, 1), (1, -1), (2, 1))
+  marks = List.filled_by(6, i => Stone { x: 7 + i * dx, y: 13 + i * dy })
+  var ropes = Ropes(), laid = List<(Int, Int)>()
+  for (one, other) in spans {
+    if ropes.lay(stretch(marks[one], marks[other]) else continue) == :laid {
+      laid.push((min(one, other), max(one, other)))
+    }
+  }
+
+  // The keys' cursor is on a stone's very middle, and a pointer may be a little to one side.
+  aside = point(F64(-dy), F64(dx)) * each(0.0, 0.13)
+  picked = marks.map(mark => ropes.nearest(center_of(mark) + aside, 0.9))
+  for i, (first, last) in laid {
+    rivals = laid.filter(((from, to)) => (from, to) != (first, last) and to - from <= last - first)
+    for mark in first..=last {
+      if rivals.any(((from, to)) => from <= mark <= to) { continue }
+      expect picked.has(ropes.laid[i])
+    }
+  }
+}
+
 test "a rope that passes midway between two stones closes the southern or the eastern one" {
   expect rope(0, 0, 2, 1).stones().has(Stone { x: 1, y: 1 })
   expect rope(2, 1, 0, 0).stones().has(Stone { x: 1, y: 1 })
