@@ -43,8 +43,9 @@ Two edge cases that the brief doesn't settle:
 
 - If nobody would have been lifted without you, lifting nobody earns the star for safety, even with
   no rope. None of 400 Mondays that were tried was that quiet.
-- Where ropes lie along one another, a click takes one of them. So one that's wholly hidden may
-  have to wait until the other has been taken back.
+- Where ropes meet or lie along one another, a click or Delete takes the shortest. So one that's
+  wholly covered by others that are no longer may have to wait until one of those has been taken
+  back. For the keys, which point only at the middles of stones, it's enough that those are covered.
 
 ## What's proved
 

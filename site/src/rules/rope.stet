@@ -128,12 +128,21 @@ pub fn Ropes.reclaim_all(edit self) {
   self = Ropes()
 }
 
-// The rope that passes nearest to the point, if any is within `reach`.
+// Ropes along one slanting line are equally near a point only to within rounding.
+const hair = 1e-9
+
+// The rope that passes nearest to the point, if any is within `reach`. Of several that are equally
+// near it's the shortest, since a longer one can be picked up somewhere else.
 pub fn Ropes.nearest(self, p: Point, reach: F64) -> Rope? {
   claim (result is none) == not @laid.any(rope => rope.distance_to(p) <= reach)
   claim if result is some(rope) { @laid.has(rope) and rope.distance_to(p) <= reach }
 
-  @laid.filter(rope => rope.distance_to(p) <= reach).min_by(rope => rope.distance_to(p))
+  in_reach = @laid.filter(rope => rope.distance_to(p) <= reach)
+  closest = try in_reach.min_by(rope => rope.distance_to(p))
+  least = closest.distance_to(p)
+  prove least <= least + hair
+  tied = in_reach.filter(rope => rope.distance_to(p) <= least + hair)
+  tied.min_by(rope => rope.from.squared_distance(rope.to))
 }
 
 // The post that stands nearest to the point, if any is within `reach`.
