@@ -82,6 +82,8 @@ page holds, which the page can change only by the methods that they cover.
 
 - The ropes that are laid and the spare ones always add up to the supply. One can be laid just when
   there's a spare and none is on the same two posts. Reclaiming any gives back exactly one.
+- Pointing picks a rope just when one is within reach. No other is nearer by more than rounding,
+  and none that's as near is shorter. The distances themselves are only tested.
 - Laying and reclaiming change nothing but the ropes and the routes, and every walker's route is a
   shortest one again at once.
 - A rope closes the stone nearest to it in each column that it passes, or in each row if it's steep,

@@ -137,12 +137,29 @@ pub fn Ropes.nearest(self, p: Point, reach: F64) -> Rope? {
   claim (result is none) == not @laid.any(rope => rope.distance_to(p) <= reach)
   claim if result is some(rope) { @laid.has(rope) and rope.distance_to(p) <= reach }
 
+  // The warden never loses a rope in place of one that's plainly nearer, or as near and shorter.
+  claim every other in @laid {
+    if result is some(rope) and other.distance_to(p) <= rope.distance_to(p) {
+      rope.distance_to(p) <= other.distance_to(p) + hair
+        and rope.from.squared_distance(rope.to) <= other.from.squared_distance(other.to)
+    }
+  }
+
   in_reach = @laid.filter(rope => rope.distance_to(p) <= reach)
   closest = try in_reach.min_by(rope => rope.distance_to(p))
   least = closest.distance_to(p)
   prove least <= least + hair
+  prove every other in in_reach { least + hair <= other.distance_to(p) + hair } by {
+    hair_keeps_order(least, other.distance_to(p))
+  }
+
   tied = in_reach.filter(rope => rope.distance_to(p) <= least + hair)
   tied.min_by(rope => rope.from.squared_distance(rope.to))
+}
+
+proof fn hair_keeps_order(near: F64, far: F64) {
+  require near <= far
+  claim near + hair <= far + hair
 }
 
 // The post that stands nearest to the point, if any is within `reach`.
