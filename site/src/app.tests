@@ -1,5 +1,5 @@
 import test_tabs { BrowserTab, TestColor, css, open_tab, wait }
-import ./helpers { begin_monday, color_at, drag, text_of, wait_for_dusk }
+import ./helpers { begin_monday, color_at, drag, open_on_phone, text_of, wait_for_dusk }
 
 with test_tabs
 
@@ -74,6 +74,13 @@ test "the busiest day fits a phone, and can be left while its last visitor is pa
   tab.click("The week")
   wait(1s)
   expect tab.is_visible("Begin Monday")
+}
+
+test "all of the Pause button is on a phone's screen" {
+  tab = open_on_phone(360, 640)
+  tab.click("Begin Monday")
+  box = tab.bounding_box("Pause")
+  expect box.x + box.width <= 360.0
 }
 
 test "nothing that's clicked or pressed at random breaks the page" {
