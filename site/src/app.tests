@@ -1,4 +1,4 @@
-import test_tabs { BrowserTab, TestColor, css, open_tab, wait }
+import test_tabs { BrowserTab, TestColor, becomes_true, css, open_tab, wait }
 import ./helpers { begin_monday, color_at, drag, open_on_phone, text_of, wait_for_dusk }
 
 with test_tabs
@@ -81,6 +81,35 @@ test "all of the Pause button is on a phone's screen" {
   tab.click("Begin Monday")
   box = tab.bounding_box("Pause")
   expect box.x + box.width <= 360.0
+}
+
+// Phones and tablets, upright and on their sides, and each side of the style sheet's two breaks.
+const windows: List<(Int, Int)> = [
+  (320, 568), (360, 640), (768, 1024), (480, 320), (568, 320), (667, 375), (800, 360), (832, 624),
+  (833, 300), (1152, 700), (1153, 400),
+]
+
+fn misfits(tab: BrowserTab) -> List<Text> {
+  var found = List<Text>()
+  for (width, height) in windows {
+    tab.resize(width, height)
+    if tab.overflows_horizontally(css("html")) { found.push("too wide for {width}x{height}") }
+  }
+
+  found
+}
+
+test "every screen fits a window of any shape" {
+  set_time_limit(4m)
+  tab = if each(true, false) { open_on_phone(360, 640) } else { open_tab("/") }
+  tab.set_frame_rate(4)
+  expect misfits(tab) == []
+  tab.click(css("#wednesday"))
+  tab.click("Hurry")
+  wait(5s)
+  expect misfits(tab) == []
+  expect becomes_true(30s, () => tab.count(css(".report")) == 1)
+  expect misfits(tab) == []
 }
 
 test "nothing that's clicked or pressed at random breaks the page" {
