@@ -62,7 +62,7 @@ main > header nav { display: flex; gap: 0.4rem; margin-inline-start: auto }
 
 #board.over-rope { cursor: pointer }
 
-.toolbar { display: flex; align-items: center; gap: 0.5rem; margin-top: 0.6rem }
+.toolbar { display: flex; flex-wrap: wrap; align-items: center; gap: 0.5rem; margin-top: 0.6rem }
 .toolbar .end { margin-inline-start: auto }
 button:not(.primary) { background: var(--panel); border: 1px solid var(--edge) }
 button:not(.primary):hover:enabled { background: var(--edge) }
@@ -226,7 +226,7 @@ aside { display: flex; flex-direction: column; gap: 0.6rem; min-width: 0 }
   main > header { flex-wrap: wrap; gap: 0.3rem 0.5rem; min-height: 0 }
   h1 { font-size: 1.1rem }
   main:has(.tally) h1 { font-size: 1rem }
-  main > header nav button { padding-inline: 0.6rem }
+  main > header nav button, .toolbar button { padding-inline: 0.6rem }
   .tally { order: 1; width: 100%; justify-content: space-between; gap: 0.5rem }
   .tally b { font-size: 1.1rem }
   .tally dd { font-size: 0.72rem }
