@@ -1,5 +1,5 @@
 import test_tabs { BrowserTab, TestColor, becomes_true, css, open_tab, wait }
-import ./helpers { begin_monday, color_at, drag, open_on_phone, text_of, wait_for_dusk }
+import ./helpers { begin_monday, board, color_at, drag, open_on_phone, text_of, wait_for_dusk }
 
 with test_tabs
 
@@ -81,6 +81,14 @@ test "all of the Pause button is on a phone's screen" {
   tab.click("Begin Monday")
   box = tab.bounding_box("Pause")
   expect box.x + box.width <= 360.0
+}
+
+test "a phone on its side has the whole town in sight, with the cards beside it" {
+  tab = open_on_phone(800, 360)
+  tab.click("Begin Monday")
+  (town, card) = (tab.bounding_box(board), tab.bounding_box(css(".visitor-card.west")))
+  expect town.height <= 360.0
+  expect card.x >= town.x + town.width
 }
 
 // Phones and tablets, upright and on their sides, and each side of the style sheet's two breaks.
