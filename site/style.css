@@ -220,17 +220,24 @@ aside { display: flex; flex-direction: column; gap: 0.6rem; min-width: 0 }
   .coils { display: none }
 }
 
-/* On a narrow screen the cards go below the town, and their choices go in one row. */
+/* On a narrow screen the cards go below the town, and their choices go in one row. A finger on the
+   town doesn't scroll, so the town always leaves some of the window free. */
 @media (max-width: 52rem) {
-  main { grid-template-columns: minmax(0, 1fr); padding: 0.5rem }
+  main {
+    --town: minmax(0, calc((100dvh - 4.5rem) * 1.5));
+    grid-template-columns: var(--town);
+    padding: 0.5rem;
+  }
+
   main > header { flex-wrap: wrap; gap: 0.3rem 0.5rem; min-height: 0 }
   h1 { font-size: 1.1rem }
   main:has(.tally) h1 { font-size: 1rem }
-  main > header nav button, .toolbar button { padding-inline: 0.6rem }
+  main > header nav button { padding-inline: 0.6rem }
   .tally { order: 1; width: 100%; justify-content: space-between; gap: 0.5rem }
   .tally b { font-size: 1.1rem }
   .tally dd { font-size: 0.72rem }
   .toolbar { gap: 0.3rem }
+  .toolbar button { padding-inline: 0.45rem }
   .toolbar svg { display: none }
   #advice { font-size: 0.9rem; min-height: 2.5em; line-height: 1.25; align-content: center; margin-top: 0.2rem }
   #overlook { touch-action: pan-y }
@@ -249,4 +256,9 @@ aside { display: flex; flex-direction: column; gap: 0.6rem; min-width: 0 }
   .choices { grid-template: 1fr / repeat(4, 1fr) }
   .choices .portrait, .solution .portrait { width: 2.5rem }
   .solution { display: flex; align-items: center; gap: 0.5rem }
+}
+
+/* A phone on its side has room for those cards beside the town. */
+@media (min-width: 40rem) and (max-width: 52rem) and (orientation: landscape) {
+  main { grid-template-columns: var(--town) minmax(19.5rem, 1fr); column-gap: 0.5rem }
 }
