@@ -53,6 +53,25 @@ test "saved progress that makes no sense is ignored" {
   expect stars(tab, "monday") == "0 of 3 stars"
 }
 
+const style_sheet: [u8] = embed "../style.css"
+
+// Stet says that a save failed in a notice of its own, which is outside <main> and has its own
+// colors. A page test can't read the color of markup, so this reads the rules.
+test "no rule for a bare button colors those outside the game" {
+  rules = style_sheet.utf8_lossy().lines().filter(line => line.trim().starts_with("button"))
+  expect rules == []
+}
+
+test "a day ends as usual when its stars can't be saved, and the warden is told" {
+  set_time_limit(3m)
+  tab = begin_monday()
+  tab.set_storage_full(true)
+  wait_for_dusk(tab)
+  expect tab.is_visible("Your changes couldn't be saved on this device.")
+  tab.click("Dismiss")
+  expect not tab.is_visible("Your changes couldn't be saved on this device.")
+}
+
 test "sound stays off after a reload" {
   tab = open_tab("/")
   tab.click("Turn sound off")
