@@ -64,8 +64,8 @@ main > header nav { display: flex; gap: 0.4rem; margin-inline-start: auto }
 
 .toolbar { display: flex; flex-wrap: wrap; align-items: center; gap: 0.5rem; margin-top: 0.6rem }
 .toolbar .end { margin-inline-start: auto }
-button:not(.primary) { background: var(--panel); border: 1px solid var(--edge) }
-button:not(.primary):hover:enabled { background: var(--edge) }
+:where(main) button:not(.primary) { background: var(--panel); border: 1px solid var(--edge) }
+:where(main) button:not(.primary):hover:enabled { background: var(--edge) }
 .toolbar button[aria-pressed="true"]:enabled { background: var(--gold); color: var(--night) }
 #spare { font-variant-numeric: tabular-nums; white-space: nowrap; margin-inline-end: 0.5rem }
 #advice { margin: 0.5rem 0 0; min-height: 1.5em; font: italic 1.1rem var(--font-heading); text-align: center }
