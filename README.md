@@ -10,11 +10,31 @@ the citizens' errands running. At dusk the view tilts up, and replays the day as
 It's written in Stet, whose pages are experimental. It has been tried only in Chromium. Running it
 needs Node 22.15 or later, and its page tests need Chromium.
 
+## Questions for the owner
+
+The brief doesn't settle these. Each says what the game does today, and then the alternative.
+
+- **May someone walk through a rope that's laid on top of them?** They may step off to either side.
+  A fence across a busy street let someone through in 22 of 190 tries. They could be made to go back
+  the way that they came.
+- **Should stopping the town earn the star for safety?** It does. Three ropes right across town
+  earned it on all of ten Mondays, with at most 6 errands run against about 100. The star could ask
+  for a share of the errands too.
+- **Should a day on which nobody would have been lifted earn that star?** It does, even with no
+  rope, though each of 7,000 Mondays had at least two lifted. Refusing it would put three stars out
+  of reach on such a day.
+- **Should a rope that others wholly cover be reclaimable first?** Pointing takes the shortest rope
+  at that spot, so one that's covered by others as short may have to wait until one of those is
+  taken back. The keys point only at the middles of stones, so for them it's enough that those are
+  covered. A key or a second click could go through the ropes in turn.
+- **Should leaving a day ask first?** "The week" or a reload drops it at once. It could ask, or the
+  day could be kept.
+
 ## How to play
 
 - **Name a visitor** on its square's card. The right name shows how far it has yet to spread. A
   wrong one is struck out, and costs four seconds of the day. The field guide (G) has the slices of
-  all twelve solids.
+  the solids that may come that day, and between days it has all twelve.
 - **Drag to lay a rope,** and click one to take it back. With the keys, the arrows move a cursor
   (four stones with Shift), Enter ties each end, Delete reclaims and Escape cancels.
 - **Pause** (P) whenever you like, since you can still name and rope. H hurries, and R reclaims all.
@@ -37,15 +57,7 @@ your best stars, but not a day that you leave halfway.
 
 The brief left the danger open. Here a walker stops for three seconds to feel an outline that they
 pass, and is lifted away if it reaches their stone. They're home again six seconds later. People
-indoors are safe.
-
-Two edge cases that the brief doesn't settle:
-
-- If nobody would have been lifted without you, lifting nobody earns the star for safety, even with
-  no rope. None of 400 Mondays that were tried was that quiet.
-- Where ropes meet or lie along one another, a click or Delete takes the shortest. So one that's
-  wholly covered by others that are no longer may have to wait until one of those has been taken
-  back. For the keys, which point only at the middles of stones, it's enough that those are covered.
+indoors are safe, and stay in while their doorstep is closed.
 
 ## What's proved
 
@@ -123,7 +135,8 @@ A rope's length is checked whenever one is made, and saved stars are checked as 
 - That dusk comes just when the day is over, and that the replay has an entry for each tick. Those
   are the two tested claims in game.stet.
 - All else that the page shows, and its handling of the mouse, touch and keys. The tests read back
-  its figures and sample its canvases. Nothing checks how the sounds sound.
+  its figures, sample its canvases, and try it in windows of several shapes and sharpnesses. Nothing
+  checks how the sounds sound, or the colors of its text and buttons.
 
 ## The code
 
