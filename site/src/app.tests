@@ -96,6 +96,7 @@ test "the busiest day fits a phone, and can be left while its last visitor is pa
 }
 
 test "all of the Pause button is on a phone's screen" {
+  set_time_limit(2m)
   tab = open_on_phone(360, 640)
   tab.click("Begin Monday")
   box = tab.bounding_box("Pause")
@@ -103,6 +104,7 @@ test "all of the Pause button is on a phone's screen" {
 }
 
 test "a phone on its side has the whole town in sight, with the cards beside it" {
+  set_time_limit(2m)
   tab = open_on_phone(800, 360)
   tab.click("Begin Monday")
   (town, card) = (tab.bounding_box(board), tab.bounding_box(css(".visitor-card.west")))

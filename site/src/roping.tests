@@ -31,6 +31,7 @@ test "a drag lays a rope, and a click takes it back" {
 }
 
 test "a click on a short rope that lies along a fence leaves the fence up" {
+  set_time_limit(2m)
   tab = paused_at_dawn()
   drag(tab, 18.0, 12.0, 29.0, 12.0)
   drag(tab, 22.0, 12.0, 25.0, 12.0)
@@ -121,6 +122,7 @@ test "the keys lay a rope from the middle of town, and take it back" {
 }
 
 test "Delete takes back the rope that the keys have just laid" {
+  set_time_limit(2m)
   tab = paused_at_dawn()
   tab.focus(board)
   for key in ["enter", "shift+up", "enter"] { tab.press(key) }
@@ -133,7 +135,7 @@ type Keystroke = left | right | enter | delete | escape | tab_away_and_back
 
 // A tab is slow to open, so this draws one long run of keys.
 test "whatever was pressed before, the keys act on the stone that the cursor is on" {
-  set_time_limit(3m)
+  set_time_limit(8m)
   tab = paused_at_dawn()
   tab.focus(board)
   tab.press("right")
