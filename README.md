@@ -10,26 +10,6 @@ the citizens' errands running. At dusk the view tilts up, and replays the day as
 It's written in Stet, whose pages are experimental. It has been tried only in Chromium. Running it
 needs Node 22.15 or later, and its page tests need Chromium.
 
-## Questions for the owner
-
-The brief doesn't settle these. Each says what the game does today, and then the alternative.
-
-- **May someone walk through a rope that's laid on top of them?** They may step off to either side.
-  A fence across a busy street let someone through in 22 of 190 tries. They could be made to go back
-  the way that they came.
-- **Should stopping the town earn the star for safety?** It does. Three ropes right across town
-  earned it on all of ten Mondays, with at most 6 errands run against about 100. The star could ask
-  for a share of the errands too.
-- **Should a day on which nobody would have been lifted earn that star?** It does, even with no
-  rope, though each of 7,000 Mondays had at least two lifted. Refusing it would put three stars out
-  of reach on such a day.
-- **Should a rope that others wholly cover be reclaimable first?** Pointing takes the shortest rope
-  at that spot, so one that's covered by others as short may have to wait until one of those is
-  taken back. The keys point only at the middles of stones, so for them it's enough that those are
-  covered. A key or a second click could go through the ropes in turn.
-- **Should leaving a day ask first?** "The week" or a reload drops it at once. It could ask, or the
-  day could be kept.
-
 ## How to play
 
 - **Name a visitor** on its square's card. The right name shows how far it has yet to spread. A
@@ -42,7 +22,8 @@ The brief doesn't settle these. Each says what the game does today, and then the
   many people lifted away, and every visitor named at the first try.
 
 There are six days, in any order. Their visitors are drawn afresh at each try. The browser keeps
-your best stars, but not a day that you leave halfway.
+your best stars, but not a day that you leave halfway. "The week" asks before it leaves one, but a
+reload drops the day at once.
 
 ## The rules
 
@@ -52,8 +33,17 @@ your best stars, but not a day that you leave halfway.
 2. **Citizens take the shortest route round ropes and present outlines, and don't know the future.**
    They walk from stone to stone in eight directions, where a diagonal counts as 1.4, and choose
    again in the middle of each stone. Any stone that an outline touches is closed, as is a line of
-   stones under each rope. Someone who has a rope laid on top of them may step off to either side.
-3. **Rope comes in eight lengths, and any can be reclaimed.** Each reaches up to 12 stones.
+   stones under each rope. Someone who has a rope laid on top of them may step off to either side,
+   since sending them back would turn those who are leaving a pen toward the danger.
+3. **Rope comes in eight lengths, and any can be reclaimed.** Each reaches up to 12 stones. One
+   that's wholly covered by others as short may have to wait for one of them to be taken back.
+4. **0 lifted against 0 counts as half,** since nobody came to harm.
+5. **Being asked whether to leave, and staying, changes nothing about the day.** Time stands still
+   while it asks, and no key or click reaches the day. Staying is the default, and Escape stays too.
+   Leaving records no stars. At dusk it doesn't ask.
+6. **A door is marked for just as long as someone who's bound for it has no way through,** whether a
+   rope or an outline is the cause. The mark comes and goes at once, even in a pause. Someone who's
+   indoors or lifted isn't bound anywhere. Like routes and forecasts, marks aren't in the replay.
 
 The brief left the danger open. Here a walker stops for three seconds to feel an outline that they
 pass, and is lifted away if it reaches their stone. They're home again six seconds later. People
