@@ -234,3 +234,26 @@ fn advance_smoothly(edit day: Day) {
     }
   }
 }
+
+// The claims leave open which of two equally short routes is taken, and where an errand goes. This
+// figure was recorded from a run, so it shows only that something has changed.
+test "given the same ropes at the same moments, every citizen goes just where they always have" {
+  set_time_limit(3m)
+  var day = Day(:thursday, 5), trail = 0
+  while day.tick < 420 {
+    day.advance()
+    if day.tick == 33 { _ = day.lay(rope(5, 5, 9, 5)) }
+    if day.tick == 101 {
+      for y in [0, 12, 22] { _ = day.lay(rope(23, y, 23, min(y + 12, 31))) }
+    }
+
+    if day.tick == 187 { day.reclaim(rope(23, 12, 23, 24)) }
+    if day.tick == 302 { day.reclaim_all() }
+    for citizen in day.crowd.citizens {
+      place = if citizen.walk() is some(walk) { walk.stone.index() * 7 + walk.offset } else { 0 }
+      trail = (trail * 31 + place) % 1_000_000_007
+    }
+  }
+
+  expect trail == 881632608
+}
