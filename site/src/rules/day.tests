@@ -60,6 +60,18 @@ test "a warden who does nothing earns nothing" {
   expect day.tick == 65 * 12
 }
 
+test "a warden who stops the town earns nothing" {
+  set_time_limit(3m)
+  var day = Day(:monday, 1)
+  for (from, to) in [(0, 11), (12, 21), (22, 31)] {
+    expect day.lay(rope(23, from, 23, to)) == :laid
+  }
+
+  day.run_until(Weekday.monday.ticks())
+  expect 2 * day.crowd.lifted <= day.unwarded.lifted
+  expect day.stars() == 0
+}
+
 test "nobody acts on what hasn't happened yet" {
   set_time_limit(2m)
   var early = day_with(Visitor(:sphere, :market, 15.0, 0.0, 100))
