@@ -206,10 +206,13 @@ pub table Day.meets(self, aim: Aim) -> Bool {
   _ | :naming  => @named_at_once() == @visits.size
 }
 
-// A tie in errands isn't enough, but exactly half as many lifted is.
+// A tie in errands isn't enough for their own star. For safety's, exactly half as many lifted is
+// enough, and so is exactly three quarters as many errands.
 pub proof fn aims_are_exact(day: Day) {
   claim day.meets(:errands) == (day.crowd.errands - day.unwarded.errands >= 1)
-  claim day.meets(:safety) == (2 * day.crowd.lifted <= day.unwarded.lifted)
+  claim day.meets(:safety)
+    == (2 * day.crowd.lifted <= day.unwarded.lifted
+      and 4 * day.crowd.errands >= 3 * day.unwarded.errands)
   claim day.meets(:naming)
     == every visit in day.visits { visit.riddle.is_solved and visit.riddle.ruled_out.is_empty() }
 }
@@ -219,6 +222,11 @@ pub fn Day.stars(self) -> Size {
 
   // A warden who has made no difference to the town gets no credit for it, if it came to harm.
   claim if identical(@crowd, @unwarded) and @crowd.lifted > 0 { result <= 1 }
+
+  // One who has cost the town most of its errands gets no star, unless it's the one for naming.
+  claim if 2 * @crowd.errands < @unwarded.errands {
+    result == if @meets(:naming) { 1 } else { 0 }
+  }
 
   Aim.all.count(aim => @meets(aim))
 }
