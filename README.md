@@ -18,8 +18,8 @@ needs Node 22.15 or later, and its page tests need Chromium.
 - **Drag to lay a rope,** and click one to take it back. With the keys, the arrows move a cursor
   (four stones with Shift), Enter ties each end, Delete reclaims and Escape cancels.
 - **Pause** (P) whenever you like, since you can still name and rope. H hurries, and R reclaims all.
-- **Earn three stars a day,** against the same day with no warden: more errands run, at most half as
-  many people lifted away, and every visitor named at the first try.
+- **Earn three stars a day,** against the same day with no warden: one for more errands run, one for
+  safety (rule 4), and one for every visitor named at the first try.
 
 There are six days, in any order. Their visitors are drawn afresh at each try. The browser keeps
 your best stars, but not a day that you leave halfway. "The week" asks before it leaves one, but a
@@ -37,7 +37,10 @@ reload drops the day at once.
    since sending them back would turn those who are leaving a pen toward the danger.
 3. **Rope comes in eight lengths, and any can be reclaimed.** Each reaches up to 12 stones. One
    that's wholly covered by others as short may have to wait for one of them to be taken back.
-4. **0 lifted against 0 counts as half,** since nobody came to harm.
+4. **The star for safety needs at most half as many lifted, and at least three quarters as many
+   errands run,** as on the same day with no warden. Nothing is rounded. 0 lifted against 0 counts as
+   half, since nobody came to harm. If there were too few errands, the report gives the least number
+   that the star needed, and says so if too many were lifted as well.
 5. **Being asked whether to leave, and staying, changes nothing about the day.** Time stands still
    while it asks, and no key or click reaches the day. Staying is the default, and Escape stays too.
    Leaving records no stars. At dusk it doesn't ask.
@@ -100,8 +103,11 @@ page holds, which the page can change only by the methods that they cover.
 - A visitor has a forecast just when it's solved, and that has every stone that it's yet to cover,
   and no others.
 - The town "without you" starts as the real one does, and does just what that would with no rope.
-- There's one star for at least one more errand, one for at most half as many lifted, and one for
-  naming every visitor with no wrong name.
+- There's one star for at least one more errand, one for at most half as many lifted along with at
+  least three quarters as many errands, and one for naming every visitor with no wrong name.
+- A warden who costs the town most of its errands gets no star but the one for naming.
+- The number of errands that's worked out for the star for safety is the least that will do. What
+  the report says of it is only tested.
 - Recording a day never lowers its stars, or changes another day's.
 
 ## What's checked as it runs

@@ -202,8 +202,19 @@ pub table Aim | title: Str {
 
 pub table Day.meets(self, aim: Aim) -> Bool {
   _ | :errands => @crowd.errands > @unwarded.errands
-  _ | :safety  => @crowd.lifted <= @unwarded.lifted / 2
+  _ | :safety  => @has_halved_lifting() and @crowd.errands >= @errands_for_safety()
   _ | :naming  => @named_at_once() == @visits.size
+}
+
+pub fn Day.has_halved_lifting(self) -> Bool { @crowd.lifted <= @unwarded.lifted / 2 }
+
+// The fewest errands that will do for the star for safety, since a stopped town is safe too.
+pub fn Day.errands_for_safety(self) -> Int {
+  claim every errands: Int {
+    (errands >= result) == (4 * errands >= 3 * @unwarded.errands)
+  }
+
+  (3 * @unwarded.errands).ceil_div(4)
 }
 
 // A tie in errands isn't enough for their own star. For safety's, exactly half as many lifted is

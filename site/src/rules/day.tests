@@ -175,11 +175,15 @@ test "a rope that's laid and taken back within a tick leaves no trace on the day
   expect doings(roped.crowd) == doings(untouched.crowd)
 }
 
-// The stars of a day whose one visitor was never named.
-fn stars_for(errands: Size, errands_without: Size, lifted: Size, lifted_without: Size) -> Size {
+// A day with these totals, whose one visitor was never named.
+pub fn day_of(errands: Size, errands_without: Size, lifted: Size, lifted_without: Size) -> Day {
   day = day_with(Visitor(:cube, :market, 15.0, 0.0, 10))
   (crowd, unwarded) = (crowd_with(errands, lifted), crowd_with(errands_without, lifted_without))
-  Day { ..day, crowd, unwarded }.stars()
+  Day { ..day, crowd, unwarded }
+}
+
+fn stars_for(errands: Size, errands_without: Size, lifted: Size, lifted_without: Size) -> Size {
+  day_of(errands, errands_without, lifted, lifted_without).stars()
 }
 
 test "one more errand earns a star, and a tie doesn't" {
@@ -192,6 +196,15 @@ test "exactly half as many lifted earns a star, and one more doesn't" {
   expect [0, 1].map(lifted => stars_for(90, 90, lifted, 1)) == [1, 0]
   expect [0, 1].map(lifted => stars_for(90, 90, lifted, 0)) == [1, 0]
   expect stars_for(91, 90, 8, 16) == 2
+}
+
+test "the star for safety needs three quarters of the errands too, with nothing rounded" {
+  expect day_of(70, 93, 8, 16).meets(:safety)
+  expect not day_of(69, 93, 0, 16).meets(:safety)
+  expect not day_of(120, 93, 9, 16).meets(:safety)
+  expect day_of(75, 100, 0, 0).meets(:safety)
+  expect not day_of(74, 100, 0, 0).meets(:safety)
+  expect day_of(0, 0, 0, 0).meets(:safety)
 }
 
 test "the star for naming needs every visitor, and a second try loses it" {

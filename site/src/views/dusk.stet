@@ -77,8 +77,19 @@ pub view Report() {
 fn outcome(day: Day, aim: Aim) -> Text {
   match aim {
     :errands => "{day.crowd.errands} with you, and {day.unwarded.errands} without."
-    :safety => "{day.crowd.lifted} with you, and {day.unwarded.lifted} without."
+    :safety => "{day.crowd.lifted} with you, and {day.unwarded.lifted} without.{shortfall(day)}"
     :naming => "{day.named_at_once()} of {day.visits.size} named at the first try."
+  }
+}
+
+// What the errands had to do with missing the star for safety, if anything.
+fn shortfall(day: Day) -> Text {
+  needed = day.errands_for_safety()
+  if day.crowd.errands >= needed { return "" }
+  if day.has_halved_lifting() {
+    " But too few errands were run: this star needed {needed}."
+  } else {
+    " That's more than half, and too few errands were run: this star also needed {needed}."
   }
 }
 

@@ -1,5 +1,6 @@
 import test_tabs { BrowserTab, css, wait }
 import ../helpers { begin_monday, drag, point_at, text_of, wait_for_dusk }
+import ../rules/day { day_of }
 
 with test_tabs
 
@@ -73,6 +74,41 @@ test "the report says what the warden did, and the next day starts afresh" {
   tab.click("On to Tuesday")
   expect text_of(tab, "#clock dt") == "Tuesday" and text_of(tab, "#spare") == "8 of 8 ropes"
   expect text_of(tab, ".tally b") == "1:09 | 0 | 0"
+}
+
+test "a stopped town earns no star, and the report says how many errands safety needed" {
+  set_time_limit(3m)
+  tab = begin_monday()
+  tab.click("Pause")
+  for (from, to) in [(0.0, 11.0), (12.0, 21.0), (22.0, 31.0)] { drag(tab, 23.0, from, 23.0, to) }
+  expect text_of(tab, "#spare") == "5 of 8 ropes" and tab.count(css("#safety.met")) == 1
+
+  tab.click("Pause")
+  wait(30s)
+  expect text_of(tab, "#safety b") == "0" and tab.count(css("#safety.met")) == 0
+
+  wait_for_dusk(tab)
+  expect tab.count(css(".star.earned")) == 0
+  expect tab.texts(css(".aims small")) == [
+    "2 with you, and 93 without.",
+    "0 with you, and 16 without. But too few errands were run: this star needed 70.",
+    "0 of 3 named at the first try.",
+  ]
+  tab.click("The week")
+  expect tab.attribute(css("#monday .stars"), "aria-label") == "0 of 3 stars"
+}
+
+test "the report blames the errands just when there were too few" {
+  expect outcome(day_of(70, 93, 8, 16), :safety) == "8 with you, and 16 without."
+  expect outcome(day_of(120, 93, 9, 16), :safety) == "9 with you, and 16 without."
+  expect outcome(day_of(70, 93, 9, 16), :safety) == "9 with you, and 16 without."
+  expect outcome(day_of(69, 93, 0, 16), :safety)
+    == "0 with you, and 16 without. But too few errands were run: this star needed 70."
+  expect outcome(day_of(74, 100, 0, 0), :safety)
+    == "0 with you, and 0 without. But too few errands were run: this star needed 75."
+  expect outcome(day_of(69, 93, 9, 16), :safety)
+    == "9 with you, and 16 without. "
+      + "That's more than half, and too few errands were run: this star also needed 70."
 }
 
 test "a rope that's in hand at dusk isn't laid the next morning" {

@@ -29,7 +29,8 @@ pub view Guide() {
     <h3>"Stars"</h3>
     <p>
       "You're judged against the same day with no warden. There's a star for getting more errands "
-      "run, one for halving the number lifted away, and one for naming every visitor first time."
+      "run, and one for naming every visitor first time. The star for safety needs at most half as "
+      "many lifted away, and at least three quarters as many errands run."
     </p>
     <h3>"Rope"</h3>
     <p>

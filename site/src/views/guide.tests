@@ -34,3 +34,12 @@ test "the shortcuts that the guide lists work" {
   tab.press("space")
   expect text_of(tab, ".toolbar [aria-pressed=true]") == "Hurry"
 }
+
+test "the guide gives both halves of the rule for the star for safety" {
+  tab = open_tab("/")
+  tab.click("Field guide")
+  expect tab.has_text(
+    css(".guide"),
+    "at most half as many lifted away, and at least three quarters as many errands run",
+  )
+}

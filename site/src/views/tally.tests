@@ -86,7 +86,8 @@ test "the page's totals, stars and record are what the rules give for the warden
     "4 of 4 named at the first try.",
   ]
 
-  aims = [ours.errands > theirs.errands, 2 * ours.lifted <= theirs.lifted, true]
+  is_safe = 2 * ours.lifted <= theirs.lifted and 4 * ours.errands >= 3 * theirs.errands
+  aims = [ours.errands > theirs.errands, is_safe, true]
   for i, is_met in aims {
     star = css(".aims li:nth-child({i + 1}) .star")
     expect tab.attribute(star, "aria-label") == if is_met { "Earned" } else { "Missed" }
