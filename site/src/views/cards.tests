@@ -1,4 +1,4 @@
-import test_tabs { BrowserTab, css, wait }
+import test_tabs { BrowserTab, css, role, wait }
 import ../helpers { begin_monday, color_at, text_of }
 
 with test_tabs
@@ -84,4 +84,19 @@ test "a circle is round in the sketch on a laptop's sharp screen" {
 
     expect opacities == [255, 0]
   }
+}
+
+test "Finger's clue leaves the slice and the other choices in sight" {
+  set_time_limit(2m)
+  tab = begin_monday()
+  tab.resize(1280, 800)
+  wait(6s)
+  tab.click("Pause")
+  tab.hover(choice("Finger"))
+  wait(1s)
+  expect tab.texts(role(:tooltip))
+    == ["A small circle that soon stops growing, and creeps sideways."]
+
+  clue = tab.bounding_box(role(:tooltip))
+  expect tab.bounding_boxes(css(".sketch, .choices button")).count(box => box.overlaps(clue)) == 0
 }
