@@ -1,5 +1,7 @@
 import test_tabs { BrowserTab, TestColor, becomes_true, css, open_tab, wait }
-import ./helpers { begin_monday, board, color_at, drag, open_on_phone, text_of, wait_for_dusk }
+import ./helpers {
+  begin_monday, board, color_at, drag, open_on_phone, text_of, wait_for_dusk, windows,
+}
 
 with test_tabs
 
@@ -111,12 +113,6 @@ test "a phone on its side has the whole town in sight, with the cards beside it"
   expect town.height <= 360.0
   expect card.x >= town.x + town.width
 }
-
-// Phones and tablets, upright and on their sides, and each side of the style sheet's two breaks.
-const windows: List<(Int, Int)> = [
-  (320, 568), (360, 640), (768, 1024), (480, 320), (568, 320), (667, 375), (800, 360), (832, 624),
-  (833, 300), (1152, 700), (1153, 400),
-]
 
 fn misfits(tab: BrowserTab) -> List<Text> {
   var found = List<Text>()

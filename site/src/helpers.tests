@@ -2,6 +2,12 @@ import test_tabs { BrowserTab, TestColor, becomes_true, css, open_blank_tab, ope
 
 pub const board = "The town"
 
+// Phones and tablets, upright and on their sides, and each side of the style sheet's two breaks.
+pub const windows: List<(Int, Int)> = [
+  (320, 568), (360, 640), (768, 1024), (480, 320), (568, 320), (667, 375), (800, 360), (832, 624),
+  (833, 300), (1152, 700), (1153, 400),
+]
+
 pub fn begin_monday() -> BrowserTab {
   tab = open_tab("/")
   tab.set_frame_rate(4)

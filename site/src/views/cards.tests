@@ -1,5 +1,7 @@
-import test_tabs { BrowserTab, css, role, wait }
-import ../helpers { begin_monday, color_at, text_of }
+import test_tabs { BoundingBox, BrowserTab, css, open_tab, role, wait }
+import ../helpers { begin_monday, color_at, open_on_phone, text_of, windows }
+import ../rules/solids { Solid }
+import ../rules/week { Weekday }
 
 with test_tabs
 
@@ -99,4 +101,106 @@ test "Finger's clue leaves the slice and the other choices in sight" {
 
   clue = tab.bounding_box(role(:tooltip))
   expect tab.bounding_boxes(css(".sketch, .choices button")).count(box => box.overlaps(clue)) == 0
+}
+
+const sights = ".sketch, .choices button"
+
+// Where the sketches and choices are among the cards, however far the page has been scrolled.
+fn places(tab: BrowserTab) -> List<List<F64>> {
+  cards = tab.bounding_box(css("aside"))
+  tab.bounding_boxes(css(sights))
+    .map(box => [box.x - cards.x, box.y - cards.y, box.width, box.height])
+}
+
+// Each choice as a target, with its clue, in the order that Tab comes to them.
+fn offered(tab: BrowserTab) -> List<(Text, Text)> {
+  Square.all.flat_map(square => {
+    tab.texts(css(".{square.name} .choices button")).map(title => {
+      solid =
+        Solid.all.first_where(solid => solid.title == title) else panic("no solid is a {title}")
+      (css(".{square.name} button", text: title), copy solid.clue)
+    })
+  })
+}
+
+fn is_in_window(box: BoundingBox, width: Int, height: Int) -> Bool {
+  0.0 <= box.x <= F64(width) - box.width and 0.0 <= box.y <= F64(height) - box.height
+}
+
+type Approach = point | tab | tab_back
+
+// Comes to each choice in turn, in a window of this size, and lists what's wrong with the clues.
+fn clue_faults(tab: BrowserTab, width: Int, height: Int, approach: Approach) -> Set<Text> {
+  tab.resize(width, height)
+  tab.focus("Pause")
+  (before, choices) = (places(tab), offered(tab))
+  if approach == :tab_back { tab.focus(choices[choices.size - 1].0) }
+
+  var faults = Set<Text>()
+  for (target, clue) in if approach == :tab_back {
+    choices.reversed()[1..].list()
+  } else {
+    choices
+  } {
+    match approach {
+      :point => tab.hover(target)
+      :tab => tab.press("tab")
+      :tab_back => tab.press("shift+tab")
+    }
+
+    wait(500ms)
+    if not tab.is_visible(role(:tooltip, clue)) {
+      faults.add("missing")
+      continue
+    }
+
+    shown = role(:tooltip, clue)
+    box = tab.bounding_box(shown)
+    if not is_in_window(box, width, height) or tab.overflows_horizontally(shown) {
+      faults.add("cut off")
+    }
+
+    if tab.bounding_boxes(css(sights)).any(sight => sight.overlaps(box)) {
+      faults.add("in the way")
+    }
+
+    if places(tab) != before { faults.add("moves the choices") }
+  }
+
+  faults
+}
+
+fn pause_at(tab: BrowserTab, weekday: Weekday, time: Duration) {
+  tab.set_frame_rate(4)
+  tab.click(css("#{weekday.name}"))
+  tab.click("Hurry")
+  wait(time / 3)
+  tab.click("Pause")
+}
+
+test "each choice's clue can be read, by the pointer and then the keys, and hides and moves nothing" {
+  set_time_limit(4m)
+  tab = open_tab("/")
+  (weekday, time, visitors) = each((Weekday.monday, 6s, 1), (Weekday.thursday, 19500ms, 3))
+  pause_at(tab, weekday, time)
+  expect tab.count(css(".choices")) == visitors
+  expect clue_faults(tab, 1280, 800, :point).keys() == []
+  expect clue_faults(tab, 1280, 800, :tab).keys() == []
+  expect clue_faults(tab, 360, 740, :tab).keys() == []
+}
+
+test "clues can be read, and hide and move nothing, in a window of any shape" {
+  set_time_limit(8m)
+  tab = open_on_phone(360, 740)
+  pause_at(tab, :thursday, 19500ms)
+  expect tab.count(css(".choices")) == 3
+  approach = each(Approach.tab, Approach.tab_back)
+  var found = List<Text>()
+  for (width, height) in windows + [(360, 740)] {
+    for fault in clue_faults(tab, width, height, approach) {
+      found.push("{fault} at {width}x{height}")
+    }
+  }
+
+  expect found == []
 }
