@@ -13,8 +13,10 @@ needs Node 22.15 or later, and its page tests need Chromium.
 ## How to play
 
 - **Name a visitor** on its square's card. The right name shows how far it has yet to spread. A
-  wrong one is struck out, and costs four seconds of the day. The field guide (G) has the slices of
-  the solids that may come that day, and between days it has all twelve.
+  wrong one is struck out, and costs four seconds of the day. Point at a choice or tab to it, and
+  its clue takes the place of the card's title, where it hides no sketch or choice and moves none.
+  The field guide (G) has the slices of the solids that may come that day, and between days it has
+  all twelve.
 - **Drag to lay a rope,** and click one to take it back. With the keys, the arrows move a cursor
   (four stones with Shift), Enter ties each end, Delete reclaims and Escape cancels.
 - **Pause** (P) whenever you like, since you can still name and rope. H hurries, and R reclaims all.
@@ -141,6 +143,7 @@ A rope's length is checked whenever one is made, and saved stars are checked as 
 - site/src/draw paints the canvases, and site/src/views has the markup.
 - game.stet, roping.stet and replay.stet hold the page's state.
 
-The page uses Stet's look, icons, dialog, tooltips and shortcuts. It leaves out toasts, since they'd
-cover a card, and one line under the town says what's happened. It leaves out extra/gestures, since
-the tilted view only turns by a plain drag, and has nothing to pan or zoom.
+The page uses Stet's look, icons, dialog and shortcuts. It leaves out toasts, since they'd cover a
+card, and one line under the town says what's happened. It leaves out tooltips and widgets/floating,
+since a box that floats beside a choice would cover a sketch, another choice or the town. It leaves
+out extra/gestures, since the tilted view only turns by a plain drag, and has nothing to pan or zoom.

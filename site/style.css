@@ -109,6 +109,14 @@ aside { display: flex; flex-direction: column; gap: 0.6rem; min-width: 0 }
 .visitor-card > header { display: flex; justify-content: space-between; align-items: baseline }
 .visitor-card h2 { font-size: 1.1rem; color: var(--accent) }
 .leaves, .caption { font-size: 0.78rem; color: var(--faint); font-variant-numeric: tabular-nums }
+
+/* A clue takes the place of the card's title, and has room there for two lines. */
+.clue { align-self: end; margin: 0 0.5rem -0.1rem 0; font-size: 0.78rem; line-height: 1.15 }
+.leaves { flex: none; align-self: center }
+
+/* When the keys scroll a choice into sight, its clue comes too. */
+.choices button { scroll-margin-top: calc(var(--sketch) / 2 + 2.5rem) }
+
 .quiet { place-self: center; font: italic 1.05rem var(--font-heading); color: var(--faint) }
 .sketch { width: 100%; aspect-ratio: 1; border-radius: 6px; background: var(--paper) }
 
@@ -253,6 +261,7 @@ aside { display: flex; flex-direction: column; gap: 0.6rem; min-width: 0 }
 
   .visitor-card h2 { font-size: 0.95rem }
   .caption { font-size: 0.7rem; line-height: 1.2 }
+  .clue { font-size: 0.7rem; line-height: 1.05 }
   .choices { grid-template: 1fr / repeat(4, 1fr) }
   .choices .portrait, .solution .portrait { width: 2.5rem }
   .solution { display: flex; align-items: center; gap: 0.5rem }

@@ -1,5 +1,4 @@
 // A game in which the warden of a flat town ropes off the solids that pass through it.
-import widgets/tooltips { Tooltips }
 import ./commands
 import ./game
 import ./rules/town { Square }
@@ -40,6 +39,5 @@ view Page() {
       }
     }
     if game.is_reading_guide { <Guide/> }
-    <Tooltips/>
   </main>
 }

@@ -6,6 +6,7 @@ import ../game
 import ../rules/border { Segment, border_of }
 import ../rules/crowd { ticks_per_second }
 import ../rules/riddle { Riddle }
+import ../rules/solids { Solid }
 import ../rules/town { Square }
 import ./portrait { Portrait }
 
@@ -28,7 +29,30 @@ view Caller(square: Square, number: Size) {
   live riddle = game.day.visits[number].riddle
   live seconds_left = seconds_until(game.day.visits[number].visitor.departure())
 
-  <header><h2>{square.title}</h2><span class="leaves">"gone in {@seconds_left} s"</span></header>
+  // The pointer and the focus can be on different choices, and the one that came last has the clue.
+  var pointed_at: Solid? = none
+  var focused: Solid? = none
+  var is_pointer_last = false
+  live considered = if @focused is none or (@is_pointer_last and @pointed_at is not none) {
+    @pointed_at
+  } else {
+    @focused
+  }
+
+  fn choose(solid: Solid) {
+    // Naming disables or removes the button, which may then never hear that it has lost the focus.
+    @focused = none
+    game.name(square, solid)
+  }
+
+  <header>
+    if @considered is some(solid) and not @riddle.is_solved {
+      <p class="clue" role="tooltip">{solid.clue}</p>
+    } else {
+      <h2>{square.title}</h2>
+    }
+    <span class="leaves">"gone in {@seconds_left} s"</span>
+  </header>
   <canvas
     class="sketch"
     role="img"
@@ -43,8 +67,18 @@ view Caller(square: Square, number: Size) {
         <button
           class.ruled-out={@riddle.ruled_out.has(solid)}
           disabled={not @riddle.allows(solid, game.day.tick)}
-          data-tip={solid.clue}
-          on.click={game.name(square, solid)}
+          aria-description={solid.clue}
+          on.pointerenter={
+            @pointed_at = solid
+            @is_pointer_last = true
+          }
+          on.pointerleave={@pointed_at = none}
+          on.focus={
+            @focused = solid
+            @is_pointer_last = false
+          }
+          on.blur={@focused = none}
+          on.click={choose(solid)}
         >
           <Portrait solid={solid} hue={hue_of(square)}/>{solid.title}
         </button>

@@ -103,22 +103,24 @@ test "Finger's clue leaves the slice and the other choices in sight" {
   expect tab.bounding_boxes(css(".sketch, .choices button")).count(box => box.overlaps(clue)) == 0
 }
 
-const sights = ".sketch, .choices button"
-
-// Where the sketches and choices are among the cards, however far the page has been scrolled.
-fn places(tab: BrowserTab) -> List<List<F64>> {
-  cards = tab.bounding_box(css("aside"))
-  tab.bounding_boxes(css(sights))
-    .map(box => [box.x - cards.x, box.y - cards.y, box.width, box.height])
+// Where the sketches and choices are in the window.
+fn sights(tab: BrowserTab) -> List<BoundingBox> {
+  tab.bounding_boxes(css(".sketch, .choices button"))
 }
 
-// Each choice as a target, with its clue, in the order that Tab comes to them.
+// Where they are on the page, however far it has been scrolled.
+fn places(tab: BrowserTab, boxes: [BoundingBox]) -> List<BoundingBox> {
+  top = tab.bounding_box(css("main")).y
+  boxes.map(box => BoundingBox { ..box, y: box.y - top })
+}
+
+// Each choice, and its clue on the same card, as targets in the order that Tab comes to them.
 fn offered(tab: BrowserTab) -> List<(Text, Text)> {
   Square.all.flat_map(square => {
     tab.texts(css(".{square.name} .choices button")).map(title => {
       solid =
         Solid.all.first_where(solid => solid.title == title) else panic("no solid is a {title}")
-      (css(".{square.name} button", text: title), copy solid.clue)
+      (css(".{square.name} button", text: title), css(".{square.name} .clue", text: solid.clue))
     })
   })
 }
@@ -133,38 +135,27 @@ type Approach = point | tab | tab_back
 fn clue_faults(tab: BrowserTab, width: Int, height: Int, approach: Approach) -> Set<Text> {
   tab.resize(width, height)
   tab.focus("Pause")
-  (before, choices) = (places(tab), offered(tab))
-  if approach == :tab_back { tab.focus(choices[choices.size - 1].0) }
+  before = places(tab, sights(tab))
+  var choices = offered(tab), faults = Set<Text>()
+  if approach == :tab_back {
+    choices.reverse()
+    tab.focus(choices.remove(0).0)
+  }
 
-  var faults = Set<Text>()
-  for (target, clue) in if approach == :tab_back {
-    choices.reversed()[1..].list()
-  } else {
-    choices
-  } {
+  for (target, clue) in choices {
     match approach {
       :point => tab.hover(target)
       :tab => tab.press("tab")
       :tab_back => tab.press("shift+tab")
     }
 
-    wait(500ms)
-    if not tab.is_visible(role(:tooltip, clue)) {
-      faults.add("missing")
-      continue
-    }
-
-    shown = role(:tooltip, clue)
-    box = tab.bounding_box(shown)
-    if not is_in_window(box, width, height) or tab.overflows_horizontally(shown) {
+    (box, others) = (tab.bounding_box(clue), sights(tab))
+    if not is_in_window(box, width, height) or tab.overflows_horizontally(clue) {
       faults.add("cut off")
     }
 
-    if tab.bounding_boxes(css(sights)).any(sight => sight.overlaps(box)) {
-      faults.add("in the way")
-    }
-
-    if places(tab) != before { faults.add("moves the choices") }
+    if others.any(other => other.overlaps(box)) { faults.add("in the way") }
+    if places(tab, others) != before { faults.add("moves the choices") }
   }
 
   faults
@@ -203,4 +194,37 @@ test "clues can be read, and hide and move nothing, in a window of any shape" {
   }
 
   expect found == []
+}
+
+test "the clue follows the pointer or the focus, whichever came last, and goes when both have" {
+  set_time_limit(2m)
+  tab = watch_the_cone()
+  tab.click("Pause")
+  tab.hover(choice("Ring"))
+  tab.press("tab")
+  expect text_of(tab, ".clue") == Solid.finger.clue
+  tab.hover(choice("Cone"))
+  expect text_of(tab, ".clue") == Solid.cone.clue
+  tab.hover("Pause")
+  expect text_of(tab, ".clue") == Solid.finger.clue
+  tab.press("shift+tab")
+  expect text_of(tab, ".clue") == "" and text_of(tab, ".market h2") == "Market Square"
+}
+
+test "clues can be read while a wrong name is waited out, and none is left behind by a name" {
+  set_time_limit(2m)
+  tab = watch_the_cone()
+  tab.click(choice("Sphere"))
+
+  // A test can't name a disabled button as the pointer's target. Ring is the last of the four.
+  choices = tab.bounding_box(css(".choices"))
+  tab.point_at(css(".choices"), choices.width - 20.0, choices.height - 20.0)
+  expect text_of(tab, ".clue") == Solid.ring.clue
+  expect text_of(tab, ".market .caption") == "Not a sphere. Try again in 4 s."
+  tab.hover("Pause")
+  expect text_of(tab, ".clue") == ""
+
+  wait(4250ms)
+  tab.click(choice("Cone"))
+  expect text_of(tab, ".clue") == "" and text_of(tab, ".market h3") == "Cone"
 }
