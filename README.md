@@ -129,7 +129,10 @@ A rope's length is checked whenever one is made, and saved stars are checked as 
 - That a simple warden earns three stars on one draw of each day. Some draws are harder.
 - That the page's totals, stars and saved record are right. One test plays a day on the page, with
   pauses, hurrying, ropes and names, and compares it with the same day played by the rules alone.
-  The whole-day totals in dusk.tests are recorded from runs, and show only that something changed.
+  The whole-day totals in dusk.tests, and one day's footsteps in day.tests, are recorded from runs,
+  and show only that something changed.
+- That being asked whether to leave, and staying, changes nothing. That same test is asked five
+  times, and others try keys, clicks and a finger behind the question.
 - That dusk comes just when the day is over, and that the replay has an entry for each tick. Those
   are the two tested claims in game.stet.
 - All else that the page shows, and its handling of the mouse, touch and keys. The tests read back

@@ -201,6 +201,11 @@ aside { display: flex; flex-direction: column; gap: 0.6rem; min-width: 0 }
 .week small { font-weight: 400 }
 .week .star { font-size: 1.15rem }
 
+dialog.confirm { background: var(--panel) }
+dialog.confirm h2 { font-size: 1.5rem }
+dialog.confirm p { margin: 0.5rem 0 0; color: var(--faint) }
+dialog.confirm .danger { color: var(--bad) }
+
 .guide { width: min(62rem, 100vw - 1.5rem); max-width: none; color: var(--paper); background: var(--panel) }
 .guide > header { display: flex; flex-wrap: nowrap; justify-content: space-between; align-items: center; gap: 1rem }
 .guide h2 { font-size: 1.5rem }

@@ -1,4 +1,5 @@
 // A game in which the warden of a flat town ropes off the solids that pass through it.
+import widgets/dialog { ConfirmDialog }
 import ./commands
 import ./game
 import ./rules/town { Square }
@@ -39,5 +40,6 @@ view Page() {
       }
     }
     if game.is_reading_guide { <Guide/> }
+    <ConfirmDialog/>
   </main>
 }

@@ -40,6 +40,7 @@ test "stars are kept after a reload, and the next day is offered" {
 test "a day that's left halfway isn't recorded" {
   tab = begin_monday()
   tab.click("The week")
+  tab.click("Leave")
   expect tab.is_visible("Begin Monday")
   tab.click(css("#saturday"))
   expect tab.texts(css("#clock dt, #clock b")) == ["Saturday", "1:39"]
@@ -93,6 +94,7 @@ test "the busiest day fits a phone, and can be left while its last visitor is pa
   expect tab.count(css(".choices")) == 3
   expect not tab.overflows_horizontally(css("html"))
   tab.click("The week")
+  tab.click("Leave")
   wait(1s)
   expect tab.is_visible("Begin Monday")
 }

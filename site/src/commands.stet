@@ -16,7 +16,7 @@ pub const during_play: List<Command<Order>> = [
 var listener = Listener()
 
 pub fn press(event: KeyEvent) {
-  if event.repeat { return }
+  if event.repeat or game.leave.running { return }
   offered = if game.phase == :playing { during_play } else { [guide] }
   match @listener.press(event, offered) else return {
     :pause => game.toggle_pause()

@@ -1,5 +1,6 @@
 // The day that's being played, and the clock that drives it.
 import storage
+import widgets/dialog
 import ./advice { Notice, advise }
 import ./rules/crowd { ticks_per_second }
 import ./rules/day { Day }
@@ -38,7 +39,26 @@ pub fn shown_time() -> F64 { F64(@day.tick - 1) + @fraction }
 
 pub fn begin(weekday: Weekday) { start(Day(weekday, Random.below(1_000_000_000)), :playing) }
 
-pub fn go_home() { start(parade(), :morning) }
+fn go_home() { start(parade(), :morning) }
+
+// Goes back to the week, but asks first if that would throw a day away.
+pub action leave() {
+  skip if running
+
+  if @phase == :playing {
+    is_sure = await dialog.confirm(
+      "Leave {@day.weekday.title}?",
+      detail: "The day will be lost, and will earn no stars.",
+      accept: "Leave",
+      decline: "Stay",
+      is_destructive: true,
+    )
+
+    if not is_sure { return }
+  }
+
+  go_home()
+}
 
 fn start(take new_day: Day, new_phase: Phase) {
   @day = new_day
@@ -59,7 +79,7 @@ pub fn open_guide() { @is_reading_guide = true }
 pub fn close_guide() { @is_reading_guide = false }
 
 pub fn pass_time(seconds: F64) {
-  if @phase == :dusk or @is_paused or @is_reading_guide { return }
+  if @phase == :dusk or @is_paused or @is_reading_guide or leave.running { return }
   @fraction += seconds * F64(ticks_per_second) * (if @is_hurried { 3.0 } else { 1.0 })
   while @fraction >= 1.0 and not @day.is_over() {
     @fraction -= 1.0

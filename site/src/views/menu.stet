@@ -1,12 +1,19 @@
 // The buttons at the top of the page. A narrow window shows only their icons.
 import icons { Icon }
 import ../game
+import ../roping
 import ../sound
+
+fn leave() {
+  // A finger that's already on the town would still be heard behind the question.
+  roping.cancel()
+  game.leave()
+}
 
 pub view Menu() {
   <nav>
     if game.phase != :morning {
-      <button aria-label="The week" on.click={game.go_home()}>
+      <button aria-label="The week" on.click={leave()}>
         <Icon name={icons.calendar_days}/><span>"The week"</span>
       </button>
     }

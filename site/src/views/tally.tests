@@ -30,6 +30,12 @@ fn Shadow.run_until(edit self, tick: Int) {
 fn Shadow.follow(edit self, tab: BrowserTab, time: Duration) {
   tab.press("p")
   wait(time)
+
+  // The shadow is never asked whether to leave.
+  tab.click("The week")
+  wait(1s)
+  for key in ["r", "h", "escape"] { tab.press(key) }
+
   tab.press("p")
   @run_until(tally_number(tab, "data-tick"))
   (ours, theirs) = (@warded.crowd, @idle.crowd)
