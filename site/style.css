@@ -112,7 +112,7 @@ aside { display: flex; flex-direction: column; gap: 0.6rem; min-width: 0 }
 
 /* A clue takes the place of the card's title, and has room there for two lines. */
 .clue { align-self: end; margin: 0 0.5rem -0.1rem 0; font-size: 0.78rem; line-height: 1.15 }
-.leaves { flex: none; align-self: center }
+.leaves { flex: none; align-self: start; line-height: 1.5rem }
 
 /* When the keys scroll a choice into sight, its clue comes too. */
 .choices button { scroll-margin-top: calc(var(--sketch) / 2 + 2.5rem) }
