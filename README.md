@@ -71,6 +71,8 @@ page holds, which the page can change only by the methods that they cover.
   touch is only tested.
 - A walker stops to feel just when an outline is on the next stone and they haven't lately felt one.
   They're lifted just when it's on their own. Nobody indoors is lifted.
+- A door counts as cut off just when some walker who's bound for it has no route from their stone,
+  round the ropes that are out and that tick's outlines. Drawing its mark is only tested.
 - The totals count each arrival and each lifting once. That an errand's goal is a far door is only
   tested.
 

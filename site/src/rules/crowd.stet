@@ -2,6 +2,7 @@
 import random
 import ./geometry { Point }
 import ./paving { Ground, Stone }
+import ./route { has_way, is_cut_off }
 import ./town { houses }
 import ./walk { Walk }
 
@@ -223,4 +224,28 @@ pub fn Citizen.walk(self) -> Walk? {
 
 pub fn Crowd.stuck_count(self) -> Size {
   @citizens.count(citizen => citizen.doing is :walking(walk) and walk.is_stuck())
+}
+
+// The doorsteps that someone is bound for, and has no way to over this ground. A walker's own route
+// doesn't settle that, since they don't think again between stones or while they feel an outline.
+pub fn Crowd.cut_off_doors(self, ground: Ground) -> Set<Stone> {
+  claim every door: Stone {
+    result.has(door) == any citizen in @citizens { citizen.is_cut_off_from(door, ground) }
+  }
+
+  var doors = Set<Stone>()
+  for citizen in @citizens {
+    :walking(walk) = citizen.doing else continue
+    if doors.has(walk.goal) or has_way(ground, walk.stone, walk.goal, walk.route else []) {
+      continue
+    }
+
+    doors.add(walk.goal)
+  }
+
+  doors
+}
+
+pub spec fn Citizen.is_cut_off_from(self, door: Stone, ground: Ground) -> Bool {
+  @doing is :walking(walk) and walk.goal == door and is_cut_off(ground, walk.stone, door)
 }

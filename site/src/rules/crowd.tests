@@ -86,3 +86,13 @@ test "someone who has felt an outline passes any other for six seconds, and then
 }
 
 pub fn crowd_with(errands: Size, lifted: Size) -> Crowd { Crowd { ..Crowd(1), errands, lifted } }
+
+test "a door is cut off, or free, before those who are bound for it have noticed" {
+  var crowd = crowd_after(2, bare_ground), ground = bare_ground
+  walk = crowd.citizens[0].walk() else panic("the first citizen leaves at once")
+  ground.close([walk.goal])
+  expect crowd.stuck_count() == 0 and crowd.cut_off_doors(ground).keys() == [walk.goal]
+
+  for tick in 3..=12 { crowd.advance(tick, ground, []) }
+  expect crowd.stuck_count() > 0 and crowd.cut_off_doors(bare_ground).is_empty()
+}

@@ -157,6 +157,16 @@ fn Day.replan(edit self) {
   @crowd.replan(ground_under(@ropes.laid, covered_by(@visits, @tick)))
 }
 
+// The doorsteps that the ropes and the outlines keep someone from, as they are now.
+pub fn Day.cut_off_doors(self) -> Set<Stone> {
+  spec ground = ground_under(@ropes.laid, covered_by(@visits, @tick))
+  claim every door: Stone {
+    result.has(door) == any citizen in @crowd.citizens { citizen.is_cut_off_from(door, ground) }
+  }
+
+  @crowd.cut_off_doors(ground_under(@ropes.laid, covered_by(@visits, @tick)))
+}
+
 // The position in `visits` of the visitor that's in the square now.
 pub fn Day.visit_in(self, square: Square) -> Size? {
   claim if result is some(number) { number < @visits.size and @is_in(@visits[number], square) }

@@ -1,6 +1,7 @@
 import ./crowd { Doing, crowd_with, ticks_per_second }
 import ./paving { Step }
 import ./rope { rope, stretch }
+import ./route { shortest_route }
 import ./visitor { Visitor, stalk_with_cap }
 
 // Three sides of a box round the stones. Those inside can leave, and nobody has a reason to go in.
@@ -248,6 +249,8 @@ test "whatever is roped and whenever, the day goes on and nobody jumps" (moves: 
       expect not walk.stones_ahead().any(stone => roped.has(stone))
     }
   }
+
+  expect_true_doors(day)
 }
 
 fn advance_smoothly(edit day: Day) {
@@ -281,4 +284,45 @@ test "given the same ropes at the same moments, every citizen goes just where th
   }
 
   expect trail == 881632608
+}
+
+// Searches afresh for each walker.
+fn expect_true_doors(day: Day) {
+  var ground = bare_ground
+  for laid in day.ropes.laid { ground.close(laid.stones()) }
+  for visit in day.visits { ground.close(visit.visitor.covered_at(day.tick)) }
+  walks = day.crowd.citizens.filter_map(citizen => citizen.walk())
+  cut_off = walks.filter(walk => shortest_route(ground, walk.stone, walk.goal) is none)
+  expect day.cut_off_doors() == Set.of(cut_off.map(walk => walk.goal))
+}
+
+test "a roped doorstep is cut off just while someone is bound for it, and is freed at once" {
+  set_time_limit(2m)
+  var day = Day(:monday, 1)
+  door = Stone { x: 7, y: 5 }
+  expect day.lay(rope(5, 5, 9, 5)) == :laid
+  while not day.crowd.citizens.any(citizen => citizen.walk()?.goal == door) {
+    expect day.cut_off_doors().is_empty() and not day.is_over()
+    day.advance()
+  }
+
+  expect day.cut_off_doors().keys() == [door]
+  day.reclaim(rope(5, 5, 9, 5))
+  expect day.cut_off_doors().is_empty()
+  expect day.lay(rope(5, 5, 9, 5)) == :laid
+  expect day.cut_off_doors().keys() == [door]
+}
+
+test "an outline that closes the gap in a fence cuts doors off at that very tick, until it goes" {
+  set_time_limit(3m)
+  var day = day_with(Visitor(:cone, :market, 15.0, 0.0, -200)), changes = 0
+  for (from, to) in [(0, 10), (20, 31)] { expect day.lay(rope(23, from, 23, to)) == :laid }
+  while day.tick < 110 {
+    was_open = day.cut_off_doors().is_empty()
+    day.advance()
+    expect_true_doors(day)
+    if day.cut_off_doors().is_empty() != was_open { changes += 1 }
+  }
+
+  expect changes == 2 and day.cut_off_doors().is_empty()
 }

@@ -37,6 +37,27 @@ pub fn shortest_route(ground: Ground, from: Stone, goal: Stone) -> List<Step>? {
   walk_downhill(ground, distances, from, goal)
 }
 
+// Whether there's any route at all. `hint` is tried first, which saves a search if it still serves.
+pub fn has_way(ground: Ground, from: Stone, goal: Stone, hint: [Step]) -> Bool {
+  claim result == not is_cut_off(ground, from, goal)
+
+  still_leads(ground, from, hint, goal) or shortest_route(ground, from, goal) is not none
+}
+
+fn still_leads(ground: Ground, from: Stone, steps: [Step], goal: Stone) -> Bool {
+  claim result == leads(ground, from, steps, goal)
+
+  var at = from
+  for i, step in steps {
+    invariant leads(ground, from, steps, goal) == leads(ground, at, steps[i..], goal)
+
+    if not ground.allows(at, step) { return false }
+    at = at.after(step) else panic("an allowed step stays in town")
+  }
+
+  at == goal
+}
+
 // Whether the step brings the goal nearer by its whole length.
 fn is_downhill(ground: Ground, distances: Distances, from: Stone, step: Step) -> Bool {
   next = from.after(step) else return false
