@@ -47,8 +47,9 @@ reload drops the day at once.
    while it asks, and no key or click reaches the day. Staying is the default, and Escape stays too.
    Leaving records no stars. At dusk it doesn't ask.
 6. **A door is marked for just as long as someone who's bound for it has no way through,** whether a
-   rope or an outline is the cause. The mark comes and goes at once, even in a pause. Someone who's
-   indoors or lifted isn't bound anywhere. Like routes and forecasts, marks aren't in the replay.
+   rope or an outline is the cause. The mark is a red no-entry sign, which comes and goes at once,
+   even in a pause. Someone who's indoors or lifted isn't bound anywhere. Like routes and forecasts,
+   marks aren't in the replay.
 
 The brief left the danger open. Here a walker stops for three seconds to feel an outline that they
 pass, and is lifted away if it reaches their stone. They're home again six seconds later. People

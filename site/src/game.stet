@@ -31,6 +31,8 @@ pub live progress = storage.slot("progress", Progress())
 var notice: Notice? = none
 pub live advice = @notice?.text() else advise(@day, @is_paused)
 
+pub live cut_off_doors = @day.cut_off_doors()
+
 // How much of the next tick has gone by.
 var fraction = 0.0
 

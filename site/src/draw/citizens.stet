@@ -5,13 +5,12 @@ import ../rules/diary { Figure }
 import ../rules/geometry { Point, center_of, point, polygon }
 import ./camera { Camera }
 import ./ink {
-  Pen, dark_ink, draw_in_plane, fill, paper, stroke, trace_circle, trace_line, trace_loop, write,
+  Pen, alarm, dark_ink, draw_in_plane, fill, paper, stroke, trace_circle, trace_line, trace_loop, write,
 }
 
 // Most are tradesmen and gentlemen, of few sides, and one in eight is a priest.
 const ranks: [Size; 8] = [3, 4, 5, 3, 6, 4, 3, 20]
 const coats = ["#2f5d9e", "#f2b632", "#ffffff", "#3b3f58", "#79aee0"]
-const alarm = "#c2271d"
 
 pub fn draw_routes(pen: Pen, crowd: Crowd) {
   for citizen in crowd.citizens {

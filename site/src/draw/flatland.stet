@@ -3,13 +3,13 @@ import browser
 import ../rules/day { Day }
 import ../rules/diary { Diary }
 import ../rules/geometry { point, point3 }
-import ../rules/paving { columns, rows }
+import ../rules/paving { Stone, columns, rows }
 import ./camera { Camera }
 import ./citizens { draw_citizens, draw_routes }
 import ./ink { Pen, draw_in_plane, hue_of, prepare, tint }
 import ./ropes { Hand, draw_hand, draw_rope }
 import ./slices { draw_forecast, draw_outline, shade_stones }
-import ./streets { draw_buildings, draw_paving, draw_sheet }
+import ./streets { draw_buildings, draw_door_marks, draw_paving, draw_sheet }
 
 const town_center = point3(F64(columns - 1) / 2.0, F64(rows - 1) / 2.0, 0.0)
 
@@ -21,7 +21,7 @@ pub fn town_camera(width: F64, zoom: F64 = 1.0, tilt: F64 = 0.0, turn: F64 = 0.0
 }
 
 // `time` is in ticks.
-pub fn draw_flatland(pen: Pen, day: Day, diary: Diary, time: F64, hand: Hand) {
+pub fn draw_flatland(pen: Pen, day: Day, diary: Diary, time: F64, hand: Hand, cut_off_doors: Set<Stone>) {
   camera = town_camera(prepare(pen))
   draw_in_plane(pen, camera)
   draw_sheet(pen)
@@ -36,6 +36,7 @@ pub fn draw_flatland(pen: Pen, day: Day, diary: Diary, time: F64, hand: Hand) {
     draw_outline(pen, visit.visitor.outline_at(time), hue)
   }
 
+  draw_door_marks(pen, cut_off_doors)
   for rope in day.ropes.laid { draw_rope(pen, rope) }
   draw_hand(pen, hand, day.ropes.spare > 0)
   draw_citizens(pen, camera, diary.at(time).figures, time)

@@ -9,6 +9,7 @@ pub type Pen = CanvasRenderingContext2D
 
 pub const paper = "#f4ecd8"
 pub const dark_ink = "#35302e"
+pub const alarm = "#c2271d"
 pub const serif = `"Iowan Old Style", Palatino, Georgia, "Liberation Serif", serif`
 
 // Each square's visitors have its color, which style.css gives to its card too.

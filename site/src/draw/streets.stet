@@ -1,10 +1,10 @@
 // The town, drawn as an old map.
 import browser
 import ../rules/geometry { center_of, point, polygon }
-import ../rules/paving { columns, rows }
+import ../rules/paving { Stone, columns, rows }
 import ../rules/town { House, Square, Tree, houses, trees }
 import ./ink {
-  Pen, dark_ink, fill, hue_of, paper, stroke, tint, trace_circle, trace_line, trace_loop, write,
+  Pen, alarm, dark_ink, fill, hue_of, paper, stroke, tint, trace_circle, trace_line, trace_loop, write,
 }
 
 const lawn = "rgb(178 200 136 / 0.5)"
@@ -77,6 +77,23 @@ fn draw_house(pen: Pen, house: House, color: Str) {
   pen.begin_path()
   trace_line(pen, [walls[0].mix(walls[4], 0.3)].list() + walls + [walls[0].mix(walls[4], 0.7)])
   stroke(pen, dark_ink, 0.11)
+}
+
+// A no-entry sign fills the doorway. It's three stones wide, so that it shows on a phone, and it
+// stands back from the doorstep, where it would hide what's in the way.
+pub fn draw_door_marks(pen: Pen, doorsteps: Set<Stone>) {
+  for house in houses {
+    if not doorsteps.has(house.doorstep) { continue }
+    center = house.center.mix(center_of(house.doorstep), 0.3)
+    pen.begin_path()
+    trace_circle(pen, center, 1.5)
+    stroke(pen, "white", 0.4)
+    fill(pen, alarm)
+
+    pen.begin_path()
+    pen.rect(center.x - 1.05, center.y - 0.3, 2.1, 0.6)
+    fill(pen, "white")
+  }
 }
 
 fn draw_tree(pen: Pen, tree: Tree) {

@@ -18,7 +18,7 @@ fn play_frame(pen: Pen, seconds: F64) {
     pointed_at: roping.pointed_at,
   }
 
-  draw_flatland(pen, game.day, game.diary, game.shown_time(), hand)
+  draw_flatland(pen, game.day, game.diary, game.shown_time(), hand, game.cut_off_doors)
 }
 
 fn place_of(event: PointerEvent) -> Point {

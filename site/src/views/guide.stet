@@ -36,6 +36,7 @@ pub view Guide() {
     <p>
       "Drag to lay a length, and click it to take it back. Walkers stop to feel any outline that they "
       "pass, so keep them well away. Three sides of a fence are enough, and let people out. "
+      "A red no-entry sign marks a door that someone is bound for and can't reach. "
       "With the keys, the arrows move a cursor over the town, Enter ties each end, Delete takes a "
       "rope back, and Space pauses."
     </p>

@@ -1,0 +1,49 @@
+import test_tabs { BrowserTab, TestColor, becomes_true, css, open_tab, wait }
+import ../helpers { board, click_at, drag, open_on_phone, text_of }
+import ../rules/geometry { center_of }
+import ../rules/town { houses }
+
+with test_tabs
+
+const red = TestColor { r: 0xc2, g: 0x27, b: 0x1d, a: 255 }
+
+// The doorsteps of the houses that have a sign, which is red for a stone above and below its bar.
+fn marked(tab: BrowserTab) -> List<(Int, Int)> {
+  wait(250ms)
+  scale = tab.bounding_box(board).width / 48.0
+  signed = houses.filter(house => {
+    sign = house.center.mix(center_of(house.doorstep), 0.3) + point(0.5, 0.5)
+    [-1.0, 1.0].all(dy => tab.color_at(board, sign.x * scale, (sign.y + dy) * scale) == red)
+  })
+
+  signed.map(house => (Int(house.doorstep.x), Int(house.doorstep.y)))
+}
+
+test "a door that's cut off is marked, and the mark comes and goes with the rope in a pause" {
+  set_time_limit(3m)
+  tab = if each(true, false) { open_on_phone(360, 740) } else { open_tab("/") }
+  tab.set_frame_rate(4)
+  tab.click("Begin Monday")
+  tab.click("Pause")
+  drag(tab, 5.0, 5.0, 9.0, 5.0)
+
+  // Nobody is bound there yet.
+  expect marked(tab) == []
+
+  tab.click("Hurry")
+  tab.click("Pause")
+  expect becomes_true(20s, () => text_of(tab, "#advice").ends_with("no way through."))
+  expect marked(tab) == [(7, 5)]
+  tab.click("Pause")
+  expect marked(tab) == [(7, 5)]
+
+  click_at(tab, 7.0, 5.0)
+  expect marked(tab) == []
+  drag(tab, 5.0, 5.0, 9.0, 5.0)
+  expect marked(tab) == [(7, 5)]
+
+  tab.click("The week")
+  tab.click("Leave")
+  tab.click(css("#tuesday"))
+  expect marked(tab) == []
+}
