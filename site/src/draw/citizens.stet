@@ -5,7 +5,8 @@ import ../rules/diary { Figure }
 import ../rules/geometry { Point, center_of, point, polygon }
 import ./camera { Camera }
 import ./ink {
-  Pen, alarm, dark_ink, draw_in_plane, fill, paper, stroke, trace_circle, trace_line, trace_loop, write,
+  Pen, alarm, dark_ink, draw_in_plane, fill, paper, stroke, trace_circle, trace_line, trace_loop,
+  write,
 }
 
 // Most are tradesmen and gentlemen, of few sides, and one in eight is a priest.

@@ -21,7 +21,14 @@ pub fn town_camera(width: F64, zoom: F64 = 1.0, tilt: F64 = 0.0, turn: F64 = 0.0
 }
 
 // `time` is in ticks.
-pub fn draw_flatland(pen: Pen, day: Day, diary: Diary, time: F64, hand: Hand, cut_off_doors: Set<Stone>) {
+pub fn draw_flatland(
+  pen: Pen,
+  day: Day,
+  diary: Diary,
+  time: F64,
+  hand: Hand,
+  cut_off_doors: Set<Stone>,
+) {
   camera = town_camera(prepare(pen))
   draw_in_plane(pen, camera)
   draw_sheet(pen)

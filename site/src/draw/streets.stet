@@ -4,7 +4,8 @@ import ../rules/geometry { center_of, point, polygon }
 import ../rules/paving { Stone, columns, rows }
 import ../rules/town { House, Square, Tree, houses, trees }
 import ./ink {
-  Pen, alarm, dark_ink, fill, hue_of, paper, stroke, tint, trace_circle, trace_line, trace_loop, write,
+  Pen, alarm, dark_ink, fill, hue_of, paper, stroke, tint, trace_circle, trace_line, trace_loop,
+  write,
 }
 
 const lawn = "rgb(178 200 136 / 0.5)"
