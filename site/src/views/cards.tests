@@ -175,9 +175,16 @@ test "each choice's clue can be read, by the pointer and then the keys, and hide
   (weekday, time, visitors) = each((Weekday.monday, 6s, 1), (Weekday.thursday, 19500ms, 3))
   pause_at(tab, weekday, time)
   expect tab.count(css(".choices")) == visitors
-  expect clue_faults(tab, 1280, 800, :point).keys() == []
-  expect clue_faults(tab, 1280, 800, :tab).keys() == []
-  expect clue_faults(tab, 360, 740, :tab).keys() == []
+  for (width, height, approach) in [
+    (1280, 800, Approach.point),
+    (1280, 800, :tab),
+    (360, 740, :tab),
+  ] {
+    expect clue_faults(tab, width, height, approach).keys() == []
+
+    // These windows have room for every choice, so the page mustn't even scroll.
+    expect tab.bounding_box(css("main")).y == 0.0
+  }
 }
 
 test "clues can be read, and hide and move nothing, in a window of any shape" {
