@@ -12,14 +12,19 @@ needs Node 22.15 or later, and its page tests need Chromium.
 
 ## How to play
 
-- **Name a visitor** on its square's card. The right name shows how far it has yet to spread. A
-  wrong one is struck out, and costs four seconds of the day. Point at a choice or tab to it, and
-  its clue takes the place of the card's title, where it hides no sketch or choice and moves none.
-  The field guide (G) has the slices of the solids that may come that day, and between days it has
-  all twelve.
+- **Name a visitor** on its card, which has the same number and color as its outline. From Tuesday
+  on visitors roam, and the right name shows all that one has yet to cover, and which way it's
+  heading. A wrong one is struck out, and costs four seconds of the day. Point at a choice or tab to
+  it, and its clue takes the place of the card's title, where it hides no sketch or choice and moves
+  none. The field guide (G) has the slices of the solids that may come that day, and between days it
+  has all twelve.
 - **Drag to lay a rope,** and click one to take it back. With the keys, the arrows move a cursor
   (four stones with Shift), Enter ties each end, Delete reclaims and Escape cancels.
-- **Pause** (P) whenever you like, since you can still name and rope. H hurries, and R reclaims all.
+- **Whistle to call people clear.** The Whistle button or W raises it, and the town then shows its
+  earshot and rings those who would hear. Click or tap a stone, or press Enter at the cursor, and
+  they come to that stone. Escape, W or the button lowers it.
+- **Pause** (P) whenever you like, since you can still name, rope and whistle. H hurries, and R
+  reclaims all.
 - **Earn three stars a day,** against the same day with no warden: one for more errands run, one for
   safety (rule 4), and one for every visitor named at the first try.
 
@@ -30,8 +35,8 @@ reload drops the day at once.
 ## The rules
 
 1. **Every outline is the true slice of a solid that moves steadily.** A solid is a mesh of
-   triangles, which sinks straight down at one speed, and is through in 25 seconds. The same mesh is
-   sliced by day and drawn at dusk.
+   triangles, which sinks at one speed without turning, and is through in 25 seconds. The same mesh
+   is sliced by day and drawn at dusk, on the same path.
 2. **Citizens take the shortest route round ropes and present outlines, and don't know the future.**
    They walk from stone to stone in eight directions, where a diagonal counts as 1.4, and choose
    again in the middle of each stone. Any stone that an outline touches is closed, as is a line of
@@ -50,6 +55,28 @@ reload drops the day at once.
    rope or an outline is the cause. The mark is a red no-entry sign, which comes and goes at once,
    even in a pause. Someone who's indoors or lifted isn't bound anywhere. Like routes and forecasts,
    marks aren't in the replay.
+7. **From Tuesday on, visitors roam.** Monday's sink straight down in the three squares. Any other's
+   center travels 6 to 10 stones as it sinks, straight and at one speed, within columns 6 to 41 and
+   rows 6 to 25. Outlines pass over houses, trees, doorsteps and ropes, and harm none of them.
+8. **No two visitors ever cover the same stone at once, and a path says nothing of its solid.** So
+   the paths of visitors who are in town together leave room for the widest solid, whichever come.
+9. **A forecast has just the stones that its visitor has yet to cover,** and an arrow to the end of
+   its path. Until a visitor is named, nothing shows where it will go. It keeps one card and one
+   color, which the three cards hand out in turn, and its sketch travels with it.
+10. **A whistle turns just those who hear it, and never changes anyone's errand or counts as one.**
+    - It's heard by every walker whose stone is within five stones in a straight line, exactly five
+      included, across ropes and outlines too. Nobody hears it indoors, lifted or "without you".
+    - They take the shortest route to its stone as in rule 2, and stop to feel nothing on the way.
+      They walk past their own door if it's on that route. One who was feeling an outline stops, and
+      counts as having felt from that moment. One who wasn't is as curious afterward as before.
+    - The call ends when they reach the middle of that stone or are already past it, as soon as they
+      have no route to it, or when they're lifted. A later whistle that they hear replaces it. Door
+      marks go by their errand's door throughout.
+    - A closed stone is refused with the reason, at no cost, and the whistle stays raised. After a
+      blow, heard or not, it can't be raised for four seconds of the day.
+    - Raising it drops a half-laid rope. While it's raised, a drag aims it, and it's blown where the
+      drag ends, unless that's out of town. Delete and R still reclaim.
+11. **With no whistle, Monday's citizens do just what they did before** there was one.
 
 The brief left the danger open. Here a walker stops for three seconds to feel an outline that they
 pass, and is lifted away if it reaches their stone. They're home again six seconds later. People
