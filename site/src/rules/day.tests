@@ -263,12 +263,10 @@ fn advance_smoothly(edit day: Day) {
   }
 }
 
-// The claims leave open which of two equally short routes is taken, and where an errand goes. This
-// figure was recorded from a run, so it shows only that something has changed.
-test "given the same ropes at the same moments, every citizen goes just where they always have" {
-  set_time_limit(3m)
-  var day = Day(:thursday, 5), trail = 0
-  while day.tick < 420 {
+// Plays a day with ropes at fixed moments, and boils every citizen's every step down to one figure.
+fn footsteps(take day: Day, ticks: Int) -> Int {
+  var trail = 0
+  while day.tick < ticks {
     day.advance()
     if day.tick == 33 { _ = day.lay(rope(5, 5, 9, 5)) }
     if day.tick == 101 {
@@ -283,7 +281,20 @@ test "given the same ropes at the same moments, every citizen goes just where th
     }
   }
 
-  expect trail == 881632608
+  trail
+}
+
+// The claims leave open which of two equally short routes is taken, and where an errand goes. These
+// figures were recorded from runs, so they show only that something has changed.
+test "given the same ropes at the same moments, every citizen goes just where they always have" {
+  set_time_limit(3m)
+  expect footsteps(Day(:thursday, 5), 420) == 881632608
+}
+
+test "with no whistle, Monday's citizens do just what they did before there was one" {
+  set_time_limit(3m)
+  (seed, trail) = each((1, 96378045), (2, 485195155), (3, 717296151))
+  expect footsteps(Day(:monday, seed), Weekday.monday.ticks()) == trail
 }
 
 // Searches afresh for each walker.
