@@ -46,5 +46,5 @@ pub fn draw_flatland(
   draw_door_marks(pen, cut_off_doors)
   for rope in day.ropes.laid { draw_rope(pen, rope) }
   draw_hand(pen, hand, day.ropes.spare > 0)
-  draw_citizens(pen, camera, diary.at(time).figures, time)
+  draw_citizens(pen, camera, diary.present(day, time).figures, time)
 }

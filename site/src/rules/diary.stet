@@ -46,8 +46,16 @@ fn figure_of(citizen: Citizen, tick: Int) -> Figure {
 // How things stood at `time`, which is in ticks and may lie between two of them.
 pub fn Diary.at(self, time: F64) -> Entry {
   tick = time.ceil().to_int_clamped(0, @last_tick())
+  @blend(@entries[tick], tick, time)
+}
+
+// The same for a time in the tick that the day is at now. Its entry won't do, since the warden may
+// have turned or freed someone after that was written.
+pub fn Diary.present(self, day: Day, time: F64) -> Entry { @blend(entry_of(day), day.tick, time) }
+
+// Moves those who are walking at `tick` back to where they were at `time`.
+fn Diary.blend(self, take entry: Entry, tick: Int, time: F64) -> Entry {
   share = (F64(tick) - time).clamp(0.0, 1.0)
-  var entry = @entries[tick]
   for i, before in @entries[max(tick - 1, 0)].figures {
     edit figure = entry.figures[i]
     if figure.mood == :walking { figure.place = figure.place.mix(before.place, share) }

@@ -1,5 +1,5 @@
 import test_tabs { BrowserTab, TestColor, becomes_true, css, open_tab, wait }
-import ../helpers { board, click_at, drag, open_on_phone, text_of }
+import ../helpers { begin_monday, board, click_at, color_at, drag, open_on_phone, text_of }
 import ../rules/geometry { center_of }
 import ../rules/town { houses }
 
@@ -46,4 +46,24 @@ test "a door that's cut off is marked, and the mark comes and goes with the rope
   tab.click("Leave")
   tab.click(css("#tuesday"))
   expect marked(tab) == []
+}
+
+test "in a pause, a citizen's ! goes as soon as the rope that stopped them is reclaimed" {
+  set_time_limit(2m)
+  tab = begin_monday()
+  tab.click("Pause")
+  for (from, to) in [(0.0, 11.0), (12.0, 21.0), (22.0, 31.0)] { drag(tab, 23.0, from, 23.0, to) }
+  tab.click("Pause")
+
+  // The pause may come just on a tick, or between two.
+  tab.set_frame_rate(each(4, 5))
+  wait(1250ms)
+  tab.click("Pause")
+
+  // The first citizen is stuck on their doorstep at (7, 5), and this is the edge of their bubble.
+  expect color_at(tab, 7.75, 4.28) == red
+  click_at(tab, 23.0, 16.0)
+  expect color_at(tab, 7.75, 4.28) != red
+  drag(tab, 23.0, 11.0, 23.0, 22.0)
+  expect color_at(tab, 7.75, 4.28) == red
 }
