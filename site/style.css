@@ -84,9 +84,19 @@ main > header nav { display: flex; gap: 0.4rem; margin-inline-start: auto }
 aside { display: flex; flex-direction: column; gap: 0.6rem; min-width: 0 }
 
 /* These hues match those in draw/ink.stet. */
-.west { --hue: 185 }
-.market { --hue: 35 }
-.east { --hue: 298 }
+.coral { --hue: 35 }
+.teal { --hue: 185 }
+.violet { --hue: 298 }
+
+.number {
+  flex: none;
+  width: 1.5em;
+  border-radius: 50%;
+  font: bold 1rem / 1.5 var(--font-sans);
+  text-align: center;
+  color: var(--night);
+  background: oklch(76% 0.135 var(--hue));
+}
 
 .portrait { display: block; width: 2.9rem; aspect-ratio: 1; flex: none }
 
@@ -106,18 +116,19 @@ aside { display: flex; flex-direction: column; gap: 0.6rem; min-width: 0 }
 
 .visitor-card:has(.choices) { border-color: var(--accent); box-shadow: 0 0 14px -4px var(--accent) }
 .visitor-card > header, .visitor-card > p { grid-column: 1 / -1; margin: 0 }
-.visitor-card > header { display: flex; justify-content: space-between; align-items: baseline }
+.visitor-card > header { display: flex; align-items: baseline; gap: 0.35rem }
+.visitor-card .number { align-self: start }
 .visitor-card h2 { font-size: 1.1rem; color: var(--accent) }
 .leaves, .caption { font-size: 0.78rem; color: var(--faint); font-variant-numeric: tabular-nums }
 
 /* A clue takes the place of the card's title, and has room there for two lines. */
-.clue { align-self: end; margin: 0 0.5rem -0.1rem 0; font-size: 0.78rem; line-height: 1.15 }
-.leaves { flex: none; align-self: start; line-height: 1.5rem }
+.clue { align-self: end; margin: 0 0 -0.1rem; font-size: 0.78rem; line-height: 1.15 }
+.leaves { flex: none; margin-inline-start: auto; align-self: start; line-height: 1.5rem }
 
 /* When the keys scroll a choice into sight, its clue comes too. */
 .choices button { scroll-margin-top: calc(var(--sketch) / 2 + 2.5rem) }
 
-.quiet { place-self: center; font: italic 1.05rem var(--font-heading); color: var(--faint) }
+.quiet { grid-row: 2; place-self: center; font: italic 1.05rem var(--font-heading); color: var(--faint) }
 .sketch { width: 100%; aspect-ratio: 1; border-radius: 6px; background: var(--paper) }
 
 .choices { display: grid; grid-template: 1fr 1fr / 1fr 1fr; gap: 0.3rem; min-height: 0 }
@@ -265,6 +276,7 @@ dialog.confirm .danger { color: var(--bad) }
   }
 
   .visitor-card h2 { font-size: 0.95rem }
+  .visitor-card .number { width: 1.2rem; font-size: 0.9rem; line-height: 1.2rem }
   .caption { font-size: 0.7rem; line-height: 1.2 }
   .clue { font-size: 0.7rem; line-height: 1.05 }
   .choices { grid-template: 1fr / repeat(4, 1fr) }

@@ -2,7 +2,7 @@
 import widgets/dialog { ConfirmDialog }
 import ./commands
 import ./game
-import ./rules/town { Square }
+import ./rules/visit { Color }
 import ./views/board { Board }
 import ./views/cards { Card }
 import ./views/dusk { ReplayBar, Report }
@@ -31,7 +31,7 @@ view Page() {
       :playing => {
         <div class="stage"><Board/><Toolbar/></div>
         <aside>
-          for square in Square.all key square.name { <Card square={square}/> }
+          for color in Color.all key color.name { <Card color={color}/> }
         </aside>
       }
       :dusk => {

@@ -111,7 +111,7 @@ test "a phone on its side has the whole town in sight, with the cards beside it"
   set_time_limit(2m)
   tab = open_on_phone(800, 360)
   tab.click("Begin Monday")
-  (town, card) = (tab.bounding_box(board), tab.bounding_box(css(".visitor-card.west")))
+  (town, card) = (tab.bounding_box(board), tab.bounding_box(css(".visitor-card.coral")))
   expect town.height <= 360.0
   expect card.x >= town.x + town.width
 }

@@ -9,7 +9,7 @@ import ./rules/parade { parade }
 import ./rules/progress { Progress }
 import ./rules/rope { Rope }
 import ./rules/solids { Solid }
-import ./rules/town { Square }
+import ./rules/visit { Color }
 import ./rules/week { Weekday }
 import ./sound
 
@@ -137,8 +137,8 @@ pub fn reclaim_all() {
   @notice = none
 }
 
-pub fn name(square: Square, solid: Solid) {
-  match @day.name(square, solid) {
+pub fn name(card: Color, solid: Solid) {
+  match @day.name(card, solid) {
     :right => sound.play(:right_name)
     :wrong => sound.play(:wrong_name)
     :ignored => return

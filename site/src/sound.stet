@@ -1,4 +1,4 @@
-// A few quiet notes, so that a warden who's watching one square hears what happens in another.
+// A few quiet notes, so that a warden who's watching one visitor hears what happens elsewhere.
 import browser
 import storage
 

@@ -4,6 +4,7 @@ import ../rules/day { Day }
 import ../rules/diary { Diary }
 import ../rules/geometry { point, point3 }
 import ../rules/paving { Stone, columns, rows }
+import ../rules/visit { color_of }
 import ./camera { Camera }
 import ./citizens { draw_citizens, draw_routes }
 import ./ink { Pen, draw_in_plane, hue_of, prepare, tint }
@@ -35,9 +36,9 @@ pub fn draw_flatland(
   draw_paving(pen)
   draw_routes(pen, day.crowd)
   draw_buildings(pen)
-  for visit in day.visits {
+  for number, visit in day.visits {
     if not visit.visitor.is_present(day.tick) { continue }
-    hue = hue_of(visit.visitor.square)
+    hue = hue_of(color_of(number))
     if visit.forecast(day.tick) is some(spread) { draw_forecast(pen, spread, hue) }
     shade_stones(pen, visit.visitor.covered_at(day.tick), tint(hue, 62.0, 0.3))
     draw_outline(pen, visit.visitor.outline_at(time), hue)

@@ -2,7 +2,7 @@
 import browser
 import math { tau }
 import ../rules/geometry { Point, point3 }
-import ../rules/town { Square }
+import ../rules/visit { Color }
 import ./camera { Camera }
 
 pub type Pen = CanvasRenderingContext2D
@@ -12,14 +12,14 @@ pub const dark_ink = "#35302e"
 pub const alarm = "#c2271d"
 pub const serif = `"Iowan Old Style", Palatino, Georgia, "Liberation Serif", serif`
 
-// Each square's visitors have its color, which style.css gives to its card too.
-pub table hue_of(square: Square) -> F64 {
-  :west   => 185.0
-  :market => 35.0
-  :east   => 298.0
+// style.css gives the same hues to the cards.
+pub table hue_of(color: Color) -> F64 {
+  :coral  => 35.0
+  :teal   => 185.0
+  :violet => 298.0
 }
 
-// The hue of a solid that isn't in any square.
+// The hue of whatever isn't any one visitor's.
 pub const gold = 80.0
 
 pub fn tint(hue: F64, lightness: F64, opacity: F64 = 1.0) -> Text {

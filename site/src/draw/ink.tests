@@ -5,7 +5,7 @@ with test_tabs
 table Picture | selector: Str {
   overlook    | "#overlook"
   board       | "#board"
-  sketch      | ".market .sketch"
+  sketch      | ".coral .sketch"
   portrait    | ".species li:first-child .portrait"
   filmstrip   | ".species li:first-child .filmstrip"
 }

@@ -5,6 +5,7 @@ import ../rules/crowd { ticks_per_second }
 import ../rules/day { Day }
 import ../rules/diary { Diary }
 import ../rules/geometry { Point3 }
+import ../rules/visit { color_of }
 import ../rules/visitor { Visitor }
 import ./bodies { Half, draw_half }
 import ./camera { Camera }
@@ -36,12 +37,12 @@ pub fn draw_spaceland(pen: Pen, day: Day, diary: Diary, time: F64, viewpoint: Vi
   draw_in_plane(pen, camera)
   draw_sheet(pen)
   for i in far_to_near {
-    draw_visitor(pen, camera, day.visits[i].visitor, time, :below, risen)
+    draw_visitor(pen, camera, day.visits[i].visitor, hue_of(color_of(i)), time, :below, risen)
   }
 
   draw_plane(pen, camera, day, diary, time)
   for i in far_to_near {
-    draw_visitor(pen, camera, day.visits[i].visitor, time, :above, risen)
+    draw_visitor(pen, camera, day.visits[i].visitor, hue_of(color_of(i)), time, :above, risen)
   }
 }
 
@@ -54,9 +55,9 @@ fn draw_plane(pen: Pen, camera: Camera, day: Day, diary: Diary, time: F64) {
   pen.global_alpha = 1
   draw_paving(pen)
   draw_buildings(pen)
-  for visit in day.visits {
+  for number, visit in day.visits {
     if presence(visit.visitor, time) == 0.0 { continue }
-    draw_outline(pen, visit.visitor.outline_at(time), hue_of(visit.visitor.square), edge: 0.3)
+    draw_outline(pen, visit.visitor.outline_at(time), hue_of(color_of(number)), edge: 0.3)
   }
 
   for rope in entry.ropes { draw_rope(pen, rope) }
@@ -68,11 +69,19 @@ fn presence(visitor: Visitor, time: F64) -> F64 {
   ((margin_ticks - ticks_away) / fade_ticks).clamp(0.0, 1.0)
 }
 
-fn draw_visitor(pen: Pen, camera: Camera, visitor: Visitor, time: F64, half: Half, risen: F64) {
+fn draw_visitor(
+  pen: Pen,
+  camera: Camera,
+  visitor: Visitor,
+  hue: F64,
+  time: F64,
+  half: Half,
+  risen: F64,
+) {
   opacity = presence(visitor, time) * min(1.0, 1.5 * risen)
   if opacity == 0.0 { return }
   pen.global_alpha = opacity
-  draw_half(pen, camera, visitor.mesh, visitor.depth_at(time), half, hue_of(visitor.square))
+  draw_half(pen, camera, visitor.mesh, visitor.depth_at(time), half, hue)
   if half == :above {
     // The slice is traced again on top, as if the solid were glass.
     draw_in_plane(pen, camera)

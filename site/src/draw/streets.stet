@@ -4,7 +4,7 @@ import ../rules/geometry { center_of, point, polygon }
 import ../rules/paving { Stone, columns, rows }
 import ../rules/town { House, Square, Tree, houses, trees }
 import ./ink {
-  Pen, alarm, dark_ink, fill, hue_of, paper, stroke, tint, trace_circle, trace_line, trace_loop,
+  Pen, alarm, dark_ink, fill, gold, paper, stroke, tint, trace_circle, trace_line, trace_loop,
   write,
 }
 
@@ -34,9 +34,9 @@ fn draw_lawns(pen: Pen) {
 fn draw_square(pen: Pen, square: Square) {
   pen.begin_path()
   pen.round_rect(square.x - 5, 7.5, 10, 16, 2.5)
-  fill(pen, tint(hue_of(square), 65.0, 0.07))
-  stroke(pen, tint(hue_of(square), 50.0, 0.25), 0.05)
-  write(pen, square.title, point(square.x, 24.3), 0.85, tint(hue_of(square), 42.0))
+  fill(pen, tint(gold, 65.0, 0.07))
+  stroke(pen, tint(gold, 50.0, 0.25), 0.05)
+  write(pen, square.title, point(square.x, 24.3), 0.85, tint(gold, 42.0))
 }
 
 fn draw_joints(pen: Pen) {

@@ -4,8 +4,8 @@ import ./paving { Ground, Stone }
 import ./riddle { Verdict }
 import ./rope { Laying, Rope, Ropes, is_never_crossed, rope_supply }
 import ./solids { Solid }
-import ./town { Square, bare_ground }
-import ./visit { Visit }
+import ./town { bare_ground }
+import ./visit { Color, Visit, color_of }
 import ./visitor { passage_ticks }
 import ./week { Weekday }
 
@@ -167,20 +167,25 @@ pub fn Day.cut_off_doors(self) -> Set<Stone> {
   @crowd.cut_off_doors(ground_under(@ropes.laid, covered_by(@visits, @tick)))
 }
 
-// The position in `visits` of the visitor that's in the square now.
-pub fn Day.visit_in(self, square: Square) -> Size? {
-  claim if result is some(number) { number < @visits.size and @is_in(@visits[number], square) }
-  claim (result is none) == not @visits.any(visit => @is_in(visit, square))
+// The position in `visits` of the visitor that has the card of this color now.
+pub fn Day.visit_on(self, card: Color) -> Size? {
+  claim if result is some(number) { @has_visitor(number) and color_of(number) == card }
+  claim (result is none)
+    == not any number in 0..@visits.size { @has_visitor(number) and color_of(number) == card }
 
-  @visits.find_where(visit => visit.visitor.square == square and visit.visitor.is_present(@tick))
+  for number, visit in @visits {
+    if color_of(number) == card and visit.visitor.is_present(@tick) { return number }
+  }
+
+  none
 }
 
-spec fn Day.is_in(self, visit: Visit, square: Square) -> Bool {
-  visit.visitor.square == square and 0 <= @tick - visit.visitor.arrival < passage_ticks
+spec fn Day.has_visitor(self, number: Int) -> Bool {
+  0 <= number < @visits.size and 0 <= @tick - @visits[number].visitor.arrival < passage_ticks
 }
 
-pub fn Day.name(edit self, square: Square, name: Solid) -> Verdict {
-  spec asked = (old self).visit_in(square)
+pub fn Day.name(edit self, card: Color, name: Solid) -> Verdict {
+  spec asked = (old self).visit_on(card)
   claim (result != :ignored)
     == (asked is some(number) and (old @visits)[number].riddle.allows(name, @tick))
   claim if asked is some(number) and result != :ignored {
@@ -196,7 +201,7 @@ pub fn Day.name(edit self, square: Square, name: Solid) -> Verdict {
     (asked == some(i) and result != :ignored) or identical(visit, (old @visits)[i])
   }
 
-  number = @visit_in(square) else return :ignored
+  number = @visit_on(card) else return :ignored
   @visits[number].name(name, @tick)
 }
 

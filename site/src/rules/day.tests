@@ -15,19 +15,19 @@ fn pen_round(stones: [Stone]) -> List<Rope> {
 
 // Names each visitor after a second, pens it in with what rope there is, and reclaims that later.
 fn play_well(edit day: Day) {
-  var pens = Map<Square, List<Rope>>()
+  var pens = Map<Color, List<Rope>>()
   while not day.is_over() {
     day.advance()
-    for square in Square.all {
-      number = day.visit_in(square) else {
-        for laid in pens.swap_remove(square) else [] { day.reclaim(laid) }
+    for card in Color.all {
+      number = day.visit_on(card) else {
+        for laid in pens.swap_remove(card) else [] { day.reclaim(laid) }
         continue
       }
 
       if day.tick != day.visits[number].visitor.arrival + ticks_per_second { continue }
-      _ = day.name(square, day.visits[number].visitor.solid)
+      _ = day.name(card, day.visits[number].visitor.solid)
       spread = day.visits[number].forecast(day.tick) else panic("the visitor has just been named")
-      pens[square] = pen_round(spread.keys())
+      pens[card] = pen_round(spread.keys())
       for laid in pen_round(spread.keys()) { _ = day.lay(laid) }
     }
   }
@@ -96,7 +96,7 @@ test "two visitors that look alike so far are met alike, right up to the tick wh
   for tick in 1..=170 {
     one.advance()
     other.advance()
-    if tick == 50 { expect other.name(:market, :toadstool) == :right }
+    if tick == 50 { expect other.name(:coral, :toadstool) == :right }
     for laid in if tick == 60 { ropes } else { [] } {
       expect one.lay(laid) == :laid and other.lay(laid) == :laid
     }
@@ -116,7 +116,7 @@ test "naming a visitor tells the warden, but not the citizens" {
   var named = day_with(Visitor(:cone, :market, 15.0, 0.0, 10))
   named.run_until(20)
   var unnamed = copy named
-  expect named.name(:market, :cone) == :right
+  expect named.name(:coral, :cone) == :right
   expect named.visits[0].forecast(20) is not none and unnamed.visits[0].forecast(20) is none
 
   named.run_until(150)
@@ -124,12 +124,24 @@ test "naming a visitor tells the warden, but not the citizens" {
   expect doings(named.crowd) == doings(unnamed.crowd)
 }
 
-test "a visitor can be named only in its own square, while it's there" {
+test "a visitor can be named only on its own card, while it's there" {
   var day = day_with(Visitor(:cone, :market, 15.0, 0.0, 10))
-  expect day.name(:market, :cone) == :ignored
+  expect day.name(:coral, :cone) == :ignored
   day.run_until(10)
-  expect day.name(:west, :cone) == :ignored
-  expect day.name(:market, :cone) == :right
+  expect day.name(:teal, :cone) == :ignored
+  expect day.name(:coral, :cone) == :right
+}
+
+test "each visitor has one card for all of its passage, and a card has nobody else meanwhile" {
+  var day = Day(each(Weekday.all), 1)
+  for tick in 0..day.weekday.ticks() {
+    day.tick = tick
+    shown = Color.all.filter_map(card => day.visit_on(card))
+    for number, visit in day.visits {
+      expect shown.has(number) == visit.visitor.is_present(tick)
+      if shown.has(number) { expect day.visit_on(Color.all[number % 3]) == number }
+    }
+  }
 }
 
 test "nobody is ever left walking inside an outline" {
@@ -214,13 +226,13 @@ test "the star for naming needs every visitor, and a second try loses it" {
     Visit(Visitor(:cone, :east, 15.0, 0.0, 0), [:ring]),
   ])
 
-  expect day.name(:west, :cube) == :right and not day.meets(:naming)
+  expect day.name(:coral, :cube) == :right and not day.meets(:naming)
   var slipped = copy day
-  expect day.name(:east, :cone) == :right and day.meets(:naming)
+  expect day.name(:teal, :cone) == :right and day.meets(:naming)
 
-  expect slipped.name(:east, :ring) == :wrong
+  expect slipped.name(:teal, :ring) == :wrong
   slipped.run_until(48)
-  expect slipped.name(:east, :cone) == :right and not slipped.meets(:naming)
+  expect slipped.name(:teal, :cone) == :right and not slipped.meets(:naming)
 }
 
 type Someone = Int where 0 <= it < 8

@@ -4,6 +4,12 @@ import ./riddle { Riddle, Verdict }
 import ./solids { Solid }
 import ./visitor { Visitor }
 
+// There's a card of each color.
+pub type Color = coral | teal | violet
+
+// Visitors take the cards in turn. `number` is a visitor's place in its day, counting from 0.
+pub fn color_of(number: Size) -> Color { Color.all[number % Color.all.size] }
+
 pub type Visit { pub readonly visitor: Visitor, pub readonly riddle: Riddle }
   claim @riddle.is_about(@visitor.solid)
 

@@ -14,7 +14,6 @@ pub const passage_ticks = 25 * ticks_per_second
 // `covers` has the stones that its outline touches at each tick from then on.
 pub type Visitor {
   pub readonly solid: Solid,
-  pub readonly square: Square,
   pub readonly center: Point,
   pub readonly arrival: Int,
   pub readonly mesh: Mesh,
@@ -36,7 +35,7 @@ fn Visitor.shaped(solid: Solid, shape: Mesh, square: Square, y: F64, arrival: In
   height = mesh.bounds().1.z
   covers =
     List.filled_by(passage_ticks, age => slice(mesh, sunk(height, F64(age))).covered_stones())
-  Visitor { solid, square, center, arrival, mesh, height, covers }
+  Visitor { solid, center, arrival, mesh, height, covers }
 }
 
 fn sunk(height: F64, age: F64) -> F64 { height * age / F64(passage_ticks) }

@@ -1,4 +1,4 @@
-// A card for each square, on which the warden names its visitor.
+// The cards on which the warden names the visitors. Each has its own place, taken or not.
 import browser
 import ../draw/ink { hue_of }
 import ../draw/slices { draw_sketch }
@@ -7,25 +7,24 @@ import ../rules/border { Segment, border_of }
 import ../rules/crowd { ticks_per_second }
 import ../rules/riddle { Riddle }
 import ../rules/solids { Solid }
-import ../rules/town { Square }
+import ../rules/visit { Color, color_of }
 import ./portrait { Portrait }
 
 const contour_ticks = 2 * ticks_per_second
 
 fn seconds_until(tick: Int) -> Int { (tick - game.day.tick).ceil_div(ticks_per_second) }
 
-pub view Card(square: Square) {
-  <section class="visitor-card {square.name}" aria-label={square.title}>
-    if game.day.visit_in(square) is some(number) {
-      <Caller key={number} square={square} number={number}/>
+pub view Card(color: Color) {
+  <section class="visitor-card {color.name}" aria-label="The {color.name} card">
+    if game.day.visit_on(color) is some(number) {
+      <Caller key={number} color={color} number={number}/>
     } else {
-      <header><h2>{square.title}</h2></header>
       <p class="quiet">"All quiet."</p>
     }
   </section>
 }
 
-view Caller(square: Square, number: Size) {
+view Caller(color: Color, number: Size) {
   live riddle = game.day.visits[number].riddle
   live seconds_left = seconds_until(game.day.visits[number].visitor.departure())
 
@@ -42,14 +41,15 @@ view Caller(square: Square, number: Size) {
   fn choose(solid: Solid) {
     // Naming disables or removes the button, which may then never hear that it has lost the focus.
     @focused = none
-    game.name(square, solid)
+    game.name(color, solid)
   }
 
   <header>
+    <span class="number">"{number + 1}"</span>
     if @considered is some(solid) and not @riddle.is_solved {
       <p class="clue" role="tooltip">{solid.clue}</p>
     } else {
-      <h2>{square.title}</h2>
+      <h2>"Visitor {number + 1} of {game.day.visits.size}"</h2>
     }
     <span class="leaves">"gone in {@seconds_left} s"</span>
   </header>
@@ -60,7 +60,7 @@ view Caller(square: Square, number: Size) {
     on.mount={await keep_sketching(element, number)}
   ></canvas>
   if @riddle.solution() is some(solid) {
-    <div class="solution"><Portrait solid={solid} hue={hue_of(square)}/><h3>{solid.title}</h3></div>
+    <div class="solution"><Portrait solid={solid} hue={hue_of(color)}/><h3>{solid.title}</h3></div>
   } else {
     <div class="choices">
       for solid in @riddle.choices key solid.name {
@@ -80,7 +80,7 @@ view Caller(square: Square, number: Size) {
           on.blur={@focused = none}
           on.click={choose(solid)}
         >
-          <Portrait solid={solid} hue={hue_of(square)}/>{solid.title}
+          <Portrait solid={solid} hue={hue_of(color)}/>{solid.title}
         </button>
       }
     </div>
@@ -109,7 +109,13 @@ fn keep_sketching(canvas: HTMLCanvasElement, number: Size) {
       next_contour += contour_ticks
     }
 
-    draw_sketch(pen, visitor.center, earlier, visitor.outline_at(F64(tick)), hue_of(visitor.square))
+    draw_sketch(
+      pen,
+      visitor.center,
+      earlier,
+      visitor.outline_at(F64(tick)),
+      hue_of(color_of(number)),
+    )
     await until game.day.tick != tick
   }
 }

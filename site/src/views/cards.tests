@@ -13,7 +13,7 @@ fn watch_the_cone() -> BrowserTab {
   tab
 }
 
-fn choice(name: Str) -> Text { css(".market button", text: name) }
+fn choice(name: Str) -> Text { css(".coral button", text: name) }
 
 fn redness(tab: BrowserTab, x: F64, y: F64) -> Int {
   color = color_at(tab, x, y)
@@ -25,8 +25,8 @@ test "a card wakes when its visitor arrives" {
   expect tab.count(css(".quiet")) == 3
   wait(5500ms)
   expect tab.count(css(".quiet")) == 2
-  expect text_of(tab, ".market .leaves") == "gone in 24 s"
-  expect text_of(tab, ".market button") == "Finger | Sphere | Cone | Ring"
+  expect text_of(tab, ".coral .leaves") == "gone in 24 s"
+  expect text_of(tab, ".coral button") == "Finger | Sphere | Cone | Ring"
 }
 
 test "the right name shows how far the visitor will spread, and no further" {
@@ -34,7 +34,7 @@ test "the right name shows how far the visitor will spread, and no further" {
   tab.click("Pause")
   (inside, outside) = (redness(tab, 26.0, 20.0), redness(tab, 26.0, 22.0))
   tab.click(choice("Cone"))
-  expect text_of(tab, ".market h3") == "Cone" and tab.count(css(".market button")) == 0
+  expect text_of(tab, ".coral h3") == "Cone" and tab.count(css(".coral button")) == 0
   expect redness(tab, 26.0, 20.0) > inside + 12
   expect redness(tab, 26.0, 22.0) == outside
 }
@@ -45,7 +45,7 @@ test "a wrong name shows nothing, and its four seconds can't be waited out in a 
   before = redness(tab, 26.0, 20.0)
   tab.click(choice("Sphere"))
   wait(5s)
-  expect text_of(tab, ".market .caption") == "Not a sphere. Try again in 4 s."
+  expect text_of(tab, ".coral .caption") == "Not a sphere. Try again in 4 s."
   expect tab.is_disabled(choice("Cone")) and redness(tab, 26.0, 20.0) == before
 
   tab.click("Pause")
@@ -62,7 +62,7 @@ test "the outline on the board and in the sketch is as wide as the cone is there
   // It's 15 seconds in, so its radius is 3.1.
   expect redness(tab, 23.5 + 2.8, 16.2) > 90 and redness(tab, 23.5 + 3.4, 16.2) < 60
 
-  sketch = css(".market .sketch")
+  sketch = css(".coral .sketch")
   scale = tab.bounding_box(sketch).width / 13.0
   expect tab.color_at(sketch, (6.5 + 2.8) * scale, 6.5 * scale).a == 255
   expect tab.color_at(sketch, (6.5 + 3.6) * scale, 6.5 * scale).a == 0
@@ -77,7 +77,7 @@ test "a circle is round in the sketch on a laptop's sharp screen" {
   tab.click("Pause")
 
   // The cone is five seconds in, so its radius is 1.
-  sketch = css(".market .sketch")
+  sketch = css(".coral .sketch")
   scale = tab.bounding_box(sketch).width / 13.0
   for (dx, dy) in [(1.0, 0.0), (0.0, 1.0), (-1.0, 0.0), (0.0, -1.0)] {
     opacities = [0.7, 1.5].map(out => {
@@ -116,11 +116,11 @@ fn places(tab: BrowserTab, boxes: [BoundingBox]) -> List<BoundingBox> {
 
 // Each choice, and its clue on the same card, as targets in the order that Tab comes to them.
 fn offered(tab: BrowserTab) -> List<(Text, Text)> {
-  Square.all.flat_map(square => {
-    tab.texts(css(".{square.name} .choices button")).map(title => {
+  Color.all.flat_map(color => {
+    tab.texts(css(".{color.name} .choices button")).map(title => {
       solid =
         Solid.all.first_where(solid => solid.title == title) else panic("no solid is a {title}")
-      (css(".{square.name} button", text: title), css(".{square.name} .clue", text: solid.clue))
+      (css(".{color.name} button", text: title), css(".{color.name} .clue", text: solid.clue))
     })
   })
 }
@@ -211,11 +211,11 @@ test "the clue follows the pointer or the focus, whichever came last, and goes w
   tab.press("tab")
   expect text_of(tab, ".clue") == Solid.finger.clue
   tab.hover(choice("Cone"))
-  expect text_of(tab, ".clue") == Solid.cone.clue
+  expect text_of(tab, ".clue") == Solid.cone.clue and text_of(tab, ".coral .number") == "1"
   tab.hover("Pause")
   expect text_of(tab, ".clue") == Solid.finger.clue
   tab.press("shift+tab")
-  expect text_of(tab, ".clue") == "" and text_of(tab, ".market h2") == "Market Square"
+  expect text_of(tab, ".clue") == "" and text_of(tab, ".coral h2") == "Visitor 1 of 3"
 }
 
 test "clues can be read while a wrong name is waited out, and none is left behind by a name" {
@@ -227,11 +227,28 @@ test "clues can be read while a wrong name is waited out, and none is left behin
   choices = tab.bounding_box(css(".choices"))
   tab.point_at(css(".choices"), choices.width - 20.0, choices.height - 20.0)
   expect text_of(tab, ".clue") == Solid.ring.clue
-  expect text_of(tab, ".market .caption") == "Not a sphere. Try again in 4 s."
+  expect text_of(tab, ".coral .caption") == "Not a sphere. Try again in 4 s."
   tab.hover("Pause")
   expect text_of(tab, ".clue") == ""
 
   wait(4250ms)
   tab.click(choice("Cone"))
-  expect text_of(tab, ".clue") == "" and text_of(tab, ".market h3") == "Cone"
+  expect text_of(tab, ".clue") == "" and text_of(tab, ".coral h3") == "Cone"
+}
+
+test "a visitor keeps its card, and no card moves as others come and go" {
+  set_time_limit(4m)
+  tab = if each(true, false) { open_on_phone(360, 740) } else { open_tab("/") }
+  pause_at(tab, :saturday, 0s)
+  before = tab.bounding_boxes(css(".visitor-card"))
+  tab.click("Pause")
+
+  // This looks every six seconds of the day.
+  for numbers in ["1--", "123", "123", "123", "-23", "4-3", "456", "456"] {
+    wait(2s)
+    shown =
+      Color.all.map(color => text_of(tab, ".visitor-card.{color.name} .number").pad_end(1, '-'))
+    expect shown.join("") == numbers
+    expect tab.bounding_boxes(css(".visitor-card")) == before
+  }
 }

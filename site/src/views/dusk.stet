@@ -5,6 +5,7 @@ import ../game
 import ../replay
 import ../rules/day { Aim, Day }
 import ../rules/riddle { Riddle }
+import ../rules/visit { color_of }
 import ./portrait { Portrait }
 
 pub view ReplayBar() {
@@ -52,11 +53,11 @@ pub view Report() {
     <div class="gallery">
       for i, visit in game.day.visits key i {
         <button
-          class={visit.visitor.square.name}
+          class={color_of(i).name}
           class.passing={visit.visitor.is_present(replay.tick)}
           on.click={replay.show(visit.visitor)}
         >
-          <Portrait solid={visit.visitor.solid} hue={hue_of(visit.visitor.square)}/>
+          <Portrait solid={visit.visitor.solid} hue={hue_of(color_of(i))}/>
           <b>{visit.visitor.solid.title}</b>
           <small class.met={visit.riddle.was_solved_at_once()}>{verdict(visit.riddle)}</small>
         </button>

@@ -60,7 +60,7 @@ test "the report says what the warden did, and the next day starts afresh" {
   wait(5s)
   tab.click("Cone")
   wait(16s)
-  tab.click(css(".west button", text: "Ring"))
+  tab.click(css(".teal button", text: "Ring"))
   wait_for_dusk(tab)
   expect text_of(tab, ".gallery b") == "Cone | Sphere | Finger"
   expect text_of(tab, ".gallery small") == "Named | You said ring | Not named"

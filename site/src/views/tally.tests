@@ -61,24 +61,24 @@ test "the page's totals, stars and record are what the rules give for the warden
   shadow.lay(tab, 7, 21, 7, 10)
   shadow.lay(tab, 7, 10, 16, 10)
   shadow.lay(tab, 16, 10, 16, 21)
-  tab.click(css(".west button", text: shadow.warded.visits[0].visitor.solid.title))
+  tab.click(css(".coral button", text: shadow.warded.visits[0].visitor.solid.title))
 
   tab.click("Hurry")
   shadow.follow(tab, 3250ms)
   shadow.lay(tab, 31, 21, 31, 10)
   shadow.lay(tab, 31, 10, 41, 10)
   shadow.lay(tab, 41, 10, 41, 21)
-  tab.click(css(".east button", text: shadow.warded.visits[1].visitor.solid.title))
+  tab.click(css(".teal button", text: shadow.warded.visits[1].visitor.solid.title))
 
   shadow.follow(tab, 5250ms)
   click_at(tab, 16.0, 14.0)
   shadow.warded.reclaim(rope(16, 10, 16, 21))
-  tab.click(css(".market button", text: shadow.warded.visits[2].visitor.solid.title))
+  tab.click(css(".violet button", text: shadow.warded.visits[2].visitor.solid.title))
 
   shadow.follow(tab, 4s)
   tab.click("Reclaim all")
   shadow.warded.reclaim_all()
-  tab.click(css(".west button", text: shadow.warded.visits[3].visitor.solid.title))
+  tab.click(css(".coral button", text: shadow.warded.visits[3].visitor.solid.title))
 
   shadow.follow(tab, 4s)
   tab.press("p")
