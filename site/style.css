@@ -98,6 +98,21 @@ aside { display: flex; flex-direction: column; gap: 0.6rem; min-width: 0 }
   background: oklch(76% 0.135 var(--hue));
 }
 
+/* A visitor's number stands beside its outline, and lets a click or a finger through to the town. */
+.town { position: relative }
+
+.town .number {
+  position: absolute;
+  box-shadow: inset 0 0 0 1.5px var(--night), 0 0 0 1.5px white;
+  pointer-events: none;
+  user-select: none;
+}
+
+.town .north { translate: -50% -115% }
+.town .south { translate: -50% 15% }
+.town .east { translate: 15% -50% }
+.town .west { translate: -115% -50% }
+
 .portrait { display: block; width: 2.9rem; aspect-ratio: 1; flex: none }
 
 /* A card is the same size whatever is on it, so that no button moves as visitors come and go. */

@@ -123,7 +123,7 @@ fn misfits(tab: BrowserTab) -> List<Text> {
     if tab.overflows_horizontally(css("html")) { found.push("too wide for {width}x{height}") }
 
     // The town takes a finger's drags for itself, so there has to be room beside it to scroll by.
-    town = tab.bounding_box(css(".stage > canvas"))
+    town = tab.bounding_box(css(".stage canvas"))
     if max(F64(width) - town.width, F64(height) - town.height) < 44.0 {
       found.push("all town at {width}x{height}")
     }

@@ -132,6 +132,9 @@ test "a visitor can be named only on its own card, while it's there" {
   expect day.name(:coral, :cone) == :right
 }
 
+// The day at a later tick, with everyone still indoors.
+pub fn day_at(dawn: Day, tick: Int) -> Day { Day { ..dawn, tick } }
+
 test "each visitor has one card for all of its passage, and a card has nobody else meanwhile" {
   var day = Day(each(Weekday.all), 1)
   for tick in 0..day.weekday.ticks() {

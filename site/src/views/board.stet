@@ -3,10 +3,12 @@ import browser
 import ../draw/ink { Pen }
 import ../draw/ropes { Hand }
 import ../draw/flatland { draw_flatland }
+import ../draw/tags { tags_of }
 import ../game
 import ../roping
 import ../rules/geometry { Point, point }
-import ../rules/paving { columns }
+import ../rules/paving { columns, rows }
+import ../rules/visit { color_of }
 import ./frames { animate }
 
 fn play_frame(pen: Pen, seconds: F64) {
@@ -50,23 +52,34 @@ pub view Board() {
     roping.leave()
   }
 
-  <canvas
-    id="board"
-    class.over-rope={roping.pointed_at is not none}
-    class.paused={game.is_paused}
-    role="application"
-    aria-label="The town"
-    tabindex="0"
-    autofocus
-    on.mount={await animate(element, play_frame)}
-    on.pointerdown={
-      if event.button == 0 { roping.press_at(place_of(event), event.id, event.touch) }
+  <div class="town">
+    <canvas
+      id="board"
+      class.over-rope={roping.pointed_at is not none}
+      class.paused={game.is_paused}
+      role="application"
+      aria-label="The town"
+      tabindex="0"
+      autofocus
+      on.mount={await animate(element, play_frame)}
+      on.pointerdown={
+        if event.button == 0 { roping.press_at(place_of(event), event.id, event.touch) }
+      }
+      on.pointermove={roping.move_to(place_of(event), event.id, event.touch)}
+      on.pointerup={roping.release_at(place_of(event), event.id, event.touch)}
+      on.pointercancel={roping.cancel()}
+      on.pointerleave={roping.leave()}
+      on.blur={roping.cancel()}
+      on.keydown={press_key(event)}
+    ></canvas>
+    for tag in tags_of(game.day) {
+      <span
+        class="number {color_of(tag.number).name} {tag.side.name}"
+        style.left="{100.0 * (tag.anchor.x + 0.5) / F64(columns)}%"
+        style.top="{100.0 * (tag.anchor.y + 0.5) / F64(rows)}%"
+      >
+        "{tag.number + 1}"
+      </span>
     }
-    on.pointermove={roping.move_to(place_of(event), event.id, event.touch)}
-    on.pointerup={roping.release_at(place_of(event), event.id, event.touch)}
-    on.pointercancel={roping.cancel()}
-    on.pointerleave={roping.leave()}
-    on.blur={roping.cancel()}
-    on.keydown={press_key(event)}
-  ></canvas>
+  </div>
 }
