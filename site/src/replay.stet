@@ -1,7 +1,8 @@
 // The day played over again at dusk.
 import ./game
 import ./rules/crowd { ticks_per_second }
-import ./rules/visitor { Visitor, passage_ticks }
+import ./rules/track { passage_ticks }
+import ./rules/visitor { Visitor }
 
 const speed = 2.0
 

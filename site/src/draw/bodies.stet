@@ -15,14 +15,14 @@ const shade_count = 40
 
 data Facet { corners: List<Point>, nearness: F64, shade: Size }
 
-// Draws the part of the solid that's on one side of the plane, once it has sunk by `depth`.
-pub fn draw_half(pen: Pen, camera: Camera, mesh: Mesh, depth: F64, half: Half, hue: F64) {
+// Draws the part of the solid that's on one side of the plane, once it has moved by `shift`.
+pub fn draw_half(pen: Pen, camera: Camera, mesh: Mesh, shift: Point3, half: Half, hue: F64) {
   shades = List.filled_by(shade_count, i => shade(hue, F64(i) / F64(shade_count)))
   pen.save()
   pen.reset_transform()
   pen.set_line_dash([])
   pen.line_width = 1
-  for facet in visible_facets(camera, mesh, depth, half) {
+  for facet in visible_facets(camera, mesh, shift, half) {
     pen.begin_path()
     trace_loop(pen, facet.corners)
     pen.fill_style = shades[facet.shade]
@@ -42,8 +42,8 @@ fn shade(hue: F64, brightness: F64) -> Text {
   "{colors.oklab(0.34 + 0.54 * brightness, chroma.x, chroma.y)}"
 }
 
-fn visible_facets(camera: Camera, mesh: Mesh, depth: F64, half: Half) -> List<Facet> {
-  corners = mesh.corners.map(corner => corner - point3(0.0, 0.0, depth))
+fn visible_facets(camera: Camera, mesh: Mesh, shift: Point3, half: Half) -> List<Facet> {
+  corners = mesh.corners.map(corner => corner + shift)
   var facets = List<Facet>()
   for panel in mesh.panels {
     (a, b, c, d) = (corners[panel.a], corners[panel.b], corners[panel.c], corners[panel.d])
@@ -85,7 +85,7 @@ pub fn draw_portrait(pen: Pen, solid: Solid, hue: F64) {
   scale = 0.9 * size / (high - low).xy().max_abs_component()
   center = point(size, size) / 2.0 - low.mix(high, 0.5).xy() * scale
   camera = Camera(Point3.zero(), center, scale, tilt, turn)
-  draw_half(pen, camera, mesh, 0.0, :above, hue)
+  draw_half(pen, camera, mesh, Point3.zero(), :above, hue)
 }
 
 test "a triangle that the plane cuts is split between the two halves" {

@@ -47,17 +47,10 @@ pub fn draw_forecast(pen: Pen, spread: Set<Stone>, hue: F64) {
 }
 
 // The warden's sketch of a visitor, which is its present outline and the contours of earlier ones.
-pub fn draw_sketch(pen: Pen, center: Point, earlier: [List<Segment>], present: Outline, hue: F64) {
+pub fn draw_sketch(pen: Pen, earlier: [List<Segment>], present: Outline, hue: F64) {
   size = prepare(pen)
   scale = size / 13.0
-  pen.set_transform(
-    scale,
-    0,
-    0,
-    scale,
-    size / 2.0 - center.x * scale,
-    size / 2.0 - center.y * scale,
-  )
+  pen.set_transform(scale, 0, 0, scale, size / 2.0, size / 2.0)
   trace_outline(pen, present)
   stroke(pen, tint(hue, 36.0), 0.3)
   fill(pen, tint(hue, 80.0))

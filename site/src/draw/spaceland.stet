@@ -29,7 +29,7 @@ pub fn draw_spaceland(pen: Pen, day: Day, diary: Diary, time: F64, viewpoint: Vi
   // The view backs away before it turns, so that the town's corners stay in the picture.
   zoom = 1.0 - 0.15 * risen.sqrt()
   camera = town_camera(prepare(pen), zoom, viewpoint.tilt * risen, viewpoint.turn * risen * risen)
-  centers = day.visits.map(visit => visit.visitor.center)
+  centers = day.visits.map(visit => visit.visitor.center_at(time))
   far_to_near = List
     .filled_by(day.visits.size, i => i)
     .sorted_by(i => camera.view_of(Point3.of(centers[i], 0.0)).z)
@@ -81,7 +81,7 @@ fn draw_visitor(
   opacity = presence(visitor, time) * min(1.0, 1.5 * risen)
   if opacity == 0.0 { return }
   pen.global_alpha = opacity
-  draw_half(pen, camera, visitor.mesh, visitor.depth_at(time), half, hue)
+  draw_half(pen, camera, visitor.mesh, visitor.shift_at(time), half, hue)
   if half == :above {
     // The slice is traced again on top, as if the solid were glass.
     draw_in_plane(pen, camera)

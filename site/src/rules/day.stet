@@ -5,8 +5,8 @@ import ./riddle { Verdict }
 import ./rope { Laying, Rope, Ropes, is_never_crossed, rope_supply }
 import ./solids { Solid }
 import ./town { bare_ground }
+import ./track { passage_ticks }
 import ./visit { Color, Visit, color_of }
-import ./visitor { passage_ticks }
 import ./week { Weekday }
 
 part proofs/two_days

@@ -2,7 +2,7 @@ import ./crowd { Doing, crowd_with, ticks_per_second }
 import ./paving { Step }
 import ./rope { rope, stretch }
 import ./route { shortest_route }
-import ./visitor { Visitor, stalk_with_cap }
+import ./visitor { Visitor, roaming_sphere, stalk_with_cap, track }
 
 // Three sides of a box round the stones. Those inside can leave, and nobody has a reason to go in.
 fn pen_round(stones: [Stone]) -> List<Rope> {
@@ -122,6 +122,34 @@ test "naming a visitor tells the warden, but not the citizens" {
   named.run_until(150)
   unnamed.run_until(150)
   expect doings(named.crowd) == doings(unnamed.crowd)
+}
+
+test "a roaming visitor's forecast has what it's yet to cover, and not what's merely near" {
+  var day = day_with(roaming_sphere())
+  day.run_until(60)
+  expect day.visits[0].forecast(60) is none and day.name(:coral, :sphere) == :right
+  spread = day.visits[0].forecast(60) else panic("the sphere has been named")
+  expect spread.has(Stone { x: 21, y: 16 }) and not spread.has(Stone { x: 12, y: 20 })
+
+  // It has left this stone behind by the time that it's half through.
+  behind = Stone { x: 10, y: 10 }
+  expect spread.has(behind) and day.visits[0].forecast(150)?.has(behind) == false
+}
+
+test "an outline passes over a house, its doorstep and a rope, and harms none of them" {
+  set_time_limit(2m)
+  var day = day_with(Visitor.roaming(:sphere, track(6.0, 6.0, 12.0, 6.0), 0.0, -100))
+  expect day.lay(rope(9, 3, 9, 9)) == :laid
+
+  // The first citizen lives there, and waits indoors until the doorstep is clear.
+  while day.tick == 0 or day.visits[0].visitor.covered_at(day.tick).has(Stone { x: 7, y: 5 }) {
+    expect day.crowd.citizens[0].doing is :indoors(_)
+    day.advance()
+  }
+
+  expect day.tick > 100 and day.crowd.citizens[0].doing is :walking(_)
+  day.run_until(201)
+  expect day.ropes.laid == [rope(9, 3, 9, 9)] and day.cut_off_doors().is_empty()
 }
 
 test "a visitor can be named only on its own card, while it's there" {

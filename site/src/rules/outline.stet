@@ -47,6 +47,10 @@ fn link_across(mesh: Mesh, level: F64, triangle: [Size; 3], edit links: Map<Edge
   if entry is some(entered) and exit is some(left) { links[entered] = left }
 }
 
+pub fn Outline.moved(self, by: Point) -> Outline {
+  Outline { loops: @loops.map(points => points.map(p => p + by)) }
+}
+
 // The stones that the shape touches, however slightly.
 pub fn Outline.covered_stones(self) -> List<Stone> {
   var stones = Set<Stone>(), crossings = List.filled(rows, List<(F64, Int)>())

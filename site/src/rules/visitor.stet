@@ -1,20 +1,17 @@
-// One solid's passage through the plane. It sinks straight down at a steady speed, without turning.
-import ./crowd { ticks_per_second }
+// One solid's passage through the plane. It sinks and travels at a steady speed, without turning.
 import ./geometry { Point, Point3 }
 import ./mesh { Mesh }
 import ./outline { Outline, slice }
 import ./paving { Stone }
 import ./solids { Solid }
 import ./town { Square }
-
-// Every visitor takes this long, so the time that's left gives nothing away.
-pub const passage_ticks = 25 * ticks_per_second
+import ./track { Track, passage_ticks, passed }
 
 // `mesh` is the solid as it is at the tick of its arrival, when it just touches the plane.
 // `covers` has the stones that its outline touches at each tick from then on.
 pub type Visitor {
   pub readonly solid: Solid,
-  pub readonly center: Point,
+  pub readonly track: Track,
   pub readonly arrival: Int,
   pub readonly mesh: Mesh,
   pub readonly height: F64,
@@ -22,32 +19,52 @@ pub type Visitor {
 } where covers.size == passage_ticks
   // The stones that are kept for a tick are those of that tick's own slice, and not a later one's.
   claim every age, stones in @covers {
-    stones == slice(@mesh, sunk(@height, F64(age))).covered_stones()
+    stones == outline_of(@mesh, @height, @track, F64(age)).covered_stones()
   }
 
+// A visitor that comes straight down in one of the squares.
 pub fn Visitor.new(solid: Solid, square: Square, y: F64, degrees: F64, arrival: Int) -> Visitor {
-  Visitor.shaped(solid, solid.mesh().turned(degrees), square, y, arrival)
+  center = Point { x: square.x, y }
+  Visitor.roaming(solid, Track { from: center, to: center }, degrees, arrival)
 }
 
-fn Visitor.shaped(solid: Solid, shape: Mesh, square: Square, y: F64, arrival: Int) -> Visitor {
-  center = Point { x: square.x, y }
-  mesh = shape.moved(Point3.of(center, 0.0))
+pub fn Visitor.roaming(solid: Solid, track: Track, degrees: F64, arrival: Int) -> Visitor {
+  Visitor.shaped(solid, solid.mesh().turned(degrees), track, arrival)
+}
+
+fn Visitor.shaped(solid: Solid, shape: Mesh, track: Track, arrival: Int) -> Visitor {
+  mesh = shape.moved(Point3.of(track.from, 0.0))
   height = mesh.bounds().1.z
   covers =
-    List.filled_by(passage_ticks, age => slice(mesh, sunk(height, F64(age))).covered_stones())
-  Visitor { solid, center, arrival, mesh, height, covers }
+    List.filled_by(passage_ticks, age => outline_of(mesh, height, track, F64(age)).covered_stones())
+  Visitor { solid, track, arrival, mesh, height, covers }
 }
 
-fn sunk(height: F64, age: F64) -> F64 { height * age / F64(passage_ticks) }
+fn outline_of(mesh: Mesh, height: F64, track: Track, age: F64) -> Outline {
+  slice(mesh, passed(height, age)).moved(track.drift(age))
+}
 
 pub fn Visitor.departure(self) -> Int { @arrival + passage_ticks }
 
 pub fn Visitor.is_present(self, tick: Int) -> Bool { @arrival <= tick < @departure() }
 
 // How far its lowest point is below the plane. `time` is in ticks, and may lie between two of them.
-pub fn Visitor.depth_at(self, time: F64) -> F64 { sunk(@height, time - F64(@arrival)) }
+pub fn Visitor.depth_at(self, time: F64) -> F64 { passed(@height, time - F64(@arrival)) }
 
-pub fn Visitor.outline_at(self, time: F64) -> Outline { slice(@mesh, @depth_at(time)) }
+// How far it is across town from where it lands.
+pub fn Visitor.drift_at(self, time: F64) -> Point { @track.drift(time - F64(@arrival)) }
+
+// How far all of `mesh` has moved.
+pub fn Visitor.shift_at(self, time: F64) -> Point3 { Point3.of(@drift_at(time), -@depth_at(time)) }
+
+pub fn Visitor.center_at(self, time: F64) -> Point { @track.from + @drift_at(time) }
+
+pub fn Visitor.outline_at(self, time: F64) -> Outline {
+  outline_of(@mesh, @height, @track, time - F64(@arrival))
+}
+
+// The outline as someone who travels with it would see it, with the visitor's center at (0, 0).
+pub fn Visitor.sketch_at(self, time: F64) -> Outline { @outline_at(time).moved(-@center_at(time)) }
 
 pub fn Visitor.covered_at(self, tick: Int) -> [Stone] {
   if @is_present(tick) { @covers[tick - @arrival] } else { [] }
@@ -85,4 +102,19 @@ pub proof fn sinks_steadily(visitor: Visitor, time: F64) {
 
   spec speed = visitor.height / F64(passage_ticks)
   claim (visitor.depth_at(time) - speed * (time - F64(visitor.arrival))).abs() <= 1e-6
+}
+
+// So is how far it has gone across town, both to the east and to the south.
+pub proof fn travels_steadily(visitor: Visitor, time: F64) {
+  spec (east, south) =
+    (visitor.track.to.x - visitor.track.from.x, visitor.track.to.y - visitor.track.from.y)
+
+  require visitor.arrival.abs() <= 1_000_000,
+    time.abs() <= 1e6,
+    east.abs() <= 100.0,
+    south.abs() <= 100.0
+
+  spec age = time - F64(visitor.arrival)
+  claim (visitor.drift_at(time).x - east / F64(passage_ticks) * age).abs() <= 1e-6
+  claim (visitor.drift_at(time).y - south / F64(passage_ticks) * age).abs() <= 1e-6
 }

@@ -3,12 +3,16 @@ import ./mesh { lathe }
 import ./outline { misjudged_stones, windings }
 import ./solids { parts_holding }
 
+pub fn track(x: F64, y: F64, to_x: F64, to_y: F64) -> Track {
+  Track { from: point(x, y), to: point(to_x, to_y) }
+}
+
 fn cone() -> Visitor { Visitor(:cone, :market, 15.0, 0.0, 100) }
 
 // A stalk that's the same whatever its cap, which comes halfway through.
 pub fn stalk_with_cap(solid: Solid, radius: F64, arrival: Int) -> Visitor {
   shape = lathe([(0.0, 0.0), (2.0, 2.0), (2.0, 5.0), (radius, 5.01), (radius, 10.0), (0.0, 10.0)])
-  Visitor.shaped(solid, shape, :market, 15.0, arrival)
+  Visitor.shaped(solid, shape, track(23.5, 15.0, 23.5, 15.0), arrival)
 }
 
 test "a visitor sinks by the same amount in every tick, until all of it is through" {
@@ -26,7 +30,8 @@ test "there's no outline before a visitor arrives, or after it has left" {
 }
 
 test "the stones that are closed are those under the outline that's shown" {
-  visitor = Visitor(each(Solid.all), :east, 13.3, 77.0, 60)
+  path = each(track(36.5, 13.3, 36.5, 13.3), track(41.0, 6.0, 34.2, 11.9))
+  visitor = Visitor.roaming(each(Solid.all), path, 77.0, 60)
   for tick in 60..360 by 13 {
     expect visitor.covered_at(tick) == visitor.outline_at(F64(tick)).covered_stones()
   }
@@ -47,8 +52,13 @@ test "a sphere's spread shrinks once it's past its widest" {
 
 test "each solid closes just the stones that its outline touches" {
   set_time_limit(3m)
-  (square, y, degrees) = each((Square.west, 11.5, 0.0), (Square.east, 18.73, 131.0))
-  visitor = Visitor(each(Solid.all), square, y, degrees, 60)
+  (path, degrees) = each(
+    (track(10.5, 11.5, 10.5, 11.5), 0.0),
+    (track(36.5, 18.73, 36.5, 18.73), 131.0),
+    (track(6.0, 25.0, 11.1, 17.3), 250.0),
+  )
+
+  visitor = Visitor.roaming(each(Solid.all), path, degrees, 60)
   for tick in [61, 75, 110, 150, 180, 210, 250, 290, 330, 359] {
     stones = Set.of(visitor.covered_at(tick))
     expect not stones.is_empty()
@@ -56,10 +66,12 @@ test "each solid closes just the stones that its outline touches" {
   }
 }
 
-test "each solid's outline is where the solid itself would be, sinking steadily for 25 seconds" {
+test "each solid's outline is where the solid itself would be, moving steadily for 25 seconds" {
   set_time_limit(3m)
   solid = each(Solid.all)
-  (model, visitor) = (solid.mesh(), Visitor(solid, :west, 13.25, 90.0, 48))
+  (east, south) = each((0.0, 0.0), (7.5, -5.0))
+  path = track(10.5, 13.25, 10.5 + east, 13.25 + south)
+  (model, visitor) = (solid.mesh(), Visitor.roaming(solid, path, 90.0, 48))
   height = model.corners.map(corner => corner.z).sorted()[model.corners.size - 1]
   expect visitor.height.is_near(height, 1e-9) and 0.0 < height <= 100.0
 
@@ -71,10 +83,37 @@ test "each solid's outline is where the solid itself would be, sinking steadily 
       parts = parts_holding(model, point3(x, y, height * seconds / 25.0))
 
       // A quarter turn takes the model's east to the town's south.
-      expect windings(outline, point(10.5 - y, 13.25 + x)).is_near(parts, 1e-6)
+      place = point(10.5 - y + east * seconds / 25.0, 13.25 + x + south * seconds / 25.0)
+      expect windings(outline, place).is_near(parts, 1e-6)
       if parts > 0.5 { inside += 1 }
     }
   }
 
   expect inside > 10
+}
+
+pub fn roaming_sphere() -> Visitor {
+  Visitor.roaming(:sphere, track(12.0, 10.0, 20.0, 16.0), 0.0, 0)
+}
+
+fn is_circle(outline: Outline, center: Point, radius: F64) -> Bool {
+  [points] = outline.loops else return false
+  points.all(p => (p - center).length().is_near(radius, 0.1))
+}
+
+test "a sphere's circles move along its path, and share one center in its sketch" {
+  sphere = roaming_sphere()
+  (time, center, radius) = each((60.0, point(13.6, 11.2), 3.68), (150.0, point(16.0, 13.0), 4.6))
+  expect is_circle(sphere.outline_at(time), center, radius)
+  expect is_circle(sphere.sketch_at(time), point(0.0, 0.0), radius)
+}
+
+test "the solid that's drawn at dusk is the one whose slice was the outline" {
+  visitor = Visitor.roaming(each(Solid.all), track(30.0, 20.0, 24.0, 14.0), 40.0, 10)
+  for time in [23.5, 160.25, 290.0] {
+    drawn = slice(visitor.mesh.moved(visitor.shift_at(time)), 0.0).loops.flat_map(points => points)
+    shown = visitor.outline_at(time).loops.flat_map(points => points)
+    expect drawn.size == shown.size and not shown.is_empty()
+    for i, p in shown { expect (drawn[i] - p).length() < 1e-9 }
+  }
 }

@@ -4,8 +4,9 @@ import random
 import ./crowd { ticks_per_second }
 import ./solids { Solid }
 import ./town { Square }
+import ./track { passage_ticks }
 import ./visit { Visit }
-import ./visitor { Visitor, passage_ticks }
+import ./visitor { Visitor }
 
 // `known` is how many of the solids may come, counting from the start of the field guide.
 pub table Weekday | title: Str  | motto: Str                  | known: Size {

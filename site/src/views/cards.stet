@@ -105,17 +105,11 @@ fn keep_sketching(canvas: HTMLCanvasElement, number: Size) {
   loop {
     tick = game.day.tick
     while next_contour < tick {
-      earlier.push(border_of(visitor.outline_at(F64(next_contour))))
+      earlier.push(border_of(visitor.sketch_at(F64(next_contour))))
       next_contour += contour_ticks
     }
 
-    draw_sketch(
-      pen,
-      visitor.center,
-      earlier,
-      visitor.outline_at(F64(tick)),
-      hue_of(color_of(number)),
-    )
+    draw_sketch(pen, earlier, visitor.sketch_at(F64(tick)), hue_of(color_of(number)))
     await until game.day.tick != tick
   }
 }
