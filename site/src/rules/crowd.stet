@@ -206,6 +206,7 @@ spec fn Citizen.is_replanned(self, before: Citizen, ground: Ground) -> Bool {
   identical(self, Citizen { ..before, doing: @doing })
     and @doing is :walking(walk)
     and walk.is_in_step_with(was)
+    and walk.heeds(was.call, ground)
     and walk.is_planned(ground)
 }
 

@@ -1,13 +1,15 @@
 // Someone on their way across town. They see the ground as it is now, and nothing more.
 import ./geometry { Point, center_of, point }
 import ./paving { Ground, Step, Stone }
-import ./route { is_cut_off, is_shortest, shortest_route }
+import ./route { has_way, is_cut_off, is_shortest, shortest_route }
 
 // A walker covers a fifth of a stone in each tick. `offset` is how many fifths they are past the
 // middle of `stone`, in the direction of `heading`, and it's negative as they come up to it.
+// `goal` is their errand's door, and `call` is a stone that a whistle has called them to first.
 pub type Walk {
   pub readonly stone: Stone,
   pub readonly goal: Stone,
+  pub readonly call: Stone? = none,
   pub readonly heading: Step = :east,
   pub readonly offset: Int = 0,
   pub readonly route: List<Step>? = none,
@@ -21,24 +23,50 @@ pub fn Walk.position(self) -> Point {
   center_of(@stone) + point(F64(@heading.dx), F64(@heading.dy)) * along
 }
 
-pub fn Walk.has_arrived(self) -> Bool { @stone == @goal and @offset == 0 }
+// Someone who has been called walks past their own door.
+pub fn Walk.has_arrived(self) -> Bool { @call is none and @stone == @goal and @offset == 0 }
 
 pub fn Walk.is_stuck(self) -> Bool { @route is none and @offset == 0 }
 
 pub fn Walk.plan(edit self, ground: Ground) {
-  claim identical(self, Walk { ..old self, route: @route })
-  claim @is_planned(ground)
+  claim identical(self, Walk { ..old self, call: @call, route: @route })
+  claim @heeds(old @call, ground) and @is_planned(ground)
 
+  if @call is some(call) and not @has_reached(call) {
+    @route = shortest_route(ground, @stone, call)
+    if @route is not none { return }
+  }
+
+  @call = none
   @route = shortest_route(ground, @stone, @goal)
+}
+
+// Someone who's already past the middle of the stone doesn't turn back for it.
+fn Walk.has_reached(self, stone: Stone) -> Bool { @stone == stone and @offset >= 0 }
+
+// Calls them to the stone, in place of any earlier call.
+pub fn Walk.answer(edit self, call: Stone, ground: Ground) {
+  claim @is_in_step_with(old self) and @heeds(call, ground) and @is_planned(ground)
+
+  @call = call
+  @plan(ground)
+}
+
+// Whether they've kept the call for just as long as they haven't reached it, and have a route to
+// it.
+pub spec fn Walk.heeds(self, call: Stone?, ground: Ground) -> Bool {
+  stone = call else return @call is none
+  is_over = (@stone == stone and @offset >= 0) or is_cut_off(ground, @stone, stone)
+  if is_over { @call is none } else { @call == some(stone) }
 }
 
 // Whether they know a shortest route over this ground, or else know that there's none.
 pub spec fn Walk.is_planned(self, ground: Ground) -> Bool {
-  route = @route else return is_cut_off(ground, @stone, @goal)
-  is_shortest(ground, @stone, route, @goal)
+  route = @route else return @call is none and is_cut_off(ground, @stone, @goal)
+  is_shortest(ground, @stone, route, @call else @goal)
 }
 
-// Whether the two are alike in all but the route that they have in mind.
+// Whether the two are alike in all but their calls, and the routes that they have in mind.
 pub spec fn Walk.is_in_step_with(self, other: Walk) -> Bool {
   @stone == other.stone
     and @goal == other.goal
@@ -48,7 +76,7 @@ pub spec fn Walk.is_in_step_with(self, other: Walk) -> Bool {
 
 // Whether this is where `before` has to be after walking for a tick.
 pub spec fn Walk.follows(self, before: Walk, ground: Ground) -> Bool {
-  if @goal != before.goal { return false }
+  if @goal != before.goal or not @heeds(before.call, ground) { return false }
 
   // In the middle of each stone, they set off along a shortest route over the present ground. They
   // stand still only if they've arrived, or if there's no route at all.
@@ -91,7 +119,12 @@ pub fn Walk.advance(edit self, ground: Ground) {
   // Nobody dawdles who has somewhere to go and a way to get there.
   claim @offset != old @offset or @has_arrived() or is_cut_off(ground, @stone, @goal)
 
-  if @offset == 0 { @set_off(ground) } else { @carry_on(ground) }
+  if @offset == 0 { return @set_off(ground) }
+  @carry_on(ground)
+
+  // A call ends at once, even between two stones.
+  call = @call else return
+  if @has_reached(call) or not has_way(ground, @stone, call, @route else []) { @plan(ground) }
 }
 
 fn Walk.set_off(edit self, ground: Ground) {

@@ -95,3 +95,72 @@ test "a whole walk takes no longer than it must" (closed: List<Spot>, from: Spot
     expect walk.is_stuck() and walk.stone == stone_at(from)
   }
 }
+
+const door = Stone { x: 42, y: 9 }
+const whistled = Stone { x: 20, y: 12 }
+
+fn called_walk(ground: Ground) -> Walk {
+  var walk = Walk(Stone { x: 24, y: 12 }, door)
+  walk.answer(whistled, ground)
+  walk
+}
+
+fn ticks_to_answer(edit walk: Walk, ground: Ground) -> Int {
+  for tick in 0..1000 {
+    if walk.call is none { return tick }
+    walk.advance(ground)
+    expect not walk.has_arrived() and walk.goal == door
+  }
+
+  panic("the call never ended")
+}
+
+test "someone who's called walks four stones west, and then sets off for the same door" {
+  var walk = called_walk(Ground())
+  expect walk.route == some([:west, :west, :west, :west])
+  expect ticks_to_answer(edit walk, Ground()) == 20 and walk.position() == point(20.0, 12.0)
+  expect walk.stones_ahead().last() == door
+  expect ticks_to_arrive(walk, Ground()) == 19 * 5 + 3 * 7
+}
+
+test "round a rope it's 8.8 stones to the whistle's stone" {
+  ground = ground_without(List.filled_by(5, i => Stone { x: 22, y: 10 + i }))
+  var walk = called_walk(ground)
+  expect ticks_to_answer(edit walk, ground) == 44 and walk.position() == point(20.0, 12.0)
+}
+
+test "a call ends as soon as its stone is shut in, and doesn't come back" {
+  shut_in = ground_without(Step.all.filter_map(step => whistled.after(step)))
+  expect called_walk(shut_in).call is none and called_walk(shut_in).stones_ahead().last() == door
+
+  var walk = called_walk(Ground())
+  for _ in 0..each(0..10) { walk.advance(Ground()) }
+  if each(true, false) { walk.advance(shut_in) } else { walk.plan(shut_in) }
+  expect walk.call is none and walk.stones_ahead().last() == door
+
+  walk.plan(Ground())
+  expect walk.call is none
+}
+
+test "a later call replaces an earlier one, even if there's no route to it" {
+  var walk = called_walk(Ground())
+  later = Stone { x: 24, y: 15 }
+  walk.answer(later, Ground())
+  expect walk.stones_ahead().last() == later
+  walk.answer(whistled, ground_without([whistled]))
+  expect walk.call is none and walk.stones_ahead().last() == door
+}
+
+test "someone who's called walks past their own door, and comes back to it" {
+  var walk = Walk(Stone { x: 40, y: 9 }, door)
+  walk.answer(Stone { x: 43, y: 9 }, Ground())
+  expect ticks_to_arrive(walk, Ground()) == 20
+}
+
+test "someone who's called to the stone that they're on loses no time by it" {
+  var walk = Walk(start, Stone { x: 6, y: 2 })
+  ticks = each(0..10)
+  for _ in 0..ticks { walk.advance(Ground()) }
+  walk.answer(walk.stone, Ground())
+  expect ticks_to_arrive(walk, Ground()) == 20 - ticks
+}
