@@ -5,6 +5,7 @@ import ./paving { Ground, Stone }
 import ./route { has_way, is_cut_off }
 import ./town { houses }
 import ./walk { Walk }
+import ./whistle { carries }
 
 pub const ticks_per_second = 12
 pub const population = 32
@@ -29,6 +30,11 @@ fn Curiosity.new() -> Curiosity { Curiosity {} }
 fn Curiosity.arouse(edit self, tick: Int) {
   if @began_feeling is some(began) and tick < began + feeling_ticks + satisfied_ticks { return }
   @began_feeling = tick
+}
+
+// Someone who's interrupted is as satisfied as if they had just finished.
+fn Curiosity.interrupt(edit self, tick: Int) {
+  if @is_feeling(tick) { @began_feeling = tick - feeling_ticks }
 }
 
 pub fn Curiosity.is_feeling(self, tick: Int) -> Bool {
@@ -78,6 +84,7 @@ spec fn Citizen.follows(
       if tick < until or not ground.is_open(before.last_door) { return identical(self, before) }
       @doing is :walking(walk)
         and (walk.stone == before.last_door and walk.offset == 0 and walk.is_planned(ground))
+        and walk.call is none
         and (@last_door == before.last_door and @curiosity == before.curiosity)
     }
     :lifted(_, since) => {
@@ -89,9 +96,11 @@ spec fn Citizen.follows(
         return @doing is :lifted(_, since) and since == tick and @last_door == before.last_door
       }
 
-      is_passing = any stone in covered { stone.is_beside(walk.stone) }
+      // Someone who's answering a whistle stops for nothing.
+      is_free = walk.call is none
+      is_passing = is_free and any stone in covered { stone.is_beside(walk.stone) }
       if not @curiosity.follows(before.curiosity, tick, is_passing) { return false }
-      if @curiosity.began_feeling is some(began) and tick < began + feeling_ticks {
+      if is_free and @curiosity.began_feeling is some(began) and tick < began + feeling_ticks {
         return identical(self, Citizen { ..before, curiosity: @curiosity })
       }
 
@@ -99,6 +108,9 @@ spec fn Citizen.follows(
         :walking(next) =>
           next.follows(walk, ground) and not next.has_arrived() and @last_door == before.last_door
         :indoors(_) => (walk.stone == walk.goal and walk.offset.abs() <= 1)
+          and (if walk.call is some(call) {
+            call == walk.goal or is_cut_off(ground, walk.stone, call)
+          })
           and (@last_door == walk.goal and @is_resting_from(tick))
         :lifted(_, _) => false
       }
@@ -169,8 +181,10 @@ fn Citizen.advance(edit self, tick: Int, ground: Ground, covered: [Stone]) -> Ev
         return :was_lifted
       }
 
-      if covered.any(stone => stone.is_beside(walk.stone)) { @curiosity.arouse(tick) }
-      if @curiosity.is_feeling(tick) { return :nothing }
+      if walk.call is none {
+        if covered.any(stone => stone.is_beside(walk.stone)) { @curiosity.arouse(tick) }
+        if @curiosity.is_feeling(tick) { return :nothing }
+      }
 
       walk.advance(ground)
       if walk.has_arrived() {
@@ -217,6 +231,67 @@ pub fn Crowd.replan(edit self, ground: Ground) {
   for edit citizen in @citizens {
     if edit citizen.doing is :walking(walk) { walk.plan(ground) }
   }
+}
+
+// Whether they would hear a whistle that's blown at this stone.
+pub fn Citizen.hears(self, stone: Stone) -> Bool {
+  claim result
+    == (@doing is :walking(walk)
+      and (walk.stone.x - stone.x) * (walk.stone.x - stone.x)
+          + (walk.stone.y - stone.y) * (walk.stone.y - stone.y)
+        <= 25)
+
+  @doing is :walking(walk) and carries(stone, walk.stone)
+}
+
+// Whether those who heard the whistle have turned toward it, and nothing else is new.
+pub spec fn Crowd.has_answered(
+  self,
+  before: Crowd,
+  stone: Stone,
+  tick: Int,
+  ground: Ground,
+) -> Bool {
+  @errands == before.errands and @lifted == before.lifted and every i, citizen in @citizens {
+    citizen.has_answered(before.citizens[i], stone, tick, ground)
+  }
+}
+
+spec fn Citizen.has_answered(
+  self,
+  before: Citizen,
+  stone: Stone,
+  tick: Int,
+  ground: Ground,
+) -> Bool {
+  if not before.hears(stone) { return identical(self, before) }
+  was_feeling = before.curiosity.began_feeling is some(began) and tick < began + feeling_ticks
+  identical(self, Citizen { ..before, doing: @doing, curiosity: @curiosity })
+    and (before.doing is :walking(was)
+      and @doing is :walking(walk)
+      and walk.is_in_step_with(was)
+      and walk.heeds(stone, ground)
+      and walk.is_planned(ground))
+    and if was_feeling {
+      @curiosity.began_feeling is some(began) and began + feeling_ticks == tick
+    } else {
+      @curiosity == before.curiosity
+    }
+}
+
+// Calls everyone within earshot to the stone. They turn at once, even while time is stopped.
+pub fn Crowd.answer(edit self, stone: Stone, tick: Int, ground: Ground) {
+  claim @has_answered(old self, stone, tick, ground)
+
+  for edit citizen in @citizens { citizen.answer(stone, tick, ground) }
+}
+
+fn Citizen.answer(edit self, stone: Stone, tick: Int, ground: Ground) {
+  claim @has_answered(old self, stone, tick, ground)
+
+  if not @hears(stone) { return }
+  @curiosity.interrupt(tick)
+  if edit @doing is :walking(walk) { walk.answer(stone, ground) }
 }
 
 pub fn Citizen.walk(self) -> Walk? {

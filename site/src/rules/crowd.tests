@@ -96,3 +96,13 @@ test "a door is cut off, or free, before those who are bound for it have noticed
   for tick in 3..=12 { crowd.advance(tick, ground, []) }
   expect crowd.stuck_count() > 0 and crowd.cut_off_doors(bare_ground).is_empty()
 }
+
+// The first few are on these walks, and the rest stay at home.
+pub fn crowd_on(walks: [Walk]) -> Crowd {
+  var crowd = Crowd(1)
+  for i, edit citizen in crowd.citizens {
+    citizen.doing = if walks.get(i) is some(walk) { :walking(walk) } else { :indoors(9999) }
+  }
+
+  crowd
+}

@@ -4,15 +4,16 @@ import ./paving { Ground, Stone }
 import ./riddle { Verdict }
 import ./rope { Laying, Rope, Ropes, is_never_crossed, rope_supply }
 import ./solids { Solid }
-import ./town { bare_ground }
+import ./town { bare_ground, tree_stones }
 import ./track { passage_ticks }
 import ./visit { Color, Visit, color_of }
 import ./week { Weekday }
+import ./whistle { Blow, Blowing, breath_ticks }
 
 part proofs/two_days
 
-// `unwarded` is the same crowd on the same day with no ropes, which shows what the warden has done
-// for them.
+// `unwarded` is the same crowd on the same day with no ropes and no whistle, which shows what the
+// warden has done for them.
 pub type Day {
   pub readonly weekday: Weekday,
   pub readonly seed: Int,
@@ -20,6 +21,7 @@ pub type Day {
   pub readonly crowd: Crowd,
   pub readonly unwarded: Crowd,
   pub readonly ropes: Ropes = Ropes(),
+  pub readonly blows: List<Blow> = [],
   pub readonly tick: Int = 0,
 }
   // Nobody is ever walking through a house, a tree or an outline.
@@ -35,6 +37,8 @@ pub type Day {
       and every i, visit in @visits { identical(visit.visitor, (old @visits)[i].visitor) }
   }
   claim every method except [advance] { @tick == old @tick and identical(@unwarded, old @unwarded) }
+  // The whistle is never blown twice within four seconds.
+  claim every i in 1..@blows.size { @blows[i].tick - @blows[i - 1].tick >= breath_ticks }
 
 pub fn Day.new(weekday: Weekday, seed: Int) -> Day {
   Day.with_visits(weekday, seed, weekday.draw_visits(seed))
@@ -155,6 +159,43 @@ pub fn Day.reclaim_all(edit self) {
 
 fn Day.replan(edit self) {
   @crowd.replan(ground_under(@ropes.laid, covered_by(@visits, @tick)))
+}
+
+// How long it is until the whistle can be blown again.
+pub fn Day.ticks_to_breathe(self) -> Int {
+  last = @blows.last() else return 0
+  max(0, last.tick + breath_ticks - @tick)
+}
+
+pub fn Day.blow(edit self, stone: Stone) -> Blowing {
+  spec ground = ground_under(old @ropes.laid, covered_by(old @visits, old @tick))
+  spec is_too_soon = (old @blows).last() is some(last) and old @tick - last.tick < breath_ticks
+  claim (result == :too_soon) == is_too_soon
+  claim (result == :blown) == (not is_too_soon and ground.is_open(stone))
+  claim if result == :blown {
+    identical(self, Day { ..old self, crowd: @crowd, blows: @blows })
+      and @blows == old @blows + [Blow { stone, tick: @tick }]
+      and @crowd.has_answered(old @crowd, stone, @tick, ground)
+  } else {
+    identical(self, old self)
+  }
+
+  // Whatever comes of it, it runs no errand, changes none, and takes nobody in or out of doors.
+  claim @crowd.errands == old @crowd.errands and every i, citizen in @crowd.citizens {
+    citizen.walk()?.goal == (old @crowd).citizens[i].walk()?.goal
+  }
+
+  if @ticks_to_breathe() > 0 { return :too_soon }
+  covered = covered_by(@visits, @tick)
+  if @ropes.laid.any(rope => rope.stones().has(stone)) { return :under_rope }
+  if covered.has(stone) { return :under_outline }
+  if not bare_ground.is_open(stone) {
+    return if tree_stones.has(stone) { :under_tree } else { :under_house }
+  }
+
+  @blows.push(Blow { stone, tick: @tick })
+  @crowd.answer(stone, @tick, ground_under(@ropes.laid, covered))
+  :blown
 }
 
 // The doorsteps that the ropes and the outlines keep someone from, as they are now.

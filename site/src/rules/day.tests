@@ -1,8 +1,9 @@
-import ./crowd { Doing, crowd_with, ticks_per_second }
+import ./crowd { Doing, crowd_on, crowd_with, ticks_per_second }
 import ./paving { Step }
 import ./rope { rope, stretch }
 import ./route { shortest_route }
 import ./visitor { Visitor, roaming_sphere, stalk_with_cap, track }
+import ./walk { Walk }
 
 // Three sides of a box round the stones. Those inside can leave, and nobody has a reason to go in.
 fn pen_round(stones: [Stone]) -> List<Rope> {
@@ -268,11 +269,18 @@ test "the star for naming needs every visitor, and a second try loses it" {
 
 type Someone = Int where 0 <= it < 8
 type Ticks = Int where 1 <= it <= 7
-type Move = wait(Ticks) | rope_beside(Someone, Step, Stone) | reclaim_oldest | reclaim_all
+
+type Move =
+  | wait(Ticks)
+  | rope_beside(Someone, Step, Stone)
+  | whistle_beside(Someone, Step, Step)
+  | reclaim_oldest
+  | reclaim_all
+
 type Moves = List<Move> where it.size <= 24
 
-// Claims say nothing of a call that panics, so this tries ropes where they're most in the way.
-test "whatever is roped and whenever, the day goes on and nobody jumps" (moves: Moves) {
+// Claims say nothing of a call that panics, so this tries moves where they're most in the way.
+test "whatever is roped or whistled and whenever, the day goes on and nobody jumps" (moves: Moves) {
   set_time_limit(3m)
   var day = day_with(Visitor(:cube, :west, 12.0, 0.0, -60))
   day.run_until(16)
@@ -282,6 +290,11 @@ test "whatever is roped and whenever, the day goes on and nobody jumps" (moves: 
       :rope_beside(someone, side, target) => {
         walk = day.crowd.citizens[someone].walk() else continue
         _ = day.lay(stretch(walk.stone.after(side) else continue, target) else continue)
+      }
+      :whistle_beside(someone, side, further) => {
+        walk = day.crowd.citizens[someone].walk() else continue
+        beside = walk.stone.after(side) else continue
+        _ = day.blow(beside.after(further) else continue)
       }
       :reclaim_oldest => day.reclaim(day.ropes.laid.first() else continue)
       :reclaim_all => day.reclaim_all()
@@ -338,6 +351,12 @@ test "with no whistle, Monday's citizens do just what they did before there was 
   set_time_limit(3m)
   (seed, trail) = each((1, 96378045), (2, 485195155), (3, 717296151))
   expect footsteps(Day(:monday, seed), Weekday.monday.ticks()) == trail
+}
+
+// A day with these visitors, on which only these walkers are out of doors.
+pub fn day_on(walks: [Walk], visitors: [Visitor]) -> Day {
+  day = Day.with_visits(:monday, 1, visitors.map(visitor => Visit(visitor, [])))
+  Day { ..day, crowd: crowd_on(walks), unwarded: crowd_on(walks) }
 }
 
 // Searches afresh for each walker.

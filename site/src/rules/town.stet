@@ -70,6 +70,8 @@ pub fn House.walls(self) -> List<Point> {
 
 pub fn Tree.edge(self) -> List<Point> { polygon(@center, @radius, 9, @center.x) }
 
+pub const tree_stones = Outline { loops: trees.map(tree => tree.edge()) }.covered_stones()
+
 // The ground on a day with no ropes and no visitors.
 pub const bare_ground = lay_paving()
 
