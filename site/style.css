@@ -67,6 +67,11 @@ main > header nav { display: flex; gap: 0.4rem; margin-inline-start: auto }
 :where(main) button:not(.primary) { background: var(--panel); border: 1px solid var(--edge) }
 :where(main) button:not(.primary):hover:enabled { background: var(--edge) }
 .toolbar button[aria-pressed="true"]:enabled { background: var(--gold); color: var(--night) }
+
+/* It has room for its countdown, so that no button moves. */
+#whistle { width: 8em; padding-inline: 0; font-variant-numeric: tabular-nums }
+#whistle:disabled { opacity: 0.75 }
+
 #spare { font-variant-numeric: tabular-nums; white-space: nowrap; margin-inline-end: 0.5rem }
 #advice { margin: 0.5rem 0 0; min-height: 1.5em; font: italic 1.1rem var(--font-heading); text-align: center }
 
@@ -277,6 +282,9 @@ dialog.confirm .danger { color: var(--bad) }
   .tally dd { font-size: 0.72rem }
   .toolbar { gap: 0.3rem }
   .toolbar button { padding-inline: 0.45rem }
+  .town + .toolbar, .town + .toolbar button { font-size: 0.82rem }
+  #whistle { width: 5.4em }
+  #spare { margin-inline-end: 0 }
   .toolbar svg { display: none }
   #advice { font-size: 0.9rem; min-height: 2.5em; line-height: 1.25; align-content: center; margin-top: 0.2rem }
   #overlook { touch-action: pan-y }

@@ -1,22 +1,32 @@
 // The line under the town that tells the warden what's just happened, or what to do next.
 import ./rules/day { Day }
+import ./rules/whistle { Obstacle }
 
-pub type Notice = no_spare_rope | rope_already_there | nothing_to_reclaim
+pub type Notice =
+  | no_spare_rope
+  | rope_already_there
+  | nothing_to_reclaim
+  | whistle_refused(obstacle: Obstacle)
 
 pub table Notice.text(self) -> Text {
-  :no_spare_rope      => "All your rope is out. Click a rope to take it back."
-  :rope_already_there => "There's a rope there already."
-  :nothing_to_reclaim => "Drag to lay a rope, or click one to take it back."
+  :no_spare_rope             => "All your rope is out. Click a rope to take it back."
+  :rope_already_there        => "There's a rope there already."
+  :nothing_to_reclaim        => "Drag to lay a rope, or click one to take it back."
+  :whistle_refused(obstacle) => "{obstacle.title} is on that stone. Blow the whistle on an open one."
 }
 
-pub fn advise(day: Day, is_paused: Bool) -> Text {
+pub fn advise(day: Day, is_paused: Bool, is_whistle_raised: Bool) -> Text {
+  if is_whistle_raised {
+    return "Choose an open stone, and those in earshot will come to it."
+  }
+
   stuck = day.crowd.stuck_count()
   if stuck > 0 {
     return "{stuck.with_noun("citizen has", "citizens have")} no way through."
   }
 
   if is_paused {
-    return "Time has stopped. You can still lay rope and name visitors."
+    return "Time has stopped. You can still rope, whistle and name visitors."
   }
 
   newcomers = day.weekday.newcomers().map(solid => solid.title.lower_ascii())

@@ -1,8 +1,9 @@
 // The keyboard shortcuts that work anywhere on the page.
 import widgets/shortcuts { Command, Listener }
 import ./game
+import ./roping
 
-pub type Order = pause | hurry | reclaim_all | open_guide
+pub type Order = pause | hurry | reclaim_all | whistle | open_guide
 
 const guide = Command { id: Order.open_guide, label: "Open the field guide", keys: "g" }
 
@@ -10,6 +11,7 @@ pub const during_play: List<Command<Order>> = [
   Command { id: :pause, label: "Pause", keys: "p" },
   Command { id: :hurry, label: "Hurry", keys: "h" },
   Command { id: :reclaim_all, label: "Reclaim all rope", keys: "r" },
+  Command { id: :whistle, label: "Raise or lower the whistle", keys: "w" },
   guide,
 ]
 
@@ -17,11 +19,16 @@ var listener = Listener()
 
 pub fn press(event: KeyEvent) {
   if event.repeat or game.leave.running { return }
+  if event.key == "Escape" and game.phase == :playing and game.is_whistle_raised {
+    return roping.toggle_whistle()
+  }
+
   offered = if game.phase == :playing { during_play } else { [guide] }
   match @listener.press(event, offered) else return {
     :pause => game.toggle_pause()
     :hurry => game.toggle_hurry()
     :reclaim_all => game.reclaim_all()
+    :whistle => roping.toggle_whistle()
     :open_guide => game.open_guide()
   }
 }

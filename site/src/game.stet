@@ -6,6 +6,7 @@ import ./rules/crowd { ticks_per_second }
 import ./rules/day { Day }
 import ./rules/diary { Diary }
 import ./rules/parade { parade }
+import ./rules/paving { Stone }
 import ./rules/progress { Progress }
 import ./rules/rope { Rope }
 import ./rules/solids { Solid }
@@ -21,6 +22,7 @@ pub var diary = Diary(@day)
 pub var is_paused = false
 pub var is_hurried = false
 pub var is_reading_guide = false
+pub var is_whistle_raised = false
 
 // The report is only ever of a whole day, and the replay has one entry for each of its ticks.
 tested claim (@phase == :dusk) == @day.is_over()
@@ -29,7 +31,7 @@ tested claim @diary.last_tick() == @day.tick
 pub live progress = storage.slot("progress", Progress())
 
 var notice: Notice? = none
-pub live advice = @notice?.text() else advise(@day, @is_paused)
+pub live advice = @notice?.text() else advise(@day, @is_paused, @is_whistle_raised)
 
 pub live cut_off_doors = @day.cut_off_doors()
 
@@ -68,6 +70,7 @@ fn start(take new_day: Day, new_phase: Phase) {
   @fraction = 0.0
   @is_paused = false
   @is_hurried = false
+  @is_whistle_raised = false
   @notice = none
   @phase = new_phase
 }
@@ -135,6 +138,25 @@ pub fn reclaim_all() {
   @day.reclaim_all()
   sound.play(:rope_reclaimed)
   @notice = none
+}
+
+pub live can_whistle = @day.ticks_to_breathe() == 0
+
+pub fn toggle_whistle() {
+  @is_whistle_raised = not @is_whistle_raised and @can_whistle
+  @notice = none
+}
+
+pub fn blow(stone: Stone) {
+  match @day.blow(stone) {
+    :blown => {
+      @is_whistle_raised = false
+      @notice = none
+      sound.play(:whistle)
+    }
+    :refused(obstacle) => notify(:whistle_refused(obstacle))
+    :too_soon => panic("the whistle can't be raised until it can be blown")
+  }
 }
 
 pub fn name(card: Color, solid: Solid) {

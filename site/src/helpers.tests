@@ -43,6 +43,12 @@ pub fn drag(tab: BrowserTab, x: F64, y: F64, to_x: F64, to_y: F64) {
   tab.pointer_up()
 }
 
+pub fn tap_at(tab: BrowserTab, x: F64, y: F64) {
+  (across, down) = pixels(tab, x, y)
+  tab.finger_down(board, across, down)
+  tab.finger_up()
+}
+
 pub fn click_at(tab: BrowserTab, x: F64, y: F64) { drag(tab, x, y, x, y) }
 
 // The color at a place in the town, once the next frame has been drawn.

@@ -1,4 +1,5 @@
-// Turns what the warden does with a pointer or the keys into ropes that are laid and reclaimed.
+// Turns what the warden does with a pointer or the keys into ropes that are laid and reclaimed,
+// or into a blow while the whistle is raised.
 import ./game
 import ./rules/geometry { Point, center_of }
 import ./rules/paving { Stone, columns, rows }
@@ -11,6 +12,8 @@ table reach(is_touch: Bool) -> F64 {
   false => 0.9
 }
 
+const middle = Stone { x: columns / 2, y: rows / 2 }
+
 data Press { pointer: Int, at: Point, is_drag: Bool = false }
 
 var press: Press? = none
@@ -22,7 +25,7 @@ pub var anchor: Stone? = none
 // The place that's being pointed at, and how far from it a rope can be picked up.
 var aim: (Point, F64)? = none
 
-// The rope that a click would take back.
+// The rope that Delete would take back, as would a click with the whistle lowered.
 pub live pointed_at: Rope? = if @anchor is none and @aim is some((p, distance)) {
   game.day.ropes.nearest(p, distance)
 } else {
@@ -35,6 +38,9 @@ pub live pending: Rope? = if @anchor is some(from) and @cursor is some(to) {
   none
 }
 
+// Where the whistle would be blown.
+pub live whistle_aim: Stone? = if game.is_whistle_raised { @cursor else middle } else { none }
+
 fn stone_near(p: Point) -> Stone {
   Stone {
     x: p.x.round().to_int_clamped(0, columns - 1),
@@ -44,6 +50,7 @@ fn stone_near(p: Point) -> Stone {
 
 // Ends are drawn to posts that are already there, so that a fence has no gaps by accident.
 fn snap(p: Point, is_touch: Bool) -> Stone {
+  if game.is_whistle_raised { return stone_near(p) }
   game.day.ropes.nearest_post(p, reach(is_touch) + 0.3) else stone_near(p)
 }
 
@@ -57,7 +64,9 @@ pub fn press_at(p: Point, pointer: Int, is_touch: Bool) {
 pub fn move_to(p: Point, pointer: Int, is_touch: Bool) {
   if @press is some(held) {
     if held.pointer != pointer { return }
-    if not held.is_drag and (p - held.at).length() > reach(is_touch) {
+    if not held.is_drag
+        and not game.is_whistle_raised
+        and (p - held.at).length() > reach(is_touch) {
       @anchor = snap(held.at, is_touch)
       @press = Press { ..held, is_drag: true }
     }
@@ -70,7 +79,15 @@ pub fn move_to(p: Point, pointer: Int, is_touch: Bool) {
 pub fn release_at(p: Point, pointer: Int, is_touch: Bool) {
   if @press?.pointer != some(pointer) { return }
   move_to(p, pointer, is_touch)
-  if @anchor is none { reclaim_pointed() } else { lay_pending() }
+  if game.is_whistle_raised {
+    // A drag that ends out of town has been thought better of.
+    if (center_of(stone_near(p)) - p).max_abs_component() <= 0.5 { game.blow(stone_near(p)) }
+  } else if @anchor is none {
+    reclaim_pointed()
+  } else {
+    lay_pending()
+  }
+
   cancel()
   if is_touch { @cursor = none }
 }
@@ -89,14 +106,33 @@ pub fn leave() {
 }
 
 pub fn step_cursor(dx: Int, dy: Int) {
-  from = @cursor else Stone { x: columns / 2, y: rows / 2 }
+  from = @cursor else middle
   to = Stone { x: (from.x + dx).clamp(0, columns - 1), y: (from.y + dy).clamp(0, rows - 1) }
   @cursor = to
   @aim = (center_of(to), reach(false))
 }
 
+// What Enter does.
+pub fn act_at_cursor() {
+  stone = @whistle_aim else return tie()
+  cancel()
+  game.blow(stone)
+}
+
+pub fn toggle_whistle() {
+  if not game.can_whistle { return }
+
+  // The cursor may have been drawn to a post, and the whistle isn't.
+  if @aim is some((p, _)) { @cursor = stone_near(p) }
+  cancel()
+  game.toggle_whistle()
+
+  // Enter has to reach the town, and not the button that was pressed last.
+  if game.is_whistle_raised { Window.focus("board") }
+}
+
 // The first use ties one end of a rope at the cursor, and the second ties the other.
-pub fn tie() {
+fn tie() {
   step_cursor(0, 0)
   was_tied = @anchor is not none
   lay_pending()

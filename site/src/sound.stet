@@ -2,7 +2,15 @@
 import browser
 import storage
 
-pub type Cue = arrival | lift | right_name | wrong_name | rope_laid | rope_reclaimed | dusk
+pub type Cue =
+  | arrival
+  | lift
+  | right_name
+  | wrong_name
+  | rope_laid
+  | rope_reclaimed
+  | whistle
+  | dusk
 
 // In semitones from middle C.
 table notes(cue: Cue) -> List<Int> {
@@ -12,6 +20,7 @@ table notes(cue: Cue) -> List<Int> {
   :wrong_name     => [-9, -10]
   :rope_laid      => [0]
   :rope_reclaimed => [5]
+  :whistle        => [28, 31, 31]
   :dusk           => [0, 4, 7, 11, 14, 19]
 }
 

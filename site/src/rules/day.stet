@@ -187,10 +187,10 @@ pub fn Day.blow(edit self, stone: Stone) -> Blowing {
 
   if @ticks_to_breathe() > 0 { return :too_soon }
   covered = covered_by(@visits, @tick)
-  if @ropes.laid.any(rope => rope.stones().has(stone)) { return :under_rope }
-  if covered.has(stone) { return :under_outline }
+  if @ropes.laid.any(rope => rope.stones().has(stone)) { return :refused(:rope) }
+  if covered.has(stone) { return :refused(:outline) }
   if not bare_ground.is_open(stone) {
-    return if tree_stones.has(stone) { :under_tree } else { :under_house }
+    return :refused(if tree_stones.has(stone) { :tree } else { :house })
   }
 
   @blows.push(Blow { stone, tick: @tick })

@@ -10,7 +10,14 @@ pub const breath_ticks = 4 * ticks_per_second
 
 pub data Blow { stone: Stone, tick: Int }
 
-// What came of trying to blow it. The last four say what has closed the stone.
-pub type Blowing = blown | too_soon | under_rope | under_outline | under_tree | under_house
+// What may have closed a stone.
+pub table Obstacle | title: Str {
+  rope             | "A rope"
+  outline          | "An outline"
+  tree             | "A tree"
+  house            | "A house"
+}
+
+pub type Blowing = blown | too_soon | refused(obstacle: Obstacle)
 
 pub fn carries(from: Stone, to: Stone) -> Bool { from.squared_distance(to) <= earshot * earshot }

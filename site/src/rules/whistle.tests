@@ -132,8 +132,8 @@ test "on a doorstep it's one errand for whoever is bound there, and none for any
 test "a closed stone is refused with the reason, at no cost" {
   var day = day_on([from(24, 8)], [Visitor(:sphere, :market, 15.6, 0.0, -140)])
   _ = day.lay(rope(26, 6, 26, 9))
-  expect day.blow(at(17, 9)) == :under_tree and day.blow(at(20, 2)) == :under_house
-  expect day.blow(at(26, 7)) == :under_rope and day.blow(at(23, 12)) == :under_outline
+  expect day.blow(at(17, 9)) == :refused(:tree) and day.blow(at(20, 2)) == :refused(:house)
+  expect day.blow(at(26, 7)) == :refused(:rope) and day.blow(at(23, 12)) == :refused(:outline)
   expect walk_of(day, 0).call is none and day.blow(at(22, 7)) == :blown
 }
 

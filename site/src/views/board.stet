@@ -11,13 +11,15 @@ import ../rules/paving { columns, rows }
 import ../rules/visit { color_of }
 import ./frames { animate }
 
+live clickable_rope = if game.is_whistle_raised { none } else { roping.pointed_at }
+
 fn play_frame(pen: Pen, seconds: F64) {
   game.pass_time(seconds)
   hand = Hand {
     cursor: roping.cursor,
     anchor: roping.anchor,
     pending: roping.pending,
-    pointed_at: roping.pointed_at,
+    pointed_at: @clickable_rope,
   }
 
   draw_flatland(pen, game.day, game.diary, game.shown_time(), hand, game.cut_off_doors)
@@ -35,7 +37,7 @@ fn press_key(event: KeyEvent) {
     "ArrowRight" => roping.step_cursor(stride, 0)
     "ArrowUp" => roping.step_cursor(0, -stride)
     "ArrowDown" => roping.step_cursor(0, stride)
-    "Enter" => if not event.repeat { roping.tie() }
+    "Enter" => if not event.repeat { roping.act_at_cursor() }
     "Backspace" | "Delete" => roping.reclaim_pointed()
     "Escape" => roping.cancel()
     " " => if not event.repeat { game.toggle_pause() }
@@ -55,7 +57,7 @@ pub view Board() {
   <div class="town">
     <canvas
       id="board"
-      class.over-rope={roping.pointed_at is not none}
+      class.over-rope={@clickable_rope is not none}
       class.paused={game.is_paused}
       role="application"
       aria-label="The town"

@@ -51,7 +51,9 @@ test "staying is the default, and a paused day stays paused" {
 }
 
 // Each of these does something to a day when it isn't being asked about.
-const keys = ["r", "p", "h", "g", "up", "shift+left", "delete", "backspace", "tab", "shift+tab"]
+const keys = [
+  "r", "p", "h", "g", "w", "up", "shift+left", "delete", "backspace", "tab", "shift+tab",
+]
 
 test "no key or click reaches the day while it asks, wherever the focus has gone" {
   set_time_limit(4m)
@@ -81,6 +83,14 @@ fn click_through(tab: BrowserTab, x: F64, y: F64) {
   tab.point_at(css("dialog"), x - box.x, y - box.y)
   tab.pointer_down()
   tab.pointer_up()
+}
+
+test "a raised whistle is still raised after Escape has answered the question" {
+  tab = begin_monday()
+  tab.press("w")
+  tab.click("The week")
+  tab.press("escape")
+  expect not is_asking(tab) and text_of(tab, ".toolbar [aria-pressed=true]") == "Whistle"
 }
 
 test "a finger that was already on the town lays nothing while it asks" {

@@ -1,10 +1,13 @@
-// The spare rope, the controls for time, and a line of advice.
+// The spare rope, the whistle, the controls for time, and a line of advice.
 import icons { Icon }
 import ../game
+import ../roping
+import ../rules/crowd { ticks_per_second }
 import ../rules/rope { rope_supply }
 
 pub view Toolbar() {
   live spare = game.day.ropes.spare
+  live seconds_to_wait = game.day.ticks_to_breathe().ceil_div(ticks_per_second)
 
   <div class="toolbar">
     <div class="coils" aria-hidden="true">
@@ -13,6 +16,15 @@ pub view Toolbar() {
     <span id="spare">"{@spare} of {rope_supply} ropes"</span>
     <button disabled={@spare == rope_supply} on.click={game.reclaim_all()}>
       <Icon name={icons.undo_2}/>"Reclaim all"
+    </button>
+    <button
+      id="whistle"
+      aria-pressed={game.is_whistle_raised}
+      disabled={not game.can_whistle}
+      on.click={roping.toggle_whistle()}
+    >
+      <Icon name={icons.megaphone}/>
+      if game.can_whistle { "Whistle" } else { "Whistle {@seconds_to_wait}" }
     </button>
     <button class="end" aria-pressed={game.is_hurried} on.click={game.toggle_hurry()}>
       <Icon name={icons.fast_forward}/>"Hurry"
