@@ -5,8 +5,8 @@ import ../rules/diary { Figure }
 import ../rules/geometry { Point, center_of, point, polygon }
 import ./camera { Camera }
 import ./ink {
-  Pen, alarm, dark_ink, draw_in_plane, fill, paper, stroke, trace_circle, trace_line, trace_loop,
-  write,
+  Pen, alarm, call_blue, dark_ink, draw_in_plane, fill, paper, stroke, trace_circle, trace_line,
+  trace_loop, write,
 }
 
 // Most are tradesmen and gentlemen, of few sides, and one in eight is a priest.
@@ -18,7 +18,7 @@ pub fn draw_routes(pen: Pen, crowd: Crowd) {
     walk = citizen.walk() else continue
     pen.begin_path()
     trace_line(pen, walk.stones_ahead().map(center_of))
-    stroke(pen, "rgb(47 93 158 / 0.13)", 0.16)
+    stroke(pen, if walk.call is none { "rgb(47 93 158 / 0.13)" } else { call_blue }, 0.16)
   }
 }
 
@@ -27,6 +27,7 @@ pub fn draw_citizens(pen: Pen, camera: Camera, figures: [Figure], time: F64) {
     match figure.mood {
       :indoors => continue
       :walking => draw_body(pen, number, figure)
+      :called => draw_called(pen, number, figure)
       :feeling => draw_remark(pen, number, figure, "?", dark_ink)
       :stuck => draw_remark(pen, number, figure, "!", alarm)
       :lifted(since) =>
@@ -58,6 +59,15 @@ fn draw_remark(pen: Pen, number: Size, figure: Figure, remark: Str, color: Str) 
   trace_circle(pen, bubble, 0.38)
   fill(pen, color)
   write(pen, remark, bubble + point(0.0, 0.04), 0.66, paper, style: "bold")
+}
+
+// A bubble would be too small to see on a phone, so they have a halo.
+fn draw_called(pen: Pen, number: Size, figure: Figure) {
+  pen.begin_path()
+  trace_circle(pen, figure.place, 0.85)
+  stroke(pen, "white", 0.2)
+  fill(pen, call_blue)
+  draw_body(pen, number, figure)
 }
 
 // They tumble upward out of the plane, and leave a mark where they stood.

@@ -10,6 +10,7 @@ pub type Pen = CanvasRenderingContext2D
 pub const paper = "#f4ecd8"
 pub const dark_ink = "#35302e"
 pub const alarm = "#c2271d"
+pub const call_blue = "#1650dc"
 pub const serif = `"Iowan Old Style", Palatino, Georgia, "Liberation Serif", serif`
 
 // style.css gives the same hues to the cards.

@@ -8,7 +8,7 @@ import ./ink { Pen, dark_ink, fill, stroke, trace_circle, trace_line }
 const hemp = "#e0a63c"
 const refused = "#c2271d"
 
-pub data Hand { cursor: Stone?, anchor: Stone?, pending: Rope?, pointed_at: Rope? }
+pub data Hand { cursor: Stone?, anchor: Stone?, pending: Rope?, pointed_at: Rope?, whistle: Stone? }
 
 pub fn draw_rope(pen: Pen, rope: Rope, color: Str = hemp) {
   pen.begin_path()

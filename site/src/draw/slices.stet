@@ -30,19 +30,22 @@ pub fn shade_stones(pen: Pen, stones: [Stone], color: Str) {
   fill(pen, color)
 }
 
-// Tints the stones that a named visitor has yet to cover, and draws a border round them.
-pub fn draw_forecast(pen: Pen, spread: Set<Stone>, hue: F64) {
-  shade_stones(pen, spread.keys(), tint(hue, 68.0, 0.3))
+pub fn trace_edge_of(pen: Pen, stones: Set<Stone>) {
   pen.begin_path()
-  for stone in spread {
+  for stone in stones {
     for side in [Step.east, :south, :west, :north] {
-      if stone.after(side) is some(neighbor) and spread.has(neighbor) { continue }
+      if stone.after(side) is some(neighbor) and stones.has(neighbor) { continue }
       out = point(F64(side.dx), F64(side.dy)) / 2.0
       middle = center_of(stone) + out
       trace_line(pen, [middle - out.perpendicular(), middle + out.perpendicular()])
     }
   }
+}
 
+// Tints the stones that a named visitor has yet to cover, and draws a border round them.
+pub fn draw_forecast(pen: Pen, spread: Set<Stone>, hue: F64) {
+  shade_stones(pen, spread.keys(), tint(hue, 68.0, 0.3))
+  trace_edge_of(pen, spread)
   stroke(pen, tint(hue, 45.0), 0.1, dashes: [0.25, 0.25])
 }
 

@@ -15,6 +15,7 @@ import ./ropes { draw_rope }
 import ./flatland { town_camera }
 import ./slices { draw_outline, trace_border }
 import ./streets { draw_buildings, draw_paving, draw_sheet }
+import ./whistle { draw_blows }
 
 // `risen` runs from 0, for the warden's own flat view, to 1, where the angles apply in full.
 pub data Viewpoint { risen: F64 = 0.0, tilt: F64 = 1.04, turn: F64 = -0.3 }
@@ -61,6 +62,7 @@ fn draw_plane(pen: Pen, camera: Camera, day: Day, diary: Diary, time: F64) {
   }
 
   for rope in entry.ropes { draw_rope(pen, rope) }
+  draw_blows(pen, day.blows, time)
   draw_citizens(pen, camera, entry.figures, time)
 }
 

@@ -6,7 +6,7 @@ import ./geometry { Point, center_of }
 import ./paving { Step }
 import ./rope { Rope }
 
-pub type Mood = indoors | walking | feeling | stuck | lifted(since: Int)
+pub type Mood = indoors | walking | called | feeling | stuck | lifted(since: Int)
 
 pub data Figure { place: Point, mood: Mood, heading: Step = :east }
 
@@ -30,7 +30,9 @@ fn figure_of(citizen: Citizen, tick: Int) -> Figure {
     :indoors(_) => Figure { place: center_of(citizen.last_door), mood: :indoors }
     :lifted(from, since) => Figure { place: from, mood: :lifted(since) }
     :walking(walk) => {
-      mood: Mood = if citizen.curiosity.is_feeling(tick) {
+      mood: Mood = if walk.call is not none {
+        :called
+      } else if citizen.curiosity.is_feeling(tick) {
         :feeling
       } else if walk.is_stuck() {
         :stuck
@@ -58,7 +60,7 @@ fn Diary.blend(self, take entry: Entry, tick: Int, time: F64) -> Entry {
   share = (F64(tick) - time).clamp(0.0, 1.0)
   for i, before in @entries[max(tick - 1, 0)].figures {
     edit figure = entry.figures[i]
-    if figure.mood == :walking { figure.place = figure.place.mix(before.place, share) }
+    if figure.mood is :walking | :called { figure.place = figure.place.mix(before.place, share) }
   }
 
   entry

@@ -1,6 +1,6 @@
 // The warden's whistle, which calls the walkers who hear it to the stone where it's blown.
 import ./crowd { ticks_per_second }
-import ./paving { Stone }
+import ./paving { Stone, columns, stone_count }
 
 // In stones, and in a straight line.
 pub const earshot = 5
@@ -21,3 +21,9 @@ pub table Obstacle | title: Str {
 pub type Blowing = blown | too_soon | refused(obstacle: Obstacle)
 
 pub fn carries(from: Stone, to: Stone) -> Bool { from.squared_distance(to) <= earshot * earshot }
+
+pub fn stones_in_earshot(from: Stone) -> List<Stone> {
+  List
+    .filled_by(stone_count, i => Stone { x: i % columns, y: i / columns })
+    .filter(stone => carries(from, stone))
+}

@@ -20,6 +20,7 @@ fn play_frame(pen: Pen, seconds: F64) {
     anchor: roping.anchor,
     pending: roping.pending,
     pointed_at: @clickable_rope,
+    whistle: roping.whistle_aim,
   }
 
   draw_flatland(pen, game.day, game.diary, game.shown_time(), hand, game.cut_off_doors)

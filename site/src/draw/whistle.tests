@@ -1,0 +1,89 @@
+import test_tabs { BrowserTab, TestColor, css, wait }
+import ../helpers { begin_monday, click_at, color_at, point_at, wait_for_dusk }
+import ../rules/day { Day }
+import ../rules/geometry { Point, point3, polygon }
+import ./flatland { town_camera }
+
+with test_tabs
+
+const blue = TestColor { r: 0x16, g: 0x50, b: 0xdc, a: 255 }
+
+fn is_bluish(color: TestColor) -> Bool { color.b > color.r }
+
+test "a raised whistle shows just the stones in earshot, round the pointer or the cursor" {
+  set_time_limit(2m)
+  tab = begin_monday()
+  tab.click("Pause")
+  expect not is_bluish(color_at(tab, 23.0, 16.0))
+  tab.press("w")
+  if each(true, false) {
+    point_at(tab, 20.0, 12.0)
+  } else {
+    for key in ["shift+left", "shift+up"] { tab.press(key) }
+  }
+
+  places = [(23.0, 16.0), (25.0, 12.0), (24.0, 16.0), (25.0, 13.0)]
+  expect places.map(((x, y)) => is_bluish(color_at(tab, x, y))) == [true, true, false, false]
+  tab.press("escape")
+  expect not is_bluish(color_at(tab, 23.0, 16.0))
+}
+
+// Whether blue goes most of the way round this place, at this distance from it.
+fn is_circled(tab: BrowserTab, place: Point, radius: F64) -> Bool {
+  polygon(place, radius, 5).count(p => color_at(tab, p.x, p.y) == blue) >= 3
+}
+
+test "those who would hear are ringed, and in a pause they look called as soon as it's blown" {
+  set_time_limit(4m)
+  tab = begin_monday()
+  tab.resize(1280, 800)
+  wait(2s)
+  tab.click("Pause")
+
+  // The picture is a tick behind.
+  tally = ["data-seed", "data-tick"].map(
+    name => tab.attribute(css(".tally"), name)?.to_int() else panic("the tally has no {name}")
+  )
+  var day = Day(:monday, tally[0])
+  while day.tick < tally[1] - 1 { day.advance() }
+  places = day.crowd.citizens.map(citizen => citizen.walk()?.position())
+  day.advance()
+
+  tab.press("w")
+  point_at(tab, 12.0, 9.0)
+  hearers = day.crowd.citizens.map(citizen => citizen.hears(Stone { x: 12, y: 9 }))
+  expect hearers.has(true)
+  for i, place in places {
+    expect is_circled(tab, place else continue, 1.1) == hearers[i]
+  }
+
+  click_at(tab, 12.0, 9.0)
+  for i, place in places {
+    expect is_circled(tab, place else continue, 0.72) == hearers[i]
+  }
+}
+
+fn is_ringing(tab: BrowserTab, tick: Int, x: F64, y: F64) -> Bool {
+  tab.type("Time of day", "{tick}")
+  wait(250ms)
+  camera = town_camera(tab.bounding_box(css("#overlook")).width, 0.85, 1.04, -0.3)
+  pixel = camera.project(point3(x, y, 0.0))
+  tab.color_at(css("#overlook"), pixel.x, pixel.y) == blue
+}
+
+test "the replay shows each blow, where and when it was" {
+  set_time_limit(3m)
+  tab = begin_monday()
+  blows = [(12.0, 22.0), (36.0, 22.0)].map(((x, y)) => {
+    wait(5s)
+    tab.press("w")
+    click_at(tab, x, y)
+    (tab.attribute(css(".tally"), "data-tick")?.to_int() else panic("the tally has no tick"), x, y)
+  })
+
+  wait_for_dusk(tab)
+  wait(3s)
+  for (tick, x, y) in blows {
+    expect [-3, 0, 30].map(later => is_ringing(tab, tick + later, x, y)) == [false, true, false]
+  }
+}
