@@ -35,12 +35,13 @@ pub fn advise(day: Day, is_paused: Bool, is_whistle_raised: Bool) -> Text {
   }
 
   has_visitor = day.visits.any(visit => visit.visitor.is_present(day.tick))
-  routine_advice(has_visitor, not day.ropes.laid.is_empty())
+  routine_advice(has_visitor, not day.ropes.laid.is_empty(), day.weekday.has_roamers())
 }
 
-table routine_advice(has_visitor: Bool, has_rope_out: Bool) -> Text {
-  false | false => "The streets are clear. Watch the three squares."
-  false | true  => "The streets are clear. Rope that's left out only makes walks longer."
-  true  | false => "Drag to lay rope, and keep walkers away from the outline."
-  true  | true  => "Leave one side of a fence open, and click a rope when you're done with it."
+table routine_advice(has_visitor: Bool, has_rope_out: Bool, has_roamers: Bool) -> Text {
+  false | false | false => "The streets are clear. Watch the three squares."
+  false | false | true  => "The streets are clear. The next visitor may land anywhere."
+  false | true  | _     => "The streets are clear. Rope that's left out only makes walks longer."
+  true  | false | _     => "Drag to lay rope, and keep walkers away from the outline."
+  true  | true  | _     => "Leave one side of a fence open, and click a rope when you're done with it."
 }

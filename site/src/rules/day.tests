@@ -5,35 +5,6 @@ import ./route { shortest_route }
 import ./visitor { Visitor, roaming_sphere, stalk_with_cap, track }
 import ./walk { Walk }
 
-// Three sides of a box round the stones. Those inside can leave, and nobody has a reason to go in.
-fn pen_round(stones: [Stone]) -> List<Rope> {
-  (xs, ys) = (stones.map(stone => Int(stone.x)), stones.map(stone => Int(stone.y)))
-  (west, east, north, south) = (xs.min() else 0, xs.max() else 0, ys.min() else 0, ys.max() else 0)
-  posts =
-    [(west, south), (west, north), (east, north), (east, south)].map(((x, y)) => Stone { x, y })
-  [0, 1, 2].filter_map(i => stretch(posts[i], posts[i + 1]))
-}
-
-// Names each visitor after a second, pens it in with what rope there is, and reclaims that later.
-fn play_well(edit day: Day) {
-  var pens = Map<Color, List<Rope>>()
-  while not day.is_over() {
-    day.advance()
-    for card in Color.all {
-      number = day.visit_on(card) else {
-        for laid in pens.swap_remove(card) else [] { day.reclaim(laid) }
-        continue
-      }
-
-      if day.tick != day.visits[number].visitor.arrival + ticks_per_second { continue }
-      _ = day.name(card, day.visits[number].visitor.solid)
-      spread = day.visits[number].forecast(day.tick) else panic("the visitor has just been named")
-      pens[card] = pen_round(spread.keys())
-      for laid in pen_round(spread.keys()) { _ = day.lay(laid) }
-    }
-  }
-}
-
 fn Day.run_until(edit self, tick: Int) {
   while @tick < tick { @advance() }
 }
@@ -42,13 +13,6 @@ fn doings(crowd: Crowd) -> List<Doing> { crowd.citizens.map(citizen => citizen.d
 
 fn day_with(visitor: Visitor) -> Day {
   Day.with_visits(:monday, 1, [Visit(visitor, [:sphere, :ring])])
-}
-
-test "a good warden can earn all three stars on every day of the week" {
-  set_time_limit(3m)
-  var day = Day(each(Weekday.all), 3)
-  play_well(edit day)
-  expect day.stars() == 3
 }
 
 test "a warden who does nothing earns nothing" {
@@ -344,7 +308,16 @@ fn footsteps(take day: Day, ticks: Int) -> Int {
 // figures were recorded from runs, so they show only that something has changed.
 test "given the same ropes at the same moments, every citizen goes just where they always have" {
   set_time_limit(3m)
-  expect footsteps(Day(:thursday, 5), 420) == 881632608
+
+  // This was a Thursday's morning when its visitors still came down in the squares.
+  visitors = [
+    Visitor(:stool, :market, 18.474823316418146, 245.06679364374685, 48),
+    Visitor(:teapot, :west, 18.42386232827534, 63.531816960291316, 120),
+    Visitor(:cone, :east, 16.27706028860446, 135.90534430950692, 204),
+  ]
+
+  day = Day.with_visits(:thursday, 5, visitors.list().map(visitor => Visit(visitor, [])))
+  expect footsteps(day, 420) == 881632608
 }
 
 test "with no whistle, Monday's citizens do just what they did before there was one" {

@@ -41,6 +41,13 @@ pub fn Solid.mesh(self) -> Mesh {
   posed.grounded()
 }
 
+// No part of any solid is further than this from the upright line through its center.
+pub const widest_radius = Solid.all
+    .flat_map(solid => solid.mesh().corners)
+    .map(corner => corner.xy().length())
+    .max()
+  else panic("a solid has corners")
+
 const north = point3(0.0, -1.0, 0.0)
 
 // Part of an ellipse, as (radius, height) pairs. Its angles run from -90 at the bottom to 90.

@@ -66,5 +66,5 @@ test "the clues count the pieces correctly" {
 test "every solid starts at the plane, and is less than 13 stones across" {
   mesh = each(Solid.all).mesh()
   expect mesh.bounds().0.z == 0.0
-  expect mesh.corners.all(corner => corner.xy().length() < 6.5)
+  expect mesh.corners.all(corner => corner.xy().length() <= widest_radius < 6.03)
 }

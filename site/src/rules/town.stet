@@ -4,7 +4,7 @@ import ./geometry { Point, center_of, point, polygon }
 import ./outline { Outline }
 import ./paving { Ground, Stone }
 
-// Visitors come down in the three open squares, and never two at once in the same one.
+// Monday's visitors come down in the three open squares.
 pub table Square | title: Str           | x: F64 {
   west           | "West Green"         | 10.5
   market         | "Market Square"      | 23.5

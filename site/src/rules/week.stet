@@ -1,10 +1,10 @@
-// The six days of the warden's week. When and in which square visitors come is fixed, but which
-// solids they are, and exactly where they land, is drawn afresh each time.
+// The six days of the warden's week. When visitors come is fixed, but which solids they are, and
+// where they go, is drawn afresh each time.
 import random
 import ./crowd { ticks_per_second }
 import ./solids { Solid }
 import ./town { Square }
-import ./track { passage_ticks }
+import ./track { Track, draw_tracks, passage_ticks }
 import ./visit { Visit }
 import ./visitor { Visitor }
 
@@ -18,28 +18,26 @@ pub table Weekday | title: Str  | motto: Str                  | known: Size {
   saturday        | "Saturday"  | "The end of the millennium" | 12
 }
 
-// Each arrival's time in seconds, and its square.
-fn Weekday.arrivals(self) -> List<(Int, Square)> {
-  match self {
-    :monday => [(4, :market), (20, :west), (38, :east)]
-    :tuesday => [(4, :west), (14, :east), (30, :market), (42, :west)]
-    :wednesday => [(4, :east), (11, :market), (26, :west), (37, :east), (45, :market)]
-    :thursday => [(4, :market), (10, :west), (17, :east), (36, :market), (43, :west), (49, :east)]
-    :friday => [
-      (4, :west), (8, :east), (18, :market), (34, :west), (39, :east), (48, :market), (64, :west),
-    ]
-    :saturday => [
-      (4, :market), (8, :east), (12, :west), (34, :market), (39, :east), (42, :west), (64, :market),
-      (69, :east), (72, :west),
-    ]
-  }
+// Each arrival's time in seconds.
+table Weekday.arrivals(self) -> List<Int> {
+  :monday    => [4, 20, 38]
+  :tuesday   => [4, 14, 30, 42]
+  :wednesday => [4, 11, 26, 37, 45]
+  :thursday  => [4, 10, 17, 36, 43, 49]
+  :friday    => [4, 8, 18, 34, 39, 48, 64]
+  :saturday  => [4, 8, 12, 34, 39, 42, 64, 69, 72]
 }
+
+// Monday's visitors don't roam, but come straight down in these.
+const monday_squares: List<Square> = [:market, :west, :east]
+
+pub fn Weekday.has_roamers(self) -> Bool { self != :monday }
 
 pub fn Weekday.visitor_count(self) -> Size { @arrivals().size }
 
 // A day ends two seconds after its last visitor has gone.
 pub fn Weekday.ticks(self) -> Int {
-  (last, _) = @arrivals().last() else panic("every day has a visitor")
+  last = @arrivals().last() else panic("every day has a visitor")
   (last + 2) * ticks_per_second + passage_ticks
 }
 
@@ -54,10 +52,17 @@ pub fn Weekday.newcomers(self) -> [Solid] {
 
 pub fn Weekday.draw_visits(self, seed: Int) -> List<Visit> {
   var rng = random.new(seed), visits = List<Visit>()
+  arrivals = @arrivals().map(second => second * ticks_per_second)
+  tracks: List<Track> = if @has_roamers() { draw_tracks(arrivals, edit rng) } else { [] }
   cast = @draw_cast(edit rng)
-  for i, (second, square) in @arrivals() {
-    (y, degrees) = (11.5 + 8.0 * rng.float(), 360.0 * rng.float())
-    visitor = Visitor(cast[i], square, y, degrees, second * ticks_per_second)
+  for i, arrival in arrivals {
+    visitor = if @has_roamers() {
+      Visitor.roaming(cast[i], tracks[i], 360.0 * rng.float(), arrival)
+    } else {
+      (y, degrees) = (11.5 + 8.0 * rng.float(), 360.0 * rng.float())
+      Visitor(cast[i], monday_squares[i], y, degrees, arrival)
+    }
+
     visits.push(Visit(visitor, @draw_decoys(cast[i], edit rng)))
   }
 

@@ -1,10 +1,66 @@
-test "a square has one visitor at a time, and all have gone by dusk" {
+import ./geometry { point }
+
+test "a card has one visitor at a time, and all have gone by dusk" {
   weekday = each(Weekday.all)
-  for i, (second, square) in weekday.arrivals() {
+  for i, second in weekday.arrivals() {
     expect second * ticks_per_second + passage_ticks < weekday.ticks()
-    expect weekday.arrivals()[..i]
-      .all(((earlier, place)) => place != square or second - earlier >= 30)
+    if i >= 3 { expect second - weekday.arrivals()[i - 3] >= 30 }
   }
+}
+
+test "Monday's visitors come straight down in the three squares" {
+  tracks = Weekday.monday.draw_visits(each(1, 2, 3)).map(visit => visit.visitor.track)
+  expect tracks.map(track => track.from.x) == [23.5, 10.5, 36.5]
+  expect tracks.all(track => track.to == track.from)
+}
+
+test "from Tuesday on visitors roam, and no two ever cover the same stone at once" {
+  set_time_limit(3m)
+  weekday = each(Weekday.all[1..])
+  visits = weekday.draw_visits(each(1..=4))
+  expect visits.map(visit => visit.visitor.arrival) == weekday.arrivals().map(second => 12 * second)
+  expect visits.all(visit => (visit.visitor.track.to - visit.visitor.track.from).length() >= 6.0)
+  for tick in 0..weekday.ticks() {
+    stones = visits.flat_map(visit => visit.visitor.covered_at(tick))
+    expect Set.of(stones).size == stones.size
+  }
+}
+
+fn Weekday.tracks(self, seed: Int) -> List<Track> {
+  var rng = random.new(seed)
+  draw_tracks(@arrivals().map(second => 12 * second), edit rng)
+}
+
+test "paths are 6 to 10 stones long and in bounds, with room for any two solids" (seed: u32) {
+  weekday = each(Weekday.all[1..])
+  (tracks, seconds) = (weekday.tracks(seed), weekday.arrivals())
+  expect tracks.size == seconds.size
+  for i, track in tracks {
+    expect 6.0 <= (track.to - track.from).length() <= 10.0
+    expect [track.from, track.to].all(end => 6.0 <= end.x <= 41.0 and 6.0 <= end.y <= 25.0)
+    for j, other in tracks[..i] {
+      for tick in 12 * seconds[i]..12 * (seconds[j] + 25) {
+        here = track.from.mix(track.to, F64(tick - 12 * seconds[i]) / 300.0)
+        there = other.from.mix(other.to, F64(tick - 12 * seconds[j]) / 300.0)
+
+        // The teapot reaches 6.03 stones from its center, and a stone's diagonal is 1.42.
+        expect (here - there).length() > 6.03 + 6.03 + 1.42
+      }
+    }
+  }
+}
+
+test "even on the busiest day, paths point every way and lie in every part of town" {
+  tracks = List.filled_by(200, seed => Weekday.saturday.tracks(seed)).flat_map(day => day)
+  var headings = List.filled(8, 0), places = List.filled(15, 0)
+  for track in tracks {
+    (travel, middle) = (track.to - track.from, track.from.mix(track.to, 0.5) - point(6.0, 6.0))
+    headings[(travel.y.atan2(travel.x).to_degrees() / 45.0 + 4.0).to_int_clamped()] += 1
+    places[(middle.x / 7.0).to_int_clamped() * 3 + (middle.y * 3.0 / 19.0).to_int_clamped()] += 1
+  }
+
+  expect headings.all(count => count > tracks.size / 12)
+  expect places.all(count => count > tracks.size / 50)
 }
 
 test "each visitor is a different solid, and has four names from that day's guide" {
