@@ -60,6 +60,11 @@ pub fn color_at(tab: BrowserTab, x: F64, y: F64) -> TestColor {
 
 pub fn text_of(tab: BrowserTab, selector: Str) -> Text { tab.texts(css(selector)).join(" | ") }
 
+// The tally carries the day's "data-seed" and "data-tick".
+pub fn tally_number(tab: BrowserTab, name: Str) -> Int {
+  tab.attribute(css(".tally"), name)?.to_int() else panic("the tally has no {name}")
+}
+
 // Hurries through what's left of the day.
 pub fn wait_for_dusk(tab: BrowserTab) {
   tab.click("Hurry")

@@ -9,7 +9,7 @@ import ./camera { Camera }
 import ./citizens { draw_citizens, draw_routes }
 import ./ink { Pen, draw_in_plane, hue_of, prepare, tint }
 import ./ropes { Hand, draw_hand, draw_rope }
-import ./slices { draw_forecast, draw_outline, shade_stones }
+import ./slices { draw_forecast, draw_heading, draw_outline, shade_stones }
 import ./streets { draw_buildings, draw_door_marks, draw_paving, draw_sheet }
 import ./whistle { draw_blows, draw_earshot }
 
@@ -43,6 +43,9 @@ pub fn draw_flatland(
     if visit.forecast(day.tick) is some(spread) { draw_forecast(pen, spread, hue) }
     shade_stones(pen, visit.visitor.covered_at(day.tick), tint(hue, 62.0, 0.3))
     draw_outline(pen, visit.visitor.outline_at(time), hue)
+    if visit.known_track() is some(track) {
+      draw_heading(pen, visit.visitor.center_at(time), track, hue)
+    }
   }
 
   draw_door_marks(pen, cut_off_doors)

@@ -5,6 +5,7 @@ import ../rules/geometry { Point, center_of, point }
 import ../rules/outline { Outline, slice }
 import ../rules/paving { Step, Stone }
 import ../rules/solids { Solid }
+import ../rules/track { Track }
 import ./ink { Pen, fill, prepare, stroke, tint, trace_line, trace_loop }
 
 pub fn trace_border(pen: Pen, border: [Segment]) {
@@ -47,6 +48,17 @@ pub fn draw_forecast(pen: Pen, spread: Set<Stone>, hue: F64) {
   shade_stones(pen, spread.keys(), tint(hue, 68.0, 0.3))
   trace_edge_of(pen, spread)
   stroke(pen, tint(hue, 45.0), 0.1, dashes: [0.25, 0.25])
+}
+
+// An arrow from where a visitor's center is now to the end of its track, if it has anywhere to go.
+pub fn draw_heading(pen: Pen, center: Point, track: Track, hue: F64) {
+  ahead = (track.to - track.from).normalize() else return
+  barbs = [-0.8, 0.8].map(side => track.to - ahead * 1.2 + ahead.perpendicular() * side)
+  pen.begin_path()
+  trace_line(pen, [center, track.to])
+  trace_line(pen, [barbs[0], track.to, barbs[1]])
+  stroke(pen, "white", 0.56)
+  stroke(pen, tint(hue, 36.0), 0.3)
 }
 
 // The warden's sketch of a visitor, which is its present outline and the contours of earlier ones.

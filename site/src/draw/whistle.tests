@@ -1,5 +1,5 @@
 import test_tabs { BrowserTab, TestColor, css, wait }
-import ../helpers { begin_monday, click_at, color_at, point_at, wait_for_dusk }
+import ../helpers { begin_monday, click_at, color_at, point_at, tally_number, wait_for_dusk }
 import ../rules/day { Day }
 import ../rules/geometry { Point, point3, polygon }
 import ./flatland { town_camera }
@@ -41,11 +41,8 @@ test "those who would hear are ringed, and in a pause they look called as soon a
   tab.click("Pause")
 
   // The picture is a tick behind.
-  tally = ["data-seed", "data-tick"].map(
-    name => tab.attribute(css(".tally"), name)?.to_int() else panic("the tally has no {name}")
-  )
-  var day = Day(:monday, tally[0])
-  while day.tick < tally[1] - 1 { day.advance() }
+  var day = Day(:monday, tally_number(tab, "data-seed"))
+  for _ in 1..tally_number(tab, "data-tick") { day.advance() }
   places = day.crowd.citizens.map(citizen => citizen.walk()?.position())
   day.advance()
 
@@ -78,7 +75,7 @@ test "the replay shows each blow, where and when it was" {
     wait(5s)
     tab.press("w")
     click_at(tab, x, y)
-    (tab.attribute(css(".tally"), "data-tick")?.to_int() else panic("the tally has no tick"), x, y)
+    (tally_number(tab, "data-tick"), x, y)
   })
 
   wait_for_dusk(tab)

@@ -2,6 +2,7 @@
 import ./paving { Stone }
 import ./riddle { Riddle, Verdict }
 import ./solids { Solid }
+import ./track { Track }
 import ./visitor { Visitor }
 
 // There's a card of each color.
@@ -44,4 +45,11 @@ pub fn Visit.forecast(self, tick: Int) -> Set<Stone>? {
   }
 
   if @riddle.is_solved { @visitor.spread_from(tick) } else { none }
+}
+
+// Which way it's heading, which is a secret too.
+pub fn Visit.known_track(self) -> Track? {
+  claim identical(result, if @riddle.is_solved { some(@visitor.track) } else { none })
+
+  if @riddle.is_solved { @visitor.track } else { none }
 }

@@ -22,7 +22,8 @@ fn sight_of(day: Day) -> Sight {
     visit = day.visits[try day.visit_on(card)]
     (forecast, outline) = (try visit.forecast(day.tick), visit.visitor.covered_at(day.tick))
     near = forecast.keys().filter(stone => outline.any(other => stone.squared_distance(other) <= 8))
-    Threat { near, heading: visit.visitor.track.to - visit.visitor.track.from }
+    track = try visit.known_track()
+    Threat { near, heading: track.to - track.from }
   })
 
   walkers = day.crowd.citizens.filter_map(citizen => {

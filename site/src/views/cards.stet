@@ -89,13 +89,14 @@ view Caller(color: Color, number: Size) {
 }
 
 fn caption(riddle: Riddle) -> Text {
-  if riddle.is_solved { return "Named! The dashed line is how far it will spread." }
+  if riddle.is_solved { return "Named! The dashed line shows all it will yet cover." }
+
   wait = seconds_until(riddle.next_try)
   if riddle.ruled_out.last() is some(wrong) and wait > 0 {
     return "Not a {wrong.title.lower_ascii()}. Try again in {wait} s."
   }
 
-  "What is it? Name it to see how far it will spread."
+  "What is it? Name it to see what it will cover."
 }
 
 fn keep_sketching(canvas: HTMLCanvasElement, number: Size) {

@@ -1,5 +1,9 @@
 import test_tabs { BoundingBox, BrowserTab, TestColor, css, open_tab, role, wait }
-import ../helpers { begin_monday, board, color_at, drag, open_on_phone, text_of, windows }
+import ../helpers {
+  begin_monday, board, color_at, drag, open_on_phone, tally_number, text_of, windows,
+}
+import ../rules/day { Day }
+import ../rules/geometry { center_of }
 import ../rules/solids { Solid }
 import ../rules/week { Weekday }
 
@@ -306,4 +310,29 @@ test "a visitor's number shows at the very tick when it lands, and a rope can be
   expect tab.attribute(css(".tally"), "data-tick") == "48" and text_of(tab, ".town .number") == "1"
   drag(tab, 23.5, 14.0, 30.0, 14.0)
   expect text_of(tab, "#spare") == "7 of 8 ropes"
+}
+
+test "a roaming visitor's sketch travels with it, and only its name shows where it's going" {
+  set_time_limit(3m)
+  tab = open_tab("/")
+  tab.resize(1280, 800)
+  pause_at(tab, :tuesday, 12s)
+  visitor = Day(:tuesday, tally_number(tab, "data-seed")).visits[0].visitor
+  tick = tally_number(tab, "data-tick")
+
+  // These are the corners of the outline, as they would be with the visitor's center in the middle.
+  center = visitor.track.from.mix(visitor.track.to, F64(tick - 48) / 300.0)
+  sketch = css(".coral .sketch")
+  scale = tab.bounding_box(sketch).width / 13.0
+  for p in visitor.outline_at(F64(tick)).loops.flat_map(points => points) {
+    expect tab.color_at(sketch, (6.5 + p.x - center.x) * scale, (6.5 + p.y - center.y) * scale).a
+      > 200
+  }
+
+  (tip, last_stones) = (visitor.track.to, visitor.covered_at(340).map(center_of))
+  far = last_stones.max_by(p => (p - center).length()) else panic("it hasn't gone by then")
+  (tip_before, far_before) = (color_at(tab, tip.x, tip.y), redness(tab, far.x, far.y))
+  tab.click(choice(visitor.solid.title))
+  expect tip_before.g > 100 and color_at(tab, tip.x, tip.y).g < 60
+  expect redness(tab, far.x, far.y) > far_before + 12
 }

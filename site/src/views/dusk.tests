@@ -1,6 +1,8 @@
-import test_tabs { BrowserTab, css, wait }
-import ../helpers { begin_monday, drag, point_at, text_of, wait_for_dusk }
+import test_tabs { BrowserTab, css, open_tab, wait }
+import ../draw/flatland { town_camera }
+import ../helpers { begin_monday, drag, point_at, tally_number, text_of, wait_for_dusk }
 import ../rules/day { day_of }
+import ../rules/geometry { Point3 }
 
 with test_tabs
 
@@ -149,4 +151,27 @@ fn has_north_rope(tab: BrowserTab, tick: Str) -> Bool {
   wait(250ms)
   box = tab.bounding_box(overlook)
   tab.color_at(overlook, box.width * 0.4712, box.height * 0.4294).b < 130
+}
+
+test "at dusk a roaming solid travels along its real path" {
+  set_time_limit(3m)
+  tab = open_tab("/")
+  tab.set_frame_rate(4)
+  tab.click(css("#tuesday"))
+  visitor = Day(:tuesday, tally_number(tab, "data-seed")).visits[0].visitor
+  wait_for_dusk(tab)
+  wait(3s)
+  camera = town_camera(tab.bounding_box(overlook).width, 0.85, 1.04, -0.3)
+
+  // Corners all over the part that's above the plane are where its color is. A few are on its rim.
+  for age in [30, 150] {
+    tab.type("Time of day", "{48 + age}")
+    wait(250ms)
+    share = F64(age) / 300.0
+    shift = Point3.of((visitor.track.to - visitor.track.from) * share, -visitor.height * share)
+    above = visitor.mesh.corners.map(corner => corner + shift).filter(corner => corner.z > 0.5)
+    pixels = above.chunks(above.size / 20).map(some_corners => camera.project(some_corners[0]))
+    colors = pixels.map(pixel => tab.color_at(overlook, pixel.x, pixel.y))
+    expect colors.count(color => color.r - color.g <= 30) <= 2
+  }
 }

@@ -1,5 +1,5 @@
 import test_tabs { BrowserTab, css, open_tab, wait }
-import ../helpers { click_at, drag, text_of }
+import ../helpers { click_at, drag, tally_number, text_of }
 import ../rules/rope { rope }
 import ../rules/day { Day }
 import ../rules/week { Weekday }
@@ -9,10 +9,6 @@ with test_tabs
 // The page's day played over again by the rules alone. `idle` is a day of its own in which the
 // warden does nothing.
 type Shadow { warded: Day, idle: Day }
-
-fn tally_number(tab: BrowserTab, name: Str) -> Int {
-  tab.attribute(css(".tally"), name)?.to_int() else panic("the tally has no {name}")
-}
 
 fn Shadow.new(tab: BrowserTab, weekday: Weekday) -> Shadow {
   day = Day(weekday, tally_number(tab, "data-seed"))

@@ -1,6 +1,7 @@
 import test_tabs { BrowserTab, css, wait }
 import ../helpers {
-  begin_monday, board, click_at, drag, open_on_phone, point_at, tap_at, text_of, wait_for_dusk,
+  begin_monday, board, click_at, drag, open_on_phone, point_at, tally_number, tap_at, text_of,
+  wait_for_dusk,
 }
 
 with test_tabs
@@ -11,9 +12,7 @@ fn was_blown(tab: BrowserTab) -> Bool {
   not is_raised(tab) and text_of(tab, "#whistle") == "Whistle 4"
 }
 
-fn tick(tab: BrowserTab) -> Int {
-  tab.attribute(css(".tally"), "data-tick")?.to_int() else panic("the tally has no tick")
-}
+fn tick(tab: BrowserTab) -> Int { tally_number(tab, "data-tick") }
 
 test "in a pause the whistle is refused on a tree and a rope, is blown, and waits four seconds" {
   set_time_limit(3m)
