@@ -62,6 +62,7 @@ main > header nav { display: flex; gap: 0.4rem; margin-inline-start: auto }
 
 #board.over-rope { cursor: pointer }
 
+.stage { container-type: inline-size }
 .toolbar { display: flex; flex-wrap: wrap; align-items: center; gap: 0.5rem; margin-top: 0.6rem }
 .toolbar .end { margin-inline-start: auto }
 :where(main) button:not(.primary) { background: var(--panel); border: 1px solid var(--edge) }
@@ -264,6 +265,24 @@ dialog.confirm .danger { color: var(--bad) }
   .coils { display: none }
 }
 
+/* The tools stay in one row, however narrow the town is. An em is larger on a touch screen. */
+@container (max-width: 51em) {
+  .coils span { width: 0.8rem; height: 0.8rem; border-width: 4px }
+  .coils .spent { border-width: 1px }
+}
+
+@container (max-width: 46em) {
+  .coils { display: none }
+}
+
+@container (max-width: 38em) {
+  .town + .toolbar { gap: 0.3em; font-size: min(0.875rem, 3.8cqi) }
+  .town + .toolbar button { padding-inline: 0.45em; font-size: inherit }
+  .toolbar svg { display: none }
+  #whistle { width: 5.4em; padding-inline: 0 }
+  #spare { margin-inline-end: 0 }
+}
+
 /* On a narrow screen the cards go below the town, and their choices go in one row. A finger on the
    town doesn't scroll, so the town always leaves some of the window free. */
 @media (max-width: 52rem) {
@@ -282,9 +301,6 @@ dialog.confirm .danger { color: var(--bad) }
   .tally dd { font-size: 0.72rem }
   .toolbar { gap: 0.3rem }
   .toolbar button { padding-inline: 0.45rem }
-  .town + .toolbar, .town + .toolbar button { font-size: 0.82rem }
-  #whistle { width: 5.4em }
-  #spare { margin-inline-end: 0 }
   .toolbar svg { display: none }
   #advice { font-size: 0.9rem; min-height: 2.5em; line-height: 1.25; align-content: center; margin-top: 0.2rem }
   #overlook { touch-action: pan-y }

@@ -1,7 +1,7 @@
-import test_tabs { BrowserTab, css, wait }
+import test_tabs { BrowserTab, css, open_tab, wait }
 import ../helpers {
   begin_monday, board, click_at, drag, open_on_phone, point_at, tally_number, tap_at, text_of,
-  wait_for_dusk,
+  wait_for_dusk, windows,
 }
 
 with test_tabs
@@ -121,4 +121,20 @@ test "on a busy Saturday it can be blown by touch alone, or by the keys alone, a
   expect was_blown(tab) and text_of(tab, "#spare") == "8 of 8 ropes"
   expect tab.bounding_boxes(css("#board, .toolbar button, .visitor-card")) == before
   expect tab.bounding_box("Pause").y == tab.bounding_box(css("#whistle")).y
+}
+
+test "the tools are in one row in a window of any shape, with room for the countdown" {
+  set_time_limit(3m)
+  tab = if each(true, false) { open_on_phone(360, 740) } else { open_tab("/") }
+  tab.set_frame_rate(4)
+  tab.click("Begin Monday")
+  for key in ["p", "w", "enter"] { tab.press(key) }
+  expect was_blown(tab)
+  misfits = (windows + [(1366, 620)]).filter(((width, height)) => {
+    tab.resize(width, height)
+    rows = tab.bounding_boxes(css(".toolbar button")).map(box => box.y)
+    rows.min() != rows.max() or tab.overflows_horizontally(css("#whistle"))
+  })
+
+  expect misfits == []
 }
