@@ -26,6 +26,13 @@ pub view Guide() {
     <ul class="species">
       for solid in @solids key solid.name { <Species solid={solid}/> }
     </ul>
+    <h3>"Visitors"</h3>
+    <p>
+      "Monday's come straight down in the three squares. From Tuesday on they land anywhere, and "
+      "travel 6 to 10 stones in a straight line as they sink. Each has its number and color on a "
+      "card, where its sketch travels with it, as the slices above do. Name it to see all that it "
+      "will yet cover, and an arrow for the way that it's heading."
+    </p>
     <h3>"Stars"</h3>
     <p>
       "You're judged against the same day with no warden. There's a star for getting more errands "
@@ -39,6 +46,13 @@ pub view Guide() {
       "A red no-entry sign marks a door that someone is bound for and can't reach. "
       "With the keys, the arrows move a cursor over the town, Enter ties each end, Delete takes a "
       "rope back, and Space pauses."
+    </p>
+    <h3>"The whistle"</h3>
+    <p>
+      "Raise it with its button or W, even in a pause, and then click or tap an open stone, or press "
+      "Enter at the cursor. Every walker within five stones stops feeling, comes to that stone, and "
+      "then goes on with their errand. They can still be lifted on the way. It can't be raised again "
+      "for four seconds of the day. Escape, W or the button lowers it."
     </p>
     <shortcuts.Sheet commands={commands.during_play}/>
   </dialog.Dialog>

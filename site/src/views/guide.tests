@@ -43,3 +43,13 @@ test "the guide gives both halves of the rule for the star for safety" {
     "at most half as many lifted away, and at least three quarters as many errands run",
   )
 }
+
+test "the first screen and the guide explain roaming and the whistle" {
+  tab = open_tab("/")
+  expect tab.has_text(css(".welcome"), "From Tuesday on, they roam.")
+  expect tab.has_text(css(".welcome"), "Whistle to call people clear")
+  tab.click("Field guide")
+  for words in ["travel 6 to 10 stones", "within five stones", "Raise or lower the whistle"] {
+    expect tab.has_text(css(".guide"), words)
+  }
+}

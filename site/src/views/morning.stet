@@ -10,11 +10,12 @@ pub view Welcome() {
     <h2>"You are the warden"</h2>
     <p>
       "Solid things keep passing through your flat town. All you can see of one is its slice, "
-      "and anyone it touches is lifted away."
+      "and anyone it touches is lifted away. From Tuesday on, they roam."
     </p>
     <ol>
-      <li><b>"Name it"</b>" from its first slices, and you'll see how far it will spread."</li>
+      <li><b>"Name it"</b>" from its first slices, and you'll see where it's going."</li>
       <li><b>"Rope it off."</b>" You have {rope_supply} lengths, and can take any back."</li>
+      <li><b>"Whistle"</b>" to call people clear of it."</li>
       <li>
         <b>"Keep the streets moving."</b>" People take the shortest way, and never look ahead."
       </li>
