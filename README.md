@@ -82,6 +82,23 @@ The brief left the danger open. Here a walker stops for three seconds to feel an
 pass, and is lifted away if it reaches their stone. They're home again six seconds later. People
 indoors are safe, and stay in while their doorstep is closed.
 
+## Whether watching pays
+
+Two scripted wardens play the same 100 draws, 20 of each day from Tuesday to Saturday. This is how
+often each earned both the star for errands and the star for safety.
+
+| Warden | Tue | Wed | Thu | Fri | Sat | Of 100 | Has to be |
+|-|-:|-:|-:|-:|-:|-:|-|
+| One fence at dawn, from (6, 9) to (41, 22) | 0 | 0 | 0 | 0 | 1 | **1** | 15 at most |
+| Naming, roping and whistling | 13 | 12 | 16 | 9 | 9 | **59** | 40 at least |
+
+The second names each visitor two seconds after it lands, and then goes only by the outlines,
+forecasts, arrows, walkers and routes that the page shows. It moves its ropes every two seconds and
+considers the whistle twice a second, so a player would have to pause often to match it. It was
+tuned on other draws. To measure both again:
+
+    stet test --optimized site/src/rules/wardens.tests
+
 ## What's proved
 
 `stet prove` checks these, for any day and any moves of the warden's. They hold for every call that

@@ -3,7 +3,7 @@ import ./crowd { ticks_per_second }
 import ./day { Day }
 import ./geometry { Point, center_of }
 import ./paving { Stone, columns, stone_count }
-import ./rope { Rope, longest_rope, rope_supply, stretch }
+import ./rope { Rope, longest_rope, rope, rope_supply, stretch }
 import ./visit { Color }
 import ./week { Weekday }
 import ./whistle { carries }
@@ -121,4 +121,45 @@ test "a good warden can earn all three stars on every day of the week" {
   var day = Day(weekday, [3, 1, 4, 3, 1, 3][Int(weekday)])
   play_watchfully(edit day)
   expect day.stars() == 3
+}
+
+// Lays all eight ropes round the box from (6, 9) to (41, 22) at dawn, and does nothing else.
+fn play_with_one_fence(edit day: Day) {
+  for (west, east) in [(6, 18), (18, 30), (30, 41)] {
+    for y in [9, 22] { expect day.lay(rope(west, y, east, y)) == :laid }
+  }
+
+  for x in [6, 41] { expect day.lay(rope(x, 10, x, 21)) == :laid }
+  while not day.is_over() { day.advance() }
+}
+
+// On how many of 20 draws of each day from Tuesday on a warden earns the stars for errands and
+// safety.
+fn good_days(play: fn(edit Day)) -> List<Int> {
+  Weekday.all[1..].map(weekday => {
+    var count = 0
+    for draw in 0..20 {
+      var day = Day(weekday, 1000 * Int(weekday) + draw)
+      play(edit day)
+      if day.meets(:errands) and day.meets(:safety) { count += 1 }
+    }
+
+    count
+  })
+}
+
+// The bound on each sum is what the game has to meet. The counts were recorded from runs, and are
+// the ones in README.md.
+test "one fence at dawn earns both stars on at most 15 draws of 100" {
+  set_time_limit(20m)
+  counts = good_days(play_with_one_fence)
+  expect counts.sum() <= 15
+  expect counts == [0, 0, 0, 0, 1]
+}
+
+test "naming, roping and whistling earns both stars on at least 40 draws of 100" {
+  set_time_limit(20m)
+  counts = good_days(play_watchfully)
+  expect counts.sum() >= 40
+  expect counts == [13, 12, 16, 9, 9]
 }
