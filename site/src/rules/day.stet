@@ -8,7 +8,7 @@ import ./town { bare_ground, tree_stones }
 import ./track { passage_ticks }
 import ./visit { Color, Visit, color_of }
 import ./week { Weekday }
-import ./whistle { Blow, Blowing, breath_ticks }
+import ./whistle { Blow, Blowing, Obstacle, breath_ticks }
 
 part proofs/two_days
 
@@ -37,6 +37,10 @@ pub type Day {
       and every i, visit in @visits { identical(visit.visitor, (old @visits)[i].visitor) }
   }
   claim every method except [advance] { @tick == old @tick and identical(@unwarded, old @unwarded) }
+  // Nobody in the other town is ever answering a whistle.
+  claim every citizen in @unwarded.citizens {
+    if citizen.doing is :walking(walk) { walk.call is none }
+  }
   // The whistle is never blown twice within four seconds.
   claim every i in 1..@blows.size { @blows[i].tick - @blows[i - 1].tick >= breath_ticks }
 
@@ -168,14 +172,14 @@ pub fn Day.ticks_to_breathe(self) -> Int {
 }
 
 pub fn Day.blow(edit self, stone: Stone) -> Blowing {
-  spec ground = ground_under(old @ropes.laid, covered_by(old @visits, old @tick))
+  spec present = ground_under(old @ropes.laid, covered_by(old @visits, old @tick))
   spec is_too_soon = (old @blows).last() is some(last) and old @tick - last.tick < breath_ticks
   claim (result == :too_soon) == is_too_soon
-  claim (result == :blown) == (not is_too_soon and ground.is_open(stone))
+  claim (result == :blown) == (not is_too_soon and present.is_open(stone))
   claim if result == :blown {
     identical(self, Day { ..old self, crowd: @crowd, blows: @blows })
       and @blows == old @blows + [Blow { stone, tick: @tick }]
-      and @crowd.has_answered(old @crowd, stone, @tick, ground)
+      and @crowd.has_answered(old @crowd, stone, @tick, present)
   } else {
     identical(self, old self)
   }
@@ -186,16 +190,18 @@ pub fn Day.blow(edit self, stone: Stone) -> Blowing {
   }
 
   if @ticks_to_breathe() > 0 { return :too_soon }
-  covered = covered_by(@visits, @tick)
-  if @ropes.laid.any(rope => rope.stones().has(stone)) { return :refused(:rope) }
-  if covered.has(stone) { return :refused(:outline) }
-  if not bare_ground.is_open(stone) {
-    return :refused(if tree_stones.has(stone) { :tree } else { :house })
-  }
-
+  ground = ground_under(@ropes.laid, covered_by(@visits, @tick))
+  if not ground.is_open(stone) { return :refused(@obstacle_on(stone)) }
   @blows.push(Blow { stone, tick: @tick })
-  @crowd.answer(stone, @tick, ground_under(@ropes.laid, covered))
+  @crowd.answer(stone, @tick, ground)
   :blown
+}
+
+// Of several things on one closed stone, this is the one that's drawn on top.
+fn Day.obstacle_on(self, stone: Stone) -> Obstacle {
+  if @ropes.laid.any(rope => rope.stones().has(stone)) { return :rope }
+  if covered_by(@visits, @tick).has(stone) { return :outline }
+  if tree_stones.has(stone) { :tree } else { :house }
 }
 
 // The doorsteps that the ropes and the outlines keep someone from, as they are now.
