@@ -45,6 +45,16 @@ fn Shadow.lay(edit self, tab: BrowserTab, x: Int, y: Int, to_x: Int, to_y: Int) 
   expect @warded.lay(rope(x, y, to_x, to_y)) == :laid
 }
 
+// Blows the whistle three stones along somebody's route, so that it's sure to be heard.
+fn Shadow.blow(edit self, tab: BrowserTab) {
+  stone =
+    @warded.crowd.citizens.filter_map(citizen => (try citizen.walk()).stones_ahead().get(2))[1]
+  tab.press("w")
+  click_at(tab, F64(stone.x), F64(stone.y))
+  expect @warded.blow(stone) == :blown
+  expect @warded.crowd.citizens.any(citizen => citizen.walk()?.call == stone)
+}
+
 test "the page's totals, stars and record are what the rules give for the warden's moves" {
   set_time_limit(4m)
   tab = open_tab("/")
@@ -57,6 +67,7 @@ test "the page's totals, stars and record are what the rules give for the warden
   shadow.lay(tab, 7, 21, 7, 10)
   shadow.lay(tab, 7, 10, 16, 10)
   shadow.lay(tab, 16, 10, 16, 21)
+  shadow.blow(tab)
   tab.click(css(".coral button", text: shadow.warded.visits[0].visitor.solid.title))
 
   tab.click("Hurry")
@@ -69,6 +80,7 @@ test "the page's totals, stars and record are what the rules give for the warden
   shadow.follow(tab, 5250ms)
   click_at(tab, 16.0, 14.0)
   shadow.warded.reclaim(rope(16, 10, 16, 21))
+  shadow.blow(tab)
   tab.click(css(".violet button", text: shadow.warded.visits[2].visitor.solid.title))
 
   shadow.follow(tab, 4s)
