@@ -61,8 +61,9 @@ reload drops the day at once.
 8. **No two visitors ever cover the same stone at once, and a path says nothing of its solid.** So
    the paths of visitors who are in town together leave room for the widest solid, whichever come.
 9. **A forecast has just the stones that its visitor has yet to cover,** and an arrow to the end of
-   its path. Until a visitor is named, nothing shows where it will go. It keeps one card and one
-   color, which the three cards hand out in turn, and its sketch travels with it.
+   its path. Until a visitor is named, nothing shows where it will go. Visitors take the three
+   cards in turn, and each keeps its card and that card's color throughout. Its number stands beside
+   its outline from the tick when it lands, and its sketch travels with it.
 10. **A whistle turns just those who hear it, and never changes anyone's errand or counts as one.**
     - It's heard by every walker whose stone is within five stones in a straight line, exactly five
       included, across ropes and outlines too. Nobody hears it indoors, lifted or "without you".
@@ -78,6 +79,8 @@ reload drops the day at once.
       drag ends, unless that's out of town. Delete and R still reclaim.
 11. **With no whistle, Monday's citizens do just what they did before** there was one.
 
+A citizen's "!" and "?" follow the ropes and the whistle at once, even in a pause.
+
 The brief left the danger open. Here a walker stops for three seconds to feel an outline that they
 pass, and is lifted away if it reaches their stone. They're home again six seconds later. People
 indoors are safe, and stay in while their doorstep is closed.
@@ -92,10 +95,10 @@ often each earned both the star for errands and the star for safety.
 | One fence at dawn, from (6, 9) to (41, 22) | 0 | 0 | 0 | 0 | 1 | **1** | 15 at most |
 | Naming, roping and whistling | 13 | 12 | 16 | 9 | 9 | **59** | 40 at least |
 
-The second names each visitor two seconds after it lands, and then goes only by the outlines,
-forecasts, arrows, walkers and routes that the page shows. It moves its ropes every two seconds and
-considers the whistle twice a second, so a player would have to pause often to match it. It was
-tuned on other draws. To measure both again:
+The second gives each visitor's right name two seconds after it lands, and then goes only by the
+outlines, forecasts, arrows, walkers and routes that the page shows. It moves its ropes every two
+seconds and considers the whistle twice a second, so a player would have to pause often to match it.
+It was tuned on other draws. To measure both again:
 
     stet test --optimized site/src/rules/wardens.tests
 
@@ -108,14 +111,15 @@ page holds, which the page can change only by the methods that they cover.
 **Walking**
 
 - In the middle of each stone, a walker sets off along a shortest route round the houses, the trees,
-  the ropes that are out and that tick's outlines. They stand still only if there's no route, or
-  while they feel an outline.
+  the ropes that are out and that tick's outlines. It leads to the whistle's stone if they're
+  called, and otherwise to their door. They stand still only if there's no route, or while they feel
+  an outline.
 - Between stones they move a fifth of a stone in each tick, and turn back just when the way has
   closed. They never step onto a closed stone or cut the corner of one.
 - Nobody is ever walking on a stone of a house, a tree or an outline. Which stones those shapes
   touch is only tested.
-- A walker stops to feel just when an outline is on the next stone and they haven't lately felt one.
-  They're lifted just when it's on their own. Nobody indoors is lifted.
+- A walker stops to feel just when an outline is on the next stone, unless they're called or have
+  lately felt one. They're lifted just when it's on their own. Nobody indoors is lifted.
 - A door counts as cut off just when some walker who's bound for it has no route from their stone,
   round the ropes that are out and that tick's outlines. Drawing its mark is only tested.
 - The totals count each arrival and each lifting once. That an errand's goal is a far door is only
@@ -128,9 +132,10 @@ page holds, which the page can change only by the methods that they cover.
   they'll do later and whatever has been named.
 - A tick's stones are worked out from the slice at that very tick. There are none before a visitor
   arrives or after it has gone.
-- A visitor's depth is in proportion to the time since it arrived, to within a millionth of a stone,
-  and nothing in a day changes a visitor. This is for solids up to 100 stones tall and times up to
-  a million ticks. That the twelve are no taller is tested.
+- A visitor's depth, and how far it has gone along its path, are in proportion to the time since it
+  arrived, to within a millionth of a stone, and nothing in a day changes a visitor. This is for
+  solids and paths of up to 100 stones, and times up to a million ticks. That the real ones are no
+  larger is tested, as is that the outline moves by that much.
 
 **Rope**
 
@@ -138,20 +143,34 @@ page holds, which the page can change only by the methods that they cover.
   there's a spare and none is on the same two posts. Reclaiming any gives back exactly one.
 - Pointing picks a rope just when one is within reach. No other is nearer by more than rounding,
   and none that's as near is shorter. The distances themselves are only tested.
-- Laying and reclaiming change nothing but the ropes and the routes, and every walker's route is a
-  shortest one again at once.
+- Laying and reclaiming change nothing but the ropes, the routes and any call that's left with no
+  route, and every walker's route is a shortest one again at once.
 - A rope closes the stone nearest to it in each column that it passes, or in each row if it's steep,
   and no others.
 - No walker goes from one stone to the next across the straight line between a rope's posts, unless
   that rope lies over the stone that they're leaving.
+
+**The whistle**
+
+- It's blown just when the stone is open and the last blow was long enough ago. A refusal changes
+  nothing. Which reason is given is only tested.
+- It's heard by just the walkers within five stones, and everyone else is left exactly as they were.
+  Each who hears it stops feeling and drops any earlier call. They have a shortest route to its
+  stone at once, unless there's none or they're already there.
+- A call lasts until they've reached its stone, have no route to it or are lifted, and no longer.
+- A blow changes nobody's errand and counts none. An errand is counted only at the walker's own
+  door.
+- Nobody in the town "without you" is ever called.
 
 **Names and stars**
 
 - A visitor's right name is always among its choices, and only that name solves it. Nothing but a
   wrong name's penalty holds it up. A name changes only that visitor's riddle.
 - A visitor has a forecast just when it's solved, and that has every stone that it's yet to cover,
-  and no others.
-- The town "without you" starts as the real one does, and does just what that would with no rope.
+  and no others. The path for its arrow is given just then too. That the page shows nothing sooner
+  is only tested.
+- The town "without you" starts as the real one does, and does just what that would with no rope
+  and no whistle.
 - There's one star for at least one more errand, one for at most half as many lifted along with at
   least three quarters as many errands, and one for naming every visitor with no wrong name.
 - A warden who costs the town most of its errands gets no star but the one for naming.
@@ -171,13 +190,20 @@ A rope's length is checked whenever one is made, and saved stars are checked as 
 - Which stones an outline touches. That's compared with a separate test of each stone, for all
   twelve solids, the houses, the trees and generated shapes. A stone that's within a millionth of
   being touched may go either way.
+- That paths are 6 to 10 stones long, in bounds, spread over the town and never meet. That's tried
+  on generated draws, and stone by stone on twenty days. The code that draws them isn't told which
+  solids are coming.
+- That each visitor has a card to itself for all of its passage, on each of the six days.
 - The figures that the claims take from the code: eight ropes of 12 stones, the length of a day and
-  of a passage, and the seconds spent feeling, lifted and waiting after a wrong name.
-- That a simple warden earns three stars on one draw of each day. Some draws are harder.
+  of a passage, and the seconds spent feeling, lifted, and waiting after a wrong name or a blow.
+- That the second warden above earns three stars on one chosen draw of each day, and both wardens'
+  figures.
+- That Monday's citizens do what they did before. day.tests has a digest of every footstep of
+  three Mondays, as recorded before there was a whistle.
 - That the page's totals, stars and saved record are right. One test plays a day on the page, with
-  pauses, hurrying, ropes and names, and compares it with the same day played by the rules alone.
-  The whole-day totals in dusk.tests, and one day's footsteps in day.tests, are recorded from runs,
-  and show only that something changed.
+  pauses, hurrying, ropes, whistles and names, and compares it with the same day played by the rules
+  alone. The whole-day totals in dusk.tests are recorded from runs, and show only that something
+  changed.
 - That being asked whether to leave, and staying, changes nothing. That same test is asked five
   times, and others try keys, clicks and a finger behind the question.
 - That dusk comes just when the day is over, and that the replay has an entry for each tick. Those
@@ -192,6 +218,7 @@ A rope's length is checked whenever one is made, and saved stars are checked as 
   the rules that compare two days, and the geometry of ropes.
 - site/src/draw paints the canvases, and site/src/views has the markup.
 - game.stet, roping.stet and replay.stet hold the page's state.
+- A visitor's path is a `Track` in the code, since Stet has a `Path` of its own.
 
 The page uses Stet's look, icons, dialog and shortcuts. It leaves out toasts, since they'd cover a
 card, and one line under the town says what's happened. It leaves out tooltips and widgets/floating,
