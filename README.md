@@ -20,6 +20,10 @@ needs Node 22.15 or later, and its page tests need Chromium.
   has all twelve.
 - **Drag to lay a rope,** and click one to take it back. With the keys, the arrows move a cursor
   (four stones with Shift), Enter ties each end, Delete reclaims and Escape cancels.
+- **Drag a rope by its middle to slide it,** and any that are tied to it follow. With the keys, S
+  takes hold of the rope at the cursor, the arrows move it, and Enter lets go. A drag from within
+  1.2 stones of a post, or 2.1 with a finger, lays a new rope instead. So a very short rope, of up to
+  about two stones or four with a finger, may slide only by the keys.
 - **Whistle to call people clear.** The Whistle button or W raises it, and the town then shows its
   earshot and rings those who would hear. Click or tap a stone, or press Enter at the cursor, and
   they come to that stone. Escape, W or the button lowers it.
@@ -78,6 +82,25 @@ reload drops the day at once.
     - Raising it drops a half-laid rope. While it's raised, a drag aims it, and it's blown where the
       drag ends, unless that's out of town. Delete and R still reclaim.
 11. **With no whistle, Monday's citizens do just what they did before** there was one.
+12. **A slide keeps ropes tied, moves no citizen and changes nobody's errand. One that's cancelled or
+    refused leaves the day just as it would have been.**
+    - A drag that begins on a rope, away from any post, slides the rope that a click there would
+      reclaim. Both its posts move by the columns and rows between the drag's first stone and its
+      last, and aren't drawn to other posts.
+    - Any other rope that's tied to either post has that end follow, and its far end stays put. Ropes
+      that only cross or touch don't move. A post that lands on another is tied to it from then on.
+    - The town previews it, and nothing changes until it's let go. Then routes and door marks follow
+      at once, even in a pause. It needs no spare rope, and the replay shows it.
+    - It's refused, with the reason, if it would put a post out of town, stretch a tied rope past 12
+      stones, bring a rope's two ends together, or leave two ropes on the same two posts. A drag past
+      the town's edge counts the stones beyond it, while the keys' cursor stops there.
+    - Letting go where it began changes nothing, and doesn't reclaim the rope.
+    - Escape, raising the whistle or reclaiming any rope cancels it. So does whatever drops a
+      half-laid rope, such as the town losing the focus, but a mouse that only passes by leaves the
+      keys' slide alone. Delete still goes by where the ropes lie, and not by the preview.
+    - None begins while the whistle is raised. Taking hold with S drops a half-laid rope.
+13. **The whistle's stone and an arrow's tip are plain.** The stone is marked on top of any crowd. A
+    visitor's number goes to another side of its outline, where it would hide either.
 
 A citizen's "!" and "?" follow the ropes and the whistle at once, even in a pause.
 
