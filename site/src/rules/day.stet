@@ -3,6 +3,7 @@ import ./crowd { Citizen, Crowd }
 import ./paving { Ground, Stone }
 import ./riddle { Verdict }
 import ./rope { Laying, Rope, Ropes, is_never_crossed, rope_supply }
+import ./slide { Slide, Sliding }
 import ./solids { Solid }
 import ./town { bare_ground, tree_stones }
 import ./track { passage_ticks }
@@ -159,6 +160,14 @@ pub fn Day.reclaim_all(edit self) {
 
   @ropes.reclaim_all()
   @replan()
+}
+
+// The ropes all move before anyone thinks again, so that no call is lost to a moment in between.
+pub fn Day.slide(edit self, slide: Slide) -> Sliding {
+  if not @ropes.laid.has(slide.rope) or (slide.dx == 0 and slide.dy == 0) { return :unmoved }
+  @ropes = slide.applied_to(@ropes) catch snag { return :refused(snag) }
+  @replan()
+  :slid
 }
 
 fn Day.replan(edit self) {

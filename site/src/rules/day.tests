@@ -238,6 +238,7 @@ type Move =
   | wait(Ticks)
   | rope_beside(Someone, Step, Stone)
   | whistle_beside(Someone, Step, Step)
+  | slide_newest(Step)
   | reclaim_oldest
   | reclaim_all
 
@@ -259,6 +260,9 @@ test "whatever is roped or whistled and whenever, the day goes on and nobody jum
         walk = day.crowd.citizens[someone].walk() else continue
         beside = walk.stone.after(side) else continue
         _ = day.blow(beside.after(further) else continue)
+      }
+      :slide_newest(step) => {
+        _ = day.slide(Slide { rope: day.ropes.laid.last() else continue, dx: step.dx, dy: step.dy })
       }
       :reclaim_oldest => day.reclaim(day.ropes.laid.first() else continue)
       :reclaim_all => day.reclaim_all()
