@@ -1,18 +1,29 @@
 // The line under the town that tells the warden what's just happened, or what to do next.
 import ./rules/day { Day }
+import ./rules/rope { longest_rope }
+import ./rules/slide { Snag }
 import ./rules/whistle { Obstacle }
 
 pub type Notice =
   | no_spare_rope
   | rope_already_there
   | nothing_to_reclaim
+  | slide_refused(snag: Snag)
   | whistle_refused(obstacle: Obstacle)
 
 pub table Notice.text(self) -> Text {
   :no_spare_rope             => "All your rope is out. Click a rope to take it back."
   :rope_already_there        => "There's a rope there already."
   :nothing_to_reclaim        => "Drag to lay a rope, or click one to take it back."
+  :slide_refused(snag)       => reason_for(snag)
   :whistle_refused(obstacle) => "{obstacle.title} is on that stone. Blow the whistle on an open one."
+}
+
+table reason_for(snag: Snag) -> Text {
+  :out_of_town => "That slide would put a post out of town."
+  :too_long    => "That slide would stretch a tied rope past {longest_rope} stones."
+  :ends_meet   => "That slide would bring a tied rope's two ends together."
+  :doubled     => "That slide would leave two ropes on the same two posts."
 }
 
 pub fn advise(day: Day, is_paused: Bool, is_whistle_raised: Bool) -> Text {

@@ -23,11 +23,14 @@ pub fn press(event: KeyEvent) {
     return roping.toggle_whistle()
   }
 
+  // A finger can be sliding a rope while something else has the focus.
+  if event.key == "Escape" { return roping.cancel_slide() }
+
   offered = if game.phase == :playing { during_play } else { [guide] }
   match @listener.press(event, offered) else return {
     :pause => game.toggle_pause()
     :hurry => game.toggle_hurry()
-    :reclaim_all => game.reclaim_all()
+    :reclaim_all => roping.reclaim_all()
     :whistle => roping.toggle_whistle()
     :open_guide => game.open_guide()
   }

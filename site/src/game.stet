@@ -9,6 +9,7 @@ import ./rules/parade { parade }
 import ./rules/paving { Stone }
 import ./rules/progress { Progress }
 import ./rules/rope { Rope }
+import ./rules/slide { Slide }
 import ./rules/solids { Solid }
 import ./rules/visit { Color }
 import ./rules/week { Weekday }
@@ -125,6 +126,15 @@ pub fn lay(rope: Rope) {
     :laid => sound.play(:rope_laid)
     :none_spare => notify(:no_spare_rope)
     :already_there => notify(:rope_already_there)
+  }
+}
+
+pub fn slide(slide: Slide) {
+  @notice = none
+  match @day.slide(slide) {
+    :slid => sound.play(:rope_laid)
+    :refused(snag) => notify(:slide_refused(snag))
+    :unmoved => return
   }
 }
 

@@ -1,9 +1,10 @@
-// Turns what the warden does with a pointer or the keys into ropes that are laid and reclaimed,
-// or into a blow while the whistle is raised.
+// Turns what the warden does with a pointer or the keys into ropes that are laid, slid and
+// reclaimed, or into a blow while the whistle is raised.
 import ./game
 import ./rules/geometry { Point, center_of }
 import ./rules/paving { Stone, columns, rows }
 import ./rules/rope { Rope, stretch }
+import ./rules/slide { Slide }
 
 // How far away a rope can be picked up from, and how far a press can stray before it's a drag. A
 // finger is blunter than a mouse.
@@ -16,7 +17,14 @@ const middle = Stone { x: columns / 2, y: rows / 2 }
 
 data Press { pointer: Int, at: Point, is_drag: Bool = false }
 
+// A rope that's being slid, and the stone where it was taken hold of.
+data Hold { slide: Slide, grip: Stone }
+
 var press: Press? = none
+var hold: Hold? = none
+
+// The slide that letting go would try to make.
+pub live slide = @hold?.slide
 
 // Where the pointer or the keyboard's cursor is, and where one end of a new rope has been tied.
 pub var cursor: Stone? = none
@@ -50,8 +58,29 @@ fn stone_near(p: Point) -> Stone {
 
 // Ends are drawn to posts that are already there, so that a fence has no gaps by accident.
 fn snap(p: Point, is_touch: Bool) -> Stone {
-  if game.is_whistle_raised { return stone_near(p) }
-  game.day.ropes.nearest_post(p, reach(is_touch) + 0.3) else stone_near(p)
+  if game.is_whistle_raised or @hold is not none { return stone_near(p) }
+  post_near(p, is_touch) else stone_near(p)
+}
+
+fn post_near(p: Point, is_touch: Bool) -> Stone? {
+  game.day.ropes.nearest_post(p, reach(is_touch) + 0.3)
+}
+
+fn begin_drag(from: Point, is_touch: Bool) {
+  if post_near(from, is_touch) is none
+      and game.day.ropes.nearest(from, reach(is_touch)) is some(rope) {
+    @hold = Hold { slide: Slide { rope }, grip: stone_near(from) }
+  } else {
+    @anchor = snap(from, is_touch)
+  }
+}
+
+// The column and row may be out of town.
+fn pull_to(x: Int, y: Int) {
+  if edit @hold is some(held) {
+    held.slide.dx = x - held.grip.x
+    held.slide.dy = y - held.grip.y
+  }
 }
 
 pub fn press_at(p: Point, pointer: Int, is_touch: Bool) {
@@ -67,11 +96,12 @@ pub fn move_to(p: Point, pointer: Int, is_touch: Bool) {
     if not held.is_drag
         and not game.is_whistle_raised
         and (p - held.at).length() > reach(is_touch) {
-      @anchor = snap(held.at, is_touch)
+      begin_drag(held.at, is_touch)
       @press = Press { ..held, is_drag: true }
     }
   }
 
+  pull_to(p.x.round().to_int_clamped(), p.y.round().to_int_clamped())
   @cursor = snap(p, is_touch)
   @aim = (p, reach(is_touch))
 }
@@ -82,6 +112,8 @@ pub fn release_at(p: Point, pointer: Int, is_touch: Bool) {
   if game.is_whistle_raised {
     // A drag that ends out of town has been thought better of.
     if (center_of(stone_near(p)) - p).max_abs_component() <= 0.5 { game.blow(stone_near(p)) }
+  } else if @slide is some(slide) {
+    game.slide(slide)
   } else if @anchor is none {
     reclaim_pointed()
   } else {
@@ -96,7 +128,13 @@ pub fn release_at(p: Point, pointer: Int, is_touch: Bool) {
 pub fn cancel() {
   @press = none
   @anchor = none
+  @hold = none
   @aim = none
+}
+
+// A half-laid rope is left in hand.
+pub fn cancel_slide() {
+  if @hold is not none { cancel() }
 }
 
 pub fn leave() {
@@ -147,5 +185,12 @@ fn lay_pending() {
 pub fn reclaim_pointed() {
   // The cursor stays in sight after `cancel`, so the warden is still pointing at its stone.
   if @aim is none and @cursor is not none { step_cursor(0, 0) }
-  if @pointed_at is some(rope) { game.reclaim(rope) } else { game.notify(:nothing_to_reclaim) }
+  rope = @pointed_at else return game.notify(:nothing_to_reclaim)
+  cancel_slide()
+  game.reclaim(rope)
+}
+
+pub fn reclaim_all() {
+  cancel_slide()
+  game.reclaim_all()
 }

@@ -6,19 +6,19 @@ import ./rules/rope { Ropes }
 with test_tabs
 
 // Nobody is out of doors yet, so nothing but rope is drawn on the squares.
-fn paused_at_dawn() -> BrowserTab {
+pub fn paused_at_dawn() -> BrowserTab {
   tab = begin_monday()
   tab.click("Pause")
   tab
 }
 
 // Hemp is the only thing on the squares that has much more red than blue.
-fn has_rope_at(tab: BrowserTab, x: F64, y: F64) -> Bool {
+pub fn has_rope_at(tab: BrowserTab, x: F64, y: F64) -> Bool {
   color = color_at(tab, x, y)
   color.r - color.b > 70
 }
 
-fn spare(tab: BrowserTab) -> Text { text_of(tab, "#spare") }
+pub fn spare(tab: BrowserTab) -> Text { text_of(tab, "#spare") }
 
 test "a drag lays a rope, and a click takes it back" {
   tab = paused_at_dawn()
@@ -34,7 +34,13 @@ test "a click on a short rope that lies along a fence leaves the fence up" {
   set_time_limit(2m)
   tab = paused_at_dawn()
   drag(tab, 18.0, 12.0, 29.0, 12.0)
-  drag(tab, 22.0, 12.0, 25.0, 12.0)
+
+  // A drag from there would slide the fence.
+  for x in [22.0, 25.0] {
+    point_at(tab, x, 12.0)
+    tab.press("enter")
+  }
+
   click_at(tab, 23.5, 12.0)
   expect spare(tab) == "7 of 8 ropes" and has_rope_at(tab, 20.0, 12.0)
 }

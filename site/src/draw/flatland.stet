@@ -50,7 +50,7 @@ pub fn draw_flatland(
 
   draw_door_marks(pen, cut_off_doors)
   for rope in day.ropes.laid { draw_rope(pen, rope) }
-  draw_hand(pen, hand, day.ropes.spare > 0)
+  draw_hand(pen, hand, day.ropes)
   draw_blows(pen, day.blows, time)
   figures = diary.present(day, time).figures
   if hand.whistle is some(stone) { draw_earshot(pen, stone, day.crowd, figures) }

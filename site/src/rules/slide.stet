@@ -38,3 +38,8 @@ pub fn Slide.applied_to(self, ropes: Ropes) -> Ropes {
 
   pulled
 }
+
+pub fn Slide.snag_in(self, ropes: Ropes) -> Snag? {
+  _ = @applied_to(ropes) catch snag { return snag }
+  none
+}

@@ -11,7 +11,11 @@ import ../rules/paving { columns, rows }
 import ../rules/visit { color_of }
 import ./frames { animate }
 
-live clickable_rope = if game.is_whistle_raised { none } else { roping.pointed_at }
+live clickable_rope = if game.is_whistle_raised or roping.slide is not none {
+  none
+} else {
+  roping.pointed_at
+}
 
 fn play_frame(pen: Pen, seconds: F64) {
   game.pass_time(seconds)
@@ -19,6 +23,7 @@ fn play_frame(pen: Pen, seconds: F64) {
     cursor: roping.cursor,
     anchor: roping.anchor,
     pending: roping.pending,
+    slide: roping.slide,
     pointed_at: @clickable_rope,
     whistle: roping.whistle_aim,
   }

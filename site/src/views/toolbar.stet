@@ -14,7 +14,7 @@ pub view Toolbar() {
       for i in 0..rope_supply { <span class.spent={i >= @spare}></span> }
     </div>
     <span id="spare">"{@spare} of {rope_supply} ropes"</span>
-    <button disabled={@spare == rope_supply} on.click={game.reclaim_all()}>
+    <button disabled={@spare == rope_supply} on.click={roping.reclaim_all()}>
       <Icon name={icons.undo_2}/>"Reclaim all"
     </button>
     <button
