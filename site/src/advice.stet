@@ -8,6 +8,7 @@ pub type Notice =
   | no_spare_rope
   | rope_already_there
   | nothing_to_reclaim
+  | nothing_to_slide
   | slide_refused(snag: Snag)
   | whistle_refused(obstacle: Obstacle)
 
@@ -15,6 +16,7 @@ pub table Notice.text(self) -> Text {
   :no_spare_rope             => "All your rope is out. Click a rope to take it back."
   :rope_already_there        => "There's a rope there already."
   :nothing_to_reclaim        => "Drag to lay a rope, or click one to take it back."
+  :nothing_to_slide => "Put the cursor on a rope, and S will take hold of it."
   :slide_refused(snag)       => reason_for(snag)
   :whistle_refused(obstacle) => "{obstacle.title} is on that stone. Blow the whistle on an open one."
 }
@@ -24,6 +26,16 @@ table reason_for(snag: Snag) -> Text {
   :too_long    => "That slide would stretch a tied rope past {longest_rope} stones."
   :ends_meet   => "That slide would bring a tied rope's two ends together."
   :doubled     => "That slide would leave two ropes on the same two posts."
+}
+
+// What's said while a rope is held. `snag` is why it couldn't be let go where it is.
+pub fn advise_on_slide(snag: Snag?, is_by_keys: Bool) -> Text {
+  if snag is some(found) { return reason_for(found) }
+  if is_by_keys {
+    "The arrows slide the rope. Enter lets go, and Escape cancels."
+  } else {
+    "Let go to leave the rope there."
+  }
 }
 
 pub fn advise(day: Day, is_paused: Bool, is_whistle_raised: Bool) -> Text {

@@ -1,5 +1,6 @@
 // Turns what the warden does with a pointer or the keys into ropes that are laid, slid and
 // reclaimed, or into a blow while the whistle is raised.
+import ./advice { advise_on_slide }
 import ./game
 import ./rules/geometry { Point, center_of }
 import ./rules/paving { Stone, columns, rows }
@@ -25,6 +26,11 @@ var hold: Hold? = none
 
 // The slide that letting go would try to make.
 pub live slide = @hold?.slide
+
+// A mouse that only passes by doesn't disturb such a slide.
+live is_held_by_keys = @hold is not none and @press is none
+
+pub live slide_advice = @slide.map(held => advise_on_slide(held.snag_in(game.day.ropes), @is_held_by_keys))
 
 // Where the pointer or the keyboard's cursor is, and where one end of a new rope has been tied.
 pub var cursor: Stone? = none
@@ -87,10 +93,12 @@ pub fn press_at(p: Point, pointer: Int, is_touch: Bool) {
   if @press is some(held) and held.pointer != pointer { return }
   @press = Press { pointer, at: p }
   @anchor = none
+  @hold = none
   @cursor = snap(p, is_touch)
 }
 
 pub fn move_to(p: Point, pointer: Int, is_touch: Bool) {
+  if @is_held_by_keys { return }
   if @press is some(held) {
     if held.pointer != pointer { return }
     if not held.is_drag
@@ -138,7 +146,7 @@ pub fn cancel_slide() {
 }
 
 pub fn leave() {
-  if @press is not none { return }
+  if @press is not none or @is_held_by_keys { return }
   cancel()
   @cursor = none
 }
@@ -146,15 +154,34 @@ pub fn leave() {
 pub fn step_cursor(dx: Int, dy: Int) {
   from = @cursor else middle
   to = Stone { x: (from.x + dx).clamp(0, columns - 1), y: (from.y + dy).clamp(0, rows - 1) }
+  pull_to(to.x, to.y)
   @cursor = to
   @aim = (center_of(to), reach(false))
 }
 
 // What Enter does.
 pub fn act_at_cursor() {
+  if @slide is some(slide) {
+    game.slide(slide)
+    return cancel()
+  }
+
   stone = @whistle_aim else return tie()
   cancel()
   game.blow(stone)
+}
+
+// What S does. It takes the rope that's lit up, or else one that the cursor's own stone is on.
+pub fn take_hold() {
+  if game.is_whistle_raised or @hold is not none { return }
+  grip = @cursor else return game.notify(:nothing_to_slide)
+  found = @pointed_at else game.day.ropes.nearest(center_of(grip), reach(false))
+  rope = found else return game.notify(:nothing_to_slide)
+  cancel()
+  @hold = Hold { slide: Slide { rope }, grip }
+
+  // The arrows and Enter have to reach the town.
+  Window.focus("board")
 }
 
 pub fn toggle_whistle() {

@@ -161,7 +161,7 @@ test "a slide that a tied rope can't follow is previewed in red, and refused wit
   ] {
     hold(tab, 24.0, 10.0, 24.0, y)
     color = color_at(tab, 22.0, y)
-    expect color.r - color.g > 60
+    expect color.r - color.g > 60 and text_of(tab, "#advice") == "That slide would {reason}."
     tab.pointer_up()
     expect text_of(tab, "#advice") == "That slide would {reason}." and has_just(tab, ropes)
   }
@@ -211,4 +211,118 @@ test "a finger's slide ignores a second finger, and is cancelled by Escape or an
   tab.finger_up(finger: 2)
   tab.finger_up()
   expect has_just(tab, [rope(20, 14, 28, 14)])
+}
+
+fn press(tab: BrowserTab, keys: [Str]) {
+  for key in keys { tab.press(key) }
+}
+
+// The keys lay a rope from (20, 10) to (28, 10), and leave the cursor on (24, 10).
+fn cursor_on_a_rope() -> BrowserTab {
+  tab = paused_at_dawn()
+  tab.focus(board)
+  press(tab, ["shift+left", "shift+up", "up", "up", "enter", "shift+right", "shift+right", "enter"])
+  tab.press("shift+left")
+  tab
+}
+
+fn is_held(tab: BrowserTab) -> Bool {
+  text_of(tab, "#advice") == "The arrows slide the rope. Enter lets go, and Escape cancels."
+}
+
+test "S takes hold, the arrows move the rope, and Enter lets go, while Escape or W cancels" {
+  set_time_limit(2m)
+  (key, left) = each(
+    ("enter", rope(21, 12, 29, 12)),
+    ("escape", rope(20, 10, 28, 10)),
+    ("w", rope(20, 10, 28, 10)),
+  )
+
+  tab = cursor_on_a_rope()
+  press(tab, ["s", "down", "down", "right"])
+  expect is_held(tab) and has_rope_at(tab, 23.0, 12.0)
+  tab.press(key)
+  expect not is_held(tab)
+
+  // The whistle's earshot would tint the posts.
+  if key == "w" { tab.press("w") }
+  expect has_just(tab, [left])
+  expect is_drawn(tab, rope(21, 12, 29, 12)) == (key == "enter")
+}
+
+test "S takes hold of nothing on clear ground, or while the whistle is raised" {
+  set_time_limit(2m)
+  tab = cursor_on_a_rope()
+  press(tab, ["w", "s"])
+  expect text_of(tab, "#advice").starts_with("Choose an open stone")
+  press(tab, ["w", "shift+down", "shift+down", "down", "down", "s"])
+  expect text_of(tab, "#advice") == "Put the cursor on a rope, and S will take hold of it."
+
+  // So Enter ties a rope as usual.
+  press(tab, ["down", "enter", "shift+right", "enter"])
+  expect has_just(tab, [rope(20, 10, 28, 10), rope(24, 21, 28, 21)])
+}
+
+test "the keys slide a very short rope by its post, wherever the focus was" {
+  set_time_limit(2m)
+  tab = town_with([rope(20, 10, 21, 10)])
+  tab.focus("Hurry")
+
+  // The cursor is drawn to the post from here, though a click wouldn't reach the rope.
+  point_at(tab, 22.1, 10.0)
+  press(tab, ["s", "shift+down", "s", "left", "enter"])
+  expect has_just(tab, [rope(19, 14, 20, 14)])
+}
+
+test "S drops a half-laid rope, and a refusal by the keys lets go" {
+  set_time_limit(2m)
+  tab = cursor_on_a_rope()
+  press(tab, ["shift+down", "enter", "shift+up", "s"])
+  for _ in 0..5 { tab.press("shift+right") }
+  tab.press("enter")
+  expect text_of(tab, "#advice") == "That slide would put a post out of town."
+  press(tab, ["shift+left", "enter"])
+  expect has_just(tab, [rope(20, 10, 28, 10)])
+}
+
+test "a mouse that passes by leaves the keys' slide alone" {
+  set_time_limit(2m)
+  tab = cursor_on_a_rope()
+  press(tab, ["s", "down"])
+  point_at(tab, 10.0, 20.0)
+  tab.hover("Hurry")
+  press(tab, ["down", "enter"])
+  expect has_just(tab, [rope(20, 12, 28, 12)])
+}
+
+type Reclaiming = click | delete | key | button
+
+test "reclaiming a rope in any way cancels the keys' slide" {
+  set_time_limit(3m)
+  tab = cursor_on_a_rope()
+  lay(tab, [rope(20, 14, 28, 14)])
+  point_at(tab, 24.0, 10.0)
+  press(tab, ["s", "shift+down"])
+  expect text_of(tab, "#advice") == "That slide would leave two ropes on the same two posts."
+  way = each(Reclaiming.all)
+  match way {
+    :click => click_at(tab, 24.0, 14.0)
+    :delete => tab.press("delete")
+    :key => tab.press("r")
+    :button => tab.click("Reclaim all")
+  }
+
+  expect text_of(tab, "#advice").starts_with("Time has stopped.")
+  tab.press_in(board, "enter")
+  expect has_just(tab, if way is :click | :delete { [rope(20, 10, 28, 10)] } else { [] })
+}
+
+test "a rope that's held at dusk stays where it was, and isn't in hand the next morning" {
+  set_time_limit(3m)
+  tab = cursor_on_a_rope()
+  press(tab, ["p", "h", "s", "shift+down"])
+  wait(26s)
+  expect is_replayed_at(tab, 780, 24.0, 10.0) and not is_replayed_at(tab, 780, 24.0, 14.0)
+  tab.click("Try again")
+  expect not is_held(tab) and not has_rope_at(tab, 22.0, 14.0)
 }

@@ -52,7 +52,7 @@ test "staying is the default, and a paused day stays paused" {
 
 // Each of these does something to a day when it isn't being asked about.
 const keys = [
-  "r", "p", "h", "g", "w", "up", "shift+left", "delete", "backspace", "tab", "shift+tab",
+  "r", "p", "h", "g", "w", "s", "up", "shift+left", "delete", "backspace", "tab", "shift+tab",
 ]
 
 test "no key or click reaches the day while it asks, wherever the focus has gone" {

@@ -33,5 +33,5 @@ pub view Toolbar() {
       <Icon name={icons.pause}/>"Pause"
     </button>
   </div>
-  <p id="advice" role="status">{game.advice}</p>
+  <p id="advice" role="status">{roping.slide_advice else game.advice}</p>
 }
