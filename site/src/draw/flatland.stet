@@ -11,7 +11,7 @@ import ./ink { Pen, draw_in_plane, hue_of, prepare, tint }
 import ./ropes { Hand, draw_hand, draw_rope }
 import ./slices { draw_forecast, draw_heading, draw_outline, shade_stones }
 import ./streets { draw_buildings, draw_door_marks, draw_paving, draw_sheet }
-import ./whistle { draw_blows, draw_earshot }
+import ./whistle { draw_aim, draw_blows, draw_earshot }
 
 const town_center = point3(F64(columns - 1) / 2.0, F64(rows - 1) / 2.0, 0.0)
 
@@ -55,4 +55,5 @@ pub fn draw_flatland(
   figures = diary.present(day, time).figures
   if hand.whistle is some(stone) { draw_earshot(pen, stone, day.crowd, figures) }
   draw_citizens(pen, camera, figures, time)
+  if hand.whistle is some(stone) { draw_aim(pen, stone) }
 }

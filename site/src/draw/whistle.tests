@@ -1,7 +1,9 @@
 import test_tabs { BrowserTab, TestColor, css, wait }
-import ../helpers { begin_monday, click_at, color_at, point_at, tally_number, wait_for_dusk }
+import ../helpers {
+  begin_monday, click_at, color_at, open_on_phone, point_at, tally_number, wait_for_dusk,
+}
 import ../rules/day { Day }
-import ../rules/geometry { Point, point3, polygon }
+import ../rules/geometry { Point, point, point3, polygon }
 import ./flatland { town_camera }
 
 with test_tabs
@@ -57,6 +59,37 @@ test "those who would hear are ringed, and in a pause they look called as soon a
   click_at(tab, 12.0, 9.0)
   for i, place in places {
     expect is_circled(tab, place else continue, 0.72) == hearers[i]
+  }
+}
+
+fn is_pink(color: TestColor) -> Bool { color.r > 200 and color.g < 90 and color.b > 100 }
+
+fn is_deep_blue(color: TestColor) -> Bool { color.b - color.r > 90 }
+
+test "in a knot of walkers, the whistle's stone is plain, and so is who would hear" {
+  set_time_limit(4m)
+  (width, height) = each((1280, 800), (360, 740))
+  tab = open_on_phone(width, height)
+  tab.click("Begin Monday")
+  while tally_number(tab, "data-tick") < 120 { wait(250ms) }
+  for key in ["p", "w"] { tab.press(key) }
+  point_at(tab, 25.0, 13.0)
+
+  // The picture is a tick behind.
+  var day = Day(:monday, tally_number(tab, "data-seed"))
+  for _ in 1..120 { day.advance() }
+  (aim, hearers) =
+    (point(25.0, 13.0), day.crowd.citizens.filter(it => it.hears(Stone { x: 25, y: 13 })))
+  places = hearers.filter_map(citizen => citizen.walk()?.position())
+  expect places.count(place => (place - aim).length() < 3.0) >= 6
+  expect places.any(place => (place - aim).length() < 0.5)
+
+  for p in polygon(aim, 0.5, 4) { expect is_pink(color_at(tab, p.x, p.y)) }
+  expect polygon(aim, 2.8, 4).count(p => is_pink(color_at(tab, p.x, p.y))) >= 3
+
+  // Each has a part of the line that goes round them all.
+  for place in places {
+    expect polygon(place, 1.1, 16).any(p => is_deep_blue(color_at(tab, p.x, p.y)))
   }
 }
 
