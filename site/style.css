@@ -114,10 +114,15 @@ aside { display: flex; flex-direction: column; gap: 0.6rem; min-width: 0 }
   user-select: none;
 }
 
+.town .faint { opacity: 0.35 }
 .town .north { translate: -50% -115% }
 .town .south { translate: -50% 15% }
 .town .east { translate: 15% -50% }
 .town .west { translate: -115% -50% }
+.town .north_east { translate: -4% -96% }
+.town .north_west { translate: -96% -96% }
+.town .south_east { translate: -4% -4% }
+.town .south_west { translate: -96% -4% }
 
 .portrait { display: block; width: 2.9rem; aspect-ratio: 1; flex: none }
 

@@ -50,13 +50,19 @@ pub fn draw_forecast(pen: Pen, spread: Set<Stone>, hue: F64) {
   stroke(pen, tint(hue, 45.0), 0.1, dashes: [0.25, 0.25])
 }
 
-// An arrow from where a visitor's center is now to the end of its track, if it has anywhere to go.
-pub fn draw_heading(pen: Pen, center: Point, track: Track, hue: F64) {
-  ahead = (track.to - track.from).normalize() else return
+// One barb, the tip and the other barb. A visitor that has nowhere to go has no arrow.
+pub fn arrowhead(track: Track) -> List<Point>? {
+  ahead = try (track.to - track.from).normalize()
   barbs = [-0.8, 0.8].map(side => track.to - ahead * 1.2 + ahead.perpendicular() * side)
+  [barbs[0], track.to, barbs[1]].list()
+}
+
+// An arrow from where a visitor's center is now to the end of its track.
+pub fn draw_heading(pen: Pen, center: Point, track: Track, hue: F64) {
+  head = arrowhead(track) else return
   pen.begin_path()
   trace_line(pen, [center, track.to])
-  trace_line(pen, [barbs[0], track.to, barbs[1]])
+  trace_line(pen, head)
   stroke(pen, "white", 0.56)
   stroke(pen, tint(hue, 36.0), 0.3)
 }

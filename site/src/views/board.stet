@@ -80,9 +80,10 @@ pub view Board() {
       on.blur={roping.cancel()}
       on.keydown={press_key(event)}
     ></canvas>
-    for tag in tags_of(game.day) {
+    for tag in tags_of(game.day, whistle: roping.whistle_aim) {
       <span
         class="number {color_of(tag.number).name} {tag.side.name}"
+        class.faint={tag.hides_stone(roping.whistle_aim)}
         style.left="{100.0 * (tag.anchor.x + 0.5) / F64(columns)}%"
         style.top="{100.0 * (tag.anchor.y + 0.5) / F64(rows)}%"
       >
