@@ -66,5 +66,5 @@ table routine_advice(has_visitor: Bool, has_rope_out: Bool, has_roamers: Bool) -
   false | false | true  => "The streets are clear. The next visitor may land anywhere."
   false | true  | _     => "The streets are clear. Rope that's left out only makes walks longer."
   true  | false | _     => "Drag to lay rope, and keep walkers away from the outline."
-  true  | true  | _     => "Leave one side of a fence open, and click a rope when you're done with it."
+  true  | true  | _     => "Leave one side of a fence open. Drag a rope to slide it, or click to take it back."
 }

@@ -47,6 +47,13 @@ pub view Guide() {
       "With the keys, the arrows move a cursor over the town, Enter ties each end, Delete takes a "
       "rope back, and Space pauses."
     </p>
+    <h3>"Sliding a rope"</h3>
+    <p>
+      "Drag a rope by its middle to slide it, and any that are tied to its posts stay tied. Nothing "
+      "changes until you let go, and it needs no spare rope. With the keys, S takes hold of the rope "
+      "at the cursor, the arrows move it, Enter lets go and Escape cancels. A drag from a post lays "
+      "a new rope, so a very short one may slide only by the keys."
+    </p>
     <h3>"The whistle"</h3>
     <p>
       "Raise it with its button or W, even in a pause, and then click or tap an open stone, or press "

@@ -53,3 +53,12 @@ test "the first screen and the guide explain roaming and the whistle" {
     expect tab.has_text(css(".guide"), words)
   }
 }
+
+test "the first screen and the guide explain sliding" {
+  tab = open_tab("/")
+  expect tab.has_text(css(".welcome"), "to slide along or take back")
+  tab.click("Field guide")
+  for words in ["Drag a rope by its middle", "S takes hold", "may slide only by the keys"] {
+    expect tab.has_text(css(".guide"), words)
+  }
+}

@@ -14,7 +14,7 @@ pub view Welcome() {
     </p>
     <ol>
       <li><b>"Name it"</b>" from its first slices, and you'll see where it's going."</li>
-      <li><b>"Rope it off."</b>" You have {rope_supply} lengths, and can take any back."</li>
+      <li><b>"Rope it off."</b>" You have {rope_supply} lengths, to slide along or take back."</li>
       <li><b>"Whistle"</b>" to call people clear of it."</li>
       <li>
         <b>"Keep the streets moving."</b>" People take the shortest way, and never look ahead."
