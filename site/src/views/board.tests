@@ -1,5 +1,7 @@
 import test_tabs { BrowserTab, TestColor, becomes_true, css, open_tab, wait }
-import ../helpers { begin_monday, board, click_at, color_at, drag, open_on_phone, text_of }
+import ../helpers {
+  begin_monday, board, click_at, color_at, drag, open_on_phone, point_at, text_of,
+}
 import ../rules/geometry { center_of }
 import ../rules/town { houses }
 
@@ -66,4 +68,19 @@ test "in a pause, a citizen's ! goes as soon as the rope that stopped them is re
   expect color_at(tab, 7.75, 4.28) != red
   drag(tab, 23.0, 11.0, 23.0, 22.0)
   expect color_at(tab, 7.75, 4.28) == red
+}
+
+test "in a pause, the marks stay while a rope is held, and follow as soon as it's let go" {
+  set_time_limit(2m)
+  tab = begin_monday()
+  drag(tab, 4.0, 5.0, 10.0, 5.0)
+  tab.click("Hurry")
+  expect becomes_true(20s, () => text_of(tab, "#advice").ends_with("no way through."))
+  tab.click("Pause")
+  point_at(tab, 7.0, 5.0)
+  tab.pointer_down()
+  point_at(tab, 12.0, 19.0)
+  expect marked(tab) == [(7, 5)]
+  tab.pointer_up()
+  expect marked(tab) == [] and text_of(tab, "#advice").starts_with("Time has stopped.")
 }

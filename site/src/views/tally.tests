@@ -1,6 +1,7 @@
 import test_tabs { BrowserTab, css, open_tab, wait }
-import ../helpers { click_at, drag, tally_number, text_of }
-import ../rules/rope { rope }
+import ../helpers { click_at, drag, point_at, tally_number, text_of }
+import ../rules/rope { Rope, rope }
+import ../rules/slide { Slide }
 import ../rules/day { Day }
 import ../rules/week { Weekday }
 
@@ -45,6 +46,18 @@ fn Shadow.lay(edit self, tab: BrowserTab, x: Int, y: Int, to_x: Int, to_y: Int) 
   expect @warded.lay(rope(x, y, to_x, to_y)) == :laid
 }
 
+// Slides a rope by its middle, after one slide that's refused and one that's cancelled.
+fn Shadow.slide(edit self, tab: BrowserTab, laid: Rope, dx: Int, dy: Int) {
+  (x, y) = (F64((laid.from.x + laid.to.x) / 2), F64((laid.from.y + laid.to.y) / 2))
+  drag(tab, x, y, x, 0.0)
+  expect text_of(tab, "#advice").starts_with("That slide would")
+  point_at(tab, x, y)
+  for key in ["s", "shift+down", "escape"] { tab.press(key) }
+
+  drag(tab, x, y, x + F64(dx), y + F64(dy))
+  expect @warded.slide(Slide { rope: laid, dx, dy }) == :slid
+}
+
 // Blows the whistle three stones along somebody's route, so that it's sure to be heard.
 fn Shadow.blow(edit self, tab: BrowserTab) {
   stone =
@@ -78,6 +91,7 @@ test "the page's totals, stars and record are what the rules give for the warden
   tab.click(css(".teal button", text: shadow.warded.visits[1].visitor.solid.title))
 
   shadow.follow(tab, 5250ms)
+  shadow.slide(tab, rope(31, 10, 41, 10), -4, 5)
   click_at(tab, 16.0, 14.0)
   shadow.warded.reclaim(rope(16, 10, 16, 21))
   shadow.blow(tab)
