@@ -16,7 +16,7 @@ pub table Notice.text(self) -> Text {
   :no_spare_rope             => "All your rope is out. Click a rope to take it back."
   :rope_already_there        => "There's a rope there already."
   :nothing_to_reclaim        => "Drag to lay a rope, or click one to take it back."
-  :nothing_to_slide => "Put the cursor on a rope, and S will take hold of it."
+  :nothing_to_slide          => "Put the cursor on a rope, and S will take hold of it."
   :slide_refused(snag)       => reason_for(snag)
   :whistle_refused(obstacle) => "{obstacle.title} is on that stone. Blow the whistle on an open one."
 }

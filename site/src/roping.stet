@@ -30,7 +30,8 @@ pub live slide = @hold?.slide
 // A mouse that only passes by doesn't disturb such a slide.
 live is_held_by_keys = @hold is not none and @press is none
 
-pub live slide_advice = @slide.map(held => advise_on_slide(held.snag_in(game.day.ropes), @is_held_by_keys))
+pub live slide_advice =
+  @slide.map(held => advise_on_slide(held.snag_in(game.day.ropes), @is_held_by_keys))
 
 // Where the pointer or the keyboard's cursor is, and where one end of a new rope has been tied.
 pub var cursor: Stone? = none

@@ -9,7 +9,14 @@ import ./ink { Pen, dark_ink, fill, stroke, trace_circle, trace_line }
 const hemp = "#e0a63c"
 const refused = "#c2271d"
 
-pub data Hand { cursor: Stone?, anchor: Stone?, pending: Rope?, slide: Slide?, pointed_at: Rope?, whistle: Stone? }
+pub data Hand {
+  cursor: Stone?,
+  anchor: Stone?,
+  pending: Rope?,
+  slide: Slide?,
+  pointed_at: Rope?,
+  whistle: Stone?,
+}
 
 pub fn draw_rope(pen: Pen, rope: Rope, color: Str = hemp) {
   draw_length(pen, [center_of(rope.from), center_of(rope.to)], color)

@@ -164,10 +164,42 @@ pub fn Day.reclaim_all(edit self) {
 
 // The ropes all move before anyone thinks again, so that no call is lost to a moment in between.
 pub fn Day.slide(edit self, slide: Slide) -> Sliding {
+  spec before = old @ropes.laid
+  claim (result == :unmoved) == (not before.has(slide.rope) or (slide.dx == 0 and slide.dy == 0))
+  claim if result != :unmoved { (result == :slid) == slide.can_be_made(before) }
+  claim @ropes.laid.size == before.size and @ropes.spare == old @ropes.spare
+  claim if result == :slid {
+    @is_rerouted(old self) and every i, rope in before { slide.takes(rope, @ropes.laid[i]) }
+  } else {
+    identical(self, old self)
+  }
+
+  // Whatever comes of it, no fence comes apart at a post.
+  claim every i, one in before {
+    every j, other in before {
+      if share_a_post(one, other) { share_a_post(@ropes.laid[i], @ropes.laid[j]) }
+    }
+  }
+
+  // Nor is anyone moved, or any errand run or changed.
+  claim @crowd.errands == old @crowd.errands
+    and every i, citizen in @crowd.citizens { is_undisturbed((old @crowd).citizens[i], citizen) }
+
   if not @ropes.laid.has(slide.rope) or (slide.dx == 0 and slide.dy == 0) { return :unmoved }
   @ropes = slide.applied_to(@ropes) catch snag { return :refused(snag) }
   @replan()
   :slid
+}
+
+spec fn share_a_post(one: Rope, other: Rope) -> Bool {
+  one.from == other.from or one.from == other.to or one.to == other.from or one.to == other.to
+}
+
+spec fn is_undisturbed(before: Citizen, after: Citizen) -> Bool {
+  :walking(was) = before.doing else return identical(before, after)
+  after.doing is :walking(walk)
+    and (walk.stone, walk.heading, walk.offset) == (was.stone, was.heading, was.offset)
+    and walk.goal == was.goal
 }
 
 fn Day.replan(edit self) {
