@@ -27,8 +27,8 @@ needs Node 22.15 or later, and its page tests need Chromium.
 - **Whistle to call people clear.** The Whistle button or W raises it, and the town then shows its
   earshot and rings those who would hear. Click or tap a stone, or press Enter at the cursor, and
   they come to that stone. Escape, W or the button lowers it.
-- **Pause** (P) whenever you like, since you can still name, rope and whistle. H hurries, and R
-  reclaims all.
+- **Pause** (P) whenever you like, since you can still name, rope, slide and whistle. H hurries, and
+  R reclaims all.
 - **Earn three stars a day,** against the same day with no warden: one for more errands run, one for
   safety (rule 4), and one for every visitor named at the first try.
 
@@ -99,8 +99,10 @@ reload drops the day at once.
       half-laid rope, such as the town losing the focus, but a mouse that only passes by leaves the
       keys' slide alone. Delete still goes by where the ropes lie, and not by the preview.
     - None begins while the whistle is raised. Taking hold with S drops a half-laid rope.
-13. **The whistle's stone and an arrow's tip are plain.** The stone is marked on top of any crowd. A
-    visitor's number goes to another side of its outline, where it would hide either.
+13. **The whistle's stone and an arrow's tip are plain.** The stone has pink crosshairs, and its edge
+    is drawn on top of any crowd. Rings that overlap are drawn as one line round the whole knot. A
+    visitor's number moves to another side of its outline rather than hide either, and keeps out of
+    earshot if it can. With nowhere else to go, it fades over the stone.
 
 A citizen's "!" and "?" follow the ropes and the whistle at once, even in a pause.
 
@@ -173,6 +175,19 @@ page holds, which the page can change only by the methods that they cover.
 - No walker goes from one stone to the next across the straight line between a rope's posts, unless
   that rope lies over the stone that they're leaving.
 
+**Sliding**
+
+- A slide moves every rope's end that's on either of its two posts by its columns and rows, and no
+  other end. The number of spare ropes stays the same. Working those columns and rows out from a
+  drag or the keys is only tested.
+- Ropes that shared a post before a slide still share one after it.
+- It moves no citizen, changes nobody's errand and counts none. It changes nothing but the ropes, the
+  routes and any call that's left with no route, and every route is a shortest one again at once.
+- A slide of a rope that's out, by a stone or more, is made just when every rope would be in town,
+  have two different posts at most 12 stones apart, and not share both with another. Any other leaves
+  the day exactly as it was. Which reason is given is only tested, as is that the page leaves the day
+  alone while a rope is held, or when a slide is cancelled.
+
 **The whistle**
 
 - It's blown just when the stone is open and the last blow was long enough ago. A refusal changes
@@ -224,13 +239,14 @@ A rope's length is checked whenever one is made, and saved stars are checked as 
 - That Monday's citizens do what they did before. day.tests has a digest of every footstep of
   three Mondays, as recorded before there was a whistle.
 - That the page's totals, stars and saved record are right. One test plays a day on the page, with
-  pauses, hurrying, ropes, whistles and names, and compares it with the same day played by the rules
-  alone. The whole-day totals in dusk.tests are recorded from runs, and show only that something
-  changed.
+  pauses, hurrying, ropes, slides, whistles and names, and compares it with the same day played by
+  the rules alone. The whole-day totals in dusk.tests are recorded from runs, and show only that
+  something changed.
 - That being asked whether to leave, and staying, changes nothing. That same test is asked five
   times, and others try keys, clicks and a finger behind the question.
 - That dusk comes just when the day is over, and that the replay has an entry for each tick. Those
   are the two tested claims in game.stet.
+- That no number hides an arrow's tip. That's tried every half second of 15 draws, at five widths.
 - All else that the page shows, and its handling of the mouse, touch and keys. The tests read back
   its figures, sample its canvases, and try it in windows of several shapes and sharpnesses. Nothing
   checks how the sounds sound, or the colors of its text and buttons.
