@@ -172,10 +172,12 @@ test "Escape or the whistle cancels a drag's slide, and none begins while the wh
   tab = town_with([rope(20, 10, 28, 10)])
   for key in ["escape", "w"] {
     hold(tab, 24.0, 10.0, 24.0, 14.0)
-    expect has_rope_at(tab, 22.0, 14.0)
+
+    // This is beyond the whistle's crosshairs, whose pink would pass for hemp.
+    expect has_rope_at(tab, 20.5, 14.0)
     tab.press(key)
     tab.pointer_up()
-    expect has_just(tab, [rope(20, 10, 28, 10)]) and not has_rope_at(tab, 22.0, 14.0)
+    expect has_just(tab, [rope(20, 10, 28, 10)]) and not has_rope_at(tab, 20.5, 14.0)
   }
 
   drag(tab, 24.0, 10.0, 24.0, 20.0)
