@@ -129,9 +129,15 @@ It was tuned on other draws. To measure both again:
 
 ## What's proved
 
-`stet prove` checks these, for any day and any moves of the warden's. They hold for every call that
-returns, and that nothing panics or hangs is only tested. They reach as far as the `Day` that the
-page holds, which the page can change only by the methods that they cover.
+`stet prove` checks these, for any day and any moves of the warden's. They're about the game's
+rules, which the page can't get round. These are only tested:
+
+- Which move a click, a drag or a key makes, including whether a press is a click or a drag.
+- All that the page draws and says, including who has a "!" and how many have "no way through".
+- That nothing crashes or hangs.
+
+REVIEWS.md has bugs in the first two. Below, a tick is a twelfth of a second, and the town "without
+you" is the same day with no warden.
 
 **Walking**
 
@@ -139,28 +145,27 @@ page holds, which the page can change only by the methods that they cover.
   the ropes that are out and that tick's outlines. It leads to the whistle's stone if they're
   called, and otherwise to their door. They stand still only if there's no route, or while they feel
   an outline.
-- Between stones they move a fifth of a stone in each tick, and turn back just when the way has
-  closed. They never step onto a closed stone or cut the corner of one.
+- They move a fifth of a stone in each tick. A step that's begun is finished, even if a rope or a
+  whistle has given them a new route, unless its way closes before they've left their stone. Then
+  they turn back. They never step onto a closed stone or cut the corner of one.
 - Nobody is ever walking on a stone of a house, a tree or an outline. Which stones those shapes
   touch is only tested.
 - A walker stops to feel just when an outline is on the next stone, unless they're called or have
   lately felt one. They're lifted just when it's on their own. Nobody indoors is lifted.
 - A door counts as cut off just when some walker who's bound for it has no route from their stone,
-  round the ropes that are out and that tick's outlines. Drawing its mark is only tested.
+  round the ropes that are out and that tick's outlines.
 - The totals count each arrival and each lifting once. That an errand's goal is a far door is only
   tested.
 
 **Not knowing the future**
 
-- If two days have the same citizens and ropes, and their outlines at the next tick give the same
-  list of stones, their citizens do just the same. That's so whatever the solids are, whatever
-  they'll do later and whatever has been named.
-- A tick's stones are worked out from the slice at that very tick. There are none before a visitor
+- What citizens do in a tick depends on the visitors only through the stones that they cover in that
+  tick. It makes no difference what the solids are, what they'll do later or what has been named.
+- The stones that a visitor covers come from its slice at that very tick. There are none before it
   arrives or after it has gone.
-- A visitor's depth, and how far it has gone along its path, are in proportion to the time since it
-  arrived, to within a millionth of a stone, and nothing in a day changes a visitor. This is for
-  solids and paths of up to 100 stones, and times up to a million ticks. That the real ones are no
-  larger is tested, as is that the outline moves by that much.
+- A visitor sinks and travels at a steady speed, to within a millionth of a stone, and nothing in a
+  day changes it. This is for solids and paths of up to 100 stones, and times up to a million ticks.
+  It's only tested that the real ones are no larger, and that the outline keeps up with its solid.
 
 **Rope**
 
@@ -178,20 +183,19 @@ page holds, which the page can change only by the methods that they cover.
 **Sliding**
 
 - A slide moves every rope's end that's on either of its two posts by its columns and rows, and no
-  other end. The number of spare ropes stays the same. Working those columns and rows out from a
-  drag or the keys is only tested.
+  other end. The number of spare ropes stays the same.
 - Ropes that shared a post before a slide still share one after it.
 - It moves no citizen, changes nobody's errand and counts none. It changes nothing but the ropes, the
   routes and any call that's left with no route, and every route is a shortest one again at once.
-- A slide of a rope that's out, by a stone or more, is made just when every rope would be in town,
-  have two different posts at most 12 stones apart, and not share both with another. Any other leaves
-  the day exactly as it was. Which reason is given is only tested, as is that the page leaves the day
-  alone while a rope is held, or when a slide is cancelled.
+- A slide is refused just when it would put a post out of town, stretch a rope past 12 stones, bring
+  a rope's two ends together, or leave two ropes on the same two posts.
+- One that's refused or goes nowhere leaves the day exactly as it was. That holding a rope or
+  cancelling changes nothing is only tested.
 
 **The whistle**
 
 - It's blown just when the stone is open and the last blow was long enough ago. A refusal changes
-  nothing. Which reason is given is only tested.
+  nothing.
 - It's heard by just the walkers within five stones, and everyone else is left exactly as they were.
   Each who hears it stops feeling and drops any earlier call. They have a shortest route to its
   stone at once, unless there's none or they're already there.
@@ -202,23 +206,25 @@ page holds, which the page can change only by the methods that they cover.
 
 **Names and stars**
 
-- A visitor's right name is always among its choices, and only that name solves it. Nothing but a
-  wrong name's penalty holds it up. A name changes only that visitor's riddle.
-- A visitor has a forecast just when it's solved, and that has every stone that it's yet to cover,
-  and no others. The path for its arrow is given just then too. That the page shows nothing sooner
-  is only tested.
+- A visitor's right name is always among its choices, and no other is accepted. While the visitor
+  has a card, only the wait after a wrong name holds it up. That it has one throughout is only
+  tested. A guess changes nothing for the citizens or for other visitors.
+- A visitor has a forecast and an arrow's path just when it's been named. The forecast has every
+  stone that it covers now or will cover, and no others. That the page shows nothing sooner is only
+  tested.
 - The town "without you" starts as the real one does, and does just what that would with no rope
   and no whistle.
 - There's one star for at least one more errand, one for at most half as many lifted along with at
   least three quarters as many errands, and one for naming every visitor with no wrong name.
 - A warden who costs the town most of its errands gets no star but the one for naming.
-- The number of errands that's worked out for the star for safety is the least that will do. What
-  the report says of it is only tested.
-- Recording a day never lowers its stars, or changes another day's.
+- The number of errands that's worked out for the star for safety is the least that will do.
+- Recording a day never lowers its stars, or changes another day's. Keeping them in the browser is
+  only tested.
 
 ## What's checked as it runs
 
-A rope's length is checked whenever one is made, and saved stars are checked as they're read.
+A rope's length is checked whenever one is made, and saved stars are checked as they're read. If any
+day's are damaged, every day starts again with no stars.
 
 ## What's only tested
 
