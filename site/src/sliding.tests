@@ -12,7 +12,7 @@ with test_tabs
 
 const post = TestColor { r: 0xfb, g: 0xf6, b: 0xe8, a: 255 }
 
-fn lay(tab: BrowserTab, ropes: [Rope]) {
+pub fn lay(tab: BrowserTab, ropes: [Rope]) {
   for laid in ropes {
     (from, to) = (center_of(laid.from), center_of(laid.to))
     drag(tab, from.x, from.y, to.x, to.y)
@@ -26,7 +26,7 @@ fn town_with(ropes: [Rope]) -> BrowserTab {
 }
 
 // Whether the town has just these ropes. A preview's posts are fainter, and don't count.
-fn has_just(tab: BrowserTab, ropes: [Rope]) -> Bool {
+pub fn has_just(tab: BrowserTab, ropes: [Rope]) -> Bool {
   spare(tab) == "{8 - ropes.size} of 8 ropes" and ropes.all(laid => {
     ends = [center_of(laid.from), center_of(laid.to)]
     ends.all(end => color_at(tab, end.x, end.y) == post) and is_drawn(tab, laid)
@@ -45,13 +45,13 @@ fn is_drawn(tab: BrowserTab, laid: Rope) -> Bool {
   })
 }
 
-fn hold(tab: BrowserTab, x: F64, y: F64, to_x: F64, to_y: F64) {
+pub fn hold(tab: BrowserTab, x: F64, y: F64, to_x: F64, to_y: F64) {
   point_at(tab, x, y)
   tab.pointer_down()
   point_at(tab, to_x, to_y)
 }
 
-fn swipe(tab: BrowserTab, x: F64, y: F64, to_x: F64, to_y: F64) {
+pub fn swipe(tab: BrowserTab, x: F64, y: F64, to_x: F64, to_y: F64) {
   (from, to) = (pixels(tab, x, y), pixels(tab, to_x, to_y))
   tab.finger_down(board, from.0, from.1)
   tab.finger_move(board, to.0, to.1)
