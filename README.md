@@ -19,7 +19,8 @@ needs Node 22.15 or later, and its page tests need Chromium.
   none. The field guide (G) has the slices of the solids that may come that day, and between days it
   has all twelve.
 - **Drag to lay a rope,** and click one to take it back. With the keys, the arrows move a cursor
-  (four stones with Shift), Enter ties each end, Delete reclaims and Escape cancels.
+  (four stones with Shift), Enter ties each end, Delete reclaims and Escape cancels. A press that
+  strays more than 6 pixels is a drag.
 - **Drag a rope by its middle to slide it,** and any that are tied to it follow. With the keys, S
   takes hold of the rope at the cursor, the arrows move it, and Enter lets go. A drag from within
   1.2 stones of a post, or 2.1 with a finger, lays a new rope instead. So a very short rope, of up to
@@ -103,6 +104,11 @@ reload drops the day at once.
     is drawn on top of any crowd. Rings that overlap are drawn as one line round the whole knot. A
     visitor's number moves to another side of its outline rather than hide either, and keeps out of
     earshot if it can. With nowhere else to go, it fades over the stone.
+14. **A drag never reclaims a rope.** A press that never strays more than 6 pixels from where it
+    began is a click, by mouse or finger, on any screen. Anything more is a drag.
+    - A drag of a single stone slides or lays like any other. A new rope's far end is drawn to other
+      posts, but never back to its own first post.
+    - A drag that ends on the stone where it began, or on its own first post, changes nothing.
 
 A citizen's "!" and "?" follow the ropes and the whistle at once, even in a pause.
 

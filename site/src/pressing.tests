@@ -74,6 +74,19 @@ test "a drag of one stone from a post lays a rope, and one that comes back does 
   expect has_just(tab, [rope(20, 10, 28, 10), rope(28, 10, 29, 10)])
 }
 
+test "a press of 6 pixels is a click, and one of 7 isn't, even if it comes back" {
+  set_time_limit(2m)
+  (width, height) = each((1280, 800), (360, 740))
+  is_touch = each(false, true)
+  tab = town_of(width, height, [rope(20, 10, 28, 10)])
+  scale = tab.bounding_box(board).width / 48.0
+  start = (point(24.5, 10.5) * scale).map(n => n.floor())
+  press_along(tab, [start, start + point(7.0, 0.0), start], is_touch)
+  expect has_just(tab, [rope(20, 10, 28, 10)])
+  press_along(tab, [start, start + point(6.0, 0.0)], is_touch)
+  expect has_just(tab, [])
+}
+
 fn stone_of(p: Point) -> Stone {
   Stone { x: p.x.round().to_int_clamped(), y: p.y.round().to_int_clamped() }
 }
@@ -110,9 +123,10 @@ fn nearest_of(posts: [Stone], p: Point, reach: F64) -> Stone? {
   if (center_of(post) - p).length() <= reach { post } else { none }
 }
 
-fn press_along(tab: BrowserTab, path: [Point], scale: F64, is_touch: Bool) {
-  for i, p in path {
-    (x, y) = ((p.x + 0.5) * scale, (p.y + 0.5) * scale)
+// The path is in pixels of the board.
+fn press_along(tab: BrowserTab, path: [Point], is_touch: Bool) {
+  for i, pixel in path {
+    (x, y) = (pixel.x, pixel.y)
     if not is_touch {
       tab.point_at(board, x, y)
       if i == 0 { tab.pointer_down() }
@@ -134,6 +148,9 @@ test "a short press of any kind does what the rules say, by mouse or finger, on 
   is_touch = each(false, true)
   fence = [rope(20, 10, 28, 10), rope(30, 11, 30, 18)]
   tab = town_of(width, height, fence)
+
+  // With one dot to a pixel, a slanting rope's edge is too blurred to read on a phone.
+  if width == 360 { tab.resize(width, height, pixel_ratio: 2.0) }
   scale = tab.bounding_box(board).width / 48.0
   var rng = random.new(width), seen = Set<Outcome>()
   for _ in 0..30 {
@@ -149,7 +166,7 @@ test "a short press of any kind does what the rules say, by mouse or finger, on 
     for laid in fence { _ = ropes.lay(laid) }
     outcome = play_out(edit ropes, path, scale, is_touch)
     seen.add(outcome)
-    press_along(tab, path, scale, is_touch)
+    press_along(tab, path.map(p => (p + point(0.5, 0.5)) * scale), is_touch)
     expect has_just(tab, ropes.laid)
     if outcome != :nothing {
       tab.press("r")

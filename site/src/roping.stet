@@ -7,16 +7,21 @@ import ./rules/paving { Stone, columns, rows }
 import ./rules/rope { Rope, stretch }
 import ./rules/slide { Slide }
 
-// How far away a rope can be picked up from, and how far a press can stray before it's a drag. A
-// finger is blunter than a mouse.
+// How far away a rope can be picked up from. A finger is blunter than a mouse.
 table reach(is_touch: Bool) -> F64 {
   true  => 1.8
   false => 0.9
 }
 
+// A press that never strays further than this is a click, however large the town is drawn.
+const click_pixels = 6.0
+
 const middle = Stone { x: columns / 2, y: rows / 2 }
 
-data Press { pointer: Int, at: Point, is_drag: Bool = false }
+// A mouse or a finger. Its `place` is in stones, and `pixel` is that same place on the board.
+pub data Pointer { id: Int, is_touch: Bool, place: Point, pixel: Point }
+
+data Press { start: Pointer, is_drag: Bool = false }
 
 // A rope that's being slid, and the stone where it was taken hold of.
 data Hold { slide: Slide, grip: Stone }
@@ -65,12 +70,21 @@ fn stone_near(p: Point) -> Stone {
 
 // Ends are drawn to posts that are already there, so that a fence has no gaps by accident.
 fn snap(p: Point, is_touch: Bool) -> Stone {
-  if game.is_whistle_raised or @hold is not none { return stone_near(p) }
-  post_near(p, is_touch) else stone_near(p)
+  stone = stone_near(p)
+  if game.is_whistle_raised or @hold is not none { return stone }
+
+  // A new rope has no length while it's on its own first post, or back where its drag began.
+  if @anchor is some(anchor) {
+    began_on = @press.map(press => stone_near(press.start.place))
+    if stone == anchor or began_on == stone { return anchor }
+  }
+
+  post_near(p, is_touch) else stone
 }
 
+// A new rope's own first post doesn't count, or no rope could end beside it.
 fn post_near(p: Point, is_touch: Bool) -> Stone? {
-  game.day.ropes.nearest_post(p, reach(is_touch) + 0.3)
+  game.day.ropes.nearest_post(p, reach(is_touch) + 0.3, apart_from: @anchor)
 }
 
 fn begin_drag(from: Point, is_touch: Bool) {
@@ -90,22 +104,35 @@ fn pull_to(x: Int, y: Int) {
   }
 }
 
-pub fn press_at(p: Point, pointer: Int, is_touch: Bool) {
-  if @press is some(held) and held.pointer != pointer { return }
-  @press = Press { pointer, at: p }
+pub fn press_at(pointer: Pointer) {
+  claim game.reclaim never called
+
+  if @press is some(held) and held.start.id != pointer.id { return }
+  @press = Press { start: pointer }
   @anchor = none
   @hold = none
-  @cursor = snap(p, is_touch)
+  @cursor = snap(pointer.place, pointer.is_touch)
 }
 
-pub fn move_to(p: Point, pointer: Int, is_touch: Bool) {
+// Whether the press is a drag, now that its own pointer has come here.
+spec fn Press.has_strayed(self, pointer: Pointer) -> Bool {
+  @is_drag or (pointer.id == @start.id and (pointer.pixel - @start.pixel).length() > 6.0)
+}
+
+pub fn move_to(pointer: Pointer) {
+  claim game.reclaim never called
+  claim if old @press is some(before) {
+    @press is some(after)
+      and identical(after.start, before.start)
+      and after.is_drag == before.has_strayed(pointer)
+  }
+
   if @is_held_by_keys { return }
+  (p, is_touch) = (pointer.place, pointer.is_touch)
   if @press is some(held) {
-    if held.pointer != pointer { return }
-    if not held.is_drag
-        and not game.is_whistle_raised
-        and (p - held.at).length() > reach(is_touch) {
-      begin_drag(held.at, is_touch)
+    if held.start.id != pointer.id { return }
+    if not held.is_drag and (pointer.pixel - held.start.pixel).length() > click_pixels {
+      if not game.is_whistle_raised { begin_drag(held.start.place, is_touch) }
       @press = Press { ..held, is_drag: true }
     }
   }
@@ -115,22 +142,26 @@ pub fn move_to(p: Point, pointer: Int, is_touch: Bool) {
   @aim = (p, reach(is_touch))
 }
 
-pub fn release_at(p: Point, pointer: Int, is_touch: Bool) {
-  if @press?.pointer != some(pointer) { return }
-  move_to(p, pointer, is_touch)
+pub fn release_at(pointer: Pointer) {
+  // A drag never reclaims a rope.
+  claim if old @press is some(press) and press.has_strayed(pointer) { game.reclaim never called }
+
+  if @press?.start.id != some(pointer.id) { return }
+  move_to(pointer)
   if game.is_whistle_raised {
     // A drag that ends out of town has been thought better of.
-    if (center_of(stone_near(p)) - p).max_abs_component() <= 0.5 { game.blow(stone_near(p)) }
+    stone = stone_near(pointer.place)
+    if (center_of(stone) - pointer.place).max_abs_component() <= 0.5 { game.blow(stone) }
+  } else if @press?.is_drag == false {
+    reclaim_pointed()
   } else if @slide is some(slide) {
     game.slide(slide)
-  } else if @anchor is none {
-    reclaim_pointed()
   } else {
     lay_pending()
   }
 
   cancel()
-  if is_touch { @cursor = none }
+  if pointer.is_touch { @cursor = none }
 }
 
 // Drops whatever is half done.

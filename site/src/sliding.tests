@@ -5,7 +5,7 @@ import ./helpers {
   wait_for_dusk,
 }
 import ./roping { has_rope_at, paused_at_dawn, spare }
-import ./rules/geometry { center_of, point3 }
+import ./rules/geometry { Point, center_of, point3 }
 import ./rules/rope { Rope, rope }
 
 with test_tabs
@@ -27,21 +27,32 @@ fn town_with(ropes: [Rope]) -> BrowserTab {
 
 // Whether the town has just these ropes. A preview's posts are fainter, and don't count.
 pub fn has_just(tab: BrowserTab, ropes: [Rope]) -> Bool {
+  scale = scale_once_drawn(tab)
   spare(tab) == "{8 - ropes.size} of 8 ropes" and ropes.all(laid => {
     ends = [center_of(laid.from), center_of(laid.to)]
-    ends.all(end => color_at(tab, end.x, end.y) == post) and is_drawn(tab, laid)
+    ends.all(end => sample(tab, scale, end) == post) and has_edge(tab, scale, laid)
   })
 }
 
+// Waits for the next frame, and gives a stone's width in pixels.
+fn scale_once_drawn(tab: BrowserTab) -> F64 {
+  wait(250ms)
+  tab.bounding_box(board).width / 48.0
+}
+
+fn sample(tab: BrowserTab, scale: F64, p: Point) -> TestColor {
+  tab.color_at(board, (p.x + 0.5) * scale, (p.y + 0.5) * scale)
+}
+
+fn is_drawn(tab: BrowserTab, laid: Rope) -> Bool { has_edge(tab, scale_once_drawn(tab), laid) }
+
 // This looks a little way from the middle, where the cursor tends to be. A rope may be hemp or
 // white, but either way it has dark edges.
-fn is_drawn(tab: BrowserTab, laid: Rope) -> Bool {
+fn has_edge(tab: BrowserTab, scale: F64, laid: Rope) -> Bool {
   (from, to) = (center_of(laid.from), center_of(laid.to))
-  wait(250ms)
   List.filled_by(9, i => 0.1 + 0.02 * F64(i)).any(aside => {
     p = from.mix(to, 0.3) + (to - from).perpendicular() * (aside / (to - from).length())
-    (across, down) = pixels(tab, p.x, p.y)
-    tab.color_at(board, across, down).g < 170
+    sample(tab, scale, p).g < 170
   })
 }
 

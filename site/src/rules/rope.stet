@@ -163,9 +163,9 @@ proof fn hair_keeps_order(near: F64, far: F64) {
 }
 
 // The post that stands nearest to the point, if any is within `reach`.
-pub fn Ropes.nearest_post(self, p: Point, reach: F64) -> Stone? {
+pub fn Ropes.nearest_post(self, p: Point, reach: F64, apart_from: Stone? = none) -> Stone? {
   posts = @laid.flat_map(rope => [rope.from, rope.to])
   posts
-    .filter(post => (center_of(post) - p).length() <= reach)
+    .filter(post => apart_from != post and (center_of(post) - p).length() <= reach)
     .min_by(post => (center_of(post) - p).length())
 }

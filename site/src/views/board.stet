@@ -5,8 +5,8 @@ import ../draw/ropes { Hand }
 import ../draw/flatland { draw_flatland }
 import ../draw/tags { tags_of }
 import ../game
-import ../roping
-import ../rules/geometry { Point, point }
+import ../roping { Pointer }
+import ../rules/geometry { point }
 import ../rules/paving { columns, rows }
 import ../rules/visit { color_of }
 import ./frames { animate }
@@ -31,8 +31,10 @@ fn play_frame(pen: Pen, seconds: F64) {
   draw_flatland(pen, game.day, game.diary, game.shown_time(), hand, game.cut_off_doors)
 }
 
-fn place_of(event: PointerEvent) -> Point {
-  point(event.x, event.y) * (F64(columns) / event.width) - point(0.5, 0.5)
+fn pointer_of(event: PointerEvent) -> Pointer {
+  pixel = point(event.x, event.y)
+  place = pixel * (F64(columns) / event.width) - point(0.5, 0.5)
+  Pointer { id: event.id, is_touch: event.touch, place, pixel }
 }
 
 fn press_key(event: KeyEvent) {
@@ -70,11 +72,9 @@ pub view Board() {
       tabindex="0"
       autofocus
       on.mount={await animate(element, play_frame)}
-      on.pointerdown={
-        if event.button == 0 { roping.press_at(place_of(event), event.id, event.touch) }
-      }
-      on.pointermove={roping.move_to(place_of(event), event.id, event.touch)}
-      on.pointerup={roping.release_at(place_of(event), event.id, event.touch)}
+      on.pointerdown={if event.button == 0 { roping.press_at(pointer_of(event)) }}
+      on.pointermove={roping.move_to(pointer_of(event))}
+      on.pointerup={roping.release_at(pointer_of(event))}
       on.pointercancel={roping.cancel()}
       on.pointerleave={roping.leave()}
       on.blur={roping.cancel()}
