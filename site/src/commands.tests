@@ -1,0 +1,101 @@
+import test_tabs { BrowserTab, css, wait }
+import ./helpers { begin_monday, board, drag, point_at, text_of }
+import ./roping { spare }
+import ./rules/rope { rope }
+import ./sliding { has_just, swipe }
+
+with test_tabs
+
+fn is_paused(tab: BrowserTab) -> Bool { tab.count(css("#board.paused")) == 1 }
+
+// On a test's Monday, the first visitor is a cone.
+fn with_a_rope_and_a_visitor() -> BrowserTab {
+  tab = begin_monday()
+  drag(tab, 20.0, 10.0, 28.0, 10.0)
+  wait(4250ms)
+  tab
+}
+
+test "after a click on any name, Delete reclaims and Space pauses" {
+  set_time_limit(2m)
+  tab = with_a_rope_and_a_visitor()
+  tab.click(each("Cone", "Ring"))
+  point_at(tab, 24.0, 10.0)
+  for key in ["delete", "space"] { tab.press(key) }
+  expect spare(tab) == "8 of 8 ropes" and is_paused(tab)
+}
+
+test "after a click on Hurry or Pause, Delete reclaims the rope that's lit up" {
+  set_time_limit(2m)
+  tab = begin_monday()
+  for button in ["Hurry", "Pause"] {
+    drag(tab, 20.0, 10.0, 28.0, 10.0)
+    tab.click(button)
+    point_at(tab, 24.0, 10.0)
+    expect spare(tab) == "7 of 8 ropes"
+    tab.press("delete")
+    expect spare(tab) == "8 of 8 ropes"
+  }
+}
+
+test "a key that gives a name does nothing more, even if it's held, and the next ones lay a rope" {
+  set_time_limit(3m)
+  (tabs, key, caption) = each(
+    (6, "enter", "Named!"),
+    (4, "enter", "Not a finger."),
+    (6, "space", "Named!"),
+    (4, "space", "Not a finger."),
+  )
+
+  tab = begin_monday()
+  wait(4250ms)
+  for _ in 0..tabs { tab.press("tab") }
+  tab.key_down(key)
+  for _ in 0..3 { tab.key_repeat(key) }
+  tab.key_up(key)
+  expect text_of(tab, ".coral .caption").starts_with(caption) and not is_paused(tab)
+
+  for next in ["left", "enter", "right", "enter", "shift+down"] { tab.press(next) }
+  expect has_just(tab, [rope(23, 16, 24, 16)])
+}
+
+type Loss = visitor_leaves | all_reclaimed | whistle_blown | guide_closed | stayed
+
+test "the keys act on the town when the control that had them goes away or is disabled" {
+  set_time_limit(4m)
+  tab = with_a_rope_and_a_visitor()
+  match each(Loss.all) {
+    :visitor_leaves => {
+      tab.press("h")
+      tab.focus("Cone")
+      wait(8500ms)
+      expect tab.count(css(".coral button")) == 0
+    }
+    :all_reclaimed => tab.press_in("Reclaim all", "enter")
+    :whistle_blown => {
+      tab.press("w")
+      tab.focus("Whistle")
+      swipe(tab, 10.0, 16.0, 12.0, 20.0)
+      tab.finger_up()
+      expect tab.is_disabled(css("#whistle"))
+    }
+    :guide_closed => for button in ["Field guide", "Close"] { tab.click(button) }
+    :stayed => for button in ["The week", "Stay"] { tab.click(button) }
+  }
+
+  tab.press("space")
+  expect is_paused(tab)
+}
+
+test "Enter and Space press a button that's been tabbed to, and leave the town alone" {
+  set_time_limit(2m)
+  tab = begin_monday()
+  for key in ["tab", "tab", "enter"] { tab.press(key) }
+  expect text_of(tab, ".toolbar [aria-pressed=true]") == "Hurry"
+
+  // A look at the field guide doesn't lose the place.
+  for key in ["g", "escape", "space"] { tab.press(key) }
+  expect text_of(tab, ".toolbar [aria-pressed=true]") == ""
+  for key in ["right", "enter"] { tab.press_in(board, key) }
+  expect spare(tab) == "8 of 8 ropes"
+}
