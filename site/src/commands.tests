@@ -1,7 +1,9 @@
-import test_tabs { BrowserTab, css, wait }
+import random
+import test_tabs { BrowserTab, css, open_tab, wait }
 import ./helpers { begin_monday, board, drag, point_at, text_of }
 import ./roping { spare }
 import ./rules/rope { rope }
+import ./rules/visit { Color }
 import ./sliding { has_just, swipe }
 
 with test_tabs
@@ -98,4 +100,65 @@ test "Enter and Space press a button that's been tabbed to, and leave the town a
   expect text_of(tab, ".toolbar [aria-pressed=true]") == ""
   for key in ["right", "enter"] { tab.press_in(board, key) }
   expect spare(tab) == "8 of 8 ropes"
+}
+
+// Every button that can be pressed now, and some places that take no focus.
+fn targets(tab: BrowserTab) -> List<Text> {
+  groups = Color.all.map(color => ".{color.name}") + [".toolbar", "nav"]
+  buttons = groups.flat_map(group => {
+    selector = "{group} button:enabled"
+    tab.texts(css(selector)).map(title => css(selector, text: title))
+  })
+
+  buttons + [css("h1"), css("#advice")]
+}
+
+// Nothing that's pressed behind a dialog may show, wherever Tab has taken the focus.
+fn expect_deaf(tab: BrowserTab) {
+  shown = ".tally dd, #spare, .toolbar [aria-pressed=true], #advice"
+  before = text_of(tab, shown)
+  for _ in 0..3 {
+    for key in ["tab", "delete", "r", "p", "w", "left"] { tab.press(key) }
+    expect text_of(tab, shown) == before
+  }
+}
+
+// A tab is slow to open, so this draws one long run. Each round starts with a rope out.
+test "whatever was pressed last, Delete reclaims, and a button or the town has the other keys" {
+  set_time_limit(8m)
+  tab = open_tab("/")
+  tab.set_frame_rate(4)
+  tab.click(css("#saturday"))
+  wait(4s)
+  var rng = random.new(1), unfocused = 0
+  for _ in 0..40 {
+    drag(tab, 20.0, 10.0, 28.0, 10.0)
+    for _ in 0..=rng.below(2) {
+      target = rng.choice(targets(tab)) else panic("there's always the title")
+      if rng.below(2) == 0 or not target.contains("button") {
+        tab.click(target)
+      } else {
+        tab.press_in(target, if rng.below(2) == 0 { "enter" } else { "space" })
+      }
+
+      if tab.count(css("dialog")) > 0 { expect_deaf(tab) }
+
+      // This closes a dialog or lowers the whistle.
+      tab.press("escape")
+      wait(500ms)
+    }
+
+    point_at(tab, 24.0, 10.0)
+    tab.press("delete")
+    expect spare(tab) == "8 of 8 ropes"
+    if tab.count(css("button:focus:enabled")) > 0 { continue }
+    if not tab.is_focused(board) { unfocused += 1 }
+
+    was_paused = is_paused(tab)
+    for key in ["space", "enter", "down", "enter"] { tab.press(key) }
+    expect is_paused(tab) != was_paused and spare(tab) == "7 of 8 ropes"
+    tab.press("r")
+  }
+
+  expect unfocused >= 10
 }
