@@ -109,6 +109,12 @@ reload drops the day at once.
     - A drag of a single stone slides or lays like any other. A new rope's far end is drawn to other
       posts, but never back to its own first post.
     - A drag that ends on the stone where it began, or on its own first post, changes nothing.
+15. **The keys never go dead.** Space, Enter and the arrows act on the town unless a working button
+    has the focus. So they do at once after any name, and whenever a control goes away or is
+    disabled. The key that gave the name does nothing more.
+    - Delete takes back the rope that's lit up, whatever has the focus.
+    - No key reaches the day behind the field guide or the question on leaving. If a click opened
+      one, the town has the keys when it closes. If a key did, the focus goes back where it was.
 
 A citizen's "!" and "?" follow the ropes and the whistle at once, even in a pause.
 

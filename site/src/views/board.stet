@@ -37,24 +37,6 @@ fn pointer_of(event: PointerEvent) -> Pointer {
   Pointer { id: event.id, is_touch: event.touch, place, pixel }
 }
 
-fn press_key(event: KeyEvent) {
-  if event.ctrl or event.meta or event.alt { return }
-  stride = if event.shift { 4 } else { 1 }
-  match event.key {
-    "ArrowLeft" => roping.step_cursor(-stride, 0)
-    "ArrowRight" => roping.step_cursor(stride, 0)
-    "ArrowUp" => roping.step_cursor(0, -stride)
-    "ArrowDown" => roping.step_cursor(0, stride)
-    "Enter" => if not event.repeat { roping.act_at_cursor() }
-    "Backspace" | "Delete" => roping.reclaim_pointed()
-    "Escape" => roping.cancel()
-    " " => if not event.repeat { game.toggle_pause() }
-    else => return
-  }
-
-  event.prevent_default()
-}
-
 pub view Board() {
   // A rope that was half laid when the last day ended isn't carried into this one.
   task start_afresh {
@@ -78,7 +60,6 @@ pub view Board() {
       on.pointercancel={roping.cancel()}
       on.pointerleave={roping.leave()}
       on.blur={roping.cancel()}
-      on.keydown={press_key(event)}
     ></canvas>
     for tag in tags_of(game.day, whistle: roping.whistle_aim) {
       <span
