@@ -1,8 +1,9 @@
 import test_tabs { BrowserTab, TestColor, becomes_true, css, open_tab, wait }
 import ../helpers {
-  begin_monday, board, click_at, color_at, drag, open_on_phone, point_at, text_of,
+  begin_monday, board, click_at, color_at, drag, open_on_phone, point_at, tally_number, text_of,
 }
-import ../rules/geometry { center_of }
+import ../rules/day { Day }
+import ../rules/geometry { Point, center_of }
 import ../rules/town { houses }
 
 with test_tabs
@@ -83,4 +84,39 @@ test "in a pause, the marks stay while a rope is held, and follow as soon as it'
   expect marked(tab) == [(7, 5)]
   tab.pointer_up()
   expect marked(tab) == [] and text_of(tab, "#advice").starts_with("Time has stopped.")
+}
+
+// The bubble of someone's "!" is red on both sides of it.
+fn has_alarm(tab: BrowserTab, scale: F64, place: Point) -> Bool {
+  bubble = (place + point(1.0, -0.22)) * scale
+  [-0.24, 0.24].all(dx => tab.color_at(board, bubble.x + dx * scale, bubble.y) == red)
+}
+
+test "in a pause, a wall gives a ! to just those whose door is beyond it, and they're counted" {
+  set_time_limit(3m)
+  tab = begin_monday()
+  wait(3750ms)
+  tab.click("Pause")
+  var day = Day(:monday, tally_number(tab, "data-seed"))
+  for _ in 1..tally_number(tab, "data-tick") { day.advance() }
+
+  // The picture is a tick behind the rules.
+  places = day.crowd.citizens.map(citizen => citizen.walk()?.position())
+  day.advance()
+  for (from, to) in [(0.0, 11.0), (11.0, 21.0), (21.0, 31.0)] { drag(tab, 23.0, from, 23.0, to) }
+  wait(250ms)
+  scale = tab.bounding_box(board).width / 48.0
+  var beyond = List<Point>()
+  for i, citizen in day.crowd.citizens {
+    walk = citizen.walk() else continue
+    place = places[i] else center_of(citizen.last_door)
+    is_beyond = (walk.stone.x - 23) * (walk.goal.x - 23) < 0
+    expect has_alarm(tab, scale, place) == is_beyond
+    if is_beyond { beyond.push(place) }
+  }
+
+  expect beyond.size > 10
+  expect text_of(tab, "#advice") == "{beyond.size} citizens have no way through."
+  click_at(tab, 23.0, 16.0)
+  expect marked(tab) == [] and not beyond.any(place => has_alarm(tab, scale, place))
 }

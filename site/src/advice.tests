@@ -1,0 +1,28 @@
+import ./rules/rope { rope }
+
+fn day_at(take day: Day, tick: Int) -> Day {
+  while day.tick < tick { day.advance() }
+  day
+}
+
+fn line_for(day: Day) -> Text { advise(day, true, false) }
+
+test "a wall that's laid in a pause counts all whom it cuts off, until it's opened" {
+  var day = day_at(Day(:monday, 1), 42)
+  for (from, to) in [(0, 11), (11, 21), (21, 31)] { _ = day.lay(rope(23, from, 23, to)) }
+  expect day.crowd.citizens.count(citizen => citizen.walk() is not none) == 22
+  expect day.cut_off_doors().size == 11
+  expect line_for(day) == "16 citizens have no way through."
+
+  day.reclaim(rope(23, 11, 23, 21))
+  expect day.cut_off_doors().is_empty() and line_for(day).starts_with("Time has stopped.")
+}
+
+test "someone whose way opens while they feel an outline isn't counted" {
+  set_time_limit(3m)
+  var day = day_at(Day(:saturday, 13), 519)
+  while day.tick < 554 {
+    day.advance()
+    expect day.cut_off_doors().is_empty() and line_for(day).starts_with("Time has stopped.")
+  }
+}
