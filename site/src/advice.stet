@@ -43,7 +43,7 @@ pub fn advise(day: Day, is_paused: Bool, is_whistle_raised: Bool) -> Text {
     return "Choose an open stone, and those in earshot will come to it."
   }
 
-  stuck = day.crowd.stuck_count()
+  stuck = day.stuck_count()
   if stuck > 0 {
     return "{stuck.with_noun("citizen has", "citizens have")} no way through."
   }

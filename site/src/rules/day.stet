@@ -3,6 +3,7 @@ import ./crowd { Citizen, Crowd }
 import ./paving { Ground, Stone }
 import ./riddle { Verdict }
 import ./rope { Laying, Rope, Ropes, is_never_crossed, rope_supply }
+import ./route { is_cut_off }
 import ./slide { Slide, Sliding }
 import ./solids { Solid }
 import ./town { bare_ground, tree_stones }
@@ -243,6 +244,19 @@ fn Day.obstacle_on(self, stone: Stone) -> Obstacle {
   if @ropes.laid.any(rope => rope.stones().has(stone)) { return :rope }
   if covered_by(@visits, @tick).has(stone) { return :outline }
   if tree_stones.has(stone) { :tree } else { :house }
+}
+
+// Whether they're out of doors, and no route leads from their stone to their errand's door, round
+// the ropes and the outlines as they are now.
+pub spec fn Day.has_no_way(self, citizen: Citizen) -> Bool {
+  ground = ground_under(@ropes.laid, covered_by(@visits, @tick))
+  citizen.doing is :walking(walk) and is_cut_off(ground, walk.stone, walk.goal)
+}
+
+pub fn Day.stuck_count(self) -> Size {
+  claim result == @crowd.citizens.count(citizen => @has_no_way(citizen))
+
+  @crowd.stuck_count()
 }
 
 // The doorsteps that the ropes and the outlines keep someone from, as they are now.

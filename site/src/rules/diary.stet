@@ -21,6 +21,10 @@ pub fn Diary.record(edit self, day: Day) { @entries.push(entry_of(day)) }
 pub fn Diary.last_tick(self) -> Int { @entries.size - 1 }
 
 fn entry_of(day: Day) -> Entry {
+  claim every i, citizen in day.crowd.citizens {
+    (result.figures[i].mood == :stuck) == day.has_no_way(citizen)
+  }
+
   figures = day.crowd.citizens.map(citizen => figure_of(citizen, day.tick))
   Entry { figures, ropes: day.ropes.laid }
 }
