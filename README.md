@@ -115,6 +115,9 @@ reload drops the day at once.
     - Delete takes back the rope that's lit up, whatever has the focus.
     - No key reaches the day behind the field guide or the question on leaving. If a click opened
       one, the town has the keys when it closes. If a key did, the focus goes back where it was.
+16. **A walker has a "!", and is counted under the town, just when no route leads from their stone to
+    their errand's door,** as for door marks. It makes no difference whether they're between stones,
+    feeling an outline or called. They keep their "?" or their halo beside it.
 
 A citizen's "!" and "?" follow the ropes and the whistle at once, even in a pause.
 
@@ -164,8 +167,10 @@ you" is the same day with no warden.
   touch is only tested.
 - A walker stops to feel just when an outline is on the next stone, unless they're called or have
   lately felt one. They're lifted just when it's on their own. Nobody indoors is lifted.
-- A door counts as cut off just when some walker who's bound for it has no route from their stone,
-  round the ropes that are out and that tick's outlines.
+- A walker counts as having no way through just when no route leads from their stone to their
+  errand's door, round the ropes that are out and that tick's outlines. A door counts as cut off
+  just when such a walker is bound for it. Drawing the "!" and the marks, and writing the count
+  under the town, are only tested.
 - The totals count each arrival and each lifting once. That an errand's goal is a far door is only
   tested.
 

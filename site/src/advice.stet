@@ -1,4 +1,5 @@
 // The line under the town that tells the warden what's just happened, or what to do next.
+import ./rules/crowd { CutOff }
 import ./rules/day { Day }
 import ./rules/rope { longest_rope }
 import ./rules/slide { Snag }
@@ -38,12 +39,12 @@ pub fn advise_on_slide(snag: Snag?, is_by_keys: Bool) -> Text {
   }
 }
 
-pub fn advise(day: Day, is_paused: Bool, is_whistle_raised: Bool) -> Text {
+pub fn advise(day: Day, cut_off: CutOff, is_paused: Bool, is_whistle_raised: Bool) -> Text {
   if is_whistle_raised {
     return "Choose an open stone, and those in earshot will come to it."
   }
 
-  stuck = day.stuck_count()
+  stuck = cut_off.walkers.size
   if stuck > 0 {
     return "{stuck.with_noun("citizen has", "citizens have")} no way through."
   }

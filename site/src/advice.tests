@@ -5,17 +5,17 @@ fn day_at(take day: Day, tick: Int) -> Day {
   day
 }
 
-fn line_for(day: Day) -> Text { advise(day, true, false) }
+fn line_for(day: Day) -> Text { advise(day, day.cut_off(), true, false) }
 
 test "a wall that's laid in a pause counts all whom it cuts off, until it's opened" {
   var day = day_at(Day(:monday, 1), 42)
   for (from, to) in [(0, 11), (11, 21), (21, 31)] { _ = day.lay(rope(23, from, 23, to)) }
   expect day.crowd.citizens.count(citizen => citizen.walk() is not none) == 22
-  expect day.cut_off_doors().size == 11
+  expect day.cut_off().doors.size == 11
   expect line_for(day) == "16 citizens have no way through."
 
   day.reclaim(rope(23, 11, 23, 21))
-  expect day.cut_off_doors().is_empty() and line_for(day).starts_with("Time has stopped.")
+  expect day.cut_off().doors.is_empty() and line_for(day).starts_with("Time has stopped.")
 }
 
 test "someone whose way opens while they feel an outline isn't counted" {
@@ -23,6 +23,6 @@ test "someone whose way opens while they feel an outline isn't counted" {
   var day = day_at(Day(:saturday, 13), 519)
   while day.tick < 554 {
     day.advance()
-    expect day.cut_off_doors().is_empty() and line_for(day).starts_with("Time has stopped.")
+    expect day.cut_off().doors.is_empty() and line_for(day).starts_with("Time has stopped.")
   }
 }

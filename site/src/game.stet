@@ -4,7 +4,7 @@ import widgets/dialog
 import ./advice { Notice, advise }
 import ./rules/crowd { ticks_per_second }
 import ./rules/day { Day }
-import ./rules/diary { Diary }
+import ./rules/diary { Diary, entry_of }
 import ./rules/parade { parade }
 import ./rules/paving { Stone }
 import ./rules/progress { Progress }
@@ -31,10 +31,14 @@ tested claim @diary.last_tick() == @day.tick
 
 pub live progress = storage.slot("progress", Progress())
 
-var notice: Notice? = none
-pub live advice = @notice?.text() else advise(@day, @is_paused, @is_whistle_raised)
+// How things stand now. The picture, the advice and the diary share it, since it takes a search to
+// find who's cut off.
+pub live present = entry_of(@day)
 
-pub live cut_off_doors = @day.cut_off_doors()
+var notice: Notice? = none
+
+pub live advice =
+  @notice?.text() else advise(@day, @present.cut_off, @is_paused, @is_whistle_raised)
 
 // How much of the next tick has gone by.
 var fraction = 0.0
@@ -99,7 +103,7 @@ pub fn pass_time(seconds: F64) {
 fn tick() {
   lifted_before = @day.crowd.lifted
   @day.advance()
-  @diary.record(@day)
+  @diary.record(@present)
   if @phase != :playing { return }
   if @day.crowd.lifted > lifted_before { sound.play(:lift) }
   if @day.visits.any(visit => visit.visitor.arrival == @day.tick) { sound.play(:arrival) }

@@ -1,7 +1,7 @@
 // The citizens, and the routes that they mean to take.
 import browser
 import ../rules/crowd { Crowd, lifted_ticks }
-import ../rules/diary { Figure }
+import ../rules/diary { Entry, Figure }
 import ../rules/geometry { Point, center_of, point, polygon }
 import ./camera { Camera }
 import ./ink {
@@ -22,17 +22,26 @@ pub fn draw_routes(pen: Pen, crowd: Crowd) {
   }
 }
 
-pub fn draw_citizens(pen: Pen, camera: Camera, figures: [Figure], time: F64) {
-  for number, figure in figures {
+pub fn draw_citizens(pen: Pen, camera: Camera, entry: Entry, time: F64) {
+  for number, figure in entry.figures {
     match figure.mood {
       :indoors => continue
       :walking => draw_body(pen, number, figure)
       :called => draw_called(pen, number, figure)
-      :feeling => draw_remark(pen, number, figure, "?", dark_ink)
-      :stuck => draw_remark(pen, number, figure, "!", alarm)
+      :feeling => {
+        draw_body(pen, number, figure)
+        if not entry.cut_off.walkers.has(number) { draw_remark(pen, figure, "?", dark_ink) }
+      }
       :lifted(since) =>
         draw_lifted(pen, camera, number, figure, (time - F64(since)) / F64(lifted_ticks))
     }
+  }
+
+  // These go on top, so that no neighbor hides one.
+  for number in entry.cut_off.walkers {
+    figure = entry.figures[number]
+    if figure.mood == :feeling { draw_remark(pen, figure, "?", dark_ink, offset: second_remark) }
+    draw_remark(pen, figure, "!", alarm)
   }
 }
 
@@ -52,9 +61,12 @@ fn draw_body(pen: Pen, number: Size, figure: Figure, size: F64 = 1.0, spin: F64 
   stroke(pen, dark_ink, 0.05)
 }
 
-fn draw_remark(pen: Pen, number: Size, figure: Figure, remark: Str, color: Str) {
-  draw_body(pen, number, figure)
-  bubble = figure.place + point(0.5, -0.72)
+// The second is half a stone off the first each way, so it's clear of those on the next stones too.
+const first_remark = point(0.5, -0.72)
+const second_remark = point(0.0, -1.22)
+
+fn draw_remark(pen: Pen, figure: Figure, remark: Str, color: Str, offset: Point = first_remark) {
+  bubble = figure.place + offset
   pen.begin_path()
   trace_circle(pen, bubble, 0.38)
   fill(pen, color)

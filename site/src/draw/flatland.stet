@@ -1,9 +1,9 @@
 // The town as its warden sees it, in which a visitor is only an outline.
 import browser
 import ../rules/day { Day }
-import ../rules/diary { Diary }
+import ../rules/diary { Entry }
 import ../rules/geometry { point, point3 }
-import ../rules/paving { Stone, columns, rows }
+import ../rules/paving { columns, rows }
 import ../rules/visit { color_of }
 import ./camera { Camera }
 import ./citizens { draw_citizens, draw_routes }
@@ -23,14 +23,7 @@ pub fn town_camera(width: F64, zoom: F64 = 1.0, tilt: F64 = 0.0, turn: F64 = 0.0
 }
 
 // `time` is in ticks.
-pub fn draw_flatland(
-  pen: Pen,
-  day: Day,
-  diary: Diary,
-  time: F64,
-  hand: Hand,
-  cut_off_doors: Set<Stone>,
-) {
+pub fn draw_flatland(pen: Pen, day: Day, entry: Entry, time: F64, hand: Hand) {
   camera = town_camera(prepare(pen))
   draw_in_plane(pen, camera)
   draw_sheet(pen)
@@ -48,12 +41,11 @@ pub fn draw_flatland(
     }
   }
 
-  draw_door_marks(pen, cut_off_doors)
+  draw_door_marks(pen, entry.cut_off.doors)
   for rope in day.ropes.laid { draw_rope(pen, rope) }
   draw_hand(pen, hand, day.ropes)
   draw_blows(pen, day.blows, time)
-  figures = diary.present(day, time).figures
-  if hand.whistle is some(stone) { draw_earshot(pen, stone, day.crowd, figures) }
-  draw_citizens(pen, camera, figures, time)
+  if hand.whistle is some(stone) { draw_earshot(pen, stone, day.crowd, entry.figures) }
+  draw_citizens(pen, camera, entry, time)
   if hand.whistle is some(stone) { draw_aim(pen, stone) }
 }

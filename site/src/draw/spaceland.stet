@@ -63,7 +63,7 @@ fn draw_plane(pen: Pen, camera: Camera, day: Day, diary: Diary, time: F64) {
 
   for rope in entry.ropes { draw_rope(pen, rope) }
   draw_blows(pen, day.blows, time)
-  draw_citizens(pen, camera, entry.figures, time)
+  draw_citizens(pen, camera, entry, time)
 }
 
 fn presence(visitor: Visitor, time: F64) -> F64 {

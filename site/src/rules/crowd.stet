@@ -2,7 +2,7 @@
 import random
 import ./geometry { Point }
 import ./paving { Ground, Stone }
-import ./route { has_way, is_cut_off }
+import ./route { Survey, is_cut_off }
 import ./town { houses }
 import ./walk { Walk }
 import ./whistle { carries }
@@ -298,28 +298,40 @@ pub fn Citizen.walk(self) -> Walk? {
   if @doing is :walking(walk) { walk } else { none }
 }
 
-pub fn Crowd.stuck_count(self) -> Size {
-  @citizens.count(citizen => citizen.doing is :walking(walk) and walk.is_stuck())
-}
+// Those who have no way through, by their places in the crowd, and the doors that they're bound
+// for.
+pub data CutOff { walkers: Set<Int>, doors: Set<Stone> }
 
-// The doorsteps that someone is bound for, and has no way to over this ground. A walker's own route
-// doesn't settle that, since they don't think again between stones or while they feel an outline.
-pub fn Crowd.cut_off_doors(self, ground: Ground) -> Set<Stone> {
+// A walker's own route doesn't settle this, since they don't think again between stones or while
+// they feel an outline, and it may lead to a whistle's stone.
+pub fn Crowd.cut_off(self, ground: Ground) -> CutOff {
+  claim every i, citizen in @citizens { result.walkers.has(i) == citizen.has_no_way(ground) }
+  claim result.walkers.size == @citizens.count(citizen => citizen.has_no_way(ground))
   claim every door: Stone {
-    result.has(door) == any citizen in @citizens { citizen.is_cut_off_from(door, ground) }
+    result.doors.has(door) == any citizen in @citizens { citizen.is_cut_off_from(door, ground) }
   }
 
-  var doors = Set<Stone>()
-  for citizen in @citizens {
-    :walking(walk) = citizen.doing else continue
-    if doors.has(walk.goal) or has_way(ground, walk.stone, walk.goal, walk.route else []) {
-      continue
+  var survey = Survey(ground), walkers = Set<Int>(), doors = Set<Stone>()
+  for i, citizen in @citizens {
+    invariant identical(survey.ground, ground)
+    invariant every n: Int {
+      walkers.has(n) == (0 <= n < i and @citizens[n].has_no_way(ground))
     }
 
+    invariant walkers.size == @citizens[..i].count(earlier => earlier.has_no_way(ground))
+
+    :walking(walk) = citizen.doing else continue
+    if survey.has_way(walk.stone, walk.goal, walk.route else []) { continue }
+    walkers.add(i)
     doors.add(walk.goal)
   }
 
-  doors
+  CutOff { walkers, doors }
+}
+
+// Whether they're out of doors, and no route leads from their stone to their errand's door.
+pub spec fn Citizen.has_no_way(self, ground: Ground) -> Bool {
+  @doing is :walking(walk) and is_cut_off(ground, walk.stone, walk.goal)
 }
 
 pub spec fn Citizen.is_cut_off_from(self, door: Stone, ground: Ground) -> Bool {

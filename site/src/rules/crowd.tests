@@ -7,6 +7,13 @@ fn crowd_after(ticks: Int, ground: Ground) -> Crowd {
   crowd
 }
 
+// How many stand in the middle of a stone, knowing that they have no route.
+fn Crowd.waiting_count(self) -> Size {
+  @citizens.count(
+    citizen => citizen.walk() is some(walk) and walk.route is none and walk.offset == 0
+  )
+}
+
 test "each arrival at a far door counts as one errand" {
   var crowd = Crowd(1), arrivals = 0
   for tick in 1..=400 {
@@ -20,17 +27,17 @@ test "each arrival at a far door counts as one errand" {
   }
 
   expect arrivals > population and crowd.errands == arrivals
-  expect crowd.lifted == 0 and crowd.stuck_count() == 0
+  expect crowd.lifted == 0 and crowd.waiting_count() == 0
 }
 
 test "a wall across town leaves people stuck, and they know as soon as it's gone" {
   var split = bare_ground
   split.close(List.filled_by(rows, y => Stone { x: 23, y }))
   var crowd = crowd_after(100, split)
-  expect crowd.stuck_count() > population / 2
+  expect crowd.waiting_count() > population / 2
 
   crowd.replan(bare_ground)
-  expect crowd.stuck_count() == 0
+  expect crowd.waiting_count() == 0
 }
 
 test "someone who's touched is lifted once, and is home again six seconds later" {
@@ -71,7 +78,7 @@ test "every house has another that's far enough for an errand, and errands end a
 
   citizen.go_out(bare_ground)
   walk = citizen.walk() else panic("they've just gone out")
-  expect houses.any(house => house.doorstep == walk.goal) and not walk.is_stuck()
+  expect houses.any(house => house.doorstep == walk.goal) and walk.route is not none
 }
 
 test "someone who has felt an outline passes any other for six seconds, and then stops again" {
@@ -91,10 +98,10 @@ test "a door is cut off, or free, before those who are bound for it have noticed
   var crowd = crowd_after(2, bare_ground), ground = bare_ground
   walk = crowd.citizens[0].walk() else panic("the first citizen leaves at once")
   ground.close([walk.goal])
-  expect crowd.stuck_count() == 0 and crowd.cut_off_doors(ground).keys() == [walk.goal]
+  expect crowd.waiting_count() == 0 and crowd.cut_off(ground).doors.keys() == [walk.goal]
 
   for tick in 3..=12 { crowd.advance(tick, ground, []) }
-  expect crowd.stuck_count() > 0 and crowd.cut_off_doors(bare_ground).is_empty()
+  expect crowd.waiting_count() > 0 and crowd.cut_off(bare_ground).doors.is_empty()
 }
 
 // The first few are on these walks, and the rest stay at home.

@@ -1,9 +1,8 @@
 // One day in the town, from its first tick to dusk.
-import ./crowd { Citizen, Crowd }
+import ./crowd { Citizen, Crowd, CutOff }
 import ./paving { Ground, Stone }
 import ./riddle { Verdict }
 import ./rope { Laying, Rope, Ropes, is_never_crossed, rope_supply }
-import ./route { is_cut_off }
 import ./slide { Slide, Sliding }
 import ./solids { Solid }
 import ./town { bare_ground, tree_stones }
@@ -246,27 +245,21 @@ fn Day.obstacle_on(self, stone: Stone) -> Obstacle {
   if tree_stones.has(stone) { :tree } else { :house }
 }
 
-// Whether they're out of doors, and no route leads from their stone to their errand's door, round
-// the ropes and the outlines as they are now.
 pub spec fn Day.has_no_way(self, citizen: Citizen) -> Bool {
-  ground = ground_under(@ropes.laid, covered_by(@visits, @tick))
-  citizen.doing is :walking(walk) and is_cut_off(ground, walk.stone, walk.goal)
+  citizen.has_no_way(ground_under(@ropes.laid, covered_by(@visits, @tick)))
 }
 
-pub fn Day.stuck_count(self) -> Size {
-  claim result == @crowd.citizens.count(citizen => @has_no_way(citizen))
-
-  @crowd.stuck_count()
-}
-
-// The doorsteps that the ropes and the outlines keep someone from, as they are now.
-pub fn Day.cut_off_doors(self) -> Set<Stone> {
+// Whom the ropes and the outlines keep from their doors, as they are now.
+pub fn Day.cut_off(self) -> CutOff {
   spec ground = ground_under(@ropes.laid, covered_by(@visits, @tick))
+  claim every i, citizen in @crowd.citizens { result.walkers.has(i) == @has_no_way(citizen) }
+  claim result.walkers.size == @crowd.citizens.count(citizen => citizen.has_no_way(ground))
   claim every door: Stone {
-    result.has(door) == any citizen in @crowd.citizens { citizen.is_cut_off_from(door, ground) }
+    result.doors.has(door)
+      == any citizen in @crowd.citizens { citizen.is_cut_off_from(door, ground) }
   }
 
-  @crowd.cut_off_doors(ground_under(@ropes.laid, covered_by(@visits, @tick)))
+  @crowd.cut_off(ground_under(@ropes.laid, covered_by(@visits, @tick)))
 }
 
 // The position in `visits` of the visitor that has the card of this color now.

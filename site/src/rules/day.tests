@@ -114,7 +114,7 @@ test "an outline passes over a house, its doorstep and a rope, and harms none of
 
   expect day.tick > 100 and day.crowd.citizens[0].doing is :walking(_)
   day.run_until(201)
-  expect day.ropes.laid == [rope(9, 3, 9, 9)] and day.cut_off_doors().is_empty()
+  expect day.ropes.laid == [rope(9, 3, 9, 9)] and day.cut_off().doors.is_empty()
 }
 
 test "a visitor can be named only on its own card, while it's there" {
@@ -343,7 +343,8 @@ fn expect_true_doors(day: Day) {
   for visit in day.visits { ground.close(visit.visitor.covered_at(day.tick)) }
   walks = day.crowd.citizens.filter_map(citizen => citizen.walk())
   cut_off = walks.filter(walk => shortest_route(ground, walk.stone, walk.goal) is none)
-  expect day.cut_off_doors() == Set.of(cut_off.map(walk => walk.goal))
+  expect day.cut_off().doors == Set.of(cut_off.map(walk => walk.goal))
+  expect day.cut_off().walkers.keys().filter_map(i => day.crowd.citizens[i].walk()) == cut_off
 }
 
 test "a roped doorstep is cut off just while someone is bound for it, and is freed at once" {
@@ -352,15 +353,15 @@ test "a roped doorstep is cut off just while someone is bound for it, and is fre
   door = Stone { x: 7, y: 5 }
   expect day.lay(rope(5, 5, 9, 5)) == :laid
   while not day.crowd.citizens.any(citizen => citizen.walk()?.goal == door) {
-    expect day.cut_off_doors().is_empty() and not day.is_over()
+    expect day.cut_off().doors.is_empty() and not day.is_over()
     day.advance()
   }
 
-  expect day.cut_off_doors().keys() == [door]
+  expect day.cut_off().doors.keys() == [door]
   day.reclaim(rope(5, 5, 9, 5))
-  expect day.cut_off_doors().is_empty()
+  expect day.cut_off().doors.is_empty()
   expect day.lay(rope(5, 5, 9, 5)) == :laid
-  expect day.cut_off_doors().keys() == [door]
+  expect day.cut_off().doors.keys() == [door]
 }
 
 test "an outline that closes the gap in a fence cuts doors off at that very tick, until it goes" {
@@ -368,11 +369,11 @@ test "an outline that closes the gap in a fence cuts doors off at that very tick
   var day = day_with(Visitor(:cone, :market, 15.0, 0.0, -200)), changes = 0
   for (from, to) in [(0, 10), (20, 31)] { expect day.lay(rope(23, from, 23, to)) == :laid }
   while day.tick < 110 {
-    was_open = day.cut_off_doors().is_empty()
+    was_open = day.cut_off().doors.is_empty()
     day.advance()
     expect_true_doors(day)
-    if day.cut_off_doors().is_empty() != was_open { changes += 1 }
+    if day.cut_off().doors.is_empty() != was_open { changes += 1 }
   }
 
-  expect changes == 2 and day.cut_off_doors().is_empty()
+  expect changes == 2 and day.cut_off().doors.is_empty()
 }

@@ -1,32 +1,32 @@
 // Where everyone was at each tick of a day. The page draws from this both as the day goes by and
 // when it's replayed at dusk, so the replay is what really happened.
-import ./crowd { Citizen }
+import ./crowd { Citizen, CutOff }
 import ./day { Day }
 import ./geometry { Point, center_of }
 import ./paving { Step }
 import ./rope { Rope }
 
-pub type Mood = indoors | walking | called | feeling | stuck | lifted(since: Int)
+pub type Mood = indoors | walking | called | feeling | lifted(since: Int)
 
 pub data Figure { place: Point, mood: Mood, heading: Step = :east }
 
-pub data Entry { figures: List<Figure>, ropes: List<Rope> }
+pub data Entry { figures: List<Figure>, ropes: List<Rope>, cut_off: CutOff }
 
 pub type Diary { entries: List<Entry> } where not entries.is_empty()
 
 pub fn Diary.new(day: Day) -> Diary { Diary { entries: [entry_of(day)] } }
 
-pub fn Diary.record(edit self, day: Day) { @entries.push(entry_of(day)) }
+pub fn Diary.record(edit self, take entry: Entry) { @entries.push(entry) }
 
 pub fn Diary.last_tick(self) -> Int { @entries.size - 1 }
 
-fn entry_of(day: Day) -> Entry {
+pub fn entry_of(day: Day) -> Entry {
   claim every i, citizen in day.crowd.citizens {
-    (result.figures[i].mood == :stuck) == day.has_no_way(citizen)
+    result.cut_off.walkers.has(i) == day.has_no_way(citizen)
   }
 
   figures = day.crowd.citizens.map(citizen => figure_of(citizen, day.tick))
-  Entry { figures, ropes: day.ropes.laid }
+  Entry { figures, ropes: day.ropes.laid, cut_off: day.cut_off() }
 }
 
 fn figure_of(citizen: Citizen, tick: Int) -> Figure {
@@ -38,8 +38,6 @@ fn figure_of(citizen: Citizen, tick: Int) -> Figure {
         :called
       } else if citizen.curiosity.is_feeling(tick) {
         :feeling
-      } else if walk.is_stuck() {
-        :stuck
       } else {
         :walking
       }
@@ -55,9 +53,9 @@ pub fn Diary.at(self, time: F64) -> Entry {
   @blend(@entries[tick], tick, time)
 }
 
-// The same for a time in the tick that the day is at now. Its entry won't do, since the warden may
-// have turned or freed someone after that was written.
-pub fn Diary.present(self, day: Day, time: F64) -> Entry { @blend(entry_of(day), day.tick, time) }
+// The same for a time in the last tick. It takes a fresh entry, since the warden may have turned or
+// freed someone after that tick's was written.
+pub fn Diary.present(self, take now: Entry, time: F64) -> Entry { @blend(now, @last_tick(), time) }
 
 // Moves those who are walking at `tick` back to where they were at `time`.
 fn Diary.blend(self, take entry: Entry, tick: Int, time: F64) -> Entry {

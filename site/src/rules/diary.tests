@@ -2,7 +2,7 @@ test "the diary gives each tick as it was, and blends the moments between" {
   var day = Day(:monday, 1), diary = Diary(day), places = List<Point>()
   for _ in 0..20 {
     day.advance()
-    diary.record(day)
+    diary.record(entry_of(day))
     places.push(
       day.crowd.citizens[0].walk()?.position() else panic("the first citizen leaves at once")
     )

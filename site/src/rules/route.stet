@@ -26,7 +26,14 @@ pub fn shortest_route(ground: Ground, from: Stone, goal: Stone) -> List<Step>? {
   claim if result is some(route) { is_shortest(ground, from, route, goal) }
   claim if result is none { is_cut_off(ground, from, goal) }
 
-  distances = measure_distances(ground, goal)
+  route_by(ground, measure_distances(ground, goal), from, goal)
+}
+
+fn route_by(ground: Ground, distances: Distances, from: Stone, goal: Stone) -> List<Step>? {
+  proved require is_settled(ground, distances, goal), is_borne_out(ground, distances, goal)
+  claim if result is some(route) { is_shortest(ground, from, route, goal) }
+  claim if result is none { is_cut_off(ground, from, goal) }
+
   prove every steps: List<Step> {
     if leads(ground, from, steps, goal) { distances.is_within(from, length(steps)) }
   } by {
@@ -42,6 +49,23 @@ pub fn has_way(ground: Ground, from: Stone, goal: Stone, hint: [Step]) -> Bool {
   claim result == not is_cut_off(ground, from, goal)
 
   still_leads(ground, from, hint, goal) or shortest_route(ground, from, goal) is not none
+}
+
+// Answers the same question for many walkers, with at most one search for each goal.
+pub type Survey { pub readonly ground: Ground, searched: Map<Stone, Distances> = Map() }
+  claim every goal, distances in @searched {
+    is_settled(@ground, distances, goal) and is_borne_out(@ground, distances, goal)
+  }
+
+pub fn Survey.new(take ground: Ground) -> Survey { Survey { ground } }
+
+pub fn Survey.has_way(edit self, from: Stone, goal: Stone, hint: [Step]) -> Bool {
+  claim result == not is_cut_off(@ground, from, goal)
+  claim identical(@ground, old @ground)
+
+  if still_leads(@ground, from, hint, goal) { return true }
+  if not @searched.has(goal) { @searched[goal] = measure_distances(@ground, goal) }
+  route_by(@ground, @searched[goal], from, goal) is not none
 }
 
 fn still_leads(ground: Ground, from: Stone, steps: [Step], goal: Stone) -> Bool {

@@ -85,9 +85,9 @@ test "someone who's called has the short way at once, and is still called" {
 test "a door is cut off and freed as a rope slides on and off its step" {
   var day = day_with([rope(40, 7, 40, 11)], walks: [Walk(at(24, 12), at(42, 9))])
   expect day.slide(Slide { rope: day.ropes.laid[0], dx: 2 }) == :slid
-  expect day.cut_off_doors().keys() == [at(42, 9)]
+  expect day.cut_off().doors.keys() == [at(42, 9)]
   expect day.slide(Slide { rope: day.ropes.laid[0], dy: 4 }) == :slid
-  expect day.cut_off_doors().is_empty()
+  expect day.cut_off().doors.is_empty()
 }
 
 test "slides that are refused or go nowhere don't even make anyone think again" {

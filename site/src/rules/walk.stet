@@ -26,8 +26,6 @@ pub fn Walk.position(self) -> Point {
 // Someone who has been called walks past their own door.
 pub fn Walk.has_arrived(self) -> Bool { @call is none and @stone == @goal and @offset == 0 }
 
-pub fn Walk.is_stuck(self) -> Bool { @route is none and @offset == 0 }
-
 pub fn Walk.plan(edit self, ground: Ground) {
   claim identical(self, Walk { ..old self, call: @call, route: @route })
   claim @heeds(old @call, ground) and @is_planned(ground)

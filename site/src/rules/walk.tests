@@ -26,7 +26,7 @@ test "a walker waits while there's no way through, and goes on once there is" {
   wall = ground_without(List.filled_by(rows, y => Stone { x: 4, y }))
   var walk = Walk(start, Stone { x: 6, y: 2 })
   for _ in 0..30 { walk.advance(wall) }
-  expect walk.is_stuck() and walk.position() == point(2.0, 2.0)
+  expect walk.route is none and walk.position() == point(2.0, 2.0)
   expect ticks_to_arrive(walk, Ground()) == 20
 }
 
@@ -92,7 +92,7 @@ test "a whole walk takes no longer than it must" (closed: List<Spot>, from: Spot
     expect ticks_to_arrive(walk, ground) == ticks
   } else {
     walk.advance(ground)
-    expect walk.is_stuck() and walk.stone == stone_at(from)
+    expect walk.route is none and walk.offset == 0 and walk.stone == stone_at(from)
   }
 }
 

@@ -57,7 +57,7 @@ test "if ropes shut its stone in, before the blow or after, they carry on at onc
   for y in [11, 13] { _ = day.lay(rope(19, y, 21, y)) }
   for x in [19, 21] { _ = day.lay(rope(x, 11, x, 13)) }
   if not is_blown_first { expect day.blow(at(20, 12)) == :blown }
-  expect walk_of(day, 0).stones_ahead().last() == at(42, 9) and day.cut_off_doors().is_empty()
+  expect walk_of(day, 0).stones_ahead().last() == at(42, 9) and day.cut_off().doors.is_empty()
   day.advance()
   expect walk_of(day, 0).position().x > 24.0
 }
@@ -66,7 +66,7 @@ test "a door's mark goes by the errand, whoever has been called" {
   var day = day_on([from(24, 12)], [])
   _ = day.lay(rope(42, 8, 42, 10))
   expect day.blow(at(20, 12)) == :blown
-  expect walk_of(day, 0).call == at(20, 12) and day.cut_off_doors().keys() == [at(42, 9)]
+  expect walk_of(day, 0).call == at(20, 12) and day.cut_off().doors.keys() == [at(42, 9)]
 }
 
 // The sphere is near its widest, and its northern edge runs along row 11 from column 21 to 26.

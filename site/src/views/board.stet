@@ -28,7 +28,8 @@ fn play_frame(pen: Pen, seconds: F64) {
     whistle: roping.whistle_aim,
   }
 
-  draw_flatland(pen, game.day, game.diary, game.shown_time(), hand, game.cut_off_doors)
+  time = game.shown_time()
+  draw_flatland(pen, game.day, game.diary.present(game.present, time), time, hand)
 }
 
 fn pointer_of(event: PointerEvent) -> Pointer {

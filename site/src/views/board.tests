@@ -86,10 +86,14 @@ test "in a pause, the marks stay while a rope is held, and follow as soon as it'
   expect marked(tab) == [] and text_of(tab, "#advice").starts_with("Time has stopped.")
 }
 
+// Whether the canvas has this color at a place in the town, where a stone is `scale` pixels wide.
+fn shows(tab: BrowserTab, scale: F64, place: Point, color: TestColor) -> Bool {
+  tab.color_at(board, (place.x + 0.5) * scale, (place.y + 0.5) * scale) == color
+}
+
 // The bubble of someone's "!" is red on both sides of it.
 fn has_alarm(tab: BrowserTab, scale: F64, place: Point) -> Bool {
-  bubble = (place + point(1.0, -0.22)) * scale
-  [-0.24, 0.24].all(dx => tab.color_at(board, bubble.x + dx * scale, bubble.y) == red)
+  [0.26, 0.74].all(dx => shows(tab, scale, place + point(dx, -0.72), red))
 }
 
 test "in a pause, a wall gives a ! to just those whose door is beyond it, and they're counted" {
@@ -119,4 +123,29 @@ test "in a pause, a wall gives a ! to just those whose door is beyond it, and th
   expect text_of(tab, "#advice") == "{beyond.size} citizens have no way through."
   click_at(tab, 23.0, 16.0)
   expect marked(tab) == [] and not beyond.any(place => has_alarm(tab, scale, place))
+}
+
+test "someone who's cut off has a ! beside their ?, and keeps it when they're called" {
+  set_time_limit(3m)
+  tab = begin_monday()
+  wait(7s)
+  tab.click("Pause")
+  var day = Day(:monday, tally_number(tab, "data-seed"))
+  for _ in 0..tally_number(tab, "data-tick") { day.advance() }
+  feeler = day.crowd.citizens.first_where(citizen => citizen.curiosity.is_feeling(day.tick))
+  walk = feeler?.walk() else panic("someone has come up to the cone by now")
+  (door, place) = (center_of(walk.goal), walk.position())
+  drag(tab, door.x - 1.0, door.y, door.x + 1.0, door.y)
+  wait(250ms)
+  scale = tab.bounding_box(board).width / 48.0
+  (ink, blue) = (
+    TestColor { r: 0x35, g: 0x30, b: 0x2e, a: 255 },
+    TestColor { r: 0x16, g: 0x50, b: 0xdc, a: 255 },
+  )
+  expect has_alarm(tab, scale, place) and shows(tab, scale, place + point(-0.26, -1.22), ink)
+
+  tab.press("w")
+  click_at(tab, 20.0, 16.0)
+  wait(250ms)
+  expect has_alarm(tab, scale, place) and shows(tab, scale, place + point(-0.72, 0.0), blue)
 }
