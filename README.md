@@ -118,6 +118,8 @@ reload drops the day at once.
 16. **A walker has a "!", and is counted under the town, just when no route leads from their stone to
     their errand's door,** as for door marks. It makes no difference whether they're between stones,
     feeling an outline or called. They keep their "?" or their halo beside it.
+17. **At dusk the whole picture is in sight as it tilts,** wherever the page had been scrolled to.
+    The first screen always opens at its top, and Enter there begins the suggested day.
 
 A citizen's "!" and "?" follow the ropes and the whistle at once, even in a pause.
 

@@ -58,7 +58,9 @@ main > header nav { display: flex; gap: 0.4rem; margin-inline-start: auto }
 
 #board { cursor: crosshair }
 #board.paused { box-shadow: 0 0 0 3px var(--gold) }
-#overlook { cursor: grab }
+
+/* All of the tilt can be seen at once, however low the window is. */
+#overlook { max-width: calc((100dvh - 1rem) * 1.5); margin-inline: auto; scroll-margin: 0.5rem; cursor: grab }
 
 #board.over-rope { cursor: pointer }
 

@@ -26,7 +26,7 @@ test "on a small phone on its side, the whole tilt is in sight, and the report i
     wait(250ms)
   }
 
-  expect tab.is_focused("Monday, at dusk")
+  expect tab.is_focused(css(".report h2"))
   scroll_to_end(tab)
   expect is_in_sight(tab, ".report footer", 320)
 }

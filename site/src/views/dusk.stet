@@ -1,4 +1,5 @@
 // What the warden is shown when a day is over.
+import browser
 import icons { Icon }
 import ../draw/ink { hue_of }
 import ../game
@@ -33,7 +34,8 @@ pub view Report() {
   live weekday = game.day.weekday
 
   <section class="panel report">
-    <h2 tabindex="-1" autofocus>"{@weekday.title}, at dusk"</h2>
+    // With autofocus, the page would scroll here and away from the tilt.
+    <h2 tabindex="-1" on.mount={element.focus(prevent_scroll: true)}>"{@weekday.title}, at dusk"</h2>
     <ul class="aims">
       for aim in Aim.all key aim.name {
         <li class.met={game.day.meets(aim)}>

@@ -1,7 +1,17 @@
 // The first screen, which explains the game and offers the days of the week.
+import browser
 import ../game
 import ../rules/rope { rope_supply }
 import ../rules/week { Weekday }
+
+// The button takes the focus so that Enter presses it, though on a phone it's out of sight.
+fn open_at_top(button: HTMLElement) {
+  button.focus(prevent_scroll: true)
+  Window.scroll("html", 0, 0)
+
+  // After a reload, the browser would scroll to wherever the last screen was.
+  window.history.scroll_restoration = :manual
+}
 
 pub view Welcome() {
   live suggestion = game.progress.value.suggestion()
@@ -20,7 +30,7 @@ pub view Welcome() {
         <b>"Keep the streets moving."</b>" People take the shortest way, and never look ahead."
       </li>
     </ol>
-    <button class="primary" autofocus on.click={game.begin(@suggestion)}>
+    <button class="primary" on.mount={open_at_top(element)} on.click={game.begin(@suggestion)}>
       "Begin {@suggestion.title}"
     </button>
     <div class="week">

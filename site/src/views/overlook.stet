@@ -33,6 +33,7 @@ fn show(canvas: HTMLCanvasElement) {
     @viewpoint = Viewpoint { risen: 1.0 }
     await animate(canvas, parade_frame)
   } else {
+    Window.scroll_into_view("overlook")
     @viewpoint = Viewpoint { risen: if prefers_stillness() { 1.0 } else { 0.0 } }
     replay.start(is_moving: not prefers_stillness())
     await animate(canvas, replay_frame)
