@@ -120,6 +120,7 @@ reload drops the day at once.
     feeling an outline or called. They keep their "?" or their halo beside it.
 17. **At dusk the whole picture is in sight as it tilts,** wherever the page had been scrolled to.
     The first screen always opens at its top, and Enter there begins the suggested day.
+18. **An earned star is solid, and a missed one is hollow,** so they differ in any colors.
 
 A citizen's "!" and "?" follow the ropes and the whistle at once, even in a pause.
 

@@ -203,7 +203,7 @@ aside { display: flex; flex-direction: column; gap: 0.6rem; min-width: 0 }
 
 .aims { display: grid; gap: 0.5rem; margin: 0; padding: 0; list-style: none }
 .aims li { display: flex; gap: 0.6rem; align-items: center; margin: 0 }
-.star { font-size: 1.7rem; line-height: 1; color: var(--edge) }
+.star { font-size: 1.7rem; line-height: 1; color: var(--faint) }
 .star.earned { color: var(--gold); text-shadow: 0 0 12px rgb(242 182 50 / 0.5) }
 
 .gallery { display: grid; grid-template-columns: repeat(3, minmax(0, 1fr)); gap: 0.3rem }

@@ -8,6 +8,7 @@ import ../rules/day { Aim, Day }
 import ../rules/riddle { Riddle }
 import ../rules/visit { color_of }
 import ./portrait { Portrait }
+import ./star { Star }
 
 pub view ReplayBar() {
   <div class="toolbar">
@@ -39,14 +40,11 @@ pub view Report() {
     <ul class="aims">
       for aim in Aim.all key aim.name {
         <li class.met={game.day.meets(aim)}>
-          <span
-            class="star"
-            class.earned={game.day.meets(aim)}
+          <Star
+            is_earned={game.day.meets(aim)}
             role="img"
             aria-label={if game.day.meets(aim) { "Earned" } else { "Missed" }}
-          >
-            "★"
-          </span>
+          />
           <div><b>{aim.title}</b><small>{outcome(game.day, aim)}</small></div>
         </li>
       }

@@ -3,6 +3,7 @@ import browser
 import ../game
 import ../rules/rope { rope_supply }
 import ../rules/week { Weekday }
+import ./star { Star }
 
 // The button takes the focus so that Enter presses it, though on a phone it's out of sight.
 fn open_at_top(button: HTMLElement) {
@@ -45,7 +46,7 @@ view DayButton(weekday: Weekday) {
   <button id={weekday.name} on.click={game.begin(weekday)}>
     <span><b>{weekday.title}</b><small>{weekday.motto}</small></span>
     <span class="stars" role="img" aria-label="{@stars} of 3 stars">
-      for i in 0..3 { <span class="star" class.earned={i < @stars}>"★"</span> }
+      for i in 0..3 { <Star is_earned={i < @stars}/> }
     </span>
   </button>
 }
