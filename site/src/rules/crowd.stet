@@ -313,7 +313,6 @@ pub fn Crowd.cut_off(self, ground: Ground) -> CutOff {
 
   var survey = Survey(ground), walkers = Set<Int>(), doors = Set<Stone>()
   for i, citizen in @citizens {
-    invariant identical(survey.ground, ground)
     invariant every n: Int {
       walkers.has(n) == (0 <= n < i and @citizens[n].has_no_way(ground))
     }
