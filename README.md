@@ -150,12 +150,11 @@ It was tuned on other draws. To measure both again:
 `stet prove` checks these, for any day and any moves of the warden's. They're about the game's
 rules, which the page can't get round. These are only tested:
 
-- Which move a click, a drag or a key makes, including whether a press is a click or a drag.
-- All that the page draws and says, including who has a "!" and how many have "no way through".
+- Which move a click, a drag or a key makes, except that a drag never reclaims.
+- All that the page draws and says, where it has the focus, and how far it's scrolled.
 - That nothing crashes or hangs.
 
-REVIEWS.md has bugs in the first two. Below, a tick is a twelfth of a second, and the town "without
-you" is the same day with no warden.
+Below, a tick is a twelfth of a second, and the town "without you" is the same day with no warden.
 
 **Walking**
 
@@ -193,6 +192,9 @@ you" is the same day with no warden.
   there's a spare and none is on the same two posts. Reclaiming any gives back exactly one.
 - Pointing picks a rope just when one is within reach. No other is nearer by more than rounding,
   and none that's as near is shorter. The distances themselves are only tested.
+- A press is a drag from just when it strays more than 6 pixels, even if it comes back. Pressing and
+  moving reclaim nothing, and nor does letting go of a drag. It's only tested that the page passes
+  on the pointer's true place, and that a click does reclaim.
 - Laying and reclaiming change nothing but the ropes, the routes and any call that's left with no
   route, and every walker's route is a shortest one again at once.
 - A rope closes the stone nearest to it in each column that it passes, or in each row if it's steep,
@@ -275,14 +277,15 @@ day's are damaged, every day starts again with no stars.
 - That no number hides an arrow's tip. That's tried every half second of 15 draws, at five widths.
 - All else that the page shows, and its handling of the mouse, touch and keys. The tests read back
   its figures, sample its canvases, and try it in windows of several shapes and sharpnesses. Nothing
-  checks how the sounds sound, or the colors of its text and buttons.
+  checks how the sounds sound, or the colors of its text and buttons. The tests can't turn on high
+  contrast, so they read the stars' shapes.
 
 ## The code
 
 - site/src/rules has the rules, with no vars or views. Start at day.stet. Its folder proofs has
   the rules that compare two days, and the geometry of ropes.
 - site/src/draw paints the canvases, and site/src/views has the markup.
-- game.stet, roping.stet and replay.stet hold the page's state.
+- game.stet, roping.stet and replay.stet hold the page's state, and commands.stet hears the keys.
 - A visitor's path is a `Track` in the code, since Stet has a `Path` of its own.
 
 The page uses Stet's look, icons, dialog and shortcuts. It leaves out toasts, since they'd cover a

@@ -1,5 +1,9 @@
 # Reviews
 
+The bugs in these two reviews have since been fixed, except that the tally is still too wide at 320
+pixels. The owner has chosen to leave that, and the questions below too, but for one: the first
+screen now opens at its top.
+
 ## 2027-01-09, of commit 37f9372
 
 Three bugs, each seen on the page in Chromium. Stones are (column, row). A day's seed and tick are
