@@ -40,7 +40,10 @@ pub fn draw_citizens(pen: Pen, camera: Camera, entry: Entry, time: F64) {
   // These go on top, so that no neighbor hides one.
   for number in entry.cut_off.walkers {
     figure = entry.figures[number]
-    if figure.mood == :feeling { draw_remark(pen, figure, "?", dark_ink, offset: second_remark) }
+    if figure.mood == :feeling {
+      draw_remark(pen, figure, "?", dark_ink, offset: second_remark)
+    }
+
     draw_remark(pen, figure, "!", alarm)
   }
 }

@@ -36,7 +36,9 @@ pub view Report() {
 
   <section class="panel report">
     // With autofocus, the page would scroll here and away from the tilt.
-    <h2 tabindex="-1" on.mount={element.focus(prevent_scroll: true)}>"{@weekday.title}, at dusk"</h2>
+    <h2 tabindex="-1" on.mount={element.focus(prevent_scroll: true)}>
+      "{@weekday.title}, at dusk"
+    </h2>
     <ul class="aims">
       for aim in Aim.all key aim.name {
         <li class.met={game.day.meets(aim)}>
