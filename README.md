@@ -192,9 +192,9 @@ Below, a tick is a twelfth of a second, and the town "without you" is the same d
   there's a spare and none is on the same two posts. Reclaiming any gives back exactly one.
 - Pointing picks a rope just when one is within reach. No other is nearer by more than rounding,
   and none that's as near is shorter. The distances themselves are only tested.
-- A press is a drag from just when it strays more than 6 pixels, even if it comes back. Pressing and
+- A press that strays more than 6 pixels is a drag from then on, even if it comes back. Pressing and
   moving reclaim nothing, and nor does letting go of a drag. It's only tested that the page passes
-  on the pointer's true place, and that a click does reclaim.
+  on the pointer's true place, and that a smaller press is a click and does reclaim.
 - Laying and reclaiming change nothing but the ropes, the routes and any call that's left with no
   route, and every walker's route is a shortest one again at once.
 - A rope closes the stone nearest to it in each column that it passes, or in each row if it's steep,

@@ -2,6 +2,7 @@
 // reclaimed, or into a blow while the whistle is raised.
 import ./advice { advise_on_slide }
 import ./game
+import ./rules/day { Day }
 import ./rules/geometry { Point, center_of }
 import ./rules/paving { Stone, columns, rows }
 import ./rules/rope { Rope, stretch }
@@ -104,8 +105,10 @@ fn pull_to(x: Int, y: Int) {
   }
 }
 
+spec fn reclaims_nothing() -> Bool { Day.reclaim never called and Day.reclaim_all never called }
+
 pub fn press_at(pointer: Pointer) {
-  claim game.reclaim never called
+  claim reclaims_nothing()
 
   if @press is some(held) and held.start.id != pointer.id { return }
   @press = Press { start: pointer }
@@ -120,7 +123,7 @@ spec fn Press.has_strayed(self, pointer: Pointer) -> Bool {
 }
 
 pub fn move_to(pointer: Pointer) {
-  claim game.reclaim never called
+  claim reclaims_nothing()
   claim if old @press is some(before) {
     @press is some(after)
       and identical(after.start, before.start)
@@ -144,7 +147,7 @@ pub fn move_to(pointer: Pointer) {
 
 pub fn release_at(pointer: Pointer) {
   // A drag never reclaims a rope.
-  claim if old @press is some(press) and press.has_strayed(pointer) { game.reclaim never called }
+  claim if old @press is some(press) and press.has_strayed(pointer) { reclaims_nothing() }
 
   if @press?.start.id != some(pointer.id) { return }
   move_to(pointer)
