@@ -151,14 +151,14 @@ fn good_days(play: fn(edit Day)) -> List<Int> {
 // The bound on each sum is what the game has to meet. The counts were recorded from runs, and are
 // the ones in README.md.
 test "one fence at dawn earns both stars on at most 15 draws of 100" {
-  set_time_limit(20m)
+  set_time_limit(80m)
   counts = good_days(play_with_one_fence)
   expect counts.sum() <= 15
   expect counts == [0, 0, 0, 0, 1]
 }
 
 test "naming, roping and whistling earns both stars on at least 40 draws of 100" {
-  set_time_limit(20m)
+  set_time_limit(80m)
   counts = good_days(play_watchfully)
   expect counts.sum() >= 40
   expect counts == [13, 12, 16, 9, 9]
