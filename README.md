@@ -10,34 +10,30 @@ the citizens' errands running. At dusk the view tilts up, and replays the day as
 It's written in Stet, whose pages are experimental. It has been tried only in Chromium. Running it
 needs Node 22.15 or later, and its page tests need Chromium.
 
-## How to play
+## The controls
 
-- **Name a visitor** on its card, which has the same number and color as its outline. From Tuesday
-  on visitors roam, and the right name shows all that one has yet to cover, and which way it's
-  heading. A wrong one is struck out, and costs four seconds of the day. Point at a choice or tab to
-  it, and its clue takes the place of the card's title, where it hides no sketch or choice and moves
-  none. The field guide (G) has the slices of the solids that may come that day, and between days it
-  has all twelve.
-- **Drag to lay a rope,** and click one to take it back. With the keys, the arrows move a cursor
-  (four stones with Shift), Enter ties each end, Delete reclaims and Escape cancels. A press that
-  strays more than 6 pixels is a drag.
-- **Drag a rope by its middle to slide it,** and any that are tied to it follow. With the keys, S
-  takes hold of the rope at the cursor, the arrows move it, and Enter lets go. A drag from within
-  1.2 stones of a post, or 2.1 with a finger, lays a new rope instead. So a very short rope, of up to
-  about two stones or four with a finger, may slide only by the keys.
-- **Whistle to call people clear.** The Whistle button or W raises it, and the town then shows its
-  earshot and rings those who would hear. Click or tap a stone, or press Enter at the cursor, and
-  they come to that stone. Escape, W or the button lowers it.
-- **Pause** (P) whenever you like, since you can still name, rope, slide and whistle. H hurries, and
-  R reclaims all.
-- **Earn three stars a day,** against the same day with no warden: one for more errands run, one for
-  safety (rule 4), and one for every visitor named at the first try.
-
-There are six days, in any order. Their visitors are drawn afresh at each try. The browser keeps
-your best stars, but not a day that you leave halfway. "The week" asks before it leaves one, but a
-reload drops the day at once.
+| To | With a mouse or a finger | With the keys |
+|-|-|-|
+| Point at a stone | Point at it. | The arrows move a cursor, by four stones with Shift. |
+| Lay a rope | Drag from one end to the other. | Enter ties each end. |
+| Slide a rope | Drag it by its middle. | S takes hold, the arrows move it, and Enter lets go. |
+| Reclaim a rope | Click it. | Press Delete or Backspace. |
+| Reclaim them all | Click "Reclaim all". | Press R. |
+| Blow the whistle | Click "Whistle", and then a stone. | Press W, and then Enter. |
+| Lower the whistle | Click "Whistle" again. | Press W or Escape. |
+| Cancel a rope or a slide | Drag back to where you began. | Press Escape. |
+| Name a visitor | Click a name on its card. | Tab to the name, and press Enter. |
+| Pause | Click "Pause". | Press P or Space. |
+| Hurry | Click "Hurry". | Press H. |
+| Read the field guide | Click "Field guide". | Press G. |
 
 ## The rules
+
+The town is paved with 48 columns and 32 rows of stones. A stone is given as (column, row), counted
+from 0 at the north-west corner. A tick is a twelfth of a second, and the town "without you" is the
+same day with no warden.
+
+### The brief's three
 
 1. **Every outline is the true slice of a solid that moves steadily.** A solid is a mesh of
    triangles, which sinks at one speed without turning, and is through in 25 seconds. The same mesh
@@ -47,86 +43,106 @@ reload drops the day at once.
    again in the middle of each stone. Any stone that an outline touches is closed, as is a line of
    stones under each rope. Someone who has a rope laid on top of them may step off to either side,
    since sending them back would turn those who are leaving a pen toward the danger.
-3. **Rope comes in eight lengths, and any can be reclaimed.** Each reaches up to 12 stones. One
-   that's wholly covered by others as short may have to wait for one of them to be taken back.
-4. **The star for safety needs at most half as many lifted, and at least three quarters as many
-   errands run,** as on the same day with no warden. Nothing is rounded. 0 lifted against 0 counts as
-   half, since nobody came to harm. If there were too few errands, the report gives the least number
-   that the star needed, and says so if too many were lifted as well.
-5. **Being asked whether to leave, and staying, changes nothing about the day.** Time stands still
-   while it asks, and no key or click reaches the day. Staying is the default, and Escape stays too.
-   Leaving records no stars. At dusk it doesn't ask.
-6. **A door is marked for just as long as someone who's bound for it has no way through,** whether a
-   rope or an outline is the cause. The mark is a red no-entry sign, which comes and goes at once,
-   even in a pause. Someone who's indoors or lifted isn't bound anywhere. Like routes and forecasts,
-   marks aren't in the replay.
-7. **From Tuesday on, visitors roam.** Monday's sink straight down in the three squares. Any other's
-   center travels 6 to 10 stones as it sinks, straight and at one speed, within columns 6 to 41 and
-   rows 6 to 25. Outlines pass over houses, trees, doorsteps and ropes, and harm none of them.
-8. **No two visitors ever cover the same stone at once, and a path says nothing of its solid.** So
-   the paths of visitors who are in town together leave room for the widest solid, whichever come.
-9. **A forecast has just the stones that its visitor has yet to cover,** and an arrow to the end of
-   its path. Until a visitor is named, nothing shows where it will go. Visitors take the three
-   cards in turn, and each keeps its card and that card's color throughout. Its number stands beside
-   its outline from the tick when it lands, and its sketch travels with it.
-10. **A whistle turns just those who hear it, and never changes anyone's errand or counts as one.**
-    - It's heard by every walker whose stone is within five stones in a straight line, exactly five
-      included, across ropes and outlines too. Nobody hears it indoors, lifted or "without you".
-    - They take the shortest route to its stone as in rule 2, and stop to feel nothing on the way.
-      They walk past their own door if it's on that route. One who was feeling an outline stops, and
-      counts as having felt from that moment. One who wasn't is as curious afterward as before.
-    - The call ends when they reach the middle of that stone or are already past it, as soon as they
-      have no route to it, or when they're lifted. A later whistle that they hear replaces it. Door
-      marks go by their errand's door throughout.
-    - A closed stone is refused with the reason, at no cost, and the whistle stays raised. After a
-      blow, heard or not, it can't be raised for four seconds of the day.
-    - Raising it drops a half-laid rope. While it's raised, a drag aims it, and it's blown where the
-      drag ends, unless that's out of town. Delete and R still reclaim.
-11. **With no whistle, Monday's citizens do just what they did before** there was one.
-12. **A slide keeps ropes tied, moves no citizen and changes nobody's errand. One that's cancelled or
-    refused leaves the day just as it would have been.**
-    - A drag that begins on a rope, away from any post, slides the rope that a click there would
-      reclaim. Both its posts move by the columns and rows between the drag's first stone and its
-      last, and aren't drawn to other posts.
-    - Any other rope that's tied to either post has that end follow, and its far end stays put. Ropes
-      that only cross or touch don't move. A post that lands on another is tied to it from then on.
-    - The town previews it, and nothing changes until it's let go. Then routes and door marks follow
-      at once, even in a pause. It needs no spare rope, and the replay shows it.
-    - It's refused, with the reason, if it would put a post out of town, stretch a tied rope past 12
-      stones, bring a rope's two ends together, or leave two ropes on the same two posts. A drag past
-      the town's edge counts the stones beyond it, while the keys' cursor stops there.
-    - Letting go where it began changes nothing, and doesn't reclaim the rope.
-    - Escape, raising the whistle or reclaiming any rope cancels it. So does whatever drops a
-      half-laid rope, such as the town losing the focus, but a mouse that only passes by leaves the
-      keys' slide alone. Delete still goes by where the ropes lie, and not by the preview.
-    - None begins while the whistle is raised. Taking hold with S drops a half-laid rope.
-13. **The whistle's stone and an arrow's tip are plain.** The stone has pink crosshairs, and its edge
-    is drawn on top of any crowd. Rings that overlap are drawn as one line round the whole knot. A
-    visitor's number moves to another side of its outline rather than hide either, and keeps out of
-    earshot if it can. With nowhere else to go, it fades over the stone.
-14. **A drag never reclaims a rope.** A press that never strays more than 6 pixels from where it
-    began is a click, by mouse or finger, on any screen. Anything more is a drag.
-    - A drag of a single stone slides or lays like any other. A new rope's far end is drawn to other
-      posts, but never back to its own first post.
-    - A drag that ends on the stone where it began, or on its own first post, changes nothing.
-15. **The keys never go dead.** Space, Enter and the arrows act on the town unless a working button
+3. **Rope comes in eight lengths of up to 12 stones, and any can be slid or reclaimed.**
+   - **A click reclaims a rope, and a drag never does.** A press that never strays more than 6 pixels
+     from where it began is a click, by mouse or finger, on any screen. Anything more is a drag, even
+     of a single stone. A rope that's wholly covered by others as short may have to wait for one of
+     them to be taken back.
+   - **A drag from clear ground or from a post lays a rope.** It's from a post if it begins within
+     1.2 stones of one, or 2.1 with a finger. The far end is drawn to other posts, but never back to
+     the rope's own first post. A drag that ends there, or on the stone where it began, changes
+     nothing.
+   - **Any other drag slides the rope that a click there would reclaim.** Both its posts move by the
+     columns and rows between the drag's first stone and its last, and aren't drawn to other posts.
+     Letting go where it began changes nothing. A very short rope, of up to about two stones or four
+     with a finger, may slide only by the keys. Taking hold with S drops a half-laid rope.
+   - **A slide keeps ropes tied, moves no citizen and changes nobody's errand.** Any other rope
+     that's tied to either post has that end follow, and its far end stays put. Ropes that only cross
+     or touch don't move. A post that lands on another is tied to it from then on.
+   - **Nothing changes until a slide is let go,** though the town previews it. Then routes and door
+     marks follow at once, even in a pause. It needs no spare rope, and the replay shows it.
+   - **A slide is refused, with the reason,** if it would put a post out of town, stretch a tied rope
+     past 12 stones, bring a rope's two ends together, or leave two ropes on the same two posts. A
+     drag past the town's edge counts the stones beyond it, while the keys' cursor stops there.
+   - **A slide that's cancelled or refused leaves the day just as it would have been.** Escape,
+     raising the whistle or reclaiming any rope cancels it. So does whatever drops a half-laid rope,
+     such as the town losing the focus, but a mouse that only passes by leaves the keys' slide alone.
+     Delete still goes by where the ropes lie, and not by the preview.
+
+### Visitors
+
+4. **From Tuesday on visitors roam, and a path says nothing of its solid.** Monday's sink straight
+   down in the three squares. Any other's center travels 6 to 10 stones as it sinks, straight and at
+   one speed, within columns 6 to 41 and rows 6 to 25. No two visitors ever cover the same stone at
+   once, so the paths of those who are in town together leave room for the widest solid, whichever
+   come. Outlines pass over houses, trees, doorsteps and ropes, and harm none of them.
+5. **The right name gives a forecast of just the stones that a visitor has yet to cover,** and an
+   arrow to the end of its path. Until then, nothing shows where it will go. A wrong name is struck
+   out, and the next try has to wait four seconds of the day. Pointing at a choice or tabbing to it
+   puts its clue in place of the card's title, where it hides no sketch or choice and moves none. The
+   field guide has the slices of the solids that may come that day, and between days it has all
+   twelve.
+6. **A visitor keeps one card, with its color and its number, throughout.** Visitors take the three
+   cards in turn, and the sketch on each travels with its visitor. The number stands beside the
+   outline from the tick when it lands. It moves to another side rather than hide an arrow's tip or
+   the whistle's stone, and keeps out of earshot if it can. With nowhere else to go, it fades over
+   the stone.
+
+### Citizens
+
+7. **A walker is lifted away if an outline reaches their stone.** The brief left the danger open.
+   Here a walker stops for three seconds to feel an outline that they pass, with a "?" beside them,
+   and it may grow over them meanwhile. Someone who's lifted is home again six seconds later. People
+   indoors are safe, and stay in while their doorstep is closed.
+8. **A walker has no way through just when no route leads from their stone to their errand's door,**
+   whether a rope or an outline is the cause.
+   - For just that long they have a "!" and are counted under the town, and their door is marked
+     with a red no-entry sign. Someone who's indoors or lifted isn't bound anywhere.
+   - It makes no difference whether they're between stones, feeling an outline or called. They keep
+     their "?" or their halo beside the "!".
+   - The marks, the "!" and the "?" follow the ropes and the whistle at once, even in a pause. Like
+     routes and forecasts, door marks aren't in the replay.
+9. **A whistle turns just those who hear it, and never changes anyone's errand or counts as one.**
+   - It's heard by every walker whose stone is within five stones in a straight line, exactly five
+     included, across ropes and outlines too. Nobody hears it indoors, lifted or "without you".
+   - They take the shortest route to its stone as in rule 2, and stop to feel nothing on the way.
+     They walk past their own door if it's on that route. One who was feeling an outline stops, and
+     counts as having felt from that moment. One who wasn't is as curious afterward as before.
+   - The call ends when they reach the middle of that stone or are already past it, as soon as they
+     have no route to it, or when they're lifted. A later whistle that they hear replaces it.
+   - A closed stone is refused with the reason, at no cost, and the whistle stays raised. After a
+     blow, heard or not, it can't be raised for four seconds of the day.
+   - Raising it drops a half-laid rope, and no slide begins while it's raised. A drag then aims it,
+     and it's blown where the drag ends, unless that's out of town. Delete and R still reclaim.
+   - While it's raised, the town shows its earshot and rings those who would hear. Rings that overlap
+     are drawn as one line round the whole knot. Its stone has pink crosshairs, and that stone's edge
+     is drawn on top of any crowd.
+
+### Days and stars
+
+10. **A day has three stars to earn, against the town "without you".** One is for more errands run,
+    one is for safety, and one is for naming every visitor at the first try.
+    - The star for safety needs at most half as many lifted, and at least three quarters as many
+      errands run. Nothing is rounded. 0 lifted against 0 counts as half, since nobody came to harm.
+    - If there were too few errands, the report gives the least number that the star needed, and says
+      so if too many were lifted as well.
+    - An earned star is solid, and a missed one is hollow, so they differ in any colors.
+11. **The six days can be played in any order, and the browser keeps each one's best stars.** Their
+    visitors are drawn afresh at each try. In a pause you can still name, rope, slide and whistle.
+12. **A day that's left halfway earns no stars.** A reload drops it at once, but "The week" asks
+    first, except at dusk. Being asked, and staying, changes nothing about the day, since time stands
+    still and no key or click reaches it. Staying is the default, and Escape stays too.
+
+### The page
+
+13. **The keys never go dead.** Space, Enter and the arrows act on the town unless a working button
     has the focus. So they do at once after any name, and whenever a control goes away or is
     disabled. The key that gave the name does nothing more.
     - Delete takes back the rope that's lit up, whatever has the focus.
     - No key reaches the day behind the field guide or the question on leaving. If a click opened
       one, the town has the keys when it closes. If a key did, the focus goes back where it was.
-16. **A walker has a "!", and is counted under the town, just when no route leads from their stone to
-    their errand's door,** as for door marks. It makes no difference whether they're between stones,
-    feeling an outline or called. They keep their "?" or their halo beside it.
-17. **At dusk the whole picture is in sight as it tilts,** wherever the page had been scrolled to.
+14. **At dusk the whole picture is in sight as it tilts,** wherever the page had been scrolled to.
     The first screen always opens at its top, and Enter there begins the suggested day.
-18. **An earned star is solid, and a missed one is hollow,** so they differ in any colors.
-
-A citizen's "!" and "?" follow the ropes and the whistle at once, even in a pause.
-
-The brief left the danger open. Here a walker stops for three seconds to feel an outline that they
-pass, and is lifted away if it reaches their stone. They're home again six seconds later. People
-indoors are safe, and stay in while their doorstep is closed.
 
 ## Whether watching pays
 
