@@ -144,6 +144,15 @@ same day with no warden.
 14. **At dusk the whole picture is in sight as it tilts,** wherever the page had been scrolled to.
     The first screen always opens at its top, and Enter there begins the suggested day.
 
+## Known limits
+
+- The tally is too wide for a window of 320 pixels.
+- A visitor's number may cover a door's mark.
+- A held Delete repeats, so it can take several ropes. Delete reclaims nothing while a rope is half
+  laid.
+- In high contrast, the tally's green figures and the border round a passing visitor in "Who came"
+  don't show.
+
 ## Whether watching pays
 
 Two scripted wardens play the same 100 draws, 20 of each day from Tuesday to Saturday. This is how
