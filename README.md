@@ -173,13 +173,8 @@ It was tuned on other draws. To measure both again:
 ## What's proved
 
 `stet prove` checks these, for any day and any moves of the warden's. They're about the game's
-rules, which the page can't get round. These are only tested:
-
-- Which move a click, a drag or a key makes, except that a drag never reclaims.
-- All that the page draws and says, where it has the focus, and how far it's scrolled.
-- That nothing crashes or hangs.
-
-Below, a tick is a twelfth of a second, and the town "without you" is the same day with no warden.
+rules, which the page can't get round, and each says no more than its words. The jobs that feed them
+or show their answers are under "What's only tested", below.
 
 **Walking**
 
@@ -190,16 +185,13 @@ Below, a tick is a twelfth of a second, and the town "without you" is the same d
 - They move a fifth of a stone in each tick. A step that's begun is finished, even if a rope or a
   whistle has given them a new route, unless its way closes before they've left their stone. Then
   they turn back. They never step onto a closed stone or cut the corner of one.
-- Nobody is ever walking on a stone of a house, a tree or an outline. Which stones those shapes
-  touch is only tested.
+- Nobody is ever walking on a stone that was found to be under a house, a tree or an outline.
 - A walker stops to feel just when an outline is on the next stone, unless they're called or have
   lately felt one. They're lifted just when it's on their own. Nobody indoors is lifted.
 - A walker counts as having no way through just when no route leads from their stone to their
   errand's door, round the ropes that are out and that tick's outlines. A door counts as cut off
-  just when such a walker is bound for it. Drawing the "!" and the marks, and writing the count
-  under the town, are only tested.
-- The totals count each arrival and each lifting once. That an errand's goal is a far door is only
-  tested.
+  just when such a walker is bound for it.
+- The totals count each arrival and each lifting once.
 
 **Not knowing the future**
 
@@ -209,17 +201,15 @@ Below, a tick is a twelfth of a second, and the town "without you" is the same d
   arrives or after it has gone.
 - A visitor sinks and travels at a steady speed, to within a millionth of a stone, and nothing in a
   day changes it. This is for solids and paths of up to 100 stones, and times up to a million ticks.
-  It's only tested that the real ones are no larger, and that the outline keeps up with its solid.
 
 **Rope**
 
 - The ropes that are laid and the spare ones always add up to the supply. One can be laid just when
   there's a spare and none is on the same two posts. Reclaiming any gives back exactly one.
-- Pointing picks a rope just when one is within reach. No other is nearer by more than rounding,
-  and none that's as near is shorter. The distances themselves are only tested.
+- Going by the distances that were measured, pointing picks a rope just when one is within reach. No
+  other is nearer by more than rounding, and none that's as near is shorter.
 - A press that strays more than 6 pixels is a drag from then on, even if it comes back. Pressing and
-  moving reclaim nothing, and nor does letting go of a drag. It's only tested that the page passes
-  on the pointer's true place, and that a smaller press is a click and does reclaim.
+  moving reclaim nothing, and nor does letting go of a drag.
 - Laying and reclaiming change nothing but the ropes, the routes and any call that's left with no
   route, and every walker's route is a shortest one again at once.
 - A rope closes the stone nearest to it in each column that it passes, or in each row if it's steep,
@@ -236,8 +226,7 @@ Below, a tick is a twelfth of a second, and the town "without you" is the same d
   routes and any call that's left with no route, and every route is a shortest one again at once.
 - A slide is refused just when it would put a post out of town, stretch a rope past 12 stones, bring
   a rope's two ends together, or leave two ropes on the same two posts.
-- One that's refused or goes nowhere leaves the day exactly as it was. That holding a rope or
-  cancelling changes nothing is only tested.
+- One that's refused or goes nowhere leaves the day exactly as it was.
 
 **The whistle**
 
@@ -254,19 +243,17 @@ Below, a tick is a twelfth of a second, and the town "without you" is the same d
 **Names and stars**
 
 - A visitor's right name is always among its choices, and no other is accepted. While the visitor
-  has a card, only the wait after a wrong name holds it up. That it has one throughout is only
-  tested. A guess changes nothing for the citizens or for other visitors.
+  has a card, only the wait after a wrong name holds it up. A guess changes nothing for the citizens
+  or for other visitors.
 - A visitor has a forecast and an arrow's path just when it's been named. The forecast has every
-  stone that it covers now or will cover, and no others. That the page shows nothing sooner is only
-  tested.
+  stone that it covers now or will cover, and no others.
 - The town "without you" starts as the real one does, and does just what that would with no rope
   and no whistle.
 - There's one star for at least one more errand, one for at most half as many lifted along with at
   least three quarters as many errands, and one for naming every visitor with no wrong name.
 - A warden who costs the town most of its errands gets no star but the one for naming.
 - The number of errands that's worked out for the star for safety is the least that will do.
-- Recording a day never lowers its stars, or changes another day's. Keeping them in the browser is
-  only tested.
+- Recording a day never lowers its stars, or changes another day's.
 
 ## What's checked as it runs
 
@@ -275,35 +262,59 @@ day's are damaged, every day starts again with no stars.
 
 ## What's only tested
 
-- That slices are true. For each of the twelve solids, the outline at moments all through its 25
-  seconds is compared with a separate test of which points are inside the solid. Some are compared
-  with known areas too.
-- Which stones an outline touches. That's compared with a separate test of each stone, for all
-  twelve solids, the houses, the trees and generated shapes. A stone that's within a millionth of
-  being touched may go either way.
-- That paths are 6 to 10 stones long, in bounds, spread over the town and never meet. That's tried
-  on generated draws, and stone by stone on twenty days. The code that draws them isn't told which
+`stet test` tries all of the following, and none of it is proved.
+
+**Shapes and paths**
+
+- Slices are true, and an outline keeps up with its solid. For each of the twelve solids, the outline
+  at moments all through its 25 seconds is compared with a separate test of which points are inside
+  the solid. Some are compared with known areas too.
+- The stones that a shape touches are found correctly. They're compared with a separate test of each
+  stone, for all twelve solids, the houses, the trees and generated shapes. A stone that's within a
+  millionth of being touched may go either way.
+- The real solids and paths are within the 100 stones that the proof of steady speed allows.
+- Paths are 6 to 10 stones long, in bounds, spread over the town and never meet. That's tried on
+  generated draws, and stone by stone on twenty days. The code that draws them isn't told which
   solids are coming.
-- That each visitor has a card to itself for all of its passage, on each of the six days.
-- The figures that the claims take from the code: eight ropes of 12 stones, the length of a day and
-  of a passage, and the seconds spent feeling, lifted, and waiting after a wrong name or a blow.
-- That the second warden above earns three stars on one chosen draw of each day, and both wardens'
-  figures.
-- That Monday's citizens do what they did before. day.tests has a digest of every footstep of
-  three Mondays, as recorded before there was a whistle.
-- That the page's totals, stars and saved record are right. One test plays a day on the page, with
-  pauses, hurrying, ropes, slides, whistles and names, and compares it with the same day played by
-  the rules alone. The whole-day totals in dusk.tests are recorded from runs, and show only that
-  something changed.
-- That being asked whether to leave, and staying, changes nothing. That same test is asked five
-  times, and others try keys, clicks and a finger behind the question.
-- That dusk comes just when the day is over, and that the replay has an entry for each tick. Those
-  are the two tested claims in game.stet.
-- That no number hides an arrow's tip. That's tried every half second of 15 draws, at five widths.
-- All else that the page shows, and its handling of the mouse, touch and keys. The tests read back
-  its figures, sample its canvases, and try it in windows of several shapes and sharpnesses. Nothing
-  checks how the sounds sound, or the colors of its text and buttons. The tests can't turn on high
-  contrast, so they read the stars' shapes.
+
+**The day**
+
+- An errand's goal is a far door.
+- Each visitor has a card to itself for all of its passage, on each of the six days.
+- The figures that the claims take from the code are right. Those are eight ropes of 12 stones, the
+  length of a day and of a passage, and the seconds spent feeling, lifted, and waiting after a wrong
+  name or a blow.
+- The two wardens above get the figures in their table, and the second earns three stars on one
+  chosen draw of each day.
+- The same seed and moves give the same day. The tests keep a digest of every footstep of three
+  Mondays.
+- Dusk comes just when the day is over, and the replay has an entry for each tick. Those are the two
+  tested claims in game.stet.
+- Nothing crashes or hangs.
+
+**The mouse, touch and keys**
+
+- Each click, drag and key makes the move that it should. That includes passing on the pointer's true
+  place, measuring how far it is from a rope, and reclaiming on a press of 6 pixels or less.
+- Holding a rope, or cancelling a slide, changes nothing about the day.
+- Being asked whether to leave, and staying, changes nothing. One day on the page is asked five
+  times, and other tests try keys, clicks and a finger behind the question.
+- The focus goes where it should, and each screen is scrolled to the right place.
+
+**What the page shows**
+
+- The page's totals and stars are right, and the browser keeps the stars. One test plays a day on the
+  page, with pauses, hurrying, ropes, slides, whistles and names, and compares it with the same day
+  played by the rules alone. The whole-day totals in dusk.tests are recorded from runs, and show only
+  that something changed.
+- The "!", the door marks and the count under the town show those who have no way through.
+- No forecast or arrow is drawn before its visitor is named.
+- No number hides an arrow's tip. That's tried every half second of 15 draws, at five widths.
+- For all else that the page draws and says, the tests read back its figures, sample its canvases,
+  and try it in windows of several shapes and sharpnesses.
+
+Nothing checks how the sounds sound, or the colors of the page's text and buttons. The tests can't
+turn on high contrast, so they read the stars' shapes.
 
 ## The code
 
