@@ -1,6 +1,6 @@
 import test_tabs { BrowserTab, TestColor, becomes_true, css, open_tab, wait }
 import ./helpers {
-  begin_monday, board, color_at, drag, open_on_phone, text_of, wait_for_dusk, windows,
+  begin_monday, board, color_at, drag, open_on_phone, open_page, text_of, wait_for_dusk, windows,
 }
 
 with test_tabs
@@ -84,8 +84,7 @@ test "sound stays off after a reload" {
 
 test "the busiest day fits a phone, and can be left while its last visitor is passing" {
   set_time_limit(3m)
-  tab = open_tab("/")
-  tab.set_frame_rate(4)
+  tab = open_page()
   tab.resize(360, 740)
   expect not tab.overflows_horizontally(css("html"))
   tab.click(css("#saturday"))
@@ -134,8 +133,7 @@ fn misfits(tab: BrowserTab) -> List<Text> {
 
 test "every screen fits a window of any shape" {
   set_time_limit(4m)
-  tab = if each(true, false) { open_on_phone(360, 640) } else { open_tab("/") }
-  tab.set_frame_rate(4)
+  tab = if each(true, false) { open_on_phone(360, 640) } else { open_page() }
   expect misfits(tab) == []
   tab.click(css("#wednesday"))
   tab.click("Hurry")

@@ -1,10 +1,8 @@
 import random
-import test_tabs { BrowserTab, css, open_tab, wait }
-import ./helpers { begin_monday, board, drag, point_at, text_of }
-import ./roping { spare }
+import test_tabs { BrowserTab, css, wait }
+import ./helpers { begin_monday, board, drag, has_just, open_page, point_at, spare, swipe, text_of }
 import ./rules/rope { rope }
 import ./rules/visit { Color }
-import ./sliding { has_just, swipe }
 
 with test_tabs
 
@@ -126,8 +124,7 @@ fn expect_deaf(tab: BrowserTab) {
 // A tab is slow to open, so this draws one long run. Each round starts with a rope out.
 test "whatever was pressed last, Delete reclaims, and a button or the town has the other keys" {
   set_time_limit(8m)
-  tab = open_tab("/")
-  tab.set_frame_rate(4)
+  tab = open_page()
   tab.click(css("#saturday"))
   wait(4s)
   var rng = random.new(1), unfocused = 0

@@ -2,27 +2,21 @@
 import math { tau }
 import random
 import test_tabs { BrowserTab }
-import ./helpers { board, drag, open_on_phone, pixels, point_at }
+import ./helpers {
+  board, drag, has_just, hold, lay, open_on_phone, paused_day, pixel_of, pixels, point_at, scale_of,
+  swipe,
+}
 import ./rules/geometry { Point, center_of, direction, point }
 import ./rules/paving { Stone }
 import ./rules/rope { Rope, Ropes, rope }
 import ./rules/slide { Slide }
-import ./sliding { has_just, hold, lay, swipe }
 
 with test_tabs
-
-fn town_of(width: Int, height: Int, ropes: [Rope]) -> BrowserTab {
-  tab = open_on_phone(width, height)
-  tab.click("Begin Monday")
-  tab.click("Pause")
-  lay(tab, ropes)
-  tab
-}
 
 test "a finger's nudge of one stone slides a rope, and a tap that wobbles reclaims it" {
   set_time_limit(2m)
   (width, height) = each((1280, 800), (360, 740))
-  tab = town_of(width, height, [rope(20, 10, 28, 10)])
+  tab = paused_day([rope(20, 10, 28, 10)], in_tab: open_on_phone(width, height))
   swipe(tab, 24.0, 10.0, 24.0, 11.0)
   tab.finger_up()
   expect has_just(tab, [rope(20, 11, 28, 11)])
@@ -36,7 +30,7 @@ test "a finger's nudge of one stone slides a rope, and a tap that wobbles reclai
 
 test "a mouse's nudge slides a rope if it reaches the next stone, and otherwise leaves it" {
   set_time_limit(2m)
-  tab = town_of(1280, 800, [rope(20, 10, 28, 10)])
+  tab = paused_day([rope(20, 10, 28, 10)], in_tab: open_on_phone(1280, 800))
   drag(tab, 24.0, 10.0, 24.0, 10.4)
   expect has_just(tab, [rope(20, 10, 28, 10)])
   drag(tab, 24.0, 10.0, 24.0, 10.8)
@@ -47,7 +41,7 @@ test "a finger closes a gap of one stone in a fence" {
   set_time_limit(2m)
   (width, height) = each((1280, 800), (360, 740))
   fence = [rope(20, 10, 28, 10), rope(38, 10, 30, 10)].list()
-  tab = town_of(width, height, fence)
+  tab = paused_day(fence, in_tab: open_on_phone(width, height))
   swipe(tab, 28.2, 10.0, 29.8, 10.0)
   tab.finger_up()
   expect has_just(tab, fence + [rope(28, 10, 30, 10)])
@@ -56,7 +50,7 @@ test "a finger closes a gap of one stone in a fence" {
 test "a drag of one stone from a post lays a rope, and one that comes back does nothing" {
   set_time_limit(2m)
   (width, height, is_touch) = each((1280, 800, false), (1280, 800, true), (360, 740, true))
-  tab = town_of(width, height, [rope(20, 10, 28, 10)])
+  tab = paused_day([rope(20, 10, 28, 10)], in_tab: open_on_phone(width, height))
   if is_touch {
     swipe(tab, 28.0, 10.0, 29.0, 10.0)
     tab.finger_up()
@@ -78,9 +72,9 @@ test "a press of 6 pixels is a click, and one of 7 isn't, even if it comes back"
   set_time_limit(2m)
   (width, height) = each((1280, 800), (360, 740))
   is_touch = each(false, true)
-  tab = town_of(width, height, [rope(20, 10, 28, 10)])
-  scale = tab.bounding_box(board).width / 48.0
-  start = (point(24.5, 10.5) * scale).map(n => n.floor())
+  tab = paused_day([rope(20, 10, 28, 10)], in_tab: open_on_phone(width, height))
+  scale = scale_of(tab)
+  start = pixel_of(point(24.0, 10.0), scale).map(n => n.floor())
   press_along(tab, [start, start + point(7.0, 0.0), start], is_touch)
   expect has_just(tab, [rope(20, 10, 28, 10)])
   press_along(tab, [start, start + point(6.0, 0.0)], is_touch)
@@ -147,11 +141,11 @@ test "a short press of any kind does what the rules say, by mouse or finger, on 
   (width, height) = each((1280, 800), (360, 740))
   is_touch = each(false, true)
   fence = [rope(20, 10, 28, 10), rope(30, 11, 30, 18)]
-  tab = town_of(width, height, fence)
+  tab = paused_day(fence, in_tab: open_on_phone(width, height))
 
   // With one dot to a pixel, a slanting rope's edge is too blurred to read on a phone.
   if width == 360 { tab.resize(width, height, pixel_ratio: 2.0) }
-  scale = tab.bounding_box(board).width / 48.0
+  scale = scale_of(tab)
   var rng = random.new(width), seen = Set<Outcome>()
   for _ in 0..30 {
     spot =
@@ -166,7 +160,7 @@ test "a short press of any kind does what the rules say, by mouse or finger, on 
     for laid in fence { _ = ropes.lay(laid) }
     outcome = play_out(edit ropes, path, scale, is_touch)
     seen.add(outcome)
-    press_along(tab, path.map(p => (p + point(0.5, 0.5)) * scale), is_touch)
+    press_along(tab, path.map(p => pixel_of(p, scale)), is_touch)
     expect has_just(tab, ropes.laid)
     if outcome != :nothing {
       tab.press("r")

@@ -1,27 +1,15 @@
 import random
-import test_tabs { BrowserTab, css, wait }
-import ./helpers { begin_monday, board, click_at, color_at, drag, pixels, point_at, text_of }
+import test_tabs { css, wait }
+import ./helpers {
+  begin_monday, board, click_at, color_at, drag, has_rope_at, paused_day, pixels, point_at, spare,
+  text_of,
+}
 import ./rules/rope { Ropes }
 
 with test_tabs
 
-// Nobody is out of doors yet, so nothing but rope is drawn on the squares.
-pub fn paused_at_dawn() -> BrowserTab {
-  tab = begin_monday()
-  tab.click("Pause")
-  tab
-}
-
-// Hemp is the only thing on the squares that has much more red than blue.
-pub fn has_rope_at(tab: BrowserTab, x: F64, y: F64) -> Bool {
-  color = color_at(tab, x, y)
-  color.r - color.b > 70
-}
-
-pub fn spare(tab: BrowserTab) -> Text { text_of(tab, "#spare") }
-
 test "a drag lays a rope, and a click takes it back" {
-  tab = paused_at_dawn()
+  tab = paused_day()
   drag(tab, 20.0, 12.0, 26.0, 12.0)
   expect spare(tab) == "7 of 8 ropes"
   expect has_rope_at(tab, 23.0, 12.0) and not has_rope_at(tab, 23.0, 13.0)
@@ -32,7 +20,7 @@ test "a drag lays a rope, and a click takes it back" {
 
 test "a click on a short rope that lies along a fence leaves the fence up" {
   set_time_limit(2m)
-  tab = paused_at_dawn()
+  tab = paused_day()
   drag(tab, 18.0, 12.0, 29.0, 12.0)
 
   // A drag from there would slide the fence.
@@ -46,13 +34,13 @@ test "a click on a short rope that lies along a fence leaves the fence up" {
 }
 
 test "a rope stops at its full length, however far it's dragged" {
-  tab = paused_at_dawn()
+  tab = paused_day()
   drag(tab, 10.0, 12.0, 40.0, 12.0)
   expect has_rope_at(tab, 21.0, 12.0) and not has_rope_at(tab, 23.0, 12.0)
 }
 
 test "a rope that starts near a post is tied to it" {
-  tab = paused_at_dawn()
+  tab = paused_day()
   drag(tab, 20.0, 12.0, 26.0, 12.0)
   drag(tab, 26.9, 12.0, 26.0, 18.0)
   expect spare(tab) == "6 of 8 ropes" and has_rope_at(tab, 26.0, 13.0)
@@ -60,7 +48,7 @@ test "a rope that starts near a post is tied to it" {
 
 test "there's no ninth rope, until all eight are reclaimed" {
   set_time_limit(2m)
-  tab = paused_at_dawn()
+  tab = paused_day()
   expect tab.is_disabled("Reclaim all")
   for i in 0..9 {
     drag(tab, 20.0, 6.0 + 2.0 * F64(i), 26.0, 6.0 + 2.0 * F64(i))
@@ -75,7 +63,7 @@ test "there's no ninth rope, until all eight are reclaimed" {
 }
 
 test "a rope laid twice, a click on bare ground and a drag that comes back cost nothing" {
-  tab = paused_at_dawn()
+  tab = paused_day()
   drag(tab, 20.0, 12.0, 26.0, 12.0)
   drag(tab, 26.0, 12.0, 20.0, 12.0)
   expect text_of(tab, "#advice") == "There's a rope there already."
@@ -91,7 +79,7 @@ test "a rope laid twice, a click on bare ground and a drag that comes back cost 
 }
 
 test "Escape drops a rope that's being dragged" {
-  tab = paused_at_dawn()
+  tab = paused_day()
   point_at(tab, 20.0, 12.0)
   tab.pointer_down()
   point_at(tab, 26.0, 12.0)
@@ -102,7 +90,7 @@ test "Escape drops a rope that's being dragged" {
 }
 
 test "a second finger doesn't disturb the first, and an interrupted touch lays nothing" {
-  tab = paused_at_dawn()
+  tab = paused_day()
   ((x, y), (to_x, other_y)) = (pixels(tab, 20.0, 12.0), pixels(tab, 26.0, 20.0))
   tab.finger_down(board, x, y)
   tab.finger_move(board, to_x, y)
@@ -118,7 +106,7 @@ test "a second finger doesn't disturb the first, and an interrupted touch lays n
 }
 
 test "the keys lay a rope from the middle of town, and take it back" {
-  tab = paused_at_dawn()
+  tab = paused_day()
   tab.focus(board)
   for key in ["enter", "shift+up", "up", "enter"] { tab.press(key) }
   expect spare(tab) == "7 of 8 ropes" and has_rope_at(tab, 24.0, 12.0)
@@ -129,7 +117,7 @@ test "the keys lay a rope from the middle of town, and take it back" {
 
 test "Delete takes back the rope that the keys have just laid" {
   set_time_limit(2m)
-  tab = paused_at_dawn()
+  tab = paused_day()
   tab.focus(board)
   for key in ["enter", "shift+up", "enter"] { tab.press(key) }
   expect spare(tab) == "7 of 8 ropes"
@@ -142,7 +130,7 @@ type Keystroke = left | right | enter | delete | escape | tab_away_and_back
 // A tab is slow to open, so this draws one long run of keys.
 test "whatever was pressed before, the keys act on the stone that the cursor is on" {
   set_time_limit(8m)
-  tab = paused_at_dawn()
+  tab = paused_day()
   tab.focus(board)
   tab.press("right")
 
@@ -188,7 +176,7 @@ test "ropes right across town leave people stuck, until one is taken back" {
 }
 
 test "a rope under the pointer leaves no trace when all are reclaimed by a key" {
-  tab = paused_at_dawn()
+  tab = paused_day()
   bare = color_at(tab, 23.0, 12.0)
   drag(tab, 20.0, 12.0, 26.0, 12.0)
   point_at(tab, 21.6, 12.0)

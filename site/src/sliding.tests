@@ -1,80 +1,17 @@
-import test_tabs { BrowserTab, TestColor, css, wait }
-import ./draw/flatland { town_camera }
+import test_tabs { BrowserTab, wait }
 import ./helpers {
-  board, click_at, color_at, drag, open_on_phone, pixels, point_at, tally_number, text_of,
-  wait_for_dusk,
+  board, click_at, color_at, drag, has_just, has_rope_at, hold, lay, open_on_phone, paused_day,
+  point_at, replay_at, swipe, text_of, tick_of, town_of, wait_for_dusk,
 }
-import ./roping { has_rope_at, paused_at_dawn, spare }
-import ./rules/geometry { Point, center_of, point3 }
 import ./rules/rope { Rope, rope }
 
 with test_tabs
 
-const post = TestColor { r: 0xfb, g: 0xf6, b: 0xe8, a: 255 }
-
-pub fn lay(tab: BrowserTab, ropes: [Rope]) {
-  for laid in ropes {
-    (from, to) = (center_of(laid.from), center_of(laid.to))
-    drag(tab, from.x, from.y, to.x, to.y)
-  }
-}
-
-fn town_with(ropes: [Rope]) -> BrowserTab {
-  tab = paused_at_dawn()
-  lay(tab, ropes)
-  tab
-}
-
-// Whether the town has just these ropes. A preview's posts are fainter, and don't count.
-pub fn has_just(tab: BrowserTab, ropes: [Rope]) -> Bool {
-  scale = scale_once_drawn(tab)
-  spare(tab) == "{8 - ropes.size} of 8 ropes" and ropes.all(laid => {
-    ends = [center_of(laid.from), center_of(laid.to)]
-    ends.all(end => sample(tab, scale, end) == post) and has_edge(tab, scale, laid)
-  })
-}
-
-// Waits for the next frame, and gives a stone's width in pixels.
-fn scale_once_drawn(tab: BrowserTab) -> F64 {
-  wait(250ms)
-  tab.bounding_box(board).width / 48.0
-}
-
-fn sample(tab: BrowserTab, scale: F64, p: Point) -> TestColor {
-  tab.color_at(board, (p.x + 0.5) * scale, (p.y + 0.5) * scale)
-}
-
-fn is_drawn(tab: BrowserTab, laid: Rope) -> Bool { has_edge(tab, scale_once_drawn(tab), laid) }
-
-// This looks a little way from the middle, where the cursor tends to be. A rope may be hemp or
-// white, but either way it has dark edges.
-fn has_edge(tab: BrowserTab, scale: F64, laid: Rope) -> Bool {
-  (from, to) = (center_of(laid.from), center_of(laid.to))
-  List.filled_by(9, i => 0.1 + 0.02 * F64(i)).any(aside => {
-    p = from.mix(to, 0.3) + (to - from).perpendicular() * (aside / (to - from).length())
-    sample(tab, scale, p).g < 170
-  })
-}
-
-pub fn hold(tab: BrowserTab, x: F64, y: F64, to_x: F64, to_y: F64) {
-  point_at(tab, x, y)
-  tab.pointer_down()
-  point_at(tab, to_x, to_y)
-}
-
-pub fn swipe(tab: BrowserTab, x: F64, y: F64, to_x: F64, to_y: F64) {
-  (from, to) = (pixels(tab, x, y), pixels(tab, to_x, to_y))
-  tab.finger_down(board, from.0, from.1)
-  tab.finger_move(board, to.0, to.1)
-}
-
 test "a drag from a rope's middle slides it, with the mouse or a finger" {
   set_time_limit(2m)
   is_touch = each(false, true)
-  tab = if is_touch { open_on_phone(360, 740) } else { open_on_phone(1280, 800) }
-  tab.click("Begin Monday")
-  tab.click("Pause")
-  lay(tab, [rope(20, 10, 28, 10)])
+  (width, height) = if is_touch { (360, 740) } else { (1280, 800) }
+  tab = paused_day([rope(20, 10, 28, 10)], in_tab: open_on_phone(width, height))
   if is_touch {
     swipe(tab, 24.0, 10.0, 26.0, 13.0)
     tab.finger_up()
@@ -82,35 +19,27 @@ test "a drag from a rope's middle slides it, with the mouse or a finger" {
     drag(tab, 24.0, 10.0, 26.0, 13.0)
   }
 
-  expect has_just(tab, [rope(22, 13, 30, 13)]) and not is_drawn(tab, rope(20, 10, 28, 10))
+  expect has_just(tab, [rope(22, 13, 30, 13)]) and not town_of(tab).has_rope(rope(20, 10, 28, 10))
 }
 
 test "a slide goes by the stones where the drag begins and ends, and not by its length" {
   set_time_limit(2m)
-  tab = town_with([rope(20, 10, 28, 10)])
+  tab = paused_day([rope(20, 10, 28, 10)])
   drag(tab, 24.4, 10.6, 24.6, 13.4)
   expect has_just(tab, [rope(21, 12, 29, 12)])
 }
 
-fn is_replayed_at(tab: BrowserTab, tick: Int, x: F64, y: F64) -> Bool {
-  tab.type("Time of day", "{tick}")
-  wait(250ms)
-  camera = town_camera(tab.bounding_box(css("#overlook")).width, 0.85, 1.04, -0.3)
-  pixel = camera.project(point3(x, y, 0.0))
-  tab.color_at(css("#overlook"), pixel.x, pixel.y).b < 130
-}
-
 test "the replay has a rope in its old place until it was slid, and in its new place after" {
   set_time_limit(3m)
-  tab = town_with([rope(20, 10, 28, 10)])
+  tab = paused_day([rope(20, 10, 28, 10)])
   tab.click("Pause")
   wait(500ms)
   drag(tab, 24.0, 10.0, 26.0, 13.0)
-  tick = tally_number(tab, "data-tick")
+  tick = tick_of(tab)
   wait_for_dusk(tab)
   wait(3s)
-  expect [tick, tick + 1].map(time => is_replayed_at(tab, time, 24.0, 10.0)) == [true, false]
-  expect [tick, tick + 1].map(time => is_replayed_at(tab, time, 26.0, 13.0)) == [false, true]
+  expect [tick, tick + 1].map(time => replay_at(tab, time).has_rope_at(24.0, 10.0)) == [true, false]
+  expect [tick, tick + 1].map(time => replay_at(tab, time).has_rope_at(26.0, 13.0)) == [false, true]
 }
 
 test "a pen's sides follow its top, in the preview too, with no rope to spare" {
@@ -118,16 +47,17 @@ test "a pen's sides follow its top, in the preview too, with no rope to spare" {
   others = List.filled_by(5, i => rope(7, 8 + 3 * i, 14, 8 + 3 * i))
   pen = [rope(20, 18, 20, 10), rope(20, 10, 27, 10), rope(27, 10, 27, 18)].list()
   moved = [rope(20, 18, 21, 8), rope(21, 8, 28, 8), rope(28, 8, 27, 18)].list()
-  tab = town_with(pen + others)
+  tab = paused_day(pen + others)
   hold(tab, 24.0, 10.0, 25.0, 8.0)
-  expect pen.all(laid => is_drawn(tab, laid)) and moved.all(laid => is_drawn(tab, laid))
+  expect pen.all(laid => town_of(tab).has_rope(laid))
+    and moved.all(laid => town_of(tab).has_rope(laid))
   tab.pointer_up()
-  expect has_just(tab, moved + others) and not is_drawn(tab, pen[1])
+  expect has_just(tab, moved + others) and not town_of(tab).has_rope(pen[1])
 }
 
 test "a rope that only touches stays behind, and a drag from a post still lays a rope" {
   set_time_limit(2m)
-  tab = town_with([rope(20, 10, 28, 10), rope(24, 16, 24, 10)])
+  tab = paused_day([rope(20, 10, 28, 10), rope(24, 16, 24, 10)])
   drag(tab, 22.0, 10.0, 22.0, 7.0)
   expect has_just(tab, [rope(20, 7, 28, 7), rope(24, 16, 24, 10)])
   drag(tab, 28.0, 7.0, 28.0, 13.0)
@@ -136,14 +66,14 @@ test "a rope that only touches stays behind, and a drag from a post still lays a
 
 test "a drag from the middle of a very short rope lays another, from its post" {
   set_time_limit(2m)
-  tab = town_with([rope(20, 10, 22, 10)])
+  tab = paused_day([rope(20, 10, 22, 10)])
   drag(tab, 21.1, 10.0, 22.0, 16.0)
   expect has_just(tab, [rope(20, 10, 22, 10), rope(22, 10, 22, 16)])
 }
 
 test "a slide out of town is refused, one that comes back does nothing, and the edge will do" {
   set_time_limit(2m)
-  tab = town_with([rope(2, 12, 10, 12)])
+  tab = paused_day([rope(2, 12, 10, 12)])
   for (x, y) in [(3.0, 12.0), (6.0, -1.0)] {
     drag(tab, 6.0, 12.0, x, y)
     expect text_of(tab, "#advice") == "That slide would put a post out of town."
@@ -163,7 +93,7 @@ test "a slide out of town is refused, one that comes back does nothing, and the 
 test "a slide that a tied rope can't follow is previewed in red, and refused with the reason" {
   set_time_limit(3m)
   ropes = [rope(20, 10, 28, 10), rope(20, 10, 20, 18), rope(20, 14, 28, 14)]
-  tab = town_with(ropes[..2])
+  tab = paused_day(ropes[..2])
   drag(tab, 28.0, 14.0, 20.0, 14.0)
   for (y, reason) in [
     (5.0, "stretch a tied rope past 12 stones"),
@@ -180,7 +110,7 @@ test "a slide that a tied rope can't follow is previewed in red, and refused wit
 
 test "Escape or the whistle cancels a drag's slide, and none begins while the whistle is raised" {
   set_time_limit(2m)
-  tab = town_with([rope(20, 10, 28, 10)])
+  tab = paused_day([rope(20, 10, 28, 10)])
   for key in ["escape", "w"] {
     hold(tab, 24.0, 10.0, 24.0, 14.0)
 
@@ -198,7 +128,7 @@ test "Escape or the whistle cancels a drag's slide, and none begins while the wh
 test "reclaiming any rope cancels a drag's slide, and letting go then does nothing" {
   set_time_limit(2m)
   (key, left) = each(("delete", [rope(20, 10, 28, 10)].list()), ("r", List<Rope>()))
-  tab = town_with([rope(20, 10, 28, 10), rope(24, 14, 24, 20)])
+  tab = paused_day([rope(20, 10, 28, 10), rope(24, 14, 24, 20)])
   hold(tab, 24.0, 10.0, 24.0, 17.0)
   tab.press(key)
   expect not has_rope_at(tab, 22.0, 17.0)
@@ -209,7 +139,7 @@ test "reclaiming any rope cancels a drag's slide, and letting go then does nothi
 
 test "a finger's slide ignores a second finger, and is cancelled by Escape or an interruption" {
   set_time_limit(2m)
-  tab = town_with([rope(20, 10, 28, 10)])
+  tab = paused_day([rope(20, 10, 28, 10)])
   swipe(tab, 24.0, 10.0, 24.0, 14.0)
   tab.cancel_touch()
   tab.focus("Hurry")
@@ -232,7 +162,7 @@ fn press(tab: BrowserTab, keys: [Str]) {
 
 // The keys lay a rope from (20, 10) to (28, 10), and leave the cursor on (24, 10).
 fn cursor_on_a_rope() -> BrowserTab {
-  tab = paused_at_dawn()
+  tab = paused_day()
   tab.focus(board)
   press(tab, ["shift+left", "shift+up", "up", "up", "enter", "shift+right", "shift+right", "enter"])
   tab.press("shift+left")
@@ -260,7 +190,7 @@ test "S takes hold, the arrows move the rope, and Enter lets go, while Escape or
   // The whistle's earshot would tint the posts.
   if key == "w" { tab.press("w") }
   expect has_just(tab, [left])
-  expect is_drawn(tab, rope(21, 12, 29, 12)) == (key == "enter")
+  expect town_of(tab).has_rope(rope(21, 12, 29, 12)) == (key == "enter")
 }
 
 test "S takes hold of nothing on clear ground, or while the whistle is raised" {
@@ -278,7 +208,7 @@ test "S takes hold of nothing on clear ground, or while the whistle is raised" {
 
 test "the keys slide a very short rope by its post, wherever the focus was" {
   set_time_limit(2m)
-  tab = town_with([rope(20, 10, 21, 10)])
+  tab = paused_day([rope(20, 10, 21, 10)])
   tab.focus("Hurry")
 
   // The cursor is drawn to the post from here, though a click wouldn't reach the rope.
@@ -335,7 +265,8 @@ test "a rope that's held at dusk stays where it was, and isn't in hand the next 
   tab = cursor_on_a_rope()
   press(tab, ["p", "h", "s", "shift+down"])
   wait(26s)
-  expect is_replayed_at(tab, 780, 24.0, 10.0) and not is_replayed_at(tab, 780, 24.0, 14.0)
+  expect replay_at(tab, 780).has_rope_at(24.0, 10.0)
+    and not replay_at(tab, 780).has_rope_at(24.0, 14.0)
   tab.click("Try again")
   expect not is_held(tab) and not has_rope_at(tab, 22.0, 14.0)
 }

@@ -1,7 +1,6 @@
 // High contrast takes away a star's color, so these go by its shape alone.
-import test_tabs { BrowserTab, css, open_tab, wait }
-import ./helpers { tally_number, wait_for_dusk }
-import ./rules/day { Day }
+import test_tabs { BrowserTab, css, wait }
+import ./helpers { dawn_of, open_with_saved, tick_of, wait_for_dusk }
 import ./rules/visit { color_of }
 import ./rules/week { Weekday }
 
@@ -9,17 +8,9 @@ with test_tabs
 
 fn shapes(tab: BrowserTab, within: Str) -> Text { tab.texts(css("{within} .star")).join("") }
 
-fn open_with(saved: Str) -> BrowserTab {
-  tab = open_tab("/")
-  tab.store(:local, "progress", saved)
-  tab.reload()
-  tab.set_frame_rate(4)
-  tab
-}
-
 test "a missed star is hollow, on the first screen and in the report" {
   set_time_limit(3m)
-  tab = open_with(`{"best":{"monday":2}}`)
+  tab = open_with_saved(`{"best":{"monday":2}}`)
   expect shapes(tab, ".week") == "★★☆" + "☆☆☆".repeat(5)
   tab.click(css("#monday"))
   wait_for_dusk(tab)
@@ -38,14 +29,14 @@ test "whatever has been saved or earned, the page has as many solid stars as tha
   shift = each(0, 2)
   counts = Weekday.all.map(weekday => (Int(weekday) + shift) % 4)
   entries = Weekday.all.map(weekday => "\"{weekday.name}\":{counts[Int(weekday)]}")
-  tab = open_with("\{\"best\":\{{entries.join(",")}}}")
+  tab = open_with_saved("\{\"best\":\{{entries.join(",")}}}")
   expect_true_shapes(tab, counts.sum(), 18 - counts.sum())
 
   tab.click(css("#monday"))
   tab.press("h")
-  visits = Day(:monday, tally_number(tab, "data-seed")).visits
+  visits = dawn_of(tab, :monday).visits
   for i, visit in if shift == 0 { visits } else { [] } {
-    while tally_number(tab, "data-tick") < visit.visitor.arrival { wait(1s) }
+    while tick_of(tab) < visit.visitor.arrival { wait(1s) }
     tab.click(css(".{color_of(i).name} button", text: visit.visitor.solid.title))
   }
 

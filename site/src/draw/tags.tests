@@ -1,5 +1,7 @@
 import test_tabs { BrowserTab, css, wait }
-import ../helpers { board, color_at, open_on_phone, pixels, point_at, tally_number }
+import ../helpers {
+  board, color_at, dawn_of, open_on_phone, pixels, point_at, stone_width, tick_of,
+}
 import ../rules/day { day_at }
 import ../rules/visit { color_of }
 import ../rules/week { Weekday }
@@ -23,7 +25,7 @@ test "from the tick when it lands, each visitor has a tag in town that hides no 
 // it's 24 pixels across, and stands off from its anchor by 15% of that.
 fn covers(tag: Tag, p: Point) -> Bool {
   [304.0, 344.0, 500.0, 904.0, 1800.0].any(width => {
-    pixels_apart = (p - tag.anchor) * (width / 48.0) - toward(tag.side) * (12.0 + 3.6)
+    pixels_apart = (p - tag.anchor) * stone_width(width) - toward(tag.side) * (12.0 + 3.6)
     pixels_apart.length() < 13.5
   })
 }
@@ -102,12 +104,12 @@ test "a number steps aside for its arrow's tip once it's named, and for the whis
   (width, height) = each((1280, 800), (360, 740))
   tab = open_on_phone(width, height)
   tab.click(css("#friday"))
-  dawn = Day(:friday, tally_number(tab, "data-seed"))
+  dawn = dawn_of(tab, :friday)
   (tick, tag) = moment_with_hidden_tip(dawn)
   tab.press("h")
   wait(1s * (tick / 36 - 1))
   tab.press("h")
-  while tally_number(tab, "data-tick") < tick { wait(250ms) }
+  while tick_of(tab) < tick { wait(250ms) }
   tab.press("p")
 
   (visitor, color) = (dawn.visits[tag.number].visitor, color_of(tag.number).name)

@@ -1,21 +1,17 @@
-import test_tabs { BrowserTab, TestColor, css, wait }
+import test_tabs { BrowserTab, TestColor, wait }
 import ../helpers {
-  begin_monday, click_at, color_at, open_on_phone, point_at, tally_number, wait_for_dusk,
+  begin_monday, blue, click_at, color_at, monday_as_drawn, open_on_phone, paused_day, point_at,
+  replay_at, tick_of, wait_for_dusk,
 }
-import ../rules/day { Day }
 import ../rules/geometry { Point, point, point3, polygon }
-import ./flatland { town_camera }
 
 with test_tabs
-
-const blue = TestColor { r: 0x16, g: 0x50, b: 0xdc, a: 255 }
 
 fn is_bluish(color: TestColor) -> Bool { color.b > color.r }
 
 test "a raised whistle shows just the stones in earshot, round the pointer or the cursor" {
   set_time_limit(2m)
-  tab = begin_monday()
-  tab.click("Pause")
+  tab = paused_day()
   expect not is_bluish(color_at(tab, 23.0, 16.0))
   tab.press("w")
   if each(true, false) {
@@ -41,12 +37,7 @@ test "those who would hear are ringed, and in a pause they look called as soon a
   tab.resize(1280, 800)
   wait(2s)
   tab.click("Pause")
-
-  // The picture is a tick behind.
-  var day = Day(:monday, tally_number(tab, "data-seed"))
-  for _ in 1..tally_number(tab, "data-tick") { day.advance() }
-  places = day.crowd.citizens.map(citizen => citizen.walk()?.position())
-  day.advance()
+  (day, places) = monday_as_drawn(tab)
 
   tab.press("w")
   point_at(tab, 12.0, 9.0)
@@ -71,16 +62,17 @@ test "in a knot of walkers, the whistle's stone is plain, and so is who would he
   (width, height) = each((1280, 800), (360, 740))
   tab = open_on_phone(width, height)
   tab.click("Begin Monday")
-  while tally_number(tab, "data-tick") < 120 { wait(250ms) }
+  while tick_of(tab) < 120 { wait(250ms) }
   for key in ["p", "w"] { tab.press(key) }
   point_at(tab, 25.0, 13.0)
 
-  // The picture is a tick behind.
-  var day = Day(:monday, tally_number(tab, "data-seed"))
-  for _ in 1..120 { day.advance() }
-  (aim, hearers) =
-    (point(25.0, 13.0), day.crowd.citizens.filter(it => it.hears(Stone { x: 25, y: 13 })))
-  places = hearers.filter_map(citizen => citizen.walk()?.position())
+  (day, drawn) = monday_as_drawn(tab)
+  aim = point(25.0, 13.0)
+  var places = List<Point>()
+  for i, citizen in day.crowd.citizens {
+    if citizen.hears(Stone { x: 25, y: 13 }) { places.push(drawn[i] else continue) }
+  }
+
   expect places.count(place => (place - aim).length() < 3.0) >= 6
   expect places.any(place => (place - aim).length() < 0.5)
 
@@ -93,14 +85,6 @@ test "in a knot of walkers, the whistle's stone is plain, and so is who would he
   }
 }
 
-fn is_ringing(tab: BrowserTab, tick: Int, x: F64, y: F64) -> Bool {
-  tab.type("Time of day", "{tick}")
-  wait(250ms)
-  camera = town_camera(tab.bounding_box(css("#overlook")).width, 0.85, 1.04, -0.3)
-  pixel = camera.project(point3(x, y, 0.0))
-  tab.color_at(css("#overlook"), pixel.x, pixel.y) == blue
-}
-
 test "the replay shows each blow, where and when it was" {
   set_time_limit(3m)
   tab = begin_monday()
@@ -108,12 +92,13 @@ test "the replay shows each blow, where and when it was" {
     wait(5s)
     tab.press("w")
     click_at(tab, x, y)
-    (tally_number(tab, "data-tick"), x, y)
+    (tick_of(tab), x, y)
   })
 
   wait_for_dusk(tab)
   wait(3s)
   for (tick, x, y) in blows {
-    expect [-3, 0, 30].map(later => is_ringing(tab, tick + later, x, y)) == [false, true, false]
+    colors = [-3, 0, 30].map(later => replay_at(tab, tick + later).color_at(point3(x, y, 0.0)))
+    expect colors.map(color => color == blue) == [false, true, false]
   }
 }

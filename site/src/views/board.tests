@@ -1,22 +1,19 @@
-import test_tabs { BrowserTab, TestColor, becomes_true, css, open_tab, wait }
+import test_tabs { BrowserTab, TestColor, becomes_true, css, wait }
 import ../helpers {
-  begin_monday, board, click_at, color_at, drag, open_on_phone, point_at, tally_number, text_of,
+  TownPicture, begin_monday, blue, click_at, color_at, drag, monday_as_drawn, open_on_phone,
+  open_page, paused_day, point_at, red, text_of, town_of,
 }
-import ../rules/day { Day }
 import ../rules/geometry { Point, center_of }
 import ../rules/town { houses }
 
 with test_tabs
 
-const red = TestColor { r: 0xc2, g: 0x27, b: 0x1d, a: 255 }
-
 // The doorsteps of the houses that have a sign, which is red for a stone above and below its bar.
 fn marked(tab: BrowserTab) -> List<(Int, Int)> {
-  wait(250ms)
-  scale = tab.bounding_box(board).width / 48.0
+  town = town_of(tab)
   signed = houses.filter(house => {
-    sign = house.center.mix(center_of(house.doorstep), 0.3) + point(0.5, 0.5)
-    [-1.0, 1.0].all(dy => tab.color_at(board, sign.x * scale, (sign.y + dy) * scale) == red)
+    sign = house.center.mix(center_of(house.doorstep), 0.3)
+    [-1.0, 1.0].all(dy => town.color_at(sign + point(0.0, dy)) == red)
   })
 
   signed.map(house => (Int(house.doorstep.x), Int(house.doorstep.y)))
@@ -24,10 +21,7 @@ fn marked(tab: BrowserTab) -> List<(Int, Int)> {
 
 test "a door that's cut off is marked, and the mark comes and goes with the rope in a pause" {
   set_time_limit(3m)
-  tab = if each(true, false) { open_on_phone(360, 740) } else { open_tab("/") }
-  tab.set_frame_rate(4)
-  tab.click("Begin Monday")
-  tab.click("Pause")
+  tab = paused_day(in_tab: if each(true, false) { open_on_phone(360, 740) } else { open_page() })
   drag(tab, 5.0, 5.0, 9.0, 5.0)
 
   // Nobody is bound there yet.
@@ -53,8 +47,7 @@ test "a door that's cut off is marked, and the mark comes and goes with the rope
 
 test "in a pause, a citizen's ! goes as soon as the rope that stopped them is reclaimed" {
   set_time_limit(2m)
-  tab = begin_monday()
-  tab.click("Pause")
+  tab = paused_day()
   for (from, to) in [(0.0, 11.0), (12.0, 21.0), (22.0, 31.0)] { drag(tab, 23.0, from, 23.0, to) }
   tab.click("Pause")
 
@@ -86,14 +79,9 @@ test "in a pause, the marks stay while a rope is held, and follow as soon as it'
   expect marked(tab) == [] and text_of(tab, "#advice").starts_with("Time has stopped.")
 }
 
-// Whether the canvas has this color at a place in the town, where a stone is `scale` pixels wide.
-fn shows(tab: BrowserTab, scale: F64, place: Point, color: TestColor) -> Bool {
-  tab.color_at(board, (place.x + 0.5) * scale, (place.y + 0.5) * scale) == color
-}
-
 // The bubble of someone's "!" is red on both sides of it.
-fn has_alarm(tab: BrowserTab, scale: F64, place: Point) -> Bool {
-  [0.26, 0.74].all(dx => shows(tab, scale, place + point(dx, -0.72), red))
+fn has_alarm(town: TownPicture, place: Point) -> Bool {
+  [0.26, 0.74].all(dx => town.color_at(place + point(dx, -0.72)) == red)
 }
 
 test "in a pause, a wall gives a ! to just those whose door is beyond it, and they're counted" {
@@ -101,28 +89,22 @@ test "in a pause, a wall gives a ! to just those whose door is beyond it, and th
   tab = begin_monday()
   wait(3750ms)
   tab.click("Pause")
-  var day = Day(:monday, tally_number(tab, "data-seed"))
-  for _ in 1..tally_number(tab, "data-tick") { day.advance() }
-
-  // The picture is a tick behind the rules.
-  places = day.crowd.citizens.map(citizen => citizen.walk()?.position())
-  day.advance()
+  (day, places) = monday_as_drawn(tab)
   for (from, to) in [(0.0, 11.0), (11.0, 21.0), (21.0, 31.0)] { drag(tab, 23.0, from, 23.0, to) }
-  wait(250ms)
-  scale = tab.bounding_box(board).width / 48.0
+  town = town_of(tab)
   var beyond = List<Point>()
   for i, citizen in day.crowd.citizens {
     walk = citizen.walk() else continue
     place = places[i] else center_of(citizen.last_door)
     is_beyond = (walk.stone.x - 23) * (walk.goal.x - 23) < 0
-    expect has_alarm(tab, scale, place) == is_beyond
+    expect has_alarm(town, place) == is_beyond
     if is_beyond { beyond.push(place) }
   }
 
   expect beyond.size > 10
   expect text_of(tab, "#advice") == "{beyond.size} citizens have no way through."
   click_at(tab, 23.0, 16.0)
-  expect marked(tab) == [] and not beyond.any(place => has_alarm(tab, scale, place))
+  expect marked(tab) == [] and not beyond.any(place => has_alarm(town, place))
 }
 
 test "someone who's cut off has a ! beside their ?, and keeps it when they're called" {
@@ -130,22 +112,17 @@ test "someone who's cut off has a ! beside their ?, and keeps it when they're ca
   tab = begin_monday()
   wait(7s)
   tab.click("Pause")
-  var day = Day(:monday, tally_number(tab, "data-seed"))
-  for _ in 0..tally_number(tab, "data-tick") { day.advance() }
+  (day, _) = monday_as_drawn(tab)
   feeler = day.crowd.citizens.first_where(citizen => citizen.curiosity.is_feeling(day.tick))
   walk = feeler?.walk() else panic("someone has come up to the cone by now")
   (door, place) = (center_of(walk.goal), walk.position())
   drag(tab, door.x - 1.0, door.y, door.x + 1.0, door.y)
-  wait(250ms)
-  scale = tab.bounding_box(board).width / 48.0
-  (ink, blue) = (
-    TestColor { r: 0x35, g: 0x30, b: 0x2e, a: 255 },
-    TestColor { r: 0x16, g: 0x50, b: 0xdc, a: 255 },
-  )
-  expect has_alarm(tab, scale, place) and shows(tab, scale, place + point(-0.26, -1.22), ink)
+  town = town_of(tab)
+  ink = TestColor { r: 0x35, g: 0x30, b: 0x2e, a: 255 }
+  expect has_alarm(town, place) and town.color_at(place + point(-0.26, -1.22)) == ink
 
   tab.press("w")
   click_at(tab, 20.0, 16.0)
   wait(250ms)
-  expect has_alarm(tab, scale, place) and shows(tab, scale, place + point(-0.72, 0.0), blue)
+  expect has_alarm(town, place) and town.color_at(place + point(-0.72, 0.0)) == blue
 }

@@ -1,8 +1,8 @@
-import test_tabs { BoundingBox, BrowserTab, TestColor, css, open_tab, role, wait }
+import test_tabs { BoundingBox, BrowserTab, TestColor, css, role, wait }
 import ../helpers {
-  begin_monday, board, color_at, drag, open_on_phone, tally_number, text_of, windows,
+  begin_monday, board, color_at, dawn_of, drag, open_on_phone, open_page, paused_day, spare,
+  text_of, tick_of, windows,
 }
-import ../rules/day { Day }
 import ../rules/geometry { center_of }
 import ../rules/solids { Solid }
 import ../rules/week { Weekday }
@@ -165,19 +165,10 @@ fn clue_faults(tab: BrowserTab, width: Int, height: Int, approach: Approach) -> 
   faults
 }
 
-fn pause_at(tab: BrowserTab, weekday: Weekday, time: Duration) {
-  tab.set_frame_rate(4)
-  tab.click(css("#{weekday.name}"))
-  tab.click("Hurry")
-  wait(time / 3)
-  tab.click("Pause")
-}
-
 test "each choice's clue can be read, by the pointer and then the keys, and hides and moves nothing" {
   set_time_limit(4m)
-  tab = open_tab("/")
   (weekday, time, visitors) = each((Weekday.monday, 6s, 1), (Weekday.thursday, 19500ms, 3))
-  pause_at(tab, weekday, time)
+  tab = paused_day(weekday: weekday, at: time)
   expect tab.count(css(".choices")) == visitors
   for (width, height, approach) in [
     (1280, 800, Approach.point),
@@ -193,8 +184,7 @@ test "each choice's clue can be read, by the pointer and then the keys, and hide
 
 test "clues can be read, and hide and move nothing, in a window of any shape" {
   set_time_limit(8m)
-  tab = open_on_phone(360, 740)
-  pause_at(tab, :thursday, 19500ms)
+  tab = paused_day(weekday: :thursday, at: 19500ms, in_tab: open_on_phone(360, 740))
   expect tab.count(css(".choices")) == 3
   approach = each(Approach.tab, Approach.tab_back)
   var found = List<Text>()
@@ -242,9 +232,10 @@ test "clues can be read while a wrong name is waited out, and none is left behin
 
 test "a visitor keeps its card, and no card moves as others come and go" {
   set_time_limit(4m)
-  tab = if each(true, false) { open_on_phone(360, 740) } else { open_tab("/") }
-  pause_at(tab, :saturday, 0s)
+  opened = if each(true, false) { open_on_phone(360, 740) } else { open_page() }
+  tab = paused_day(weekday: :saturday, in_tab: opened)
   before = tab.bounding_boxes(css(".visitor-card"))
+  tab.click("Hurry")
   tab.click("Pause")
 
   // This looks every six seconds of the day.
@@ -281,8 +272,7 @@ fn colors_in(tab: BrowserTab, canvas: Str, area: BoundingBox) -> Set<Color> {
 test "with three visitors on Saturday, each outline's number and color are one card's" {
   set_time_limit(4m)
   (width, height) = each((1280, 800), (360, 740))
-  tab = open_on_phone(width, height)
-  pause_at(tab, :saturday, 21s)
+  tab = paused_day(weekday: :saturday, at: 21s, in_tab: open_on_phone(width, height))
   wait(250ms)
   expect text_of(tab, ".town .number") == "1 | 2 | 3"
   for i, color in Color.all {
@@ -307,18 +297,16 @@ test "a visitor's number shows at the very tick when it lands, and a rope can be
   }
 
   tab.click("Pause")
-  expect tab.attribute(css(".tally"), "data-tick") == "48" and text_of(tab, ".town .number") == "1"
+  expect tick_of(tab) == 48 and text_of(tab, ".town .number") == "1"
   drag(tab, 23.5, 14.0, 30.0, 14.0)
-  expect text_of(tab, "#spare") == "7 of 8 ropes"
+  expect spare(tab) == "7 of 8 ropes"
 }
 
 test "a roaming visitor's sketch travels with it, and only its name shows where it's going" {
   set_time_limit(3m)
-  tab = open_tab("/")
-  tab.resize(1280, 800)
-  pause_at(tab, :tuesday, 12s)
-  visitor = Day(:tuesday, tally_number(tab, "data-seed")).visits[0].visitor
-  tick = tally_number(tab, "data-tick")
+  tab = paused_day(weekday: :tuesday, at: 12s)
+  visitor = dawn_of(tab, :tuesday).visits[0].visitor
+  tick = tick_of(tab)
 
   // These are the corners of the outline, as they would be with the visitor's center in the middle.
   center = visitor.track.from.mix(visitor.track.to, F64(tick - 48) / 300.0)

@@ -1,12 +1,12 @@
-import test_tabs { BrowserTab, css, open_tab, wait }
-import ../draw/flatland { town_camera }
-import ../helpers { begin_monday, drag, point_at, tally_number, text_of, wait_for_dusk }
+import test_tabs { BrowserTab, css, wait }
+import ../helpers {
+  begin_monday, dawn_of, drag, open_page, overlook, paused_day, point_at, replay_at, spare, text_of,
+  wait_for_dusk,
+}
 import ../rules/day { day_of }
-import ../rules/geometry { Point3 }
+import ../rules/geometry { Point3, point, point3 }
 
 with test_tabs
-
-const overlook = "The town from above"
 
 // How solid the picture is at a point, which is given in shares of its width and height.
 fn opacity_at(tab: BrowserTab, x: F64, y: F64) -> Int {
@@ -74,16 +74,15 @@ test "the report says what the warden did, and the next day starts afresh" {
   expect text_of(tab, ".aims .met b") == "Get more errands run | Halve the number lifted away"
 
   tab.click("On to Tuesday")
-  expect text_of(tab, "#clock dt") == "Tuesday" and text_of(tab, "#spare") == "8 of 8 ropes"
+  expect text_of(tab, "#clock dt") == "Tuesday" and spare(tab) == "8 of 8 ropes"
   expect text_of(tab, ".tally b") == "1:09 | 0 | 0"
 }
 
 test "a stopped town earns no star, and the report says how many errands safety needed" {
   set_time_limit(3m)
-  tab = begin_monday()
-  tab.click("Pause")
+  tab = paused_day()
   for (from, to) in [(0.0, 11.0), (12.0, 21.0), (22.0, 31.0)] { drag(tab, 23.0, from, 23.0, to) }
-  expect text_of(tab, "#spare") == "5 of 8 ropes" and tab.count(css("#safety.met")) == 1
+  expect spare(tab) == "5 of 8 ropes" and tab.count(css("#safety.met")) == 1
 
   tab.click("Pause")
   wait(30s)
@@ -125,7 +124,7 @@ test "a rope that's in hand at dusk isn't laid the next morning" {
   tab.click("Try again")
   point_at(tab, 26.0, 14.0)
   tab.press_in("The town", "enter")
-  expect text_of(tab, "#spare") == "8 of 8 ropes"
+  expect spare(tab) == "8 of 8 ropes"
 }
 
 test "the tally compares the two towns, and the replay has each rope only while it was out" {
@@ -142,36 +141,28 @@ test "the tally compares the two towns, and the replay has each rope only while 
   expect text_of(tab, "#errands dd") == "95 vs 92 without you"
   tab.click("Reclaim all")
   wait(4s)
-  expect has_north_rope(tab, "700") and not has_north_rope(tab, "780")
-}
+  expect [700, 780].map(tick => replay_at(tab, tick).has_rope_at(23.5, 10.0)) == [true, false]
 
-// The point is where the middle of that rope falls in the tilted view.
-fn has_north_rope(tab: BrowserTab, tick: Str) -> Bool {
-  tab.type("Time of day", tick)
-  wait(250ms)
-  box = tab.bounding_box(overlook)
-  tab.color_at(overlook, box.width * 0.4712, box.height * 0.4294).b < 130
+  // Every reading of the replay goes by the page's own camera, so this place is checked without it.
+  (pixel, box) = (replay_at(tab, 700).pixel_of(point3(23.5, 10.0, 0.0)), tab.bounding_box(overlook))
+  expect (pixel - point(box.width * 0.4712, box.height * 0.4294)).length() < 0.5
 }
 
 test "at dusk a roaming solid travels along its real path" {
   set_time_limit(3m)
-  tab = open_tab("/")
-  tab.set_frame_rate(4)
+  tab = open_page()
   tab.click(css("#tuesday"))
-  visitor = Day(:tuesday, tally_number(tab, "data-seed")).visits[0].visitor
+  visitor = dawn_of(tab, :tuesday).visits[0].visitor
   wait_for_dusk(tab)
   wait(3s)
-  camera = town_camera(tab.bounding_box(overlook).width, 0.85, 1.04, -0.3)
 
   // Corners all over the part that's above the plane are where its color is. A few are on its rim.
   for age in [30, 150] {
-    tab.type("Time of day", "{48 + age}")
-    wait(250ms)
+    picture = replay_at(tab, 48 + age)
     share = F64(age) / 300.0
     shift = Point3.of((visitor.track.to - visitor.track.from) * share, -visitor.height * share)
     above = visitor.mesh.corners.map(corner => corner + shift).filter(corner => corner.z > 0.5)
-    pixels = above.chunks(above.size / 20).map(some_corners => camera.project(some_corners[0]))
-    colors = pixels.map(pixel => tab.color_at(overlook, pixel.x, pixel.y))
+    colors = above.chunks(above.size / 20).map(some_corners => picture.color_at(some_corners[0]))
     expect colors.count(color => color.r - color.g <= 30) <= 2
   }
 }

@@ -1,5 +1,5 @@
 import test_tabs { css, open_tab, role, wait }
-import ../helpers { begin_monday, drag, text_of }
+import ../helpers { begin_monday, drag, spare, text_of }
 
 with test_tabs
 
@@ -29,7 +29,7 @@ test "the shortcuts that the guide lists work" {
   tab = begin_monday()
   drag(tab, 20.0, 12.0, 26.0, 12.0)
   for key in ["r", "p", "h"] { tab.press(key) }
-  expect text_of(tab, "#spare") == "8 of 8 ropes"
+  expect spare(tab) == "8 of 8 ropes"
   expect text_of(tab, ".toolbar [aria-pressed=true]") == "Hurry | Pause"
   tab.press("space")
   expect text_of(tab, ".toolbar [aria-pressed=true]") == "Hurry"

@@ -1,18 +1,16 @@
 import random
-import test_tabs { BrowserTab, css, open_tab, wait }
-import ../helpers { begin_monday, board, drag, pixels, text_of, wait_for_dusk }
+import test_tabs { BrowserTab, css, wait }
+import ../helpers {
+  begin_monday, board, drag, open_with_saved, pixels, spare, text_of, tick_of, wait_for_dusk,
+}
 
 with test_tabs
 
 fn is_asking(tab: BrowserTab) -> Bool { tab.count(css("dialog")) == 1 }
 
-fn tick(tab: BrowserTab) -> Int {
-  tab.attribute(css(".tally"), "data-tick")?.to_int() else panic("the tally has no tick")
-}
-
 // All that the page says of the day.
 fn state(tab: BrowserTab) -> Text {
-  "{tick(tab)} | {text_of(tab, ".tally dd, #spare, .toolbar [aria-pressed=true], .visitor-card")}"
+  "{tick_of(tab)} | {text_of(tab, ".tally dd, #spare, .toolbar [aria-pressed=true], .visitor-card")}"
 }
 
 test "time stands still while it asks whether to leave, and Escape goes on as before" {
@@ -23,16 +21,16 @@ test "time stands still while it asks whether to leave, and Escape goes on as be
   tab.click("Hurry")
   tab.click("The week")
   expect is_asking(tab) and tab.is_visible("Leave Monday?")
-  (before, stopped_at) = (state(tab), tick(tab))
+  (before, stopped_at) = (state(tab), tick_of(tab))
 
   wait(5s)
   for key in ["r", "p", "escape"] { tab.press(key) }
   expect not is_asking(tab) and state(tab) == before
-  expect text_of(tab, "#spare") == "7 of 8 ropes"
+  expect spare(tab) == "7 of 8 ropes"
   expect text_of(tab, ".toolbar [aria-pressed=true]") == "Hurry"
 
   wait(1s)
-  expect tick(tab) == stopped_at + 36
+  expect tick_of(tab) == stopped_at + 36
 }
 
 test "staying is the default, and a paused day stays paused" {
@@ -104,15 +102,12 @@ test "a finger that was already on the town lays nothing while it asks" {
   expect is_asking(tab)
   tab.finger_up()
   tab.click("Stay")
-  expect text_of(tab, "#spare") == "8 of 8 ropes"
+  expect spare(tab) == "8 of 8 ropes"
 }
 
 test "leaving records no stars, and at dusk it doesn't ask" {
   set_time_limit(3m)
-  tab = open_tab("/")
-  tab.store(:local, "progress", `{"best":{"tuesday":2}}`)
-  tab.reload()
-  tab.set_frame_rate(4)
+  tab = open_with_saved(`{"best":{"tuesday":2}}`)
   tab.click("Begin Monday")
 
   // So far nobody has been lifted, which would earn a star.

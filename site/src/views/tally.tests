@@ -1,5 +1,5 @@
-import test_tabs { BrowserTab, css, open_tab, wait }
-import ../helpers { click_at, drag, point_at, tally_number, text_of }
+import test_tabs { BrowserTab, css, wait }
+import ../helpers { click_at, dawn_of, drag, open_page, point_at, spare, text_of, tick_of }
 import ../rules/rope { Rope, rope }
 import ../rules/slide { Slide }
 import ../rules/day { Day }
@@ -12,7 +12,7 @@ with test_tabs
 type Shadow { warded: Day, idle: Day }
 
 fn Shadow.new(tab: BrowserTab, weekday: Weekday) -> Shadow {
-  day = Day(weekday, tally_number(tab, "data-seed"))
+  day = dawn_of(tab, weekday)
   Shadow { warded: day, idle: day }
 }
 
@@ -34,11 +34,11 @@ fn Shadow.follow(edit self, tab: BrowserTab, time: Duration) {
   for key in ["r", "h", "escape"] { tab.press(key) }
 
   tab.press("p")
-  @run_until(tally_number(tab, "data-tick"))
+  @run_until(tick_of(tab))
   (ours, theirs) = (@warded.crowd, @idle.crowd)
   expect text_of(tab, "#errands dd") == "{ours.errands} vs {theirs.errands} without you"
   expect text_of(tab, "#safety dd") == "{ours.lifted} vs {theirs.lifted} without you"
-  expect text_of(tab, "#spare") == "{8 - @warded.ropes.laid.size} of 8 ropes"
+  expect spare(tab) == "{8 - @warded.ropes.laid.size} of 8 ropes"
 }
 
 fn Shadow.lay(edit self, tab: BrowserTab, x: Int, y: Int, to_x: Int, to_y: Int) {
@@ -70,8 +70,7 @@ fn Shadow.blow(edit self, tab: BrowserTab) {
 
 test "the page's totals, stars and record are what the rules give for the warden's moves" {
   set_time_limit(4m)
-  tab = open_tab("/")
-  tab.set_frame_rate(4)
+  tab = open_page()
   tab.click(css("#tuesday"))
   tab.press("p")
   var shadow = Shadow(tab, :tuesday)

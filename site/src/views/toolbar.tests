@@ -1,7 +1,7 @@
-import test_tabs { BrowserTab, css, open_tab, wait }
+import test_tabs { BrowserTab, css, wait }
 import ../helpers {
-  begin_monday, board, click_at, drag, open_on_phone, point_at, tally_number, tap_at, text_of,
-  wait_for_dusk, windows,
+  begin_monday, board, click_at, drag, open_on_phone, open_page, point_at, spare, tap_at, text_of,
+  tick_of, wait_for_dusk, windows,
 }
 
 with test_tabs
@@ -12,39 +12,37 @@ fn was_blown(tab: BrowserTab) -> Bool {
   not is_raised(tab) and text_of(tab, "#whistle") == "Whistle 4"
 }
 
-fn tick(tab: BrowserTab) -> Int { tally_number(tab, "data-tick") }
-
 test "in a pause the whistle is refused on a tree and a rope, is blown, and waits four seconds" {
   set_time_limit(3m)
   tab = begin_monday()
   drag(tab, 8.0, 12.0, 8.0, 20.0)
-  while tick(tab) < 120 { wait(250ms) }
+  while tick_of(tab) < 120 { wait(250ms) }
   tab.click("Pause")
   tab.press("w")
-  expect tick(tab) == 120 and is_raised(tab)
+  expect tick_of(tab) == 120 and is_raised(tab)
 
   click_at(tab, 17.0, 9.0)
   expect text_of(tab, "#advice") == "A tree is on that stone. Blow the whistle on an open one."
   click_at(tab, 8.0, 16.0)
   expect text_of(tab, "#advice") == "A rope is on that stone. Blow the whistle on an open one."
-  expect text_of(tab, "#spare") == "7 of 8 ropes" and is_raised(tab)
+  expect spare(tab) == "7 of 8 ropes" and is_raised(tab)
 
   // This is near enough for a click to reclaim the rope, or for a drag to start from its post.
   click_at(tab, 8.7, 12.0)
-  expect was_blown(tab) and text_of(tab, "#spare") == "7 of 8 ropes"
+  expect was_blown(tab) and spare(tab) == "7 of 8 ropes"
   wait(10s)
   tab.press("w")
   expect was_blown(tab) and tab.is_disabled(css("#whistle"))
 
   tab.click("Pause")
-  while tick(tab) < 168 {
+  while tick_of(tab) < 168 {
     tab.press("w")
-    expect not is_raised(tab) and text_of(tab, "#whistle") == "Whistle {14 - tick(tab) / 12}"
+    expect not is_raised(tab) and text_of(tab, "#whistle") == "Whistle {14 - tick_of(tab) / 12}"
     wait(250ms)
   }
 
   tab.press("w")
-  expect tick(tab) == 168 and is_raised(tab) and text_of(tab, "#whistle") == "Whistle"
+  expect tick_of(tab) == 168 and is_raised(tab) and text_of(tab, "#whistle") == "Whistle"
 
   // These are the totals of this Monday with no warden, as in dusk.tests.
   wait_for_dusk(tab)
@@ -70,7 +68,7 @@ test "Escape, W or the button lowers it, wherever the focus is, and clicks then 
   tab.press("w")
   tab.click("Whistle")
   click_at(tab, 8.0, 16.0)
-  expect text_of(tab, "#spare") == "8 of 8 ropes" and text_of(tab, "#whistle") == "Whistle"
+  expect spare(tab) == "8 of 8 ropes" and text_of(tab, "#whistle") == "Whistle"
 }
 
 test "raising or lowering it in the middle of a press neither blows it nor moves a rope" {
@@ -83,7 +81,7 @@ test "raising or lowering it in the middle of a press neither blows it nor moves
     point_at(tab, to_x, 16.0)
     tab.press("w")
     tab.pointer_up()
-    expect text_of(tab, "#spare") == "7 of 8 ropes" and text_of(tab, "#whistle") == "Whistle"
+    expect spare(tab) == "7 of 8 ropes" and text_of(tab, "#whistle") == "Whistle"
   }
 
   expect not is_raised(tab)
@@ -96,7 +94,7 @@ test "a drag blows it where it ends, unless that's out of town, and lays no rope
   drag(tab, 20.0, 12.0, 20.0, -2.0)
   expect is_raised(tab)
   drag(tab, 17.0, 9.0, 22.0, 9.0)
-  expect was_blown(tab) and text_of(tab, "#spare") == "8 of 8 ropes"
+  expect was_blown(tab) and spare(tab) == "8 of 8 ropes"
 }
 
 test "on a busy Saturday it can be blown by touch alone, or by the keys alone, and nothing moves" {
@@ -118,15 +116,14 @@ test "on a busy Saturday it can be blown by touch alone, or by the keys alone, a
     for key in ["w", "shift+up", "shift+up", "shift+up", "up", "enter"] { tab.press(key) }
   }
 
-  expect was_blown(tab) and text_of(tab, "#spare") == "8 of 8 ropes"
+  expect was_blown(tab) and spare(tab) == "8 of 8 ropes"
   expect tab.bounding_boxes(css("#board, .toolbar button, .visitor-card")) == before
   expect tab.bounding_box("Pause").y == tab.bounding_box(css("#whistle")).y
 }
 
 test "the tools are in one row in a window of any shape, with room for the countdown" {
   set_time_limit(3m)
-  tab = if each(true, false) { open_on_phone(360, 740) } else { open_tab("/") }
-  tab.set_frame_rate(4)
+  tab = if each(true, false) { open_on_phone(360, 740) } else { open_page() }
   tab.click("Begin Monday")
   for key in ["p", "w", "enter"] { tab.press(key) }
   expect was_blown(tab)
