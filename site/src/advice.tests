@@ -1,3 +1,5 @@
+import test_tabs { wait }
+import ./helpers { begin_monday, drag, text_of }
 import ./rules/rope { rope }
 
 fn day_at(take day: Day, tick: Int) -> Day {
@@ -25,4 +27,18 @@ test "someone whose way opens while they feel an outline isn't counted" {
     day.advance()
     expect day.cut_off().doors.is_empty() and line_for(day).starts_with("Time has stopped.")
   }
+}
+
+test "the advice follows the rope, and the streets emptying" with test_tabs {
+  set_time_limit(3m)
+  tab = begin_monday()
+  wait(5s)
+  expect text_of(tab, "#advice").starts_with("Drag to lay rope")
+  drag(tab, 18.0, 10.0, 29.0, 10.0)
+  expect text_of(tab, "#advice").starts_with("Leave one side of a fence open")
+
+  // The last visitor leaves at 63 seconds.
+  tab.click("Hurry")
+  wait(19500ms)
+  expect text_of(tab, "#advice").ends_with("only makes walks longer.")
 }

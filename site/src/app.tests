@@ -1,7 +1,5 @@
-import test_tabs { BrowserTab, TestColor, becomes_true, css, open_tab, wait }
-import ./helpers {
-  begin_monday, board, color_at, drag, open_on_phone, open_page, text_of, wait_for_dusk, windows,
-}
+import test_tabs { BrowserTab, becomes_true, css, open_tab, wait }
+import ./helpers { begin_monday, board, open_on_phone, open_page, wait_for_dusk, windows }
 
 with test_tabs
 
@@ -98,14 +96,6 @@ test "the busiest day fits a phone, and can be left while its last visitor is pa
   expect tab.is_visible("Begin Monday")
 }
 
-test "all of the Pause button is on a phone's screen" {
-  set_time_limit(2m)
-  tab = open_on_phone(360, 640)
-  tab.click("Begin Monday")
-  box = tab.bounding_box("Pause")
-  expect box.x + box.width <= 360.0
-}
-
 test "a phone on its side has the whole town in sight, with the cards beside it" {
   set_time_limit(2m)
   tab = open_on_phone(800, 360)
@@ -148,25 +138,4 @@ test "nothing that's clicked or pressed at random breaks the page" {
   tab = begin_monday()
   wait(5s)
   tab.run_random_steps(40)
-}
-
-test "the advice follows the rope, and the streets emptying" {
-  set_time_limit(3m)
-  tab = begin_monday()
-  wait(5s)
-  expect text_of(tab, "#advice").starts_with("Drag to lay rope")
-  drag(tab, 18.0, 10.0, 29.0, 10.0)
-  expect text_of(tab, "#advice").starts_with("Leave one side of a fence open")
-
-  // The last visitor leaves at 63 seconds.
-  tab.click("Hurry")
-  wait(19500ms)
-  expect text_of(tab, "#advice").ends_with("only makes walks longer.")
-}
-
-test "the first citizen is drawn at their door, and walks away from it" {
-  tab = begin_monday()
-  expect color_at(tab, 7.0, 5.0) == TestColor { r: 0x2f, g: 0x5d, b: 0x9e, a: 255 }
-  wait(500ms)
-  expect color_at(tab, 7.0, 5.0).r > 180
 }

@@ -1,5 +1,7 @@
-// What the page tests share. They open the page, act on it, read its text, and read its pictures.
-import test_tabs { BrowserTab, TestColor, becomes_true, css, open_blank_tab, open_tab, wait }
+// What the page tests share. They open the page, act on it, and read it back.
+import test_tabs {
+  BoundingBox, BrowserTab, TestColor, becomes_true, css, open_blank_tab, open_tab, wait,
+}
 import ./draw/camera { Camera }
 import ./draw/flatland { town_camera }
 import ./rules/day { Day }
@@ -130,11 +132,19 @@ pub fn wait_for_dusk(tab: BrowserTab) {
   expect becomes_true(40s, () => tab.count(css(".report")) == 1)
 }
 
-// Reading its text
+// Reading its text and its layout
 
 pub fn text_of(tab: BrowserTab, selector: Str) -> Text { tab.texts(css(selector)).join(" | ") }
 
 pub fn spare(tab: BrowserTab) -> Text { text_of(tab, "#spare") }
+
+pub fn is_raised(tab: BrowserTab) -> Bool {
+  tab.attribute(css("#whistle"), "aria-pressed") == "true"
+}
+
+pub fn was_blown(tab: BrowserTab) -> Bool {
+  not is_raised(tab) and text_of(tab, "#whistle") == "Whistle 4"
+}
 
 fn tally_number(tab: BrowserTab, name: Str) -> Int {
   tab.attribute(css(".tally"), name)?.to_int() else panic("the tally has no {name}")
@@ -155,6 +165,10 @@ pub fn monday_as_drawn(tab: BrowserTab) -> (Day, List<Point?>) {
   places = day.crowd.citizens.map(citizen => citizen.walk()?.position())
   day.advance()
   (day, places)
+}
+
+pub fn is_in_window(box: BoundingBox, width: Int, height: Int) -> Bool {
+  0.0 <= box.x <= F64(width) - box.width and 0.0 <= box.y <= F64(height) - box.height
 }
 
 // Reading its pictures

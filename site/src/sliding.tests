@@ -1,3 +1,4 @@
+// Sliding a rope on the page, with a mouse, a finger or the keys.
 import test_tabs { BrowserTab, wait }
 import ./helpers {
   board, click_at, color_at, drag, has_just, has_rope_at, hold, lay, open_on_phone, paused_day,

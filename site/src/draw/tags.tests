@@ -1,9 +1,10 @@
-import test_tabs { BrowserTab, css, wait }
+import test_tabs { BoundingBox, BrowserTab, TestColor, css, wait }
 import ../helpers {
-  board, color_at, dawn_of, open_on_phone, pixels, point_at, stone_width, tick_of,
+  board, color_at, dawn_of, drag, is_in_window, open_on_phone, paused_day, pixels, point_at, spare,
+  stone_width, text_of, tick_of,
 }
 import ../rules/day { day_at }
-import ../rules/visit { color_of }
+import ../rules/visit { Color, color_of }
 import ../rules/week { Weekday }
 
 test "from the tick when it lands, each visitor has a tag in town that hides no other" {
@@ -126,4 +127,60 @@ test "a number steps aside for its arrow's tip once it's named, and for the whis
   tab.press("w")
   point_at(tab, aim.x, aim.y)
   expect clearance(tab, number, aim) > 6.0 and clearance(tab, number, tip) > 2.0
+}
+
+// Each visitor's color has most of a different one of red, green and blue.
+fn color_seen(pixel: TestColor) -> Color? {
+  most = max(pixel.r, max(pixel.g, pixel.b))
+  if pixel.a < 255 or most - min(pixel.r, min(pixel.g, pixel.b)) < 50 { return none }
+  if most == pixel.r { Color.coral } else if most == pixel.g { Color.teal } else { Color.violet }
+}
+
+// The visitors' colors that a canvas has in a square, which is given in pixels of the window.
+fn colors_in(tab: BrowserTab, canvas: Str, area: BoundingBox) -> Set<Color> {
+  box = tab.bounding_box(canvas)
+  var colors = Set<Color>()
+  for i in 0..100 {
+    x = area.x - box.x + area.width * (F64(i % 10) + 0.5) / 10.0
+    y = area.y - box.y + area.height * (F64(i / 10) + 0.5) / 10.0
+    if not (0.0 <= x < box.width and 0.0 <= y < box.height) { continue }
+    if color_seen(tab.color_at(canvas, x, y)) is some(color) { colors.add(color) }
+  }
+
+  colors
+}
+
+test "with three visitors on Saturday, each outline's number and color are one card's"
+    with test_tabs {
+  set_time_limit(4m)
+  (width, height) = each((1280, 800), (360, 740))
+  tab = paused_day(weekday: :saturday, at: 21s, in_tab: open_on_phone(width, height))
+  wait(250ms)
+  expect text_of(tab, ".town .number") == "1 | 2 | 3"
+  for i, color in Color.all {
+    (tag, sketch) = (css(".town .{color.name}"), css(".{color.name} .sketch"))
+    expect tab.texts(tag) == ["{i + 1}"] and text_of(tab, ".{color.name} .number") == "{i + 1}"
+    expect colors_in(tab, sketch, tab.bounding_box(sketch)).keys() == [color]
+
+    box = tab.bounding_box(tag)
+    expect box.width >= 22.0 and is_in_window(box, width, height)
+    around = BoundingBox { x: box.x - 12.0, y: box.y - 12.0, width: 48.0, height: 48.0 }
+    expect colors_in(tab, board, around).has(color)
+  }
+}
+
+test "a visitor's number shows at the very tick when it lands, and a rope can be laid through it"
+    with test_tabs {
+  set_time_limit(2m)
+  tab = open_on_phone(360, 740)
+  tab.click("Begin Monday")
+  while tab.count(css(".choices")) == 0 {
+    expect tab.count(css(".number")) == 0
+    wait(250ms)
+  }
+
+  tab.click("Pause")
+  expect tick_of(tab) == 48 and text_of(tab, ".town .number") == "1"
+  drag(tab, 23.5, 14.0, 30.0, 14.0)
+  expect spare(tab) == "7 of 8 ropes"
 }

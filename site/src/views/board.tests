@@ -126,3 +126,10 @@ test "someone who's cut off has a ! beside their ?, and keeps it when they're ca
   wait(250ms)
   expect has_alarm(town, place) and town.color_at(place + point(-0.72, 0.0)) == blue
 }
+
+test "the first citizen is drawn at their door, and walks away from it" {
+  tab = begin_monday()
+  expect color_at(tab, 7.0, 5.0) == TestColor { r: 0x2f, g: 0x5d, b: 0x9e, a: 255 }
+  wait(500ms)
+  expect color_at(tab, 7.0, 5.0).r > 180
+}

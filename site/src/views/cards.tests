@@ -1,7 +1,7 @@
-import test_tabs { BoundingBox, BrowserTab, TestColor, css, role, wait }
+import test_tabs { BoundingBox, BrowserTab, css, role, wait }
 import ../helpers {
-  begin_monday, board, color_at, dawn_of, drag, open_on_phone, open_page, paused_day, spare,
-  text_of, tick_of, windows,
+  begin_monday, color_at, dawn_of, is_in_window, open_on_phone, open_page, paused_day, text_of,
+  tick_of, windows,
 }
 import ../rules/geometry { center_of }
 import ../rules/solids { Solid }
@@ -129,10 +129,6 @@ fn offered(tab: BrowserTab) -> List<(Text, Text)> {
   })
 }
 
-fn is_in_window(box: BoundingBox, width: Int, height: Int) -> Bool {
-  0.0 <= box.x <= F64(width) - box.width and 0.0 <= box.y <= F64(height) - box.height
-}
-
 type Approach = point | tab | tab_back
 
 // Comes to each choice in turn, in a window of this size, and lists what's wrong with the clues.
@@ -246,60 +242,6 @@ test "a visitor keeps its card, and no card moves as others come and go" {
     expect shown.join("") == numbers
     expect tab.bounding_boxes(css(".visitor-card")) == before
   }
-}
-
-// Each visitor's color has most of a different one of red, green and blue.
-fn color_seen(pixel: TestColor) -> Color? {
-  most = max(pixel.r, max(pixel.g, pixel.b))
-  if pixel.a < 255 or most - min(pixel.r, min(pixel.g, pixel.b)) < 50 { return none }
-  if most == pixel.r { Color.coral } else if most == pixel.g { Color.teal } else { Color.violet }
-}
-
-// The visitors' colors that a canvas has in a square, which is given in pixels of the window.
-fn colors_in(tab: BrowserTab, canvas: Str, area: BoundingBox) -> Set<Color> {
-  box = tab.bounding_box(canvas)
-  var colors = Set<Color>()
-  for i in 0..100 {
-    x = area.x - box.x + area.width * (F64(i % 10) + 0.5) / 10.0
-    y = area.y - box.y + area.height * (F64(i / 10) + 0.5) / 10.0
-    if not (0.0 <= x < box.width and 0.0 <= y < box.height) { continue }
-    if color_seen(tab.color_at(canvas, x, y)) is some(color) { colors.add(color) }
-  }
-
-  colors
-}
-
-test "with three visitors on Saturday, each outline's number and color are one card's" {
-  set_time_limit(4m)
-  (width, height) = each((1280, 800), (360, 740))
-  tab = paused_day(weekday: :saturday, at: 21s, in_tab: open_on_phone(width, height))
-  wait(250ms)
-  expect text_of(tab, ".town .number") == "1 | 2 | 3"
-  for i, color in Color.all {
-    (tag, sketch) = (css(".town .{color.name}"), css(".{color.name} .sketch"))
-    expect tab.texts(tag) == ["{i + 1}"] and text_of(tab, ".{color.name} .number") == "{i + 1}"
-    expect colors_in(tab, sketch, tab.bounding_box(sketch)).keys() == [color]
-
-    box = tab.bounding_box(tag)
-    expect box.width >= 22.0 and is_in_window(box, width, height)
-    around = BoundingBox { x: box.x - 12.0, y: box.y - 12.0, width: 48.0, height: 48.0 }
-    expect colors_in(tab, board, around).has(color)
-  }
-}
-
-test "a visitor's number shows at the very tick when it lands, and a rope can be laid through it" {
-  set_time_limit(2m)
-  tab = open_on_phone(360, 740)
-  tab.click("Begin Monday")
-  while tab.count(css(".choices")) == 0 {
-    expect tab.count(css(".number")) == 0
-    wait(250ms)
-  }
-
-  tab.click("Pause")
-  expect tick_of(tab) == 48 and text_of(tab, ".town .number") == "1"
-  drag(tab, 23.5, 14.0, 30.0, 14.0)
-  expect spare(tab) == "7 of 8 ropes"
 }
 
 test "a roaming visitor's sketch travels with it, and only its name shows where it's going" {

@@ -1,8 +1,8 @@
 // High contrast takes away a star's color, so these go by its shape alone.
 import test_tabs { BrowserTab, css, wait }
-import ./helpers { dawn_of, open_with_saved, tick_of, wait_for_dusk }
-import ./rules/visit { color_of }
-import ./rules/week { Weekday }
+import ../helpers { dawn_of, open_with_saved, tick_of, wait_for_dusk }
+import ../rules/visit { color_of }
+import ../rules/week { Weekday }
 
 with test_tabs
 
