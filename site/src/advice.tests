@@ -1,5 +1,5 @@
-import test_tabs { wait }
-import ./helpers { begin_monday, drag, text_of }
+import test_tabs { css, wait }
+import ./helpers { begin_monday, click_at, drag, open_page, text_of }
 import ./rules/rope { rope }
 
 fn day_at(take day: Day, tick: Int) -> Day {
@@ -41,4 +41,18 @@ test "the advice follows the rope, and the streets emptying" with test_tabs {
   tab.click("Hurry")
   wait(19500ms)
   expect text_of(tab, "#advice").ends_with("only makes walks longer.")
+}
+
+test "Tuesday begins with its new solids, and a notice fades even in a pause" with test_tabs {
+  set_time_limit(2m)
+  tab = open_page()
+  tab.click(css("#tuesday"))
+  expect text_of(tab, "#advice") == "New today: cube, fork. The field guide shows their slices."
+  tab.click("Pause")
+  click_at(tab, 10.0, 20.0)
+  wait(3s)
+  expect text_of(tab, "#advice") == "Drag to lay a rope, or click one to take it back."
+  wait(2s)
+  expect text_of(tab, "#advice")
+    == "Time has stopped. You can still rope, whistle and name visitors."
 }

@@ -1,5 +1,7 @@
 import test_tabs { BrowserTab, becomes_true, css, open_tab, wait }
-import ./helpers { begin_monday, board, open_on_phone, open_page, wait_for_dusk, windows }
+import ./helpers {
+  begin_monday, board, open_on_phone, open_page, open_with_saved, wait_for_dusk, windows,
+}
 
 with test_tabs
 
@@ -52,6 +54,12 @@ test "saved progress that makes no sense is ignored" {
   tab.store(:local, "progress", `{"best":{"monday":7}}`)
   tab.reload()
   expect stars(tab, "monday") == "0 of 3 stars"
+}
+
+test "if one day's saved stars make no sense, every day starts again with none" {
+  tab = open_with_saved(`{"best":{"monday":3,"tuesday":9}}`)
+  expect tab.count(css(".star")) == 18 and tab.count(css(".star.earned")) == 0
+  expect tab.is_visible("Begin Monday")
 }
 
 const style_sheet: [u8] = embed "../style.css"

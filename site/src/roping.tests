@@ -1,10 +1,10 @@
 import random
 import test_tabs { css, wait }
 import ./helpers {
-  begin_monday, board, click_at, color_at, drag, has_rope_at, paused_day, pixels, point_at, spare,
-  text_of,
+  begin_monday, board, click_at, color_at, drag, has_rope_at, lay, paused_day, pixels, point_at,
+  spare, text_of,
 }
-import ./rules/rope { Ropes }
+import ./rules/rope { Ropes, rope }
 
 with test_tabs
 
@@ -183,4 +183,37 @@ test "a rope under the pointer leaves no trace when all are reclaimed by a key" 
   expect tab.count(css(".over-rope")) == 1
   tab.press("r")
   expect tab.count(css(".over-rope")) == 0 and color_at(tab, 23.0, 12.0) == bare
+}
+
+test "a right click, Ctrl+Delete and Alt+Delete leave a rope out, and Backspace reclaims it" {
+  set_time_limit(2m)
+  tab = paused_day([rope(20, 16, 28, 16)])
+  point_at(tab, 24.0, 16.0)
+  tab.right_click(board)
+  expect spare(tab) == "7 of 8 ropes"
+  for key in ["ctrl+delete", "alt+delete"] {
+    tab.press(key)
+    expect spare(tab) == "7 of 8 ropes" and tab.count(css(".over-rope")) == 1
+  }
+
+  tab.press("backspace")
+  expect spare(tab) == "8 of 8 ropes"
+}
+
+test "a held Delete repeats, and Delete reclaims nothing while a rope is half laid" {
+  set_time_limit(2m)
+  tab = paused_day([rope(24, 16, 24, 8), rope(24, 16, 30, 16), rope(24, 16, 18, 16)])
+  expect spare(tab) == "5 of 8 ropes"
+  point_at(tab, 24.0, 16.0)
+  tab.key_down("delete")
+  for _ in 0..2 { tab.key_repeat("delete") }
+  tab.key_up("delete")
+  expect spare(tab) == "8 of 8 ropes"
+
+  lay(tab, [rope(20, 10, 28, 10)])
+  point_at(tab, 24.0, 12.0)
+  for key in ["enter", "up", "up", "delete"] { tab.press(key) }
+  expect spare(tab) == "7 of 8 ropes"
+  tab.press("enter")
+  expect spare(tab) == "6 of 8 ropes"
 }

@@ -166,3 +166,14 @@ test "at dusk a roaming solid travels along its real path" {
     expect colors.count(color => color.r - color.g <= 30) <= 2
   }
 }
+
+test "Saturday has nine visitors, who may land anywhere, and no day follows it" {
+  set_time_limit(3m)
+  tab = open_page()
+  tab.click(css("#saturday"))
+  expect text_of(tab, "#advice") == "The streets are clear. The next visitor may land anywhere."
+  wait_for_dusk(tab)
+  expect tab.count(css(".gallery button")) == 9
+  expect text_of(tab, ".report > p") == "That's the week. Tomorrow is Sunday, and nobody comes."
+  expect text_of(tab, ".report footer button") == "Try again"
+}
