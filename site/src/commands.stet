@@ -23,12 +23,14 @@ pub fn press(event: KeyEvent) {
   if game.is_reading_guide or game.leave.running { return }
   if game.phase == :playing { press_on_town(event) }
   if event.repeat { return }
-  if event.key == "Escape" and game.phase == :playing and game.is_whistle_raised {
+  if event.key == "Escape" and game.phase == :playing and roping.is_whistle_raised {
     return roping.toggle_whistle()
   }
 
   // A finger can be sliding a rope while something else has the focus.
-  if event.key == "Escape" { return roping.cancel_slide() }
+  if event.key == "Escape" {
+    return if roping.is_sliding { roping.cancel() }
+  }
 
   offered = if game.phase == :playing { during_play } else { [guide] }
   match @listener.press(event, offered) else return {

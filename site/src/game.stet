@@ -23,7 +23,6 @@ pub var diary = Diary(@day)
 pub var is_paused = false
 pub var is_hurried = false
 pub var is_reading_guide = false
-pub var is_whistle_raised = false
 
 // The report is only ever of a whole day, and the replay has one entry for each of its ticks.
 tested claim (@phase == :dusk) == @day.is_over()
@@ -37,8 +36,9 @@ pub live present = entry_of(@day)
 
 var notice: Notice? = none
 
-pub live advice =
-  @notice?.text() else advise(@day, @present.cut_off, @is_paused, @is_whistle_raised)
+pub fn advice(is_whistle_raised: Bool) -> Text {
+  @notice?.text() else advise(@day, @present.cut_off, @is_paused, is_whistle_raised)
+}
 
 // How much of the next tick has gone by.
 var fraction = 0.0
@@ -75,7 +75,6 @@ fn start(take new_day: Day, new_phase: Phase) {
   @fraction = 0.0
   @is_paused = false
   @is_hurried = false
-  @is_whistle_raised = false
   @notice = none
   @phase = new_phase
 }
@@ -124,6 +123,8 @@ pub action notify(news: Notice) {
   @notice = none
 }
 
+pub fn clear_notice() { @notice = none }
+
 pub fn lay(rope: Rope) {
   @notice = none
   match @day.lay(rope) {
@@ -156,21 +157,19 @@ pub fn reclaim_all() {
 
 pub live can_whistle = @day.ticks_to_breathe() == 0
 
-pub fn toggle_whistle() {
-  @is_whistle_raised = not @is_whistle_raised and @can_whistle
-  @notice = none
-}
-
-pub fn blow(stone: Stone) {
-  match @day.blow(stone) {
+// Returns whether it was blown.
+pub fn blow(stone: Stone) -> Bool {
+  outcome = @day.blow(stone)
+  match outcome {
     :blown => {
-      @is_whistle_raised = false
       @notice = none
       sound.play(:whistle)
     }
     :refused(obstacle) => notify(:whistle_refused(obstacle))
     :too_soon => panic("the whistle can't be raised until it can be blown")
   }
+
+  outcome == :blown
 }
 
 pub fn name(card: Color, solid: Solid) {

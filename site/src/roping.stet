@@ -1,5 +1,5 @@
 // Turns what the warden does with a pointer or the keys into ropes that are laid, slid and
-// reclaimed, or into a blow while the whistle is raised.
+// reclaimed, or into a blow of the whistle. Each of those moves goes by what's in hand.
 import ./advice { advise_on_slide }
 import ./game
 import ./rules/day { Day }
@@ -24,43 +24,71 @@ pub data Pointer { id: Int, is_touch: Bool, place: Point, pixel: Point }
 
 data Press { start: Pointer, is_drag: Bool = false }
 
-// A rope that's being slid, and the stone where it was taken hold of.
-data Hold { slide: Slide, grip: Stone }
-
-var press: Press? = none
-var hold: Hold? = none
-
-// The slide that letting go would try to make.
-pub live slide = @hold?.slide
-
-// A mouse that only passes by doesn't disturb such a slide.
-live is_held_by_keys = @hold is not none and @press is none
-
-pub live slide_advice =
-  @slide.map(held => advise_on_slide(held.snag_in(game.day.ropes), @is_held_by_keys))
-
-// Where the pointer or the keyboard's cursor is, and where one end of a new rope has been tied.
-pub var cursor: Stone? = none
-pub var anchor: Stone? = none
+// A new rope is tied at `anchor`, and there's no `rope` until its other end has gone somewhere.
+// A rope that's being slid was taken hold of at `grip`.
+pub type InHand =
+  | nothing
+  | laying(anchor: Stone, rope: Rope?)
+  | sliding(slide: Slide, grip: Stone)
+  | whistle
 
 // The place that's being pointed at, and how far from it a rope can be picked up.
-var aim: (Point, F64)? = none
+data Aim { place: Point, reach: F64 }
 
-// The rope that Delete would take back, as would a click with the whistle lowered.
-pub live pointed_at: Rope? = if @anchor is none and @aim is some((p, distance)) {
-  game.day.ropes.nearest(p, distance)
-} else {
-  none
-}
+// The stone that's outlined. It stays in sight when a move ends, but has no aim until it next
+// moves, so a rope that's just been laid isn't lit up.
+data Cursor { stone: Stone, aim: Aim? = none }
 
-pub live pending: Rope? = if @anchor is some(from) and @cursor is some(to) {
-  stretch(from, to)
-} else {
-  none
-}
+pub var in_hand = InHand.nothing
+var cursor: Cursor? = none
+
+// The pointer that's down on the town. Without one, whatever is in hand is the keys'.
+var press: Press? = none
+
+pub live cursor_stone = @cursor?.stone
+pub live is_sliding = @in_hand is :sliding(_, _)
+pub live is_whistle_raised = @in_hand is :whistle
+
+// Where the arrows and Enter act, even before there's a cursor.
+live stone_for_keys = @cursor_stone else middle
 
 // Where the whistle would be blown.
-pub live whistle_aim: Stone? = if game.is_whistle_raised { @cursor else middle } else { none }
+pub live whistle_aim: Stone? = if @is_whistle_raised { @stone_for_keys } else { none }
+
+// A mouse that only passes by doesn't disturb such a slide.
+live is_sliding_by_keys = @is_sliding and @press is none
+
+// The rope that Delete would take back, as would a click with nothing in hand.
+pub live pointed_at: Rope? = match @in_hand {
+  :laying(_, _) => none
+  else => if @cursor?.aim is some(aim) { rope_at(aim) } else { none }
+}
+
+pub live advice = match @in_hand {
+  :sliding(slide, _) => advise_on_slide(slide.snag_in(game.day.ropes), @is_sliding_by_keys)
+  else => game.advice(@is_whistle_raised)
+}
+
+// Nothing that was in hand when a day ended is carried into the next.
+task start_afresh {
+  restart on game.phase
+
+  (@in_hand, @cursor, @press) = (:nothing, none, none)
+}
+
+// Ends the press, and drops any rope that's in hand. A raised whistle stays raised.
+pub fn cancel() {
+  @press = none
+  if not @is_whistle_raised { @in_hand = :nothing }
+  if edit @cursor is some(shown) { shown.aim = none }
+}
+
+fn rope_at(aim: Aim) -> Rope? { game.day.ropes.nearest(aim.place, aim.reach) }
+
+// The keys are as precise as a mouse.
+fn aim_at(stone: Stone) -> Aim { Aim { place: center_of(stone), reach: reach(false) } }
+
+fn Pointer.aim(self) -> Aim { Aim { place: @place, reach: reach(@is_touch) } }
 
 fn stone_near(p: Point) -> Stone {
   Stone {
@@ -69,39 +97,48 @@ fn stone_near(p: Point) -> Stone {
   }
 }
 
-// Ends are drawn to posts that are already there, so that a fence has no gaps by accident.
-fn snap(p: Point, is_touch: Bool) -> Stone {
-  stone = stone_near(p)
-  if game.is_whistle_raised or @hold is not none { return stone }
-
-  // A new rope has no length while it's on its own first post, or back where its drag began.
-  if @anchor is some(anchor) {
-    began_on = @press.map(press => stone_near(press.start.place))
-    if stone == anchor or began_on == stone { return anchor }
-  }
-
-  post_near(p, is_touch) else stone
+// A rope's ends are drawn to posts that are already there, so that a fence has no gaps by accident.
+fn post_near(pointer: Pointer, apart_from: Stone? = none) -> Stone? {
+  game.day.ropes.nearest_post(pointer.place, reach(pointer.is_touch) + 0.3, apart_from: apart_from)
 }
 
-// A new rope's own first post doesn't count, or no rope could end beside it.
-fn post_near(p: Point, is_touch: Bool) -> Stone? {
-  game.day.ropes.nearest_post(p, reach(is_touch) + 0.3, apart_from: @anchor)
+// A new rope has no far end while the pointer is on its anchor, or back where its drag began.
+fn far_end(anchor: Stone, pointer: Pointer) -> Stone? {
+  stone = stone_near(pointer.place)
+  if stone == anchor or @press.map(held => stone_near(held.start.place)) == stone { return none }
+
+  // The anchor doesn't count as a post, or no rope could end beside it.
+  post_near(pointer, apart_from: anchor) else stone
 }
 
-fn begin_drag(from: Point, is_touch: Bool) {
-  if post_near(from, is_touch) is none
-      and game.day.ropes.nearest(from, reach(is_touch)) is some(rope) {
-    @hold = Hold { slide: Slide { rope }, grip: stone_near(from) }
-  } else {
-    @anchor = snap(from, is_touch)
-  }
+// What a drag takes in hand, by where it began.
+fn taken_up_at(start: Pointer) -> InHand {
+  stone = stone_near(start.place)
+  if post_near(start) is some(post) { return :laying(post, none) }
+  rope = rope_at(start.aim()) else return :laying(stone, none)
+  :sliding(Slide { rope }, stone)
 }
 
 // The column and row may be out of town.
-fn pull_to(x: Int, y: Int) {
-  if edit @hold is some(held) {
-    held.slide.dx = x - held.grip.x
-    held.slide.dy = y - held.grip.y
+fn pull(edit slide: Slide, grip: Stone, x: Int, y: Int) {
+  (slide.dx, slide.dy) = (x - grip.x, y - grip.y)
+}
+
+// Brings what's in hand along with the pointer, and returns the stone to put the cursor on.
+fn follow(pointer: Pointer) -> Stone {
+  p = pointer.place
+  match edit @in_hand {
+    :nothing => post_near(pointer) else stone_near(p)
+    :laying(anchor, rope) => {
+      end = far_end(anchor, pointer)
+      rope = if end is some(stone) { stretch(anchor, stone) } else { none }
+      end else anchor
+    }
+    :sliding(slide, grip) => {
+      pull(edit slide, grip, p.x.round().to_int_clamped(), p.y.round().to_int_clamped())
+      stone_near(p)
+    }
+    :whistle => stone_near(p)
   }
 }
 
@@ -112,9 +149,8 @@ pub fn press_at(pointer: Pointer) {
 
   if @press is some(held) and held.start.id != pointer.id { return }
   @press = Press { start: pointer }
-  @anchor = none
-  @hold = none
-  @cursor = snap(pointer.place, pointer.is_touch)
+  if not @is_whistle_raised { @in_hand = :nothing }
+  @cursor = Cursor { stone: follow(pointer), aim: @cursor?.aim }
 }
 
 // Whether the press is a drag, now that its own pointer has come here.
@@ -130,19 +166,16 @@ pub fn move_to(pointer: Pointer) {
       and after.is_drag == before.has_strayed(pointer)
   }
 
-  if @is_held_by_keys { return }
-  (p, is_touch) = (pointer.place, pointer.is_touch)
+  if @is_sliding_by_keys { return }
   if @press is some(held) {
     if held.start.id != pointer.id { return }
     if not held.is_drag and (pointer.pixel - held.start.pixel).length() > click_pixels {
-      if not game.is_whistle_raised { begin_drag(held.start.place, is_touch) }
+      if @in_hand is :nothing { @in_hand = taken_up_at(held.start) }
       @press = Press { ..held, is_drag: true }
     }
   }
 
-  pull_to(p.x.round().to_int_clamped(), p.y.round().to_int_clamped())
-  @cursor = snap(p, is_touch)
-  @aim = (p, reach(is_touch))
+  @cursor = Cursor { stone: follow(pointer), aim: pointer.aim() }
 }
 
 pub fn release_at(pointer: Pointer) {
@@ -151,69 +184,66 @@ pub fn release_at(pointer: Pointer) {
 
   if @press?.start.id != some(pointer.id) { return }
   move_to(pointer)
-  if game.is_whistle_raised {
-    // A drag that ends out of town has been thought better of.
-    stone = stone_near(pointer.place)
-    if (center_of(stone) - pointer.place).max_abs_component() <= 0.5 { game.blow(stone) }
-  } else if @press?.is_drag == false {
-    reclaim_pointed()
-  } else if @slide is some(slide) {
-    game.slide(slide)
-  } else {
-    lay_pending()
+  match @in_hand {
+    :nothing => if @press?.is_drag == false { reclaim_pointed() }
+    :laying(_, rope) => if rope is some(stretched) { game.lay(stretched) }
+    :sliding(slide, _) => game.slide(slide)
+    :whistle => {
+      // A drag that ends out of town has been thought better of.
+      stone = stone_near(pointer.place)
+      if (center_of(stone) - pointer.place).max_abs_component() <= 0.5 { blow(stone) }
+    }
   }
 
   cancel()
   if pointer.is_touch { @cursor = none }
 }
 
-// Drops whatever is half done.
-pub fn cancel() {
-  @press = none
-  @anchor = none
-  @hold = none
-  @aim = none
-}
-
-// A half-laid rope is left in hand.
-pub fn cancel_slide() {
-  if @hold is not none { cancel() }
-}
-
-pub fn leave() {
-  if @press is not none or @is_held_by_keys { return }
+// The pointer has gone off the town, and takes the cursor with it.
+pub fn move_away() {
+  if @press is not none or @is_sliding_by_keys { return }
   cancel()
   @cursor = none
 }
 
+// What the arrows do.
 pub fn step_cursor(dx: Int, dy: Int) {
-  from = @cursor else middle
+  from = @stone_for_keys
   to = Stone { x: (from.x + dx).clamp(0, columns - 1), y: (from.y + dy).clamp(0, rows - 1) }
-  pull_to(to.x, to.y)
-  @cursor = to
-  @aim = (center_of(to), reach(false))
+  @cursor = Cursor { stone: to, aim: aim_at(to) }
+  match edit @in_hand {
+    :laying(anchor, rope) => rope = stretch(anchor, to)
+    :sliding(slide, grip) => pull(edit slide, grip, to.x, to.y)
+    :nothing | :whistle => return
+  }
 }
 
 // What Enter does.
 pub fn act_at_cursor() {
-  if @slide is some(slide) {
-    game.slide(slide)
-    return cancel()
+  match @in_hand {
+    :nothing => return tie_at(@stone_for_keys)
+    :laying(_, rope) => if rope is some(stretched) { game.lay(stretched) }
+    :sliding(slide, _) => game.slide(slide)
+    :whistle => blow(@stone_for_keys)
   }
 
-  stone = @whistle_aim else return tie()
   cancel()
-  game.blow(stone)
+}
+
+fn tie_at(anchor: Stone) {
+  cancel()
+  @in_hand = :laying(anchor, none)
+  @cursor = Cursor { stone: anchor }
 }
 
 // What S does. It takes the rope that's lit up, or else one that the cursor's own stone is on.
 pub fn take_hold() {
-  if game.is_whistle_raised or @hold is not none { return }
-  grip = @cursor else return game.notify(:nothing_to_slide)
-  found = @pointed_at else game.day.ropes.nearest(center_of(grip), reach(false))
+  if @in_hand is :sliding(_, _) | :whistle { return }
+  grip = @cursor_stone else return game.notify(:nothing_to_slide)
+  found = @pointed_at else rope_at(aim_at(grip))
   rope = found else return game.notify(:nothing_to_slide)
   cancel()
-  @hold = Hold { slide: Slide { rope }, grip }
+  @in_hand = :sliding(Slide { rope }, grip)
 
   // The arrows and Enter have to reach the town.
   Window.focus("board")
@@ -223,36 +253,29 @@ pub fn toggle_whistle() {
   if not game.can_whistle { return }
 
   // The cursor may have been drawn to a post, and the whistle isn't.
-  if @aim is some((p, _)) { @cursor = stone_near(p) }
+  if @cursor?.aim is some(aim) { @cursor = Cursor { stone: stone_near(aim.place) } }
   cancel()
-  game.toggle_whistle()
+  @in_hand = if @is_whistle_raised { :nothing } else { :whistle }
+  game.clear_notice()
 
   // Enter has to reach the town, and not the button that was pressed last.
-  if game.is_whistle_raised { Window.focus("board") }
+  if @is_whistle_raised { Window.focus("board") }
 }
 
-// The first use ties one end of a rope at the cursor, and the second ties the other.
-fn tie() {
-  step_cursor(0, 0)
-  was_tied = @anchor is not none
-  lay_pending()
-  cancel()
-  if not was_tied { @anchor = @cursor }
+// If the stone is refused, the whistle stays raised.
+fn blow(stone: Stone) {
+  if game.blow(stone) { @in_hand = :nothing }
 }
 
-fn lay_pending() {
-  if @pending is some(rope) { game.lay(rope) }
-}
-
+// What Delete or a click does. A cursor that has no aim still points at its own stone.
 pub fn reclaim_pointed() {
-  // The cursor stays in sight after `cancel`, so the warden is still pointing at its stone.
-  if @aim is none and @cursor is not none { step_cursor(0, 0) }
+  if edit @cursor is some(shown) and shown.aim is none { shown.aim = aim_at(shown.stone) }
   rope = @pointed_at else return game.notify(:nothing_to_reclaim)
-  cancel_slide()
+  if @is_sliding { cancel() }
   game.reclaim(rope)
 }
 
 pub fn reclaim_all() {
-  cancel_slide()
+  if @is_sliding { cancel() }
   game.reclaim_all()
 }

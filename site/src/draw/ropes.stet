@@ -11,11 +11,11 @@ const refused = "#c2271d"
 
 pub data Hand {
   cursor: Stone?,
-  anchor: Stone?,
-  pending: Rope?,
-  slide: Slide?,
-  pointed_at: Rope?,
-  whistle: Stone?,
+  anchor: Stone? = none,
+  pending: Rope? = none,
+  slide: Slide? = none,
+  pointed_at: Rope? = none,
+  whistle: Stone? = none,
 }
 
 pub fn draw_rope(pen: Pen, rope: Rope, color: Str = hemp) {

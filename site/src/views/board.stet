@@ -11,25 +11,17 @@ import ../rules/paving { columns, rows }
 import ../rules/visit { color_of }
 import ./frames { animate }
 
-live clickable_rope = if game.is_whistle_raised or roping.slide is not none {
-  none
-} else {
-  roping.pointed_at
+live hand = match roping.in_hand {
+  :nothing => Hand { cursor: roping.cursor_stone, pointed_at: roping.pointed_at }
+  :laying(anchor, rope) => Hand { cursor: roping.cursor_stone, anchor, pending: rope }
+  :sliding(slide, _) => Hand { cursor: roping.cursor_stone, slide }
+  :whistle => Hand { cursor: roping.cursor_stone, whistle: roping.whistle_aim }
 }
 
 fn play_frame(pen: Pen, seconds: F64) {
   game.pass_time(seconds)
-  hand = Hand {
-    cursor: roping.cursor,
-    anchor: roping.anchor,
-    pending: roping.pending,
-    slide: roping.slide,
-    pointed_at: @clickable_rope,
-    whistle: roping.whistle_aim,
-  }
-
   time = game.shown_time()
-  draw_flatland(pen, game.day, game.diary.present(game.present, time), time, hand)
+  draw_flatland(pen, game.day, game.diary.present(game.present, time), time, @hand)
 }
 
 fn pointer_of(event: PointerEvent) -> Pointer {
@@ -39,16 +31,10 @@ fn pointer_of(event: PointerEvent) -> Pointer {
 }
 
 pub view Board() {
-  // A rope that was half laid when the last day ended isn't carried into this one.
-  task start_afresh {
-    roping.cancel()
-    roping.leave()
-  }
-
   <div class="town">
     <canvas
       id="board"
-      class.over-rope={@clickable_rope is not none}
+      class.over-rope={@hand.pointed_at is not none}
       class.paused={game.is_paused}
       role="application"
       aria-label="The town"
@@ -59,7 +45,7 @@ pub view Board() {
       on.pointermove={roping.move_to(pointer_of(event))}
       on.pointerup={roping.release_at(pointer_of(event))}
       on.pointercancel={roping.cancel()}
-      on.pointerleave={roping.leave()}
+      on.pointerleave={roping.move_away()}
       on.blur={roping.cancel()}
     ></canvas>
     for tag in tags_of(game.day, whistle: roping.whistle_aim) {

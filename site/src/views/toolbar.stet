@@ -19,7 +19,7 @@ pub view Toolbar() {
     </button>
     <button
       id="whistle"
-      aria-pressed={game.is_whistle_raised}
+      aria-pressed={roping.is_whistle_raised}
       disabled={not game.can_whistle}
       on.click={roping.toggle_whistle()}
     >
@@ -33,5 +33,5 @@ pub view Toolbar() {
       <Icon name={icons.pause}/>"Pause"
     </button>
   </div>
-  <p id="advice" role="status">{roping.slide_advice else game.advice}</p>
+  <p id="advice" role="status">{roping.advice}</p>
 }
