@@ -1,5 +1,13 @@
-// The keys. They're heard for the whole page, since nothing has the focus once a button has gone
-// or been disabled.
+// The keys, and who has them. They're heard for the whole page, since nothing has the focus once a
+// button has gone or been disabled.
+//
+// - An open dialog has every key.
+// - Otherwise Escape and the shortcuts' letters work wherever the focus is.
+// - The town has the rest during play, except that a working button with the focus keeps Space,
+//   Enter and the arrows.
+//
+// The town has the focus as a day begins, and after that only `focus_town` gives it back.
+import browser
 import widgets/shortcuts { Command, Listener }
 import ./game
 import ./roping
@@ -21,25 +29,13 @@ var listener = Listener()
 
 pub fn press(event: KeyEvent) {
   if game.is_reading_guide or game.leave.running { return }
-  if game.phase == :playing { press_on_town(event) }
-  if event.repeat { return }
-  if event.key == "Escape" and game.phase == :playing and roping.is_whistle_raised {
-    return roping.toggle_whistle()
-  }
 
-  // A finger can be sliding a rope while something else has the focus.
   if event.key == "Escape" {
-    return if roping.is_sliding { roping.cancel() }
-  }
-
-  offered = if game.phase == :playing { during_play } else { [guide] }
-  match @listener.press(event, offered) else return {
-    :pause => game.toggle_pause()
-    :hurry => game.toggle_hurry()
-    :slide => roping.take_hold()
-    :reclaim_all => roping.reclaim_all()
-    :whistle => roping.toggle_whistle()
-    :open_guide => game.open_guide()
+    press_escape(event)
+  } else if order_for(event) is some(order) {
+    carry_out(order)
+  } else if is_for_town(event) {
+    press_on_town(event)
   }
 }
 
@@ -47,13 +43,44 @@ fn has_focus(selector: Str) -> Bool {
   Window.find(selector, "").any(((_, is_focused)) => is_focused)
 }
 
+fn is_for_town(event: KeyEvent) -> Bool {
+  if game.phase != :playing or event.ctrl or event.meta or event.alt { return false }
+
+  // A button has no use for Delete.
+  event.key is "Backspace" | "Delete" or not has_focus("button:enabled")
+}
+
+// Escape drops the rope that's in hand, and lowers the whistle.
+fn press_escape(event: KeyEvent) {
+  if is_for_town(event) {
+    event.prevent_default()
+    roping.cancel()
+  } else if roping.is_sliding and not event.repeat {
+    // A finger can be sliding a rope while a button has the focus.
+    roping.cancel()
+  }
+
+  if roping.is_whistle_raised and not event.repeat { roping.toggle_whistle() }
+}
+
+fn order_for(event: KeyEvent) -> Order? {
+  if event.repeat { return none }
+  offered = if game.phase == :playing { during_play } else { [guide] }
+  @listener.press(event, offered)
+}
+
+fn carry_out(order: Order) {
+  match order {
+    :pause => game.toggle_pause()
+    :hurry => game.toggle_hurry()
+    :slide => if roping.take_hold() { focus_town() }
+    :reclaim_all => roping.reclaim_all()
+    :whistle => toggle_whistle()
+    :open_guide => game.open_guide()
+  }
+}
+
 fn press_on_town(event: KeyEvent) {
-  if event.ctrl or event.meta or event.alt { return }
-
-  // A button has no use for Delete, but keeps the other keys.
-  is_delete = event.key is "Backspace" | "Delete"
-  if not is_delete and has_focus("button:enabled") { return }
-
   stride = if event.shift { 4 } else { 1 }
   match event.key {
     "ArrowLeft" => roping.step_cursor(-stride, 0)
@@ -62,7 +89,6 @@ fn press_on_town(event: KeyEvent) {
     "ArrowDown" => roping.step_cursor(0, stride)
     "Enter" => if not event.repeat { roping.act_at_cursor() }
     "Backspace" | "Delete" => roping.reclaim_pointed()
-    "Escape" => roping.cancel()
     " " => if not event.repeat { game.toggle_pause() }
     else => return
   }
@@ -71,5 +97,23 @@ fn press_on_town(event: KeyEvent) {
 
   // Using the cursor brings the town into sight, and leaving it then drops a half-laid rope.
   uses_cursor = event.key.starts_with("Arrow") or (event.key == "Enter" and not event.repeat)
-  if uses_cursor and not has_focus("#board") { Window.focus("board") }
+  if uses_cursor and not has_focus("#board") { focus_town() }
+}
+
+// Once it's raised, Enter has to reach the town, and not the button that was pressed last.
+pub fn toggle_whistle() {
+  roping.toggle_whistle()
+  if roping.is_whistle_raised { focus_town() }
+}
+
+// A dialog gives the focus back as it closes. Someone who clicked to open it wants the town next,
+// and not that button again.
+pub fn return_to_town_after(click: PointerEvent) {
+  if click.click_count > 0 { focus_town(prevent_scroll: true) }
+}
+
+// There's no town to give it to before a day begins, or at dusk.
+fn focus_town(prevent_scroll: Bool = false) {
+  board = document.get_element_by_id("board") else return
+  board.focus(prevent_scroll: prevent_scroll)
 }

@@ -236,17 +236,24 @@ fn tie_at(anchor: Stone) {
   @cursor = Cursor { stone: anchor }
 }
 
-// What S does. It takes the rope that's lit up, or else one that the cursor's own stone is on.
-pub fn take_hold() {
-  if @in_hand is :sliding(_, _) | :whistle { return }
-  grip = @cursor_stone else return game.notify(:nothing_to_slide)
-  found = @pointed_at else rope_at(aim_at(grip))
-  rope = found else return game.notify(:nothing_to_slide)
+// What S does. Returns whether it took hold of a rope.
+pub fn take_hold() -> Bool {
+  if @in_hand is :sliding(_, _) | :whistle { return false }
+  (rope, grip) = rope_at_cursor() else {
+    game.notify(:nothing_to_slide)
+    return false
+  }
+
   cancel()
   @in_hand = :sliding(Slide { rope }, grip)
+  true
+}
 
-  // The arrows and Enter have to reach the town.
-  Window.focus("board")
+// The rope that's lit up, or else one that the cursor's own stone is on, along with that stone.
+fn rope_at_cursor() -> (Rope, Stone)? {
+  stone = try @cursor_stone
+  rope = @pointed_at else try rope_at(aim_at(stone))
+  (rope, stone)
 }
 
 pub fn toggle_whistle() {
@@ -257,9 +264,6 @@ pub fn toggle_whistle() {
   cancel()
   @in_hand = if @is_whistle_raised { :nothing } else { :whistle }
   game.clear_notice()
-
-  // Enter has to reach the town, and not the button that was pressed last.
-  if @is_whistle_raised { Window.focus("board") }
 }
 
 // If the stone is refused, the whistle stays raised.

@@ -1,25 +1,18 @@
 // The buttons at the top of the page. A narrow window shows only their icons.
 import browser
 import icons { Icon }
+import ../commands
 import ../game
 import ../roping
 import ../sound
 
-// A dialog gives the focus back as it closes. Someone who clicked to open it wants the town next,
-// and not that button again.
-fn return_to_town_after(click: PointerEvent) {
-  if click.click_count > 0 and document.get_element_by_id("board") is some(board) {
-    board.focus(prevent_scroll: true)
-  }
-}
-
 fn open_guide(click: PointerEvent) {
-  return_to_town_after(click)
+  commands.return_to_town_after(click)
   game.open_guide()
 }
 
 fn leave(click: PointerEvent) {
-  return_to_town_after(click)
+  commands.return_to_town_after(click)
 
   // A finger that's already on the town would still be heard behind the question.
   roping.cancel()

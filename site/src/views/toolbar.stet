@@ -1,5 +1,6 @@
 // The spare rope, the whistle, the controls for time, and a line of advice.
 import icons { Icon }
+import ../commands
 import ../game
 import ../roping
 import ../rules/crowd { ticks_per_second }
@@ -21,7 +22,7 @@ pub view Toolbar() {
       id="whistle"
       aria-pressed={roping.is_whistle_raised}
       disabled={not game.can_whistle}
-      on.click={roping.toggle_whistle()}
+      on.click={commands.toggle_whistle()}
     >
       <Icon name={icons.megaphone}/>
       if game.can_whistle { "Whistle" } else { "Whistle {@seconds_to_wait}" }
