@@ -1,16 +1,13 @@
 import test_tabs { css, wait }
 import ./helpers { begin_monday, click_at, drag, open_page, text_of }
+import ./rules/fixtures { run_until }
 import ./rules/rope { rope }
-
-fn day_at(take day: Day, tick: Int) -> Day {
-  while day.tick < tick { day.advance() }
-  day
-}
 
 fn line_for(day: Day) -> Text { advise(day, day.cut_off(), true, false) }
 
 test "a wall that's laid in a pause counts all whom it cuts off, until it's opened" {
-  var day = day_at(Day(:monday, 1), 42)
+  var day = Day(:monday, 1)
+  run_until(edit day, 42)
   for (from, to) in [(0, 11), (11, 21), (21, 31)] { _ = day.lay(rope(23, from, 23, to)) }
   expect day.crowd.citizens.count(citizen => citizen.walk() is not none) == 22
   expect day.cut_off().doors.size == 11
@@ -22,7 +19,8 @@ test "a wall that's laid in a pause counts all whom it cuts off, until it's open
 
 test "someone whose way opens while they feel an outline isn't counted" {
   set_time_limit(3m)
-  var day = day_at(Day(:saturday, 13), 519)
+  var day = Day(:saturday, 13)
+  run_until(edit day, 519)
   while day.tick < 554 {
     day.advance()
     expect day.cut_off().doors.is_empty() and line_for(day).starts_with("Time has stopped.")

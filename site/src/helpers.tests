@@ -5,6 +5,7 @@ import test_tabs {
 import ./draw/camera { Camera }
 import ./draw/flatland { town_camera }
 import ./rules/day { Day }
+import ./rules/fixtures { run_until }
 import ./rules/geometry { Point, Point3, center_of, point, point3 }
 import ./rules/rope { Rope }
 import ./rules/week { Weekday }
@@ -161,7 +162,7 @@ pub fn dawn_of(tab: BrowserTab, weekday: Weekday) -> Day {
 // picture is a tick behind the rules, so someone who has only just come out has no place.
 pub fn monday_as_drawn(tab: BrowserTab) -> (Day, List<Point?>) {
   var day = dawn_of(tab, :monday)
-  for _ in 1..tick_of(tab) { day.advance() }
+  run_until(edit day, tick_of(tab) - 1)
   places = day.crowd.citizens.map(citizen => citizen.walk()?.position())
   day.advance()
   (day, places)

@@ -3,7 +3,7 @@ import ../helpers {
   board, color_at, dawn_of, drag, is_in_window, open_on_phone, paused_day, pixels, point_at, spare,
   stone_width, text_of, tick_of,
 }
-import ../rules/day { day_at }
+import ../rules/day { with_clock_at }
 import ../rules/visit { Color, color_of }
 import ../rules/week { Weekday }
 
@@ -11,7 +11,7 @@ test "from the tick when it lands, each visitor has a tag in town that hides no 
   set_time_limit(3m)
   dawn = Day(each(Weekday.all), each(1, 2))
   for tick in 0..dawn.weekday.ticks() by 12 {
-    tags = tags_of(day_at(dawn, tick))
+    tags = tags_of(with_clock_at(dawn, tick))
     expect tags.size == dawn.visits.count(visit => visit.visitor.is_present(tick))
     for i, tag in tags {
       stones = dawn.visits[tag.number].visitor.covered_at(tick + 1)
@@ -38,8 +38,8 @@ fn expect_plain(tags: [Tag], points: [Point]) {
   }
 }
 
-fn named_day_at(dawn: Day, tick: Int) -> Day {
-  var day = day_at(dawn, tick)
+fn named_at(dawn: Day, tick: Int) -> Day {
+  var day = with_clock_at(dawn, tick)
   for number, visit in dawn.visits {
     if visit.visitor.is_present(tick) { _ = day.name(color_of(number), visit.visitor.solid) }
   }
@@ -54,7 +54,7 @@ test "no tag hides the tip of an arrow, and one that's over the whistle's stone 
   dawn = Day(each(Weekday.all[1..]), each(2, 10, 14))
   var cornered = 0
   for tick in 0..dawn.weekday.ticks() by 6 {
-    day = named_day_at(dawn, tick)
+    day = named_at(dawn, tick)
     tips = day.visits.filter_map(visit => visit.known_track()?.to)
     expect_plain(tags_of(day), tips)
     for tag in tags_of(day) {
@@ -76,14 +76,14 @@ test "no tag hides the tip of an arrow, and one that's over the whistle's stone 
 
 test "a tag that has only one place in town clear of its arrow stays there, and is made faint" {
   aim = Stone { x: 12, y: 28 }
-  tags = tags_of(named_day_at(Day(:thursday, 187), 618), whistle: aim)
+  tags = tags_of(named_at(Day(:thursday, 187), 618), whistle: aim)
   expect tags.map(tag => tag.hides_stone(aim)) == [false, false, true]
 }
 
 // A moment when a visitor's path ends under its number, just at the edge of its outline.
 fn moment_with_hidden_tip(dawn: Day) -> (Int, Tag) {
   for tick in 0..dawn.weekday.ticks() by 3 {
-    for tag in tags_of(day_at(dawn, tick)) {
+    for tag in tags_of(with_clock_at(dawn, tick)) {
       tip = dawn.visits[tag.number].visitor.track.to
       if (tip - tag.center(size: 0.6)).length() < 0.5 { return (tick, tag) }
     }
@@ -121,7 +121,7 @@ test "a number steps aside for its arrow's tip once it's named, and for the whis
   pixel = color_at(tab, tip.x, tip.y)
   expect pixel.r + pixel.g + pixel.b < 330
 
-  moved = tags_of(named_day_at(dawn, tick)).first_where(it => it.number == tag.number)
+  moved = tags_of(named_at(dawn, tick)).first_where(it => it.number == tag.number)
   center = moved?.center(size: 0.6) else panic("it's still in town")
   aim = point(center.x.round(), center.y.round())
   tab.press("w")

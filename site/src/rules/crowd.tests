@@ -1,6 +1,20 @@
 import ./paving { rows }
 import ./town { bare_ground }
 
+// fixtures.tests uses these two, which are here because only this file may write a Crowd's fields.
+
+pub fn crowd_with(errands: Size, lifted: Size) -> Crowd { Crowd { ..Crowd(1), errands, lifted } }
+
+// The first few are on these walks, and the rest stay at home.
+pub fn crowd_on(walks: [Walk]) -> Crowd {
+  var crowd = Crowd(1)
+  for i, edit citizen in crowd.citizens {
+    citizen.doing = if walks.get(i) is some(walk) { :walking(walk) } else { :indoors(9999) }
+  }
+
+  crowd
+}
+
 fn crowd_after(ticks: Int, ground: Ground) -> Crowd {
   var crowd = Crowd(1)
   for tick in 1..=ticks { crowd.advance(tick, ground, []) }
@@ -92,8 +106,6 @@ test "someone who has felt an outline passes any other for six seconds, and then
   expect stops == List.filled_by(36, i => 31 + i) + [139, 140]
 }
 
-pub fn crowd_with(errands: Size, lifted: Size) -> Crowd { Crowd { ..Crowd(1), errands, lifted } }
-
 test "a door is cut off, or free, before those who are bound for it have noticed" {
   var crowd = crowd_after(2, bare_ground), ground = bare_ground
   walk = crowd.citizens[0].walk() else panic("the first citizen leaves at once")
@@ -102,14 +114,4 @@ test "a door is cut off, or free, before those who are bound for it have noticed
 
   for tick in 3..=12 { crowd.advance(tick, ground, []) }
   expect crowd.waiting_count() > 0 and crowd.cut_off(bare_ground).doors.is_empty()
-}
-
-// The first few are on these walks, and the rest stay at home.
-pub fn crowd_on(walks: [Walk]) -> Crowd {
-  var crowd = Crowd(1)
-  for i, edit citizen in crowd.citizens {
-    citizen.doing = if walks.get(i) is some(walk) { :walking(walk) } else { :indoors(9999) }
-  }
-
-  crowd
 }

@@ -1,24 +1,22 @@
-import ./crowd { Doing, crowd_on, crowd_with, ticks_per_second }
+import ./fixtures { day_with, day_with_totals, doings, run_until }
 import ./paving { Step }
 import ./rope { rope, stretch }
 import ./route { shortest_route }
 import ./visitor { Visitor, roaming_sphere, stalk_with_cap, track }
-import ./walk { Walk }
 
-fn Day.run_until(edit self, tick: Int) {
-  while @tick < tick { @advance() }
-}
+// Other tests use these two, which are here because only this file may write a Day's fields.
 
-fn doings(crowd: Crowd) -> List<Doing> { crowd.citizens.map(citizen => citizen.doing) }
+// No time passes for the citizens, so at a later tick they're still as they were.
+pub fn with_clock_at(day: Day, tick: Int) -> Day { Day { ..day, tick } }
 
-fn day_with(visitor: Visitor) -> Day {
-  Day.with_visits(:monday, 1, [Visit(visitor, [:sphere, :ring])])
+pub fn with_crowds(day: Day, crowd: Crowd, unwarded: Crowd) -> Day {
+  Day { ..day, crowd, unwarded }
 }
 
 test "a warden who does nothing earns nothing" {
   set_time_limit(2m)
   var day = Day(:monday, 1)
-  day.run_until(Weekday.monday.ticks())
+  run_until(edit day, Weekday.monday.ticks())
   expect day.crowd.lifted > 0 and doings(day.crowd) == doings(day.unwarded)
   expect day.stars() == 0
 
@@ -33,21 +31,21 @@ test "a warden who stops the town earns nothing" {
     expect day.lay(rope(23, from, 23, to)) == :laid
   }
 
-  day.run_until(Weekday.monday.ticks())
+  run_until(edit day, Weekday.monday.ticks())
   expect 2 * day.crowd.lifted <= day.unwarded.lifted
   expect day.stars() == 0
 }
 
 test "nobody acts on what hasn't happened yet" {
   set_time_limit(2m)
-  var early = day_with(Visitor(:sphere, :market, 15.0, 0.0, 100))
-  var never_comes = day_with(Visitor(:cone, :west, 12.0, 0.0, 9999))
-  early.run_until(100)
-  never_comes.run_until(100)
+  var early = day_with([Visitor(:sphere, :market, 15.0, 0.0, 100)])
+  var never_comes = day_with([Visitor(:cone, :west, 12.0, 0.0, 9999)])
+  run_until(edit early, 100)
+  run_until(edit never_comes, 100)
   expect doings(early.crowd) == doings(never_comes.crowd)
 
-  early.run_until(200)
-  never_comes.run_until(200)
+  run_until(edit early, 200)
+  run_until(edit never_comes, 200)
   expect doings(early.crowd) != doings(never_comes.crowd)
 }
 
@@ -78,20 +76,20 @@ test "two visitors that look alike so far are met alike, right up to the tick wh
 
 test "naming a visitor tells the warden, but not the citizens" {
   set_time_limit(2m)
-  var named = day_with(Visitor(:cone, :market, 15.0, 0.0, 10))
-  named.run_until(20)
+  var named = day_with([Visitor(:cone, :market, 15.0, 0.0, 10)])
+  run_until(edit named, 20)
   var unnamed = copy named
   expect named.name(:coral, :cone) == :right
   expect named.visits[0].forecast(20) is not none and unnamed.visits[0].forecast(20) is none
 
-  named.run_until(150)
-  unnamed.run_until(150)
+  run_until(edit named, 150)
+  run_until(edit unnamed, 150)
   expect doings(named.crowd) == doings(unnamed.crowd)
 }
 
 test "a roaming visitor's forecast has what it's yet to cover, and not what's merely near" {
-  var day = day_with(roaming_sphere())
-  day.run_until(60)
+  var day = day_with([roaming_sphere()])
+  run_until(edit day, 60)
   expect day.visits[0].forecast(60) is none and day.name(:coral, :sphere) == :right
   spread = day.visits[0].forecast(60) else panic("the sphere has been named")
   expect spread.has(Stone { x: 21, y: 16 }) and not spread.has(Stone { x: 12, y: 20 })
@@ -103,7 +101,7 @@ test "a roaming visitor's forecast has what it's yet to cover, and not what's me
 
 test "an outline passes over a house, its doorstep and a rope, and harms none of them" {
   set_time_limit(2m)
-  var day = day_with(Visitor.roaming(:sphere, track(6.0, 6.0, 12.0, 6.0), 0.0, -100))
+  var day = day_with([Visitor.roaming(:sphere, track(6.0, 6.0, 12.0, 6.0), 0.0, -100)])
   expect day.lay(rope(9, 3, 9, 9)) == :laid
 
   // The first citizen lives there, and waits indoors until the doorstep is clear.
@@ -113,20 +111,17 @@ test "an outline passes over a house, its doorstep and a rope, and harms none of
   }
 
   expect day.tick > 100 and day.crowd.citizens[0].doing is :walking(_)
-  day.run_until(201)
+  run_until(edit day, 201)
   expect day.ropes.laid == [rope(9, 3, 9, 9)] and day.cut_off().doors.is_empty()
 }
 
 test "a visitor can be named only on its own card, while it's there" {
-  var day = day_with(Visitor(:cone, :market, 15.0, 0.0, 10))
+  var day = day_with([Visitor(:cone, :market, 15.0, 0.0, 10)])
   expect day.name(:coral, :cone) == :ignored
-  day.run_until(10)
+  run_until(edit day, 10)
   expect day.name(:teal, :cone) == :ignored
   expect day.name(:coral, :cone) == :right
 }
-
-// The day at a later tick, with everyone still indoors.
-pub fn day_at(dawn: Day, tick: Int) -> Day { Day { ..dawn, tick } }
 
 test "each visitor has one card for all of its passage, and a card has nobody else meanwhile" {
   var day = Day(each(Weekday.all), 1)
@@ -142,7 +137,7 @@ test "each visitor has one card for all of its passage, and a card has nobody el
 
 test "nobody is ever left walking inside an outline" {
   set_time_limit(2m)
-  var day = day_with(Visitor(each(Solid.stool, Solid.teacup), :market, 15.0, 0.0, 60))
+  var day = day_with([Visitor(each(Solid.stool, Solid.teacup), :market, 15.0, 0.0, 60)])
   while day.tick < 370 {
     day.advance()
     covered = day.visits[0].visitor.outline_at(F64(day.tick)).covered_stones()
@@ -156,7 +151,7 @@ test "nobody is ever left walking inside an outline" {
 
 test "routes avoid a rope as soon as it's laid, and return when it's reclaimed" {
   var day = Day(:monday, 1)
-  day.run_until(40)
+  run_until(edit day, 40)
   fence = rope(23, 9, 23, 21)
   expect crossings(day, fence) > 0
   expect day.lay(fence) == :laid
@@ -172,27 +167,20 @@ fn crossings(day: Day, fence: Rope) -> Size {
 
 test "a rope that's laid and taken back within a tick leaves no trace on the day" {
   set_time_limit(2m)
-  var roped = day_with(Visitor(:cone, :market, 15.0, 0.0, 10))
-  roped.run_until(83)
+  var roped = day_with([Visitor(:cone, :market, 15.0, 0.0, 10)])
+  run_until(edit roped, 83)
   var untouched = copy roped
   for y in [0, 12] { expect roped.lay(rope(23, y, 23, y + 12)) == :laid }
   expect doings(roped.crowd) != doings(untouched.crowd)
 
   roped.reclaim_all()
-  roped.run_until(200)
-  untouched.run_until(200)
+  run_until(edit roped, 200)
+  run_until(edit untouched, 200)
   expect doings(roped.crowd) == doings(untouched.crowd)
 }
 
-// A day with these totals, whose one visitor was never named.
-pub fn day_of(errands: Size, errands_without: Size, lifted: Size, lifted_without: Size) -> Day {
-  day = day_with(Visitor(:cube, :market, 15.0, 0.0, 10))
-  (crowd, unwarded) = (crowd_with(errands, lifted), crowd_with(errands_without, lifted_without))
-  Day { ..day, crowd, unwarded }
-}
-
 fn stars_for(errands: Size, errands_without: Size, lifted: Size, lifted_without: Size) -> Size {
-  day_of(errands, errands_without, lifted, lifted_without).stars()
+  day_with_totals(errands, errands_without, lifted, lifted_without).stars()
 }
 
 test "one more errand earns a star, and a tie doesn't" {
@@ -208,12 +196,12 @@ test "exactly half as many lifted earns a star, and one more doesn't" {
 }
 
 test "the star for safety needs three quarters of the errands too, with nothing rounded" {
-  expect day_of(70, 93, 8, 16).meets(:safety)
-  expect not day_of(69, 93, 0, 16).meets(:safety)
-  expect not day_of(120, 93, 9, 16).meets(:safety)
-  expect day_of(75, 100, 0, 0).meets(:safety)
-  expect not day_of(74, 100, 0, 0).meets(:safety)
-  expect day_of(0, 0, 0, 0).meets(:safety)
+  expect day_with_totals(70, 93, 8, 16).meets(:safety)
+  expect not day_with_totals(69, 93, 0, 16).meets(:safety)
+  expect not day_with_totals(120, 93, 9, 16).meets(:safety)
+  expect day_with_totals(75, 100, 0, 0).meets(:safety)
+  expect not day_with_totals(74, 100, 0, 0).meets(:safety)
+  expect day_with_totals(0, 0, 0, 0).meets(:safety)
 }
 
 test "the star for naming needs every visitor, and a second try loses it" {
@@ -227,7 +215,7 @@ test "the star for naming needs every visitor, and a second try loses it" {
   expect day.name(:teal, :cone) == :right and day.meets(:naming)
 
   expect slipped.name(:teal, :ring) == :wrong
-  slipped.run_until(48)
+  run_until(edit slipped, 48)
   expect slipped.name(:teal, :cone) == :right and not slipped.meets(:naming)
 }
 
@@ -247,8 +235,8 @@ type Moves = List<Move> where it.size <= 24
 // Claims say nothing of a call that panics, so this tries moves where they're most in the way.
 test "whatever is roped or whistled and whenever, the day goes on and nobody jumps" (moves: Moves) {
   set_time_limit(3m)
-  var day = day_with(Visitor(:cube, :west, 12.0, 0.0, -60))
-  day.run_until(16)
+  var day = day_with([Visitor(:cube, :west, 12.0, 0.0, -60)])
+  run_until(edit day, 16)
   for move in moves {
     match move {
       :wait(ticks) => for _ in 0..ticks { advance_smoothly(edit day) }
@@ -274,7 +262,7 @@ test "whatever is roped or whistled and whenever, the day goes on and nobody jum
     }
   }
 
-  expect_true_doors(day)
+  expect_true_cut_off(day)
 }
 
 fn advance_smoothly(edit day: Day) {
@@ -330,14 +318,8 @@ test "with no whistle, Monday's citizens do just what they did before there was 
   expect footsteps(Day(:monday, seed), Weekday.monday.ticks()) == trail
 }
 
-// A day with these visitors, on which only these walkers are out of doors.
-pub fn day_on(walks: [Walk], visitors: [Visitor]) -> Day {
-  day = Day.with_visits(:monday, 1, visitors.map(visitor => Visit(visitor, [])))
-  Day { ..day, crowd: crowd_on(walks), unwarded: crowd_on(walks) }
-}
-
-// Searches afresh for each walker.
-fn expect_true_doors(day: Day) {
+// Checks who's cut off, and from which doors, by searching afresh for each walker.
+fn expect_true_cut_off(day: Day) {
   var ground = bare_ground
   for laid in day.ropes.laid { ground.close(laid.stones()) }
   for visit in day.visits { ground.close(visit.visitor.covered_at(day.tick)) }
@@ -366,12 +348,12 @@ test "a roped doorstep is cut off just while someone is bound for it, and is fre
 
 test "an outline that closes the gap in a fence cuts doors off at that very tick, until it goes" {
   set_time_limit(3m)
-  var day = day_with(Visitor(:cone, :market, 15.0, 0.0, -200)), changes = 0
+  var day = day_with([Visitor(:cone, :market, 15.0, 0.0, -200)]), changes = 0
   for (from, to) in [(0, 10), (20, 31)] { expect day.lay(rope(23, from, 23, to)) == :laid }
   while day.tick < 110 {
     was_open = day.cut_off().doors.is_empty()
     day.advance()
-    expect_true_doors(day)
+    expect_true_cut_off(day)
     if day.cut_off().doors.is_empty() != was_open { changes += 1 }
   }
 

@@ -1,13 +1,8 @@
+import ./fixtures { ground_without }
 import ./paving { columns, rows }
 
 fn wall(x: Int, from_y: Int, to_y: Int) -> List<Stone> {
   List.filled_by(to_y - from_y + 1, i => Stone { x, y: from_y + i })
-}
-
-fn ground_without(stones: [Stone]) -> Ground {
-  var ground = Ground()
-  ground.close(stones)
-  ground
 }
 
 fn route_length(ground: Ground, from: Stone, goal: Stone) -> Int? {

@@ -1,19 +1,12 @@
-import ./day { Day, day_on }
+import ./day { Day }
+import ./fixtures { at, day_with, walk_of }
 import ./geometry { point }
 import ./rope { rope }
 import ./walk { Walk }
 
-fn at(x: Int, y: Int) -> Stone { Stone { x, y } }
-
-fn day_with(ropes: [Rope], walks: [Walk] = []) -> Day {
-  var day = day_on(walks, [])
-  for laid in ropes { expect day.lay(laid) == :laid }
-  day
-}
-
 // What comes of sliding the first of these ropes, and where they all are then.
 fn slide_first(ropes: [Rope], dx: Int, dy: Int) -> (Sliding, List<Rope>) {
-  var day = day_with(ropes)
+  var day = day_with(ropes: ropes)
   outcome = day.slide(Slide { rope: ropes[0], dx, dy })
   expect day.ropes.spare == 8 - ropes.size
   (outcome, day.ropes.laid)
@@ -58,32 +51,30 @@ test "a slide that can't be made is refused with the reason, and no rope moves" 
   )
 
   ropes = [other, rope(2, 12, 10, 12)].list()
-  var day = day_with(ropes)
+  var day = day_with(ropes: ropes)
   expect day.slide(Slide { rope: ropes[1], dx, dy }) == :refused(snag) and day.ropes.laid == ropes
 }
 
 test "nothing comes of a slide by no stones, or of a rope that isn't out" {
-  var day = day_with([rope(20, 10, 28, 10)])
+  var day = day_with(ropes: [rope(20, 10, 28, 10)])
   expect day.slide(Slide { rope: rope(20, 10, 28, 10) }) == :unmoved
   expect day.slide(Slide { rope: rope(20, 10, 20, 14), dx: 1 }) == :unmoved
   expect day.ropes.laid == [rope(20, 10, 28, 10)]
 }
 
-fn first_walk(day: Day) -> Walk { day.crowd.citizens[0].walk() else panic("they're indoors") }
-
 test "someone who's called has the short way at once, and is still called" {
-  var day = day_with([rope(22, 10, 22, 14)], walks: [Walk(at(24, 12), at(42, 9))])
+  var day = day_with(ropes: [rope(22, 10, 22, 14)], walks: [Walk(at(24, 12), at(42, 9))])
   expect day.blow(at(20, 12)) == :blown
-  expect first_walk(day).route?.sum(step => step.length) == 44
+  expect walk_of(day, 0).route?.sum(step => step.length) == 44
   expect day.slide(Slide { rope: rope(22, 10, 22, 14), dy: 5 }) == :slid
 
-  walk = first_walk(day)
+  walk = walk_of(day, 0)
   expect walk.stones_ahead() == [at(23, 12), at(22, 12), at(21, 12), at(20, 12)]
   expect walk.call == at(20, 12) and walk.goal == at(42, 9) and walk.position() == point(24.0, 12.0)
 }
 
 test "a door is cut off and freed as a rope slides on and off its step" {
-  var day = day_with([rope(40, 7, 40, 11)], walks: [Walk(at(24, 12), at(42, 9))])
+  var day = day_with(ropes: [rope(40, 7, 40, 11)], walks: [Walk(at(24, 12), at(42, 9))])
   expect day.slide(Slide { rope: day.ropes.laid[0], dx: 2 }) == :slid
   expect day.cut_off().doors.keys() == [at(42, 9)]
   expect day.slide(Slide { rope: day.ropes.laid[0], dy: 4 }) == :slid

@@ -1,10 +1,5 @@
+import ./fixtures { ground_without }
 import ./paving { rows }
-
-fn ground_without(stones: [Stone]) -> Ground {
-  var ground = Ground()
-  ground.close(stones)
-  ground
-}
 
 fn ticks_to_arrive(take walk: Walk, ground: Ground) -> Int {
   for tick in 0..1000 {

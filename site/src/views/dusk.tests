@@ -3,7 +3,7 @@ import ../helpers {
   begin_monday, dawn_of, drag, open_page, overlook, paused_day, point_at, replay_at, spare, text_of,
   wait_for_dusk,
 }
-import ../rules/day { day_of }
+import ../rules/fixtures { day_with_totals }
 import ../rules/geometry { Point3, point, point3 }
 
 with test_tabs
@@ -100,14 +100,14 @@ test "a stopped town earns no star, and the report says how many errands safety 
 }
 
 test "the report blames the errands just when there were too few" {
-  expect outcome(day_of(70, 93, 8, 16), :safety) == "8 with you, and 16 without."
-  expect outcome(day_of(120, 93, 9, 16), :safety) == "9 with you, and 16 without."
-  expect outcome(day_of(70, 93, 9, 16), :safety) == "9 with you, and 16 without."
-  expect outcome(day_of(69, 93, 0, 16), :safety)
+  expect outcome(day_with_totals(70, 93, 8, 16), :safety) == "8 with you, and 16 without."
+  expect outcome(day_with_totals(120, 93, 9, 16), :safety) == "9 with you, and 16 without."
+  expect outcome(day_with_totals(70, 93, 9, 16), :safety) == "9 with you, and 16 without."
+  expect outcome(day_with_totals(69, 93, 0, 16), :safety)
     == "0 with you, and 16 without. But too few errands were run: this star needed 70."
-  expect outcome(day_of(74, 100, 0, 0), :safety)
+  expect outcome(day_with_totals(74, 100, 0, 0), :safety)
     == "0 with you, and 0 without. But too few errands were run: this star needed 75."
-  expect outcome(day_of(69, 93, 9, 16), :safety)
+  expect outcome(day_with_totals(69, 93, 9, 16), :safety)
     == "9 with you, and 16 without. "
       + "That's more than half, and too few errands were run: this star also needed 70."
 }

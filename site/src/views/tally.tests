@@ -1,5 +1,6 @@
 import test_tabs { BrowserTab, css, wait }
 import ../helpers { click_at, dawn_of, drag, open_page, point_at, spare, text_of, tick_of }
+import ../rules/fixtures { run_until }
 import ../rules/rope { Rope, rope }
 import ../rules/slide { Slide }
 import ../rules/day { Day }
@@ -17,10 +18,8 @@ fn Shadow.new(tab: BrowserTab, weekday: Weekday) -> Shadow {
 }
 
 fn Shadow.run_until(edit self, tick: Int) {
-  for _ in @warded.tick..tick {
-    @warded.advance()
-    @idle.advance()
-  }
+  run_until(edit @warded, tick)
+  run_until(edit @idle, tick)
 }
 
 // Lets time pass, pauses the page, and compares its figures.
