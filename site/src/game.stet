@@ -11,6 +11,7 @@ import ./rules/progress { Progress }
 import ./rules/rope { Rope }
 import ./rules/slide { Slide }
 import ./rules/solids { Solid }
+import ./rules/stars { stars_earned }
 import ./rules/visit { Color }
 import ./rules/week { Weekday }
 import ./sound
@@ -109,7 +110,7 @@ fn tick() {
 }
 
 fn end_day() {
-  (weekday, stars) = (@day.weekday, @day.stars())
+  (weekday, stars) = (@day.weekday, stars_earned(@day))
   @progress.change(it => it.record(weekday, stars))
   @phase = :dusk
   sound.play(:dusk)

@@ -299,55 +299,3 @@ pub fn Day.name(edit self, card: Color, name: Solid) -> Verdict {
   number = @visit_on(card) else return :ignored
   @visits[number].name(name, @tick)
 }
-
-pub fn Day.named_at_once(self) -> Size { @visits.count(visit => visit.riddle.was_solved_at_once()) }
-
-// Each aim that's met at dusk earns a star. Some visitors do far more harm than others, so the
-// warden is judged against the same day without one.
-pub table Aim | title: Str {
-  errands     | "Get more errands run"
-  safety      | "Halve the number lifted away"
-  naming      | "Name each visitor first time"
-}
-
-pub table Day.meets(self, aim: Aim) -> Bool {
-  _ | :errands => @crowd.errands > @unwarded.errands
-  _ | :safety  => @has_halved_lifting() and @crowd.errands >= @errands_for_safety()
-  _ | :naming  => @named_at_once() == @visits.size
-}
-
-pub fn Day.has_halved_lifting(self) -> Bool { @crowd.lifted <= @unwarded.lifted / 2 }
-
-// The fewest errands that will do for the star for safety, since a stopped town is safe too.
-pub fn Day.errands_for_safety(self) -> Int {
-  claim every errands: Int {
-    (errands >= result) == (4 * errands >= 3 * @unwarded.errands)
-  }
-
-  (3 * @unwarded.errands).ceil_div(4)
-}
-
-// A tie in errands isn't enough for their own star. For safety's, exactly half as many lifted is
-// enough, and so is exactly three quarters as many errands.
-pub proof fn aims_are_exact(day: Day) {
-  claim day.meets(:errands) == (day.crowd.errands - day.unwarded.errands >= 1)
-  claim day.meets(:safety)
-    == (2 * day.crowd.lifted <= day.unwarded.lifted
-      and 4 * day.crowd.errands >= 3 * day.unwarded.errands)
-  claim day.meets(:naming)
-    == every visit in day.visits { visit.riddle.is_solved and visit.riddle.ruled_out.is_empty() }
-}
-
-pub fn Day.stars(self) -> Size {
-  claim result == [Aim.errands, :safety, :naming].count(aim => @meets(aim))
-
-  // A warden who has made no difference to the town gets no credit for it, if it came to harm.
-  claim if identical(@crowd, @unwarded) and @crowd.lifted > 0 { result <= 1 }
-
-  // One who has cost the town most of its errands gets no star, unless it's the one for naming.
-  claim if 2 * @crowd.errands < @unwarded.errands {
-    result == if @meets(:naming) { 1 } else { 0 }
-  }
-
-  Aim.all.count(aim => @meets(aim))
-}

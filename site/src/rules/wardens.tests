@@ -4,6 +4,7 @@ import ./day { Day }
 import ./geometry { Point, center_of }
 import ./paving { Stone, columns, stone_count }
 import ./rope { Rope, longest_rope, rope, rope_supply, stretch }
+import ./stars { meets, stars_earned }
 import ./visit { Color }
 import ./week { Weekday }
 import ./whistle { carries }
@@ -120,7 +121,7 @@ test "a good warden can earn all three stars on every day of the week" {
   // Some draws are too hard for this warden, so it's given one of each day that isn't.
   var day = Day(weekday, [3, 1, 4, 3, 1, 3][Int(weekday)])
   play_watchfully(edit day)
-  expect day.stars() == 3
+  expect stars_earned(day) == 3
 }
 
 // Lays all eight ropes round the box from (6, 9) to (41, 22) at dawn, and does nothing else.
@@ -141,7 +142,7 @@ fn good_days(play: fn(edit Day)) -> List<Int> {
     for draw in 0..20 {
       var day = Day(weekday, 1000 * Int(weekday) + draw)
       play(edit day)
-      if day.meets(:errands) and day.meets(:safety) { count += 1 }
+      if meets(day, :errands) and meets(day, :safety) { count += 1 }
     }
 
     count

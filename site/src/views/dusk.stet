@@ -4,8 +4,9 @@ import icons { Icon }
 import ../draw/ink { hue_of }
 import ../game
 import ../replay
-import ../rules/day { Aim, Day }
+import ../rules/day { Day }
 import ../rules/riddle { Riddle }
+import ../rules/stars { Aim, errands_for_safety, has_halved_lifting, meets, named_at_once }
 import ../rules/visit { color_of }
 import ./portrait { Portrait }
 import ./star { Star }
@@ -41,11 +42,11 @@ pub view Report() {
     </h2>
     <ul class="aims">
       for aim in Aim.all key aim.name {
-        <li class.met={game.day.meets(aim)}>
+        <li class.met={meets(game.day, aim)}>
           <Star
-            is_earned={game.day.meets(aim)}
+            is_earned={meets(game.day, aim)}
             role="img"
-            aria-label={if game.day.meets(aim) { "Earned" } else { "Missed" }}
+            aria-label={if meets(game.day, aim) { "Earned" } else { "Missed" }}
           />
           <div><b>{aim.title}</b><small>{outcome(game.day, aim)}</small></div>
         </li>
@@ -81,15 +82,15 @@ fn outcome(day: Day, aim: Aim) -> Text {
   match aim {
     :errands => "{day.crowd.errands} with you, and {day.unwarded.errands} without."
     :safety => "{day.crowd.lifted} with you, and {day.unwarded.lifted} without.{shortfall(day)}"
-    :naming => "{day.named_at_once()} of {day.visits.size} named at the first try."
+    :naming => "{named_at_once(day)} of {day.visits.size} named at the first try."
   }
 }
 
 // What the errands had to do with missing the star for safety, if anything.
 fn shortfall(day: Day) -> Text {
-  needed = day.errands_for_safety()
+  needed = errands_for_safety(day)
   if day.crowd.errands >= needed { return "" }
-  if day.has_halved_lifting() {
+  if has_halved_lifting(day) {
     " But too few errands were run: this star needed {needed}."
   } else {
     " That's more than half, and too few errands were run: this star also needed {needed}."

@@ -1,7 +1,7 @@
 // How the day is going.
 import ../game
 import ../rules/crowd { ticks_per_second }
-import ../rules/day { Aim }
+import ../rules/stars { Aim, meets }
 
 pub view Tally() {
   live seconds_left = (game.day.weekday.ticks() - game.day.tick).ceil_div(ticks_per_second)
@@ -28,7 +28,7 @@ pub view Tally() {
 }
 
 view Compared(aim: Aim, label: Str, count: Int, unwarded: Int) {
-  <div id={aim.name} class.met={game.day.meets(aim)}>
+  <div id={aim.name} class.met={meets(game.day, aim)}>
     <dt>{label}</dt>
     <dd><b>"{count}"</b>" vs {unwarded} without you"</dd>
   </div>
