@@ -129,10 +129,18 @@ fn ground_under(ropes: [Rope], covered: [Stone]) -> Ground {
   ground
 }
 
+// The ground round the ropes that are out and this tick's outlines, as the claims have it. It's
+// kept apart from `ground`, so that a slip in the code can't change the claims too.
+pub spec fn Day.present_ground(self) -> Ground {
+  ground_under(@ropes.laid, covered_by(@visits, @tick))
+}
+
+fn Day.ground(self) -> Ground { ground_under(@ropes.laid, covered_by(@visits, @tick)) }
+
 // Whether only the ropes have changed since `before`, and the routes that go round them.
 spec fn Day.is_rerouted(self, before: Day) -> Bool {
   identical(self, Day { ..before, ropes: @ropes, crowd: @crowd })
-    and @crowd.is_replanned(before.crowd, ground_under(@ropes.laid, covered_by(@visits, @tick)))
+    and @crowd.is_replanned(before.crowd, @present_ground())
 }
 
 pub fn Day.lay(edit self, rope: Rope) -> Laying {
@@ -202,9 +210,7 @@ spec fn is_undisturbed(before: Citizen, after: Citizen) -> Bool {
     and walk.goal == was.goal
 }
 
-fn Day.replan(edit self) {
-  @crowd.replan(ground_under(@ropes.laid, covered_by(@visits, @tick)))
-}
+fn Day.replan(edit self) { @crowd.replan(@ground()) }
 
 // How long it is until the whistle can be blown again.
 pub fn Day.ticks_to_breathe(self) -> Int {
@@ -213,7 +219,7 @@ pub fn Day.ticks_to_breathe(self) -> Int {
 }
 
 pub fn Day.blow(edit self, stone: Stone) -> Blowing {
-  spec present = ground_under(old @ropes.laid, covered_by(old @visits, old @tick))
+  spec present = (old self).present_ground()
   spec is_too_soon = (old @blows).last() is some(last) and old @tick - last.tick < breath_ticks
   claim (result == :too_soon) == is_too_soon
   claim (result == :blown) == (not is_too_soon and present.is_open(stone))
@@ -231,7 +237,7 @@ pub fn Day.blow(edit self, stone: Stone) -> Blowing {
   }
 
   if @ticks_to_breathe() > 0 { return :too_soon }
-  ground = ground_under(@ropes.laid, covered_by(@visits, @tick))
+  ground = @ground()
   if not ground.is_open(stone) { return :refused(@obstacle_on(stone)) }
   @blows.push(Blow { stone, tick: @tick })
   @crowd.answer(stone, @tick, ground)
@@ -245,21 +251,17 @@ fn Day.obstacle_on(self, stone: Stone) -> Obstacle {
   if tree_stones.has(stone) { :tree } else { :house }
 }
 
-pub spec fn Day.has_no_way(self, citizen: Citizen) -> Bool {
-  citizen.has_no_way(ground_under(@ropes.laid, covered_by(@visits, @tick)))
-}
-
 // Whom the ropes and the outlines keep from their doors, as they are now.
 pub fn Day.cut_off(self) -> CutOff {
-  spec ground = ground_under(@ropes.laid, covered_by(@visits, @tick))
-  claim every i, citizen in @crowd.citizens { result.walkers.has(i) == @has_no_way(citizen) }
+  spec ground = @present_ground()
+  claim every i, citizen in @crowd.citizens { result.walkers.has(i) == citizen.has_no_way(ground) }
   claim result.walkers.size == @crowd.citizens.count(citizen => citizen.has_no_way(ground))
   claim every door: Stone {
     result.doors.has(door)
       == any citizen in @crowd.citizens { citizen.is_cut_off_from(door, ground) }
   }
 
-  @crowd.cut_off(ground_under(@ropes.laid, covered_by(@visits, @tick)))
+  @crowd.cut_off(@ground())
 }
 
 // The position in `visits` of the visitor that has the card of this color now.

@@ -22,7 +22,7 @@ pub fn Diary.last_tick(self) -> Int { @entries.size - 1 }
 
 pub fn entry_of(day: Day) -> Entry {
   claim every i, citizen in day.crowd.citizens {
-    result.cut_off.walkers.has(i) == day.has_no_way(citizen)
+    result.cut_off.walkers.has(i) == citizen.has_no_way(day.present_ground())
   }
 
   figures = day.crowd.citizens.map(citizen => figure_of(citizen, day.tick))
