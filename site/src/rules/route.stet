@@ -1,5 +1,5 @@
 // Finds the shortest route from one stone to another.
-import ./distances { Distances, is_borne_out, is_passed_on, is_settled, measure_distances }
+import ./distances { Distances, is_borne_out, is_settled, measure_distances }
 import ./paving { Ground, Step, Stone }
 
 // Whether someone who sets out from `from` may take all of these steps, and ends up at `goal`.
@@ -44,21 +44,16 @@ fn route_by(ground: Ground, distances: Distances, from: Stone, goal: Stone) -> L
   walk_downhill(ground, distances, from, goal)
 }
 
-// Whether there's any route at all. `hint` is tried first, which saves a search if it still serves.
-pub fn has_way(ground: Ground, from: Stone, goal: Stone, hint: [Step]) -> Bool {
-  claim result == not is_cut_off(ground, from, goal)
-
-  still_leads(ground, from, hint, goal) or shortest_route(ground, from, goal) is not none
-}
-
-// Answers the same question for many walkers, with at most one search for each goal.
-pub type Survey { pub readonly ground: Ground, searched: Map<Stone, Distances> = Map() }
+// Finds who has a way over one ground, with at most one search for each goal. It only borrows the
+// ground, so it's cheap to make one for a single walker.
+pub type Survey { pub readonly ground: read Ground, searched: Map<Stone, Distances> = Map() }
   claim every goal, distances in @searched {
     is_settled(@ground, distances, goal) and is_borne_out(@ground, distances, goal)
   }
 
-pub fn Survey.new(take ground: Ground) -> Survey { Survey { ground } }
+pub fn Survey.new(ground: Ground) -> Survey { Survey { ground } }
 
+// Whether there's any route at all. `hint` is tried first, which saves a search if it still serves.
 pub fn Survey.has_way(edit self, from: Stone, goal: Stone, hint: [Step]) -> Bool {
   claim result == not is_cut_off(@ground, from, goal)
   claim identical(@ground, old @ground)

@@ -1,7 +1,7 @@
 // Someone on their way across town. They see the ground as it is now, and nothing more.
 import ./geometry { Point, center_of, point }
 import ./paving { Ground, Step, Stone }
-import ./route { has_way, is_cut_off, is_shortest, shortest_route }
+import ./route { Survey, is_cut_off, is_shortest, shortest_route }
 
 // A walker covers a fifth of a stone in each tick. `offset` is how many fifths they are past the
 // middle of `stone`, in the direction of `heading`, and it's negative as they come up to it.
@@ -122,7 +122,8 @@ pub fn Walk.advance(edit self, ground: Ground) {
 
   // A call ends at once, even between two stones.
   call = @call else return
-  if @has_reached(call) or not has_way(ground, @stone, call, @route else []) { @plan(ground) }
+  var survey = Survey(ground)
+  if @has_reached(call) or not survey.has_way(@stone, call, @route else []) { @plan(ground) }
 }
 
 fn Walk.set_off(edit self, ground: Ground) {
