@@ -306,7 +306,7 @@ pub data CutOff { walkers: Set<Int>, doors: Set<Stone> }
 // they feel an outline, and it may lead to a whistle's stone.
 pub fn Crowd.cut_off(self, ground: Ground) -> CutOff {
   claim every i, citizen in @citizens { result.walkers.has(i) == citizen.has_no_way(ground) }
-  claim result.walkers.size == @citizens.count(citizen => citizen.has_no_way(ground))
+  claim result.walkers.size == @count_with_no_way(ground)
   claim every door: Stone {
     result.doors.has(door) == any citizen in @citizens { citizen.is_cut_off_from(door, ground) }
   }
@@ -335,4 +335,8 @@ pub spec fn Citizen.has_no_way(self, ground: Ground) -> Bool {
 
 pub spec fn Citizen.is_cut_off_from(self, door: Stone, ground: Ground) -> Bool {
   @doing is :walking(walk) and walk.goal == door and is_cut_off(ground, walk.stone, door)
+}
+
+pub spec fn Crowd.count_with_no_way(self, ground: Ground) -> Int {
+  @citizens.count(citizen => citizen.has_no_way(ground))
 }

@@ -255,7 +255,7 @@ fn Day.obstacle_on(self, stone: Stone) -> Obstacle {
 pub fn Day.cut_off(self) -> CutOff {
   spec ground = @present_ground()
   claim every i, citizen in @crowd.citizens { result.walkers.has(i) == citizen.has_no_way(ground) }
-  claim result.walkers.size == @crowd.citizens.count(citizen => citizen.has_no_way(ground))
+  claim result.walkers.size == @crowd.count_with_no_way(ground)
   claim every door: Stone {
     result.doors.has(door)
       == any citizen in @crowd.citizens { citizen.is_cut_off_from(door, ground) }
