@@ -26,26 +26,17 @@ pub fn draw_citizens(pen: Pen, camera: Camera, entry: Entry, time: F64) {
   for number, figure in entry.figures {
     match figure.mood {
       :indoors => continue
-      :walking => draw_body(pen, number, figure)
+      :walking | :feeling => draw_body(pen, number, figure)
       :called => draw_called(pen, number, figure)
-      :feeling => {
-        draw_body(pen, number, figure)
-        if not entry.cut_off.walkers.has(number) { draw_remark(pen, figure, "?", dark_ink) }
-      }
       :lifted(since) =>
         draw_lifted(pen, camera, number, figure, (time - F64(since)) / F64(lifted_ticks))
     }
+
+    if not entry.cut_off.walkers.has(number) { draw_remarks(pen, figure, is_cut_off: false) }
   }
 
-  // These go on top, so that no neighbor hides one.
-  for number in entry.cut_off.walkers {
-    figure = entry.figures[number]
-    if figure.mood == :feeling {
-      draw_remark(pen, figure, "?", dark_ink, offset: second_remark)
-    }
-
-    draw_remark(pen, figure, "!", alarm)
-  }
+  // These go on top, so that no neighbor hides a "!".
+  for number in entry.cut_off.walkers { draw_remarks(pen, entry.figures[number], is_cut_off: true) }
 }
 
 fn draw_body(pen: Pen, number: Size, figure: Figure, size: F64 = 1.0, spin: F64 = 0.0) {
@@ -68,7 +59,16 @@ fn draw_body(pen: Pen, number: Size, figure: Figure, size: F64 = 1.0, spin: F64 
 const first_remark = point(0.5, -0.72)
 const second_remark = point(0.0, -1.22)
 
-fn draw_remark(pen: Pen, figure: Figure, remark: Str, color: Str, offset: Point = first_remark) {
+// Someone who has both keeps the first place for their "!".
+fn draw_remarks(pen: Pen, figure: Figure, is_cut_off: Bool) {
+  if figure.mood == :feeling {
+    draw_remark(pen, figure, "?", dark_ink, if is_cut_off { second_remark } else { first_remark })
+  }
+
+  if is_cut_off { draw_remark(pen, figure, "!", alarm, first_remark) }
+}
+
+fn draw_remark(pen: Pen, figure: Figure, remark: Str, color: Str, offset: Point) {
   bubble = figure.place + offset
   pen.begin_path()
   trace_circle(pen, bubble, 0.38)

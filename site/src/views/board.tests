@@ -116,9 +116,13 @@ test "someone who's cut off has a ! beside their ?, and keeps it when they're ca
   feeler = day.crowd.citizens.first_where(citizen => citizen.curiosity.is_feeling(day.tick))
   walk = feeler?.walk() else panic("someone has come up to the cone by now")
   (door, place) = (center_of(walk.goal), walk.position())
+  ink = TestColor { r: 0x35, g: 0x30, b: 0x2e, a: 255 }
+
+  // Until they're cut off, the "?" is where the "!" will be.
+  expect town_of(tab).color_at(place + point(0.24, -0.72)) == ink
+
   drag(tab, door.x - 1.0, door.y, door.x + 1.0, door.y)
   town = town_of(tab)
-  ink = TestColor { r: 0x35, g: 0x30, b: 0x2e, a: 255 }
   expect has_alarm(town, place) and town.color_at(place + point(-0.26, -1.22)) == ink
 
   tab.press("w")
