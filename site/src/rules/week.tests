@@ -81,3 +81,24 @@ test "Wednesday always brings its teapot and its toadstool" (seed: u8) {
 
 expect Weekday.monday.newcomers() == [:finger, :sphere, :cone, :ring]
 expect Weekday.saturday.newcomers().is_empty() and Weekday.saturday.next() is none
+
+// Boils a day's solids, their paths, their turns and the names on offer down to one figure.
+fn digest(visits: [Visit]) -> Int {
+  var figure = 0
+  for visit in visits {
+    (visitor, corners) = (visit.visitor, visit.visitor.mesh.corners)
+    places = [visitor.track.from, visitor.track.to, corners[corners.size / 2].xy()]
+    numbers = places.flat_map(p => [p.x, p.y]).map(n => (1000.0 * n).to_int_clamped())
+    for number in numbers + [Int(visitor.solid)] + visit.riddle.choices.map(solid => Int(solid)) {
+      figure = (figure * 31 + number) % 1_000_000_007
+    }
+  }
+
+  figure
+}
+
+// These figures were recorded from a run, so they show only that something has changed.
+test "a seed gives the same visitors that it always has" {
+  expect Weekday.all.map(weekday => digest(weekday.draw_visits(7)))
+    == [3505299, 917330648, 992976310, 294871711, 171112402, 925844687]
+}
