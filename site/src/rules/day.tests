@@ -15,8 +15,8 @@ pub fn with_crowds(day: Day, crowd: Crowd, unwarded: Crowd) -> Day {
 
 test "nobody acts on what hasn't happened yet" {
   set_time_limit(2m)
-  var early = day_with([Visitor(:sphere, :market, 15.0, 0.0, 100)])
-  var never_comes = day_with([Visitor(:cone, :west, 12.0, 0.0, 9999)])
+  var early = day_with([Visitor.in_square(:sphere, :market, 15.0, 0.0, 100)])
+  var never_comes = day_with([Visitor.in_square(:cone, :west, 12.0, 0.0, 9999)])
   run_until(edit early, 100)
   run_until(edit never_comes, 100)
   expect doings(early.crowd) == doings(never_comes.crowd)
@@ -53,7 +53,7 @@ test "two visitors that look alike so far are met alike, right up to the tick wh
 
 test "naming a visitor tells the warden, but not the citizens" {
   set_time_limit(2m)
-  var named = day_with([Visitor(:cone, :market, 15.0, 0.0, 10)])
+  var named = day_with([Visitor.in_square(:cone, :market, 15.0, 0.0, 10)])
   run_until(edit named, 20)
   var unnamed = copy named
   expect named.name(:coral, :cone) == :right
@@ -78,7 +78,7 @@ test "a roaming visitor's forecast has what it's yet to cover, and not what's me
 
 test "an outline passes over a house, its doorstep and a rope, and harms none of them" {
   set_time_limit(2m)
-  var day = day_with([Visitor.roaming(:sphere, track(6.0, 6.0, 12.0, 6.0), 0.0, -100)])
+  var day = day_with([Visitor(:sphere, track(6.0, 6.0, 12.0, 6.0), 0.0, -100)])
   expect day.lay(rope(9, 3, 9, 9)) == :laid
 
   // The first citizen lives there, and waits indoors until the doorstep is clear.
@@ -93,7 +93,7 @@ test "an outline passes over a house, its doorstep and a rope, and harms none of
 }
 
 test "a visitor can be named only on its own card, while it's there" {
-  var day = day_with([Visitor(:cone, :market, 15.0, 0.0, 10)])
+  var day = day_with([Visitor.in_square(:cone, :market, 15.0, 0.0, 10)])
   expect day.name(:coral, :cone) == :ignored
   run_until(edit day, 10)
   expect day.name(:teal, :cone) == :ignored
@@ -114,7 +114,7 @@ test "each visitor has one card for all of its passage, and a card has nobody el
 
 test "nobody is ever left walking inside an outline" {
   set_time_limit(2m)
-  var day = day_with([Visitor(each(Solid.stool, Solid.teacup), :market, 15.0, 0.0, 60)])
+  var day = day_with([Visitor.in_square(each(Solid.stool, Solid.teacup), :market, 15.0, 0.0, 60)])
   while day.tick < 370 {
     day.advance()
     covered = day.visits[0].visitor.outline_at(F64(day.tick)).covered_stones()
@@ -144,7 +144,7 @@ fn crossings(day: Day, fence: Rope) -> Size {
 
 test "a rope that's laid and taken back within a tick leaves no trace on the day" {
   set_time_limit(2m)
-  var roped = day_with([Visitor(:cone, :market, 15.0, 0.0, 10)])
+  var roped = day_with([Visitor.in_square(:cone, :market, 15.0, 0.0, 10)])
   run_until(edit roped, 83)
   var untouched = copy roped
   for y in [0, 12] { expect roped.lay(rope(23, y, 23, y + 12)) == :laid }
@@ -172,7 +172,7 @@ type Moves = List<Move> where it.size <= 24
 // Claims say nothing of a call that panics, so this tries moves where they're most in the way.
 test "whatever is roped or whistled and whenever, the day goes on and nobody jumps" (moves: Moves) {
   set_time_limit(3m)
-  var day = day_with([Visitor(:cube, :west, 12.0, 0.0, -60)])
+  var day = day_with([Visitor.in_square(:cube, :west, 12.0, 0.0, -60)])
   run_until(edit day, 16)
   for move in moves {
     match move {
@@ -240,9 +240,9 @@ test "given the same ropes at the same moments, every citizen goes just where th
 
   // This was a Thursday's morning when its visitors still came down in the squares.
   visitors = [
-    Visitor(:stool, :market, 18.474823316418146, 245.06679364374685, 48),
-    Visitor(:teapot, :west, 18.42386232827534, 63.531816960291316, 120),
-    Visitor(:cone, :east, 16.27706028860446, 135.90534430950692, 204),
+    Visitor.in_square(:stool, :market, 18.474823316418146, 245.06679364374685, 48),
+    Visitor.in_square(:teapot, :west, 18.42386232827534, 63.531816960291316, 120),
+    Visitor.in_square(:cone, :east, 16.27706028860446, 135.90534430950692, 204),
   ]
 
   day = Day.with_visits(:thursday, 5, visitors.list().map(visitor => Visit(visitor, [])))
@@ -285,7 +285,7 @@ test "a roped doorstep is cut off just while someone is bound for it, and is fre
 
 test "an outline that closes the gap in a fence cuts doors off at that very tick, until it goes" {
   set_time_limit(3m)
-  var day = day_with([Visitor(:cone, :market, 15.0, 0.0, -200)]), changes = 0
+  var day = day_with([Visitor.in_square(:cone, :market, 15.0, 0.0, -200)]), changes = 0
   for (from, to) in [(0, 10), (20, 31)] { expect day.lay(rope(23, from, 23, to)) == :laid }
   while day.tick < 110 {
     was_open = day.cut_off().doors.is_empty()

@@ -31,7 +31,7 @@ pub fn day_with_totals(
   lifted: Size,
   lifted_without: Size,
 ) -> Day {
-  day = day_with([Visitor(:cube, :market, 15.0, 0.0, 10)])
+  day = day_with([Visitor.in_square(:cube, :market, 15.0, 0.0, 10)])
   with_crowds(day, crowd_with(errands, lifted), crowd_with(errands_without, lifted_without))
 }
 

@@ -20,5 +20,5 @@ pub fn parade() -> Day {
 }
 
 fn visit(solid: Solid, square: Square, degrees: F64, arrival: Int) -> Visit {
-  Visit(Visitor(solid, square, 16.0, degrees, arrival), [])
+  Visit(Visitor.in_square(solid, square, 16.0, degrees, arrival), [])
 }

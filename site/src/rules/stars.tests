@@ -54,8 +54,8 @@ test "the star for safety needs three quarters of the errands too, with nothing 
 
 test "the star for naming needs every visitor, and a second try loses it" {
   var day = Day.with_visits(:monday, 1, [
-    Visit(Visitor(:cube, :west, 15.0, 0.0, 0), [:ring]),
-    Visit(Visitor(:cone, :east, 15.0, 0.0, 0), [:ring]),
+    Visit(Visitor.in_square(:cube, :west, 15.0, 0.0, 0), [:ring]),
+    Visit(Visitor.in_square(:cone, :east, 15.0, 0.0, 0), [:ring]),
   ])
 
   expect day.name(:coral, :cube) == :right and not meets(day, :naming)

@@ -22,14 +22,20 @@ pub type Visitor {
     stones == outline_of(@mesh, @height, @track, F64(age)).covered_stones()
   }
 
-// A visitor that comes straight down in one of the squares.
-pub fn Visitor.new(solid: Solid, square: Square, y: F64, degrees: F64, arrival: Int) -> Visitor {
-  center = Point { x: square.x, y }
-  Visitor.roaming(solid, Track { from: center, to: center }, degrees, arrival)
+pub fn Visitor.new(solid: Solid, track: Track, degrees: F64, arrival: Int) -> Visitor {
+  Visitor.shaped(solid, solid.mesh().turned(degrees), track, arrival)
 }
 
-pub fn Visitor.roaming(solid: Solid, track: Track, degrees: F64, arrival: Int) -> Visitor {
-  Visitor.shaped(solid, solid.mesh().turned(degrees), track, arrival)
+// A visitor that comes straight down in one of the squares, as Monday's do.
+pub fn Visitor.in_square(
+  solid: Solid,
+  square: Square,
+  y: F64,
+  degrees: F64,
+  arrival: Int,
+) -> Visitor {
+  center = Point { x: square.x, y }
+  Visitor(solid, Track { from: center, to: center }, degrees, arrival)
 }
 
 fn Visitor.shaped(solid: Solid, shape: Mesh, track: Track, arrival: Int) -> Visitor {

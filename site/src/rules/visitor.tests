@@ -7,7 +7,7 @@ pub fn track(x: F64, y: F64, to_x: F64, to_y: F64) -> Track {
   Track { from: point(x, y), to: point(to_x, to_y) }
 }
 
-fn cone() -> Visitor { Visitor(:cone, :market, 15.0, 0.0, 100) }
+fn cone() -> Visitor { Visitor.in_square(:cone, :market, 15.0, 0.0, 100) }
 
 // A stalk that's the same whatever its cap, which comes halfway through.
 pub fn stalk_with_cap(solid: Solid, radius: F64, arrival: Int) -> Visitor {
@@ -31,7 +31,7 @@ test "there's no outline before a visitor arrives, or after it has left" {
 
 test "the stones that are closed are those under the outline that's shown" {
   path = each(track(36.5, 13.3, 36.5, 13.3), track(41.0, 6.0, 34.2, 11.9))
-  visitor = Visitor.roaming(each(Solid.all), path, 77.0, 60)
+  visitor = Visitor(each(Solid.all), path, 77.0, 60)
   for tick in 60..360 by 13 {
     expect visitor.covered_at(tick) == visitor.outline_at(F64(tick)).covered_stones()
   }
@@ -44,7 +44,7 @@ test "a cone spreads as far as its base, however little of it has arrived" {
 }
 
 test "a sphere's spread shrinks once it's past its widest" {
-  sphere = Visitor(:sphere, :market, 15.0, 0.0, 0)
+  sphere = Visitor.in_square(:sphere, :market, 15.0, 0.0, 0)
   expect sphere.spread_from(1).size == sphere.spread_from(150).size
   expect sphere.spread_from(280).size == sphere.covered_at(280).size
   expect sphere.spread_from(300).size == 0
@@ -58,7 +58,7 @@ test "each solid closes just the stones that its outline touches" {
     (track(6.0, 25.0, 11.1, 17.3), 250.0),
   )
 
-  visitor = Visitor.roaming(each(Solid.all), path, degrees, 60)
+  visitor = Visitor(each(Solid.all), path, degrees, 60)
   for tick in [61, 75, 110, 150, 180, 210, 250, 290, 330, 359] {
     stones = Set.of(visitor.covered_at(tick))
     expect not stones.is_empty()
@@ -71,7 +71,7 @@ test "each solid's outline is where the solid itself would be, moving steadily f
   solid = each(Solid.all)
   (east, south) = each((0.0, 0.0), (7.5, -5.0))
   path = track(10.5, 13.25, 10.5 + east, 13.25 + south)
-  (model, visitor) = (solid.mesh(), Visitor.roaming(solid, path, 90.0, 48))
+  (model, visitor) = (solid.mesh(), Visitor(solid, path, 90.0, 48))
   height = model.corners.map(corner => corner.z).sorted()[model.corners.size - 1]
   expect visitor.height.is_near(height, 1e-9) and 0.0 < height <= 100.0
 
@@ -92,9 +92,7 @@ test "each solid's outline is where the solid itself would be, moving steadily f
   expect inside > 10
 }
 
-pub fn roaming_sphere() -> Visitor {
-  Visitor.roaming(:sphere, track(12.0, 10.0, 20.0, 16.0), 0.0, 0)
-}
+pub fn roaming_sphere() -> Visitor { Visitor(:sphere, track(12.0, 10.0, 20.0, 16.0), 0.0, 0) }
 
 fn is_circle(outline: Outline, center: Point, radius: F64) -> Bool {
   [points] = outline.loops else return false
@@ -109,7 +107,7 @@ test "a sphere's circles move along its path, and share one center in its sketch
 }
 
 test "the solid that's drawn at dusk is the one whose slice was the outline" {
-  visitor = Visitor.roaming(each(Solid.all), track(30.0, 20.0, 24.0, 14.0), 40.0, 10)
+  visitor = Visitor(each(Solid.all), track(30.0, 20.0, 24.0, 14.0), 40.0, 10)
   for time in [23.5, 160.25, 290.0] {
     drawn = slice(visitor.mesh.moved(visitor.shift_at(time)), 0.0).loops.flat_map(points => points)
     shown = visitor.outline_at(time).loops.flat_map(points => points)

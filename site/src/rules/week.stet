@@ -4,7 +4,7 @@ import random
 import ./crowd { ticks_per_second }
 import ./solids { Solid }
 import ./town { Square }
-import ./track { Track, draw_tracks, passage_ticks }
+import ./track { draw_tracks, passage_ticks }
 import ./visit { Visit }
 import ./visitor { Visitor }
 
@@ -50,23 +50,34 @@ pub fn Weekday.newcomers(self) -> [Solid] {
   Solid.all[(Weekday.all.get(Int(self) - 1)?.known else 0)..@known]
 }
 
+// Everything is drawn from one stream, so the order of the draws below must stay as it is. Adding,
+// dropping or swapping one would give every seed a different day.
 pub fn Weekday.draw_visits(self, seed: Int) -> List<Visit> {
-  var rng = random.new(seed), visits = List<Visit>()
+  var rng = random.new(seed)
   arrivals = @arrivals().map(second => second * ticks_per_second)
-  tracks: List<Track> = if @has_roamers() { draw_tracks(arrivals, edit rng) } else { [] }
-  cast = @draw_cast(edit rng)
-  for i, arrival in arrivals {
-    visitor = if @has_roamers() {
-      Visitor.roaming(cast[i], tracks[i], 360.0 * rng.float(), arrival)
-    } else {
-      (y, degrees) = (11.5 + 8.0 * rng.float(), 360.0 * rng.float())
-      Visitor(cast[i], monday_squares[i], y, degrees, arrival)
-    }
-
-    visits.push(Visit(visitor, @draw_decoys(cast[i], edit rng)))
+  if @has_roamers() {
+    @draw_roamers(arrivals, edit rng)
+  } else {
+    @draw_in_squares(arrivals, edit rng)
   }
+}
 
-  visits
+fn Weekday.draw_roamers(self, arrivals: [Int], edit rng: random.Rng) -> List<Visit> {
+  tracks = draw_tracks(arrivals, edit rng)
+  cast = @draw_cast(edit rng)
+  List.filled_by(arrivals.size, i => {
+    visitor = Visitor(cast[i], tracks[i], 360.0 * rng.float(), arrivals[i])
+    Visit(visitor, @draw_decoys(cast[i], edit rng))
+  })
+}
+
+fn Weekday.draw_in_squares(self, arrivals: [Int], edit rng: random.Rng) -> List<Visit> {
+  cast = @draw_cast(edit rng)
+  List.filled_by(arrivals.size, i => {
+    (y, degrees) = (11.5 + 8.0 * rng.float(), 360.0 * rng.float())
+    visitor = Visitor.in_square(cast[i], monday_squares[i], y, degrees, arrivals[i])
+    Visit(visitor, @draw_decoys(cast[i], edit rng))
+  })
 }
 
 // No solid comes twice in a day, and the newcomers are the first to be given a place.

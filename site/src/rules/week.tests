@@ -1,4 +1,5 @@
 import ./geometry { point }
+import ./track { Track }
 
 test "a card has one visitor at a time, and all have gone by dusk" {
   weekday = each(Weekday.all)

@@ -62,7 +62,7 @@ test "a door's mark goes by the errand, whoever has been called" {
 
 // The sphere is near its widest, and its northern edge runs along row 11 from column 21 to 26.
 fn feeling_for_a_second() -> Day {
-  var day = day_with([Visitor(:sphere, :market, 15.6, 0.0, -140)], walks: [from(25, 10)])
+  var day = day_with([Visitor.in_square(:sphere, :market, 15.6, 0.0, -140)], walks: [from(25, 10)])
   run_until(edit day, 12)
   expect walk_of(day, 0).position() == point(25.0, 10.0)
   expect day.crowd.citizens[0].curiosity.is_feeling(day.tick)
@@ -84,7 +84,7 @@ test "someone who's feeling an outline moves at the next tick, and passes along 
 }
 
 test "someone who's called stops to feel nothing on the way, but may once they're there" {
-  var day = day_with([Visitor(:sphere, :market, 15.6, 0.0, -140)], walks: [from(26, 10)])
+  var day = day_with([Visitor.in_square(:sphere, :market, 15.6, 0.0, -140)], walks: [from(26, 10)])
   expect day.blow(at(22, 10)) == :blown
   run_until(edit day, 20)
   expect walk_of(day, 0).position() == point(22.0, 10.0)
@@ -94,7 +94,8 @@ test "someone who's called stops to feel nothing on the way, but may once they'r
 
 test "someone who's lifted on the way has forgotten the call when they next come out" {
   // The toadstool's cap bursts out a moment after the whistle.
-  var day = day_with([Visitor(:toadstool, :market, 15.0, 0.0, -150)], walks: [from(23, 13)])
+  var day =
+    day_with([Visitor.in_square(:toadstool, :market, 15.0, 0.0, -150)], walks: [from(23, 13)])
   run_until(edit day, 12)
   expect day.crowd.citizens[0].curiosity.is_feeling(day.tick)
   expect day.blow(at(23, 8)) == :blown
@@ -121,7 +122,7 @@ test "on a doorstep it's one errand for whoever is bound there, and none for any
 }
 
 test "a closed stone is refused with the reason, at no cost" {
-  var day = day_with([Visitor(:sphere, :market, 15.6, 0.0, -140)], walks: [from(24, 8)])
+  var day = day_with([Visitor.in_square(:sphere, :market, 15.6, 0.0, -140)], walks: [from(24, 8)])
   _ = day.lay(rope(26, 6, 26, 9))
   expect day.blow(at(17, 9)) == :refused(:tree) and day.blow(at(20, 2)) == :refused(:house)
   expect day.blow(at(26, 7)) == :refused(:rope) and day.blow(at(23, 12)) == :refused(:outline)
