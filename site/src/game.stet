@@ -2,7 +2,7 @@
 import storage
 import widgets/dialog
 import ./advice { Notice, advise }
-import ./rules/crowd { ticks_per_second }
+import ./rules/clock { ticks_per_second }
 import ./rules/day { Day }
 import ./rules/diary { Diary, entry_of }
 import ./rules/parade { parade }

@@ -1,6 +1,6 @@
 // The day played over again at dusk.
 import ./game
-import ./rules/crowd { ticks_per_second }
+import ./rules/clock { ticks_per_second }
 import ./rules/track { passage_ticks }
 import ./rules/visitor { Visitor }
 

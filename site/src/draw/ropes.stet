@@ -4,10 +4,9 @@ import ../rules/geometry { Point, center_of, point }
 import ../rules/paving { Stone }
 import ../rules/rope { Rope, Ropes, longest_rope }
 import ../rules/slide { Slide }
-import ./ink { Pen, dark_ink, fill, stroke, trace_circle, trace_line }
+import ./ink { Pen, alarm, dark_ink, fill, stroke, trace_circle, trace_line }
 
 const hemp = "#e0a63c"
-const refused = "#c2271d"
 
 pub data Hand {
   cursor: Stone?,
@@ -43,7 +42,7 @@ fn draw_slide(pen: Pen, slide: Slide, ropes: Ropes) {
   moving = ropes.laid.filter(rope => slide.moves(rope.from) or slide.moves(rope.to))
   for rope in moving { draw_rope(pen, rope, color: "white") }
 
-  color = if slide.snag_in(ropes) is none { hemp } else { refused }
+  color = if slide.snag_in(ropes) is none { hemp } else { alarm }
   pen.global_alpha = 0.7
   for rope in moving {
     places = [slide.place_of(rope.from), slide.place_of(rope.to)]
@@ -65,7 +64,7 @@ pub fn draw_hand(pen: Pen, hand: Hand, ropes: Ropes) {
 
   if hand.pending is some(rope) {
     pen.global_alpha = 0.7
-    draw_rope(pen, rope, color: if ropes.spare > 0 { hemp } else { refused })
+    draw_rope(pen, rope, color: if ropes.spare > 0 { hemp } else { alarm })
     pen.global_alpha = 1
   }
 

@@ -1,7 +1,7 @@
 // The town as it's seen from Spaceland, with the solids that are passing through it.
 import browser
 import ../rules/border { border_of }
-import ../rules/crowd { ticks_per_second }
+import ../rules/clock { ticks_per_second }
 import ../rules/day { Day }
 import ../rules/diary { Diary }
 import ../rules/geometry { Point3 }

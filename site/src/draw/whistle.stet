@@ -1,6 +1,7 @@
 // The whistle's earshot while it's raised, and its sound once it's blown.
 import browser
-import ../rules/crowd { Crowd, ticks_per_second }
+import ../rules/clock { ticks_per_second }
+import ../rules/crowd { Crowd }
 import ../rules/diary { Figure }
 import ../rules/geometry { Point, center_of, polygon }
 import ../rules/paving { Stone, columns, rows }

@@ -1,5 +1,6 @@
 // The citizens, who run errands from house to house all day.
 import random
+import ./clock { ticks_per_second }
 import ./geometry { Point }
 import ./paving { Ground, Stone }
 import ./route { Survey, is_cut_off }
@@ -7,7 +8,6 @@ import ./town { houses }
 import ./walk { Walk }
 import ./whistle { carries }
 
-pub const ticks_per_second = 12
 pub const population = 32
 
 const rest_ticks = ticks_per_second

@@ -1,5 +1,5 @@
 // The question of what a visitor is, and how the warden's guesses have gone.
-import ./crowd { ticks_per_second }
+import ./clock { ticks_per_second }
 import ./solids { Solid }
 
 // After a wrong name the warden has to wait, so trying every name costs time that matters.

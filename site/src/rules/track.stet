@@ -1,7 +1,7 @@
 // The straight line that a visitor's center follows across town, as it sinks.
 import math { tau }
 import random
-import ./crowd { ticks_per_second }
+import ./clock { ticks_per_second }
 import ./geometry { Point, direction, distance_to_segment, point }
 import ./solids { widest_radius }
 

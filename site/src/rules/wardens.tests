@@ -1,5 +1,5 @@
 // Whole days, played by scripted wardens.
-import ./crowd { ticks_per_second }
+import ./clock { ticks_per_second }
 import ./day { Day }
 import ./geometry { Point, center_of }
 import ./paving { Stone, columns, stone_count }

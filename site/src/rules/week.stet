@@ -1,7 +1,7 @@
 // The six days of the warden's week. When visitors come is fixed, but which solids they are, and
 // where they go, is drawn afresh each time.
 import random
-import ./crowd { ticks_per_second }
+import ./clock { ticks_per_second }
 import ./solids { Solid }
 import ./town { Square }
 import ./track { draw_tracks, passage_ticks }

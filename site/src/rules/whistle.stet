@@ -1,5 +1,5 @@
 // The warden's whistle, which calls the walkers who hear it to the stone where it's blown.
-import ./crowd { ticks_per_second }
+import ./clock { ticks_per_second }
 import ./paving { Stone, columns, stone_count }
 
 // In stones, and in a straight line.

@@ -4,7 +4,7 @@ import ../draw/ink { hue_of }
 import ../draw/slices { draw_sketch }
 import ../game
 import ../rules/border { Segment, border_of }
-import ../rules/crowd { ticks_per_second }
+import ../rules/clock { ticks_per_second }
 import ../rules/riddle { Riddle }
 import ../rules/solids { Solid }
 import ../rules/visit { Color, color_of }

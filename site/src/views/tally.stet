@@ -1,6 +1,6 @@
 // How the day is going.
 import ../game
-import ../rules/crowd { ticks_per_second }
+import ../rules/clock { ticks_per_second }
 import ../rules/stars { Aim, meets }
 
 pub view Tally() {

@@ -3,7 +3,7 @@ import icons { Icon }
 import ../commands
 import ../game
 import ../roping
-import ../rules/crowd { ticks_per_second }
+import ../rules/clock { ticks_per_second }
 import ../rules/rope { rope_supply }
 
 pub view Toolbar() {
