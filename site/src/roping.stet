@@ -33,11 +33,11 @@ pub type InHand =
   | whistle
 
 // The place that's being pointed at, and how far from it a rope can be picked up.
-data Aim { place: Point, reach: F64 }
+data Target { place: Point, reach: F64 }
 
-// The stone that's outlined. It stays in sight when a move ends, but has no aim until it next
+// The stone that's outlined. It stays in sight when a move ends, but has no target until it next
 // moves, so a rope that's just been laid isn't lit up.
-data Cursor { stone: Stone, aim: Aim? = none }
+data Cursor { stone: Stone, target: Target? = none }
 
 pub var in_hand = InHand.nothing
 var cursor: Cursor? = none
@@ -61,7 +61,7 @@ live is_sliding_by_keys = @is_sliding and @press is none
 // The rope that Delete would take back, as would a click with nothing in hand.
 pub live pointed_at: Rope? = match @in_hand {
   :laying(_, _) => none
-  else => if @cursor?.aim is some(aim) { rope_at(aim) } else { none }
+  else => if @cursor?.target is some(target) { rope_at(target) } else { none }
 }
 
 pub live advice = match @in_hand {
@@ -80,15 +80,15 @@ task start_afresh {
 pub fn cancel() {
   @press = none
   if not @is_whistle_raised { @in_hand = :nothing }
-  if edit @cursor is some(shown) { shown.aim = none }
+  if edit @cursor is some(shown) { shown.target = none }
 }
 
-fn rope_at(aim: Aim) -> Rope? { game.day.ropes.nearest(aim.place, aim.reach) }
+fn rope_at(target: Target) -> Rope? { game.day.ropes.nearest(target.place, target.reach) }
 
 // The keys are as precise as a mouse.
-fn aim_at(stone: Stone) -> Aim { Aim { place: center_of(stone), reach: reach(false) } }
+fn target_on(stone: Stone) -> Target { Target { place: center_of(stone), reach: reach(false) } }
 
-fn Pointer.aim(self) -> Aim { Aim { place: @place, reach: reach(@is_touch) } }
+fn Pointer.target(self) -> Target { Target { place: @place, reach: reach(@is_touch) } }
 
 fn stone_near(p: Point) -> Stone {
   Stone {
@@ -115,7 +115,7 @@ fn far_end(anchor: Stone, pointer: Pointer) -> Stone? {
 fn taken_up_at(start: Pointer) -> InHand {
   stone = stone_near(start.place)
   if post_near(start) is some(post) { return :laying(post, none) }
-  rope = rope_at(start.aim()) else return :laying(stone, none)
+  rope = rope_at(start.target()) else return :laying(stone, none)
   :sliding(Slide { rope }, stone)
 }
 
@@ -150,7 +150,7 @@ pub fn press_at(pointer: Pointer) {
   if @press is some(held) and held.start.id != pointer.id { return }
   @press = Press { start: pointer }
   if not @is_whistle_raised { @in_hand = :nothing }
-  @cursor = Cursor { stone: follow(pointer), aim: @cursor?.aim }
+  @cursor = Cursor { stone: follow(pointer), target: @cursor?.target }
 }
 
 // Whether the press is a drag, now that its own pointer has come here.
@@ -175,7 +175,7 @@ pub fn move_to(pointer: Pointer) {
     }
   }
 
-  @cursor = Cursor { stone: follow(pointer), aim: pointer.aim() }
+  @cursor = Cursor { stone: follow(pointer), target: pointer.target() }
 }
 
 pub fn release_at(pointer: Pointer) {
@@ -210,7 +210,7 @@ pub fn move_away() {
 pub fn step_cursor(dx: Int, dy: Int) {
   from = @stone_for_keys
   to = Stone { x: (from.x + dx).clamp(0, columns - 1), y: (from.y + dy).clamp(0, rows - 1) }
-  @cursor = Cursor { stone: to, aim: aim_at(to) }
+  @cursor = Cursor { stone: to, target: target_on(to) }
   match edit @in_hand {
     :laying(anchor, rope) => rope = stretch(anchor, to)
     :sliding(slide, grip) => pull(edit slide, grip, to.x, to.y)
@@ -252,7 +252,7 @@ pub fn take_hold() -> Bool {
 // The rope that's lit up, or else one that the cursor's own stone is on, along with that stone.
 fn rope_at_cursor() -> (Rope, Stone)? {
   stone = try @cursor_stone
-  rope = @pointed_at else try rope_at(aim_at(stone))
+  rope = @pointed_at else try rope_at(target_on(stone))
   (rope, stone)
 }
 
@@ -260,7 +260,7 @@ pub fn toggle_whistle() {
   if not game.can_whistle { return }
 
   // The cursor may have been drawn to a post, and the whistle isn't.
-  if @cursor?.aim is some(aim) { @cursor = Cursor { stone: stone_near(aim.place) } }
+  if @cursor?.target is some(target) { @cursor = Cursor { stone: stone_near(target.place) } }
   cancel()
   @in_hand = if @is_whistle_raised { :nothing } else { :whistle }
   game.clear_notice()
@@ -271,9 +271,9 @@ fn blow(stone: Stone) {
   if game.blow(stone) { @in_hand = :nothing }
 }
 
-// What Delete or a click does. A cursor that has no aim still points at its own stone.
+// What Delete or a click does. A cursor that has no target still points at its own stone.
 pub fn reclaim_pointed() {
-  if edit @cursor is some(shown) and shown.aim is none { shown.aim = aim_at(shown.stone) }
+  if edit @cursor is some(shown) and shown.target is none { shown.target = target_on(shown.stone) }
   rope = @pointed_at else return game.notify(:nothing_to_reclaim)
   if @is_sliding { cancel() }
   game.reclaim(rope)
