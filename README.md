@@ -1,14 +1,44 @@
 # Visitors from Above Flatland
 
-A game in a web page. You're the warden of a flat town, through which fingers, cones, rings, forks
-and teapots keep sinking. You see only their slices. Guess what each one is, rope it off, and keep
-the citizens' errands running. At dusk the view tilts up, and replays the day as it really was.
+This is a game in a web page, about working out the shape of a solid from its slices. You're the
+warden of a flat town, through which fingers, cones, rings, forks and teapots keep sinking. You see
+only the outline that each one makes in the ground, and any walker it touches is lifted away. Your
+job is to guess what each visitor is, rope it off, and keep the citizens' errands running. At dusk
+the view tilts up, and replays the day as it really was.
 
-    stet run --watch    # serves it at http://127.0.0.1:8080
-    stet release        # writes the site to site/dist
+## Starting it
 
-It's written in Stet, whose pages are experimental. It has been tried only in Chromium. Running it
-needs Node 22.15 or later, and its page tests need Chromium.
+Run this in the project's folder, and then open http://127.0.0.1:8080 in a browser.
+
+    stet run --watch
+
+To put the game on a host, run `stet release`, which writes the site to site/dist.
+
+The game is written in Stet, whose pages are experimental, and it has been tried only in Chromium.
+Running it needs Node 22.15 or later, and its page tests need Chromium.
+
+## A first Monday
+
+The visitors are drawn afresh at each try, and these steps go the same way whichever come. They use
+the keys, so keep the mouse off the town, where it would move the cursor.
+
+1. Click "Begin Monday", and press P to pause. The line under the town says that time has stopped.
+2. Lay a rope along the north of Market Square. Press Shift+Up twice, Shift+Left and Enter to tie one
+   end, and then Shift+Right twice and Enter to tie the other. The toolbar says "7 of 8 ropes".
+3. Press Shift+Left, S, Down and Enter. The rope slides one stone to the south.
+4. Press P to let time run. Four seconds into the day, an outline appears in the square, and the
+   first card says "Visitor 1 of 3". Watch it grow for a moment, and press P again.
+5. Press Shift+Up, W and Enter to blow the whistle north of the rope. Any walker within five stones
+   turns toward it, and its button says "Whistle 4" while you get your breath back.
+6. The card offers Finger, Sphere, Cone and Ring. Click "Cone". If it is one, the card says "Named!",
+   and a dashed line shows all the ground that it will cover. If it isn't, the card says "Not a cone.
+   Try again in 4 s."
+7. Press R to take the rope back. The toolbar says "8 of 8 ropes".
+8. Press P and then H, to hurry through the rest of the day. About twenty seconds later the view
+   tilts up, and "Monday, at dusk" shows your stars and the three solids that came.
+
+Now click "Try again", and play for the stars. Name each visitor from its first slices, and rope off
+three sides of its dashed line, so that walkers go round it and those inside can still get out.
 
 ## The controls
 
@@ -300,6 +330,7 @@ day's are damaged, every day starts again with no stars.
 - Being asked whether to leave, and staying, changes nothing. One day on the page is asked five
   times, and other tests try keys, clicks and a finger behind the question.
 - The focus goes where it should, and each screen is scrolled to the right place.
+- The first Monday above goes as it says, with each of the four solids coming first.
 
 **What the page shows**
 
