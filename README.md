@@ -316,8 +316,8 @@ day's are damaged, every day starts again with no stars.
   name or a blow.
 - The two wardens above get the figures in their table, and the second earns three stars on one
   chosen draw of each day.
-- The same seed and moves give the same day. The tests keep a digest of every footstep of three
-  Mondays.
+- The same seed and moves give the same day. The tests keep digests of one draw of each day, and of
+  every footstep of three Mondays.
 - Dusk comes just when the day is over, and the replay has an entry for each tick. Those are the two
   tested claims in game.stet.
 - Nothing crashes or hangs.
@@ -349,11 +349,24 @@ turn on high contrast, so they read the stars' shapes.
 
 ## The code
 
-- site/src/rules has the rules, with no vars or views. Start at day.stet. Its folder proofs has
+It's all under site/src.
+
+- The folder rules has the rules, with no vars or views. Start at day.stet. Its folder proofs has
   the rules that compare two days, and the geometry of ropes.
-- site/src/draw paints the canvases, and site/src/views has the markup.
-- game.stet, roping.stet and replay.stet hold the page's state, and commands.stet hears the keys.
+- The folder draw paints the canvases, and views has the markup.
+- game.stet holds the day and its clock, roping.stet what the warden has in hand, and replay.stet the
+  time at dusk. commands.stet hears the keys, and says who has them.
 - A visitor's path is a `Track` in the code, since Stet has a `Path` of its own.
+
+A file's tests are beside it, under the same name. The page tests that span several files are named
+for their subjects, as are pressing.tests, sliding.tests, whistling.tests and scrolling.tests. The
+page tests share helpers.tests, and the rules' tests share rules/fixtures.tests.
+
+The whole suite takes about ten minutes, so as you work, run one file at a time, as in
+`stet test site/src/sliding.tests`. A change has to pass these two:
+
+    stet prove --thorough
+    stet test --thorough --scripts
 
 The page uses Stet's look, icons, dialog and shortcuts. It leaves out toasts, since they'd cover a
 card, and one line under the town says what's happened. It leaves out tooltips and widgets/floating,
